@@ -1,0 +1,39 @@
+// Carries out one designer's requests. Nothing here waits or uses a port.
+import ./editions { Edition }
+import ./names { Name }
+import ./protocol { Command, Query, Reply }
+import ./state { State }
+
+// What a connection remembers between lines.
+pub data Session { edition: Name? = none }
+
+pub fn Session.answer(edit self, state: State, query: Query) -> Reply {
+  match query {
+    :help => Reply { details: protocol.help(), summary: "help" }
+    :editions => {
+      details = state.editions.all().keys().map(name => "{name}")
+      Reply { details, summary: details.size.with_noun("edition", "editions") }
+    }
+    :open(name) => @open(state, name)
+  }
+}
+
+// If this fails, the caller discards its edits to the state and the session.
+pub fn Session.run(edit self, edit state: State, command: Command) -> Reply {
+  match command {
+    :new(name, plan) => {
+      state.add(name, Edition { plan })
+      @open(state, name)
+    }
+    :delete(name) => {
+      state.delete(name)
+      Reply { summary: "deleted {name}" }
+    }
+  }
+}
+
+fn Session.open(edit self, state: State, name: Name) -> Reply {
+  plan = state.edition(name).plan
+  self = Session { edition: name }
+  Reply { summary: "opened {name}: {plan.page_count} pages of {plan.page}" }
+}

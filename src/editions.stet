@@ -1,0 +1,4 @@
+// One day's paper.
+import ./plans { Plan }
+
+pub data Edition { plan: Plan }

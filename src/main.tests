@@ -1,0 +1,71 @@
+// These tests run the real main on a simulated network, disk and clock.
+import tasks
+import server/scenarios { checkpoint, power_loss, send_sigterm, start, write_bytes }
+
+with scenarios
+
+const greeting = "ok ad stacker; type help\n"
+
+fn with_server(scenario: fn()) {
+  scenarios.run(main, settings: ["--listen", "127.0.0.1:8090"], scenario)
+}
+
+// Sends a line on the named connection, which stays open, and returns the reply.
+fn send(connection: Str, line: Str) -> Text {
+  reply = write_bytes(connection, "{line}\n", 10s).bytes().utf8_lossy()
+  reply.trim_prefix(greeting).trim_end()
+}
+
+test "editions are shared, and survive a power failure" {
+  with_server(() => {
+    expect send("ann", "NEW Friday 8") == "ok opened friday: 8 pages of 6x520"
+    expect send("ann", "new monday 4 5x340") == "ok opened monday: 4 pages of 5x340"
+    expect send("bo", "delete friday") == "ok deleted friday"
+
+    power_loss()
+    start([])
+    expect send("cy", "editions") == "  monday\nok 1 edition"
+    expect send("cy", "open friday") == "error there's no edition friday"
+    expect send("cy", "open monday\r") == "ok opened monday: 4 pages of 5x340"
+  })
+}
+
+test "a stranger's first line closes the connection, but a designer's typing mistake doesn't" {
+  with_server(() => {
+    reply = write_bytes("stranger", "EHLO there\nnew friday 8\n", 1s)
+    expect reply.bytes() == "{greeting}error unknown command; try help\n"
+    expect reply.is_closed()
+
+    expect send("ann", "\neditions") == "ok 0 editions"
+    expect send("ann", "edtions") == "error unknown command; try help"
+    expect send("ann", "new friday") == "error usage: new EDITION PAGES [SIZE]"
+    expect write_bytes("ann", "quit\n", 1s).is_closed()
+  })
+}
+
+test "a line that's too long closes the connection" {
+  with_server(() => {
+    reply = write_bytes("ann", "open {"a".repeat(2_000)}\n", 1s)
+    expect reply.bytes() == "{greeting}error that line is too long\n"
+    expect reply.is_closed()
+  })
+}
+
+test "when two designers start the same edition at once, one is refused" {
+  with_server(() => {
+    replies = simulate(only: [], () => tasks.map(["ann", "bo"], who => send(who, "new friday 8")))
+    expect replies.sorted()
+      == ["error there's already an edition friday", "ok opened friday: 8 pages of 6x520"]
+  })
+}
+
+test "a shutdown doesn't wait for an idle designer" {
+  with_server(() => {
+    expect send("ann", "editions") == "ok 0 editions"
+    since = checkpoint()
+    send_sigterm()
+    expect since.exit_codes() == [0]
+    elapsed_ms = checkpoint().at - since.at
+    expect elapsed_ms < 1000
+  })
+}

@@ -1,0 +1,80 @@
+// The console's language: the lines that a designer types, and the form of a reply.
+import ./names { Name, max_name_size }
+import ./plans { Columns, Extent, Height, PageCount, Plan, max_columns, max_height, max_pages }
+import ./refusals { Refusal }
+
+pub type Request = query(Query) | command(Command) | quit
+
+// A query saves nothing.
+pub type Query = help | editions | open(Name)
+
+pub type Command = new(Name, Plan) | delete(Name)
+
+table Verb | arguments: Str         | purpose: Str {
+  new      | "EDITION PAGES [SIZE]" | "start an edition and open it; a page is 6x520 by default"
+  open     | "EDITION"              | "open a saved edition"
+  editions | ""                     | "list the saved editions"
+  delete   | "EDITION"              | "delete an edition for good"
+  help     | ""                     | "show this list"
+  quit     | ""                     | "hang up"
+}
+
+fn Verb.form(self) -> Text { "{@name} {@arguments}".trim_end() }
+
+pub fn help() -> List<Text> {
+  Verb.all.map(verb => "{verb.form().pad_end(26)}  {verb.purpose}")
+    + ["A SIZE is columns by millimeters, such as 3x250."]
+}
+
+pub fn parse(line: [u8]) -> Request {
+  text = line.utf8_lossy().lower_ascii()
+  words = text.words().list()
+  verb = Verb.from_name(words.first() else "") else fail Refusal.unknown_command
+  match (verb, words[1..]) {
+    (:new, [name, pages]) =>
+      :command(:new(parse_name(name), Plan { page_count: parse_page_count(pages) }))
+    (:new, [name, pages, size]) => :command(:new(parse_name(name), Plan {
+      page_count: parse_page_count(pages),
+      page: parse_extent(size),
+    }))
+    (:open, [name]) => :query(:open(parse_name(name)))
+    (:editions, []) => :query(:editions)
+    (:delete, [name]) => :command(:delete(parse_name(name)))
+    (:help, []) => :query(:help)
+    (:quit, []) => :quit
+    else => fail Refusal.usage(verb.form())
+  }
+}
+
+fn parse_name(word: Str) -> Name {
+  Name.of(word)
+    else fail Refusal.bad_value("a name of up to {max_name_size} characters from a-z 0-9 - _ . & '")
+}
+
+fn parse_page_count(word: Str) -> PageCount {
+  if word.parse_digits(10) is some(number) and PageCount.of(number) is some(count) { return count }
+  fail Refusal.bad_value("an even number of pages from 2 to {max_pages}")
+}
+
+fn parse_extent(word: Str) -> Extent {
+  read_extent(word) else fail Refusal.bad_value(
+    "a size in columns by millimeters, from 1x1 to {max_columns}x{max_height}"
+  )
+}
+
+fn read_extent(word: Str) -> Extent? {
+  (width, height) = word.cut('x')
+  Extent {
+    width: try Columns.of(try width.parse_digits(10)),
+    height: try Height.of(try (try height).parse_digits(10)),
+  }
+}
+
+// Details are indented, so a reply ends at its first line that isn't.
+pub data Reply { details: List<Text> = [], summary: Text }
+
+pub fn Reply.encode(self) -> Text {
+  @details.map(line => "  {line}\n").join("") + "ok {@summary}\n"
+}
+
+pub fn encode_error(message: Str) -> Text { "error {message}\n" }

@@ -1,0 +1,23 @@
+// Why a command was refused. A refused command changes nothing.
+import ./names { Name }
+
+pub type Refusal =
+  | unknown_command
+  | usage(form: Text)
+  | bad_value(expected: Text)
+  | over_quota(limit: Int, what: Text)
+  | no_open_edition
+  | no_such_edition(Name)
+  | edition_exists(Name)
+
+pub fn Refusal.message(self) -> Text {
+  match self {
+    :unknown_command => "unknown command; try help"
+    :usage(form) => "usage: {form}"
+    :bad_value(expected) => "expected {expected}"
+    :over_quota(limit, what) => "there can't be more than {limit} {what}"
+    :no_open_edition => "open an edition first"
+    :no_such_edition(name) => "there's no edition {name}"
+    :edition_exists(name) => "there's already an edition {name}"
+  }
+}
