@@ -1,7 +1,10 @@
 // Carries out one designer's requests. Nothing here waits or uses a port.
 import ./editions { Edition }
+import ./layouts { Layout }
 import ./names { Name }
-import ./protocol { Command, Query, Reply }
+import ./protocol { Command, Query, Reply, Revision }
+import ./refusals { Refusal }
+import ./reports
 import ./state { State }
 
 // What a connection remembers between lines.
@@ -15,6 +18,7 @@ pub fn Session.answer(edit self, state: State, query: Query) -> Reply {
       Reply { details, summary: details.size.with_noun("edition", "editions") }
     }
     :open(name) => @open(state, name)
+    :list => reports.bookings(state.edition(@edition_name()).layout)
   }
 }
 
@@ -22,18 +26,33 @@ pub fn Session.answer(edit self, state: State, query: Query) -> Reply {
 pub fn Session.run(edit self, edit state: State, command: Command) -> Reply {
   match command {
     :new(name, plan) => {
-      state.add(name, Edition { plan })
+      state.add(name, Edition { layout: Layout(plan) })
       @open(state, name)
     }
     :delete(name) => {
       state.delete(name)
       Reply { summary: "deleted {name}" }
     }
+    :revise(revision) => {
+      edit edition = state.edition_to_edit(@edition_name())
+      revise(edit edition.layout, revision)
+    }
   }
 }
 
+fn revise(edit layout: Layout, revision: Revision) -> Reply {
+  match revision {
+    :book(ad) => {
+      layout.book(ad)
+      Reply { summary: "booked {reports.describe_ad(ad)}" }
+    }
+  }
+}
+
+fn Session.edition_name(self) -> Name { @edition else fail Refusal.no_open_edition }
+
 fn Session.open(edit self, state: State, name: Name) -> Reply {
-  plan = state.edition(name).plan
+  plan = state.edition(name).layout.plan
   self = Session { edition: name }
   Reply { summary: "opened {name}: {plan.page_count} pages of {plan.page}" }
 }

@@ -1,4 +1,4 @@
 // One day's paper.
-import ./plans { Plan }
+import ./layouts { Layout }
 
-pub data Edition { plan: Plan }
+pub data Edition { layout: Layout }

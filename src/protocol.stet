@@ -1,29 +1,40 @@
 // The console's language: the lines that a designer types, and the form of a reply.
+import ./layouts { Ad }
 import ./names { Name, max_name_size }
-import ./plans { Columns, Extent, Height, PageCount, Plan, max_columns, max_height, max_pages }
+import ./plans {
+  Columns, Extent, Height, PageCount, PageNumber, Plan, max_columns, max_height, max_pages,
+}
+import ./positions { Position }
 import ./refusals { Refusal }
 
 pub type Request = query(Query) | command(Command) | quit
 
 // A query saves nothing.
-pub type Query = help | editions | open(Name)
+pub type Query = help | editions | open(Name) | list
 
-pub type Command = new(Name, Plan) | delete(Name)
+pub type Command = new(Name, Plan) | delete(Name) | revise(Revision)
 
-table Verb | arguments: Str         | purpose: Str {
-  new      | "EDITION PAGES [SIZE]" | "start an edition and open it; a page is 6x520 by default"
-  open     | "EDITION"              | "open a saved edition"
-  editions | ""                     | "list the saved editions"
-  delete   | "EDITION"              | "delete an edition for good"
-  help     | ""                     | "show this list"
-  quit     | ""                     | "hang up"
+// A change to the open edition's layout.
+pub type Revision = | book(Ad)
+
+table Verb | arguments: Str                          | purpose: Str {
+  new      | "EDITION PAGES [SIZE]"                  | "start an edition (pages are 6x520)"
+  open     | "EDITION"                               | "open a saved edition"
+  editions | ""                                      | "list the saved editions"
+  delete   | "EDITION"                               | "delete an edition for good"
+  book     | "AD ADVERTISER SIZE [POSITION] [color]" | "book an ad"
+  list     | ""                                      | "list every booking"
+  help     | ""                                      | "show this list"
+  quit     | ""                                      | "hang up"
 }
 
 fn Verb.form(self) -> Text { "{@name} {@arguments}".trim_end() }
 
 pub fn help() -> List<Text> {
-  Verb.all.map(verb => "{verb.form().pad_end(26)}  {verb.purpose}")
-    + ["A SIZE is columns by millimeters, such as 3x250."]
+  Verb.all.map(verb => "{verb.form().pad_end(42)}  {verb.purpose}") + [
+    "A SIZE is columns by millimeters, such as 3x250.",
+    "A POSITION is any, left, right, front, back, a page such as 3, or pages such as 4-7.",
+  ]
 }
 
 pub fn parse(line: [u8]) -> Request {
@@ -40,11 +51,56 @@ pub fn parse(line: [u8]) -> Request {
     (:open, [name]) => :query(:open(parse_name(name)))
     (:editions, []) => :query(:editions)
     (:delete, [name]) => :command(:delete(parse_name(name)))
+    (:book, [name, advertiser, size, ..]) =>
+      revision(:book(parse_ad(name, advertiser, size, words[4..])))
+    (:list, []) => :query(:list)
     (:help, []) => :query(:help)
     (:quit, []) => :quit
     else => fail Refusal.usage(verb.form())
   }
 }
+
+fn revision(change: Revision) -> Request { :command(:revise(change)) }
+
+fn parse_ad(name: Str, advertiser: Str, size: Str, options: [Str]) -> Ad {
+  (promise, is_color) = match options {
+    [] => (Position.anywhere, false)
+    ["color"] => (Position.anywhere, true)
+    [position] => (parse_position(position), false)
+    [position, "color"] | ["color", position] => (parse_position(position), true)
+    else => fail Refusal.usage(Verb.book.form())
+  }
+
+  Ad {
+    name: parse_name(name),
+    advertiser: parse_name(advertiser),
+    size: parse_extent(size),
+    promise,
+    is_color,
+  }
+}
+
+fn parse_position(word: Str) -> Position {
+  match word {
+    "any" => :anywhere
+    "left" => :left
+    "right" => :right
+    "front" => :front
+    "back" => :back
+    else => read_page_range(word) else fail Refusal.bad_value(
+      "a position: any, left, right, front, back, or pages such as 3 or 4-7"
+    )
+  }
+}
+
+fn read_page_range(word: Str) -> Position? {
+  (start, end) = word.cut('-')
+  first = try read_page_number(start)
+  last = try read_page_number(end else start)
+  if first <= last { :pages(first, last) } else { none }
+}
+
+fn read_page_number(word: Str) -> PageNumber? { PageNumber.of(try word.parse_digits(10)) }
 
 fn parse_name(word: Str) -> Name {
   Name.of(word)

@@ -9,6 +9,8 @@ pub type Refusal =
   | no_open_edition
   | no_such_edition(Name)
   | edition_exists(Name)
+  | no_such_ad(Name)
+  | ad_exists(Name)
 
 pub fn Refusal.message(self) -> Text {
   match self {
@@ -19,5 +21,7 @@ pub fn Refusal.message(self) -> Text {
     :no_open_edition => "open an edition first"
     :no_such_edition(name) => "there's no edition {name}"
     :edition_exists(name) => "there's already an edition {name}"
+    :no_such_ad(name) => "there's no ad {name}"
+    :ad_exists(name) => "there's already an ad {name}"
   }
 }

@@ -26,6 +26,11 @@ pub fn State.edition(self, name: Name) -> Edition {
   @editions.get(name) else fail Refusal.no_such_edition(name)
 }
 
+pub fn State.edition_to_edit(edit self, name: Name) -> edit Edition fails Refusal {
+  edit edition = @editions.get_to_edit(name) else fail Refusal.no_such_edition(name)
+  edition
+}
+
 pub fn State.add(edit self, name: Name, take edition: Edition) {
   if @editions.has(name) { fail Refusal.edition_exists(name) }
   if @editions.size() >= max_editions { fail Refusal.over_quota(max_editions, "editions") }

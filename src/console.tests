@@ -1,0 +1,36 @@
+import ./desk as desks { desk_after }
+
+test "ads are booked with a size, a promised position and color" {
+  var desk = desk_after(["new friday 8"])
+  expect desk.send("book Sofas ACME 3x250") == "ok booked sofas (acme 3x250 any)"
+  expect desk.send("book beds acme 2x90 color") == "ok booked beds (acme 2x90 any color)"
+  expect desk.send("book pies mo's 1x40 2-5 color") == "ok booked pies (mo's 1x40 2-5 color)"
+  expect desk.send("book sofas other 1x10") == "error there's already an ad sofas"
+  expect desk.send("list").lines().size == 4
+}
+
+test "a bad value is refused where it comes in" {
+  var desk = desk_after(["new friday 8"])
+  line = each(
+    "new odd 7",
+    "new thick 130",
+    "new flat 8 6x0",
+    "book a b 0x10",
+    "book a b 17x10",
+    "book a b 1x1001",
+    "book a b 1x99999999999999999999",
+    "book a b 3",
+    "book a b 1x1 0",
+    "book a b 1x1 5-2",
+    "book a b 1x1 middle",
+    "book café b 1x1",
+  )
+  expect desk.send(line).starts_with("error expected ")
+}
+
+test "a booking needs an open edition that still exists" {
+  var desk = desk_after([])
+  expect desk.send("book a b 1x1") == "error open an edition first"
+  desk = desk_after(["new friday 8", "delete friday"])
+  expect desk.send("book a b 1x1") == "error there's no edition friday"
+}

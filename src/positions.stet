@@ -1,0 +1,34 @@
+// The ways to name some of an edition's pages. Page 1 is the front, and even pages are on the left.
+import ./plans { PageCount, PageNumber }
+
+pub type Position =
+  | anywhere
+  | left
+  | right
+  | front
+  | back
+  | pages(first: PageNumber, last: PageNumber)
+
+pub fn Position.includes(self, page: PageNumber, page_count: PageCount) -> Bool {
+  page <= page_count and match self {
+    :anywhere => true
+    :left => is_left(page)
+    :right => not is_left(page)
+    :front => page == 1
+    :back => page == page_count
+    :pages(first, last) => first <= page <= last
+  }
+}
+
+pub fn Position.word(self) -> Text {
+  match self {
+    :anywhere => "any"
+    :left => "left"
+    :right => "right"
+    :front => "front"
+    :back => "back"
+    :pages(first, last) => if first == last { "{first}" } else { "{first}-{last}" }
+  }
+}
+
+pub fn is_left(page: PageNumber) -> Bool { page % 2 == 0 }
