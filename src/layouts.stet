@@ -1,22 +1,47 @@
-// An edition's bookings. Other modules can't write a Layout's fields, so its claims hold
-// everywhere.
+// An edition's bookings, and where they stand. Other modules can't write a Layout's fields, so its
+// claims hold for every layout that's stacked, shown or saved.
 import bytes { Bytes }
 import json { Json }
 import ./names { Name }
-import ./plans { Extent, Plan }
-import ./positions { Position }
+import ./obstacles { Obstacle }
+import ./placements { Ad, Level, Placement, Spot, stack_height }
+import ./plans { Columns, Extent, PageNumber, Plan }
 import ./refusals { Refusal }
 
 pub const max_bookings = 1_000
 
-pub data Ad { name: Name, advertiser: Name, size: Extent, promise: Position, is_color: Bool }
-
-pub type Layout { pub readonly plan: Plan, pub readonly bookings: List<Ad> = [] }
+pub type Layout {
+  pub readonly plan: Plan,
+  pub readonly bookings: List<Ad> = [],
+  pub readonly placed: List<Placement> = [],  // An ad comes after those under it.
+}
   // A name stands for one booking.
-  // allow(slow-guard): Only our own store is read, and `book` limits the size.
+  // allow(slow-guard): There are at most max_bookings.
   claim every i in 0..@bookings.size {
     every j in 0..i { @bookings[i].name != @bookings[j].name }
   }
+  // Only booked ads are placed, and none of them twice.
+  // allow(slow-guard): As above.
+  claim every one in @placed { @bookings.has(one.ad) }
+  // allow(slow-guard): As above.
+  claim every i in 0..@placed.size {
+    every j in 0..i { @placed[i].ad.name != @placed[j].ad.name }
+  }
+  // No ad runs off its page.
+  claim every one in @placed {
+    one.last_column() <= @plan.page.width and one.top() <= @plan.page.height
+  }
+  // Ads never overlap: of two in the same column, the later is wholly above the earlier.
+  claim every i in 0..@placed.size {
+    every j in 0..i {
+      if @placed[i].shares_column(@placed[j]) { @placed[j].top() <= @placed[i].spot.bottom }
+    }
+  }
+  // Each ad rests on the page bottom or on other ads.
+  // allow(slow-guard): As above.
+  claim every one in @placed { one.is_resting(@placed) }
+  // Each ad is on a page that exists, and that it was promised.
+  claim every one in @placed { one.ad.promise.includes(one.spot.page, @plan.page_count) }
 
 pub Layout is Json, Bytes
 
@@ -34,4 +59,54 @@ pub fn Layout.book(edit self, ad: Ad) {
   if @bookings.any(other => other.name == ad.name) { fail Refusal.ad_exists(ad.name) }
   if @bookings.size >= max_bookings { fail Refusal.over_quota(max_bookings, "ads in an edition") }
   @bookings.push(ad)
+}
+
+// ## Placing
+
+pub fn Layout.spot_of(self, name: Name) -> Spot? {
+  @placed.first_where(one => one.ad.name == name)?.spot
+}
+
+pub fn Layout.is_placed(self, name: Name) -> Bool { @placed.any(one => one.ad.name == name) }
+
+pub fn Layout.unplaced(self) -> List<Ad> {
+  // No booking is forgotten, and none is both placed and unplaced.
+  claim every ad in @bookings {
+    result.has(ad) != any one in @placed { one.ad == ad }
+  }
+
+  @bookings.filter(ad => not @is_placed(ad.name))
+}
+
+// Lowers an ad onto the page with its left edge in this column, until it comes to rest.
+pub fn Layout.place(edit self, ad: Ad, page: PageNumber, column: Columns) fails Obstacle {
+  require @bookings.has(ad) and not @is_placed(ad.name)
+
+  if @page_obstacle(ad, page) is some(obstacle) { fail obstacle }
+  bottom = @landing(@skyline(page), ad.size, column)
+  @placed.push(Placement { ad, spot: Spot { page, column, bottom } })
+}
+
+// How high the ads reach in each of a page's columns, from the left.
+pub fn Layout.skyline(self, page: PageNumber) -> List<Size> {
+  List.filled_by(@plan.page.width, index => stack_height(@placed, page, index + 1))
+}
+
+// What keeps an ad off this page, whatever its column.
+fn Layout.page_obstacle(self, ad: Ad, page: PageNumber) -> Obstacle? {
+  if not ad.promise.includes(page, @plan.page_count) { return :not_promised }
+  if ad.size.width > @plan.page.width or ad.size.height > @plan.page.height { return :too_big }
+  none
+}
+
+// The level at which an ad of this size would come to rest.
+fn Layout.landing(self, skyline: [Size], size: Extent, column: Columns) -> Level fails Obstacle {
+  (start, end) = (column - 1, column - 1 + size.width)
+  if end > skyline.size { fail Obstacle.past_edge }
+  bottom = skyline[start]
+  if any index in start..end { skyline[index] != bottom } { fail Obstacle.uneven }
+
+  gap = @plan.page.height - bottom - size.height
+  if gap < 0 { fail Obstacle.too_high }
+  bottom
 }

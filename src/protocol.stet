@@ -1,6 +1,6 @@
 // The console's language: the lines that a designer types, and the form of a reply.
-import ./layouts { Ad }
 import ./names { Name, max_name_size }
+import ./placements { Ad }
 import ./plans {
   Columns, Extent, Height, PageCount, PageNumber, Plan, max_columns, max_height, max_pages,
 }

@@ -1,5 +1,6 @@
 // Describes a layout in words.
-import ./layouts { Ad, Layout }
+import ./layouts { Layout }
+import ./placements { Ad }
 import ./protocol { Reply }
 
 pub fn bookings(layout: Layout) -> Reply {

@@ -1,0 +1,52 @@
+// Ads, and the geometry of where they stand.
+import ./names { Name }
+import ./plans { Columns, Extent, PageNumber, max_height }
+import ./positions { Position }
+
+pub data Ad { name: Name, advertiser: Name, size: Extent, promise: Position, is_color: Bool }
+
+// Millimeters above the bottom of the page.
+pub type Level = Int where 0 <= it <= max_height
+
+// An ad's bottom left corner. Columns count from 1, at the left.
+pub data Spot { page: PageNumber, column: Columns, bottom: Level }
+
+pub data Placement { ad: Ad, spot: Spot }
+
+pub fn Placement.top(self) -> Int { @spot.bottom + @ad.size.height }
+
+pub fn Placement.last_column(self) -> Int { @spot.column + @ad.size.width - 1 }
+
+pub fn Placement.covers(self, page: Int, column: Int) -> Bool {
+  @spot.page == page and @spot.column <= column <= @last_column()
+}
+
+pub fn Placement.shares_column(self, other: Placement) -> Bool {
+  @spot.page == other.spot.page
+    and @spot.column <= other.last_column()
+    and other.spot.column <= @last_column()
+}
+
+// Whether there's something directly under every column of this ad.
+pub fn Placement.is_resting(self, others: [Placement]) -> Bool {
+  @spot.bottom == 0 or every column in @spot.column..@spot.column + @ad.size.width {
+    others.any(under => under.covers(@spot.page, column) and under.top() == @spot.bottom)
+  }
+}
+
+// How high the ads reach in one column of a page.
+pub fn stack_height(placements: [Placement], page: PageNumber, column: Int) -> Size {
+  claim every placed in placements {
+    if placed.covers(page, column) { placed.top() <= result }
+  }
+
+  claim result == 0
+    or any placed in placements { placed.covers(page, column) and placed.top() == result }
+
+  var height = 0
+  for placed in placements {
+    if placed.covers(page, column) { height = max(height, placed.top()) }
+  }
+
+  height
+}
