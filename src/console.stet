@@ -5,6 +5,7 @@ import ./names { Name }
 import ./protocol { Command, Query, Reply, Revision }
 import ./refusals { Refusal }
 import ./reports
+import ./stacker
 import ./state { State }
 
 // What a connection remembers between lines.
@@ -45,6 +46,10 @@ fn revise(edit layout: Layout, revision: Revision) -> Reply {
     :book(ad) => {
       layout.book(ad)
       Reply { summary: "booked {reports.describe_ad(ad)}" }
+    }
+    :stack => {
+      layout = stacker.restack(layout)
+      reports.unplaced(layout)
     }
   }
 }

@@ -1,5 +1,6 @@
 // A console with no network or disk, for the other tests to type at.
 import ./console { Session }
+import ./layouts { Layout }
 import ./protocol
 import ./state { State }
 
@@ -32,4 +33,8 @@ fn Desk.respond(edit self, line: Str) -> protocol.Reply {
     :command(command) => @session.run(edit @state, command)
     :quit => panic("a desk has no connection to close")
   }
+}
+
+pub fn Desk.layout(self) -> Layout {
+  @state.edition(@session.edition else panic("no edition is open")).layout
 }

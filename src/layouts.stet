@@ -32,13 +32,13 @@ pub type Layout {
     one.last_column() <= @plan.page.width and one.top() <= @plan.page.height
   }
   // Ads never overlap: of two in the same column, the later is wholly above the earlier.
+  // allow(slow-guard): As above.
   claim every i in 0..@placed.size {
     every j in 0..i {
       if @placed[i].shares_column(@placed[j]) { @placed[j].top() <= @placed[i].spot.bottom }
     }
   }
   // Each ad rests on the page bottom or on other ads.
-  // allow(slow-guard): As above.
   claim every one in @placed { one.is_resting(@placed) }
   // Each ad is on a page that exists, and that it was promised.
   claim every one in @placed { one.ad.promise.includes(one.spot.page, @plan.page_count) }
@@ -78,6 +78,9 @@ pub fn Layout.unplaced(self) -> List<Ad> {
   @bookings.filter(ad => not @is_placed(ad.name))
 }
 
+// The same bookings, with none of them placed.
+pub fn Layout.cleared(self) -> Layout { Layout { plan: @plan, bookings: copy @bookings } }
+
 // Lowers an ad onto the page with its left edge in this column, until it comes to rest.
 pub fn Layout.place(edit self, ad: Ad, page: PageNumber, column: Columns) fails Obstacle {
   require @bookings.has(ad) and not @is_placed(ad.name)
@@ -85,6 +88,27 @@ pub fn Layout.place(edit self, ad: Ad, page: PageNumber, column: Columns) fails 
   if @page_obstacle(ad, page) is some(obstacle) { fail obstacle }
   bottom = @landing(@skyline(page), ad.size, column)
   @placed.push(Placement { ad, spot: Spot { page, column, bottom } })
+}
+
+// Every spot on this page where the ad could be placed. If there's none, this fails with the
+// reason.
+pub fn Layout.openings(self, ad: Ad, page: PageNumber) -> List<Spot> fails Obstacle {
+  claim if succeeds { not result.is_empty() }
+
+  if @page_obstacle(ad, page) is some(obstacle) { fail obstacle }
+  skyline = @skyline(page)
+  var spots = List<Spot>(), nearest_miss = Obstacle.uneven
+  for column in 1..=@plan.page.width - ad.size.width + 1 {
+    bottom = @landing(skyline, ad.size, column) catch obstacle {
+      if obstacle is not :uneven { nearest_miss = obstacle }
+      continue
+    }
+
+    spots.push(Spot { page, column, bottom })
+  }
+
+  if spots.is_empty() { fail nearest_miss }
+  spots
 }
 
 // How high the ads reach in each of a page's columns, from the left.

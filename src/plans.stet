@@ -20,6 +20,12 @@ pub Extent is Shown {
   fn text(self) -> Text { "{@width}x{@height}" }
 }
 
+pub fn Extent.area(self) -> Int { @width * @height }
+
 pub const broadsheet = Extent { width: 6, height: 520 }
 
 pub data Plan { page_count: PageCount, page: Extent = broadsheet }
+
+pub fn Plan.pages(self) -> List<PageNumber> {
+  List.filled_by(@page_count, index => PageNumber(index + 1))
+}

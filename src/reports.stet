@@ -1,13 +1,65 @@
 // Describes a layout in words.
 import ./layouts { Layout }
-import ./placements { Ad }
+import ./placements { Ad, Spot }
+import ./plans { PageNumber }
 import ./protocol { Reply }
 
-pub fn bookings(layout: Layout) -> Reply {
-  Reply { details: layout.bookings.map(describe_ad), summary: "{layout.bookings.size} booked" }
+pub fn bookings(layout: Layout) -> Reply { listing(layout, layout.bookings) }
+
+pub fn unplaced(layout: Layout) -> Reply { listing(layout, layout.unplaced()) }
+
+fn listing(layout: Layout, ads: [Ad]) -> Reply {
+  Reply {
+    details: ads.map(ad => "{describe_ad(ad)}: {whereabouts(layout, ad)}"),
+    summary: tally(layout),
+  }
 }
+
+fn tally(layout: Layout) -> Text { "{layout.placed.size} of {layout.bookings.size} placed" }
 
 pub fn describe_ad(ad: Ad) -> Text {
   color = if ad.is_color { " color" } else { "" }
   "{ad.name} ({ad.advertiser} {ad.size} {ad.promise.word()}{color})"
 }
+
+fn whereabouts(layout: Layout, ad: Ad) -> Text {
+  if layout.spot_of(ad.name) is some(spot) { describe_spot(spot) } else { why_unplaced(layout, ad) }
+}
+
+fn describe_spot(spot: Spot) -> Text {
+  level = if spot.bottom == 0 { "at the bottom" } else { "{spot.bottom} mm up" }
+  "page {spot.page}, column {spot.column}, {level}"
+}
+
+// This is worked out from the layout as it stands, so a reason is never out of date.
+fn why_unplaced(layout: Layout, ad: Ad) -> Text {
+  var pages_by_reason = Map<Text, List<PageNumber>>()
+  for page in layout.plan.pages() {
+    if not ad.promise.includes(page, layout.plan.page_count) { continue }
+    _ = layout.openings(ad, page) catch obstacle {
+      pages_by_reason.get_or_insert(obstacle.message(), []).push(page)
+      continue
+    }
+
+    return "waiting to be stacked"
+  }
+
+  if pages_by_reason.is_empty() { return "BLOCKED: the edition has no such page" }
+  reasons = pages_by_reason.map((reason, pages) => "{reason} ({describe_pages(pages)})")
+  "BLOCKED: {reasons.join("; ")}"
+}
+
+// The pages have to be in order.
+fn describe_pages(pages: [PageNumber]) -> Text {
+  var runs = List<Text>(), start = 0
+  for index, page in pages {
+    if pages.get(index + 1) is some(next) and next == page + 1 { continue }
+    runs.push(if index == start { "{page}" } else { "{pages[start]}-{page}" })
+    start = index + 1
+  }
+
+  "{if pages.size == 1 { "page" } else { "pages" }} {runs.join(", ")}"
+}
+
+expect describe_pages([3]) == "page 3"
+expect describe_pages([1, 3, 4, 5, 8]) == "pages 1, 3-5, 8"
