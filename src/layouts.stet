@@ -117,7 +117,7 @@ pub fn Layout.skyline(self, page: PageNumber) -> List<Size> {
 }
 
 // What keeps an ad off this page, whatever its column.
-fn Layout.page_obstacle(self, ad: Ad, page: PageNumber) -> Obstacle? {
+pub fn Layout.page_obstacle(self, ad: Ad, page: PageNumber) -> Obstacle? {
   if not ad.promise.includes(page, @plan.page_count) { return :not_promised }
   if ad.size.width > @plan.page.width or ad.size.height > @plan.page.height { return :too_big }
   none

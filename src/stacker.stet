@@ -1,66 +1,102 @@
 // Chooses where ads go. It can only propose: a Layout refuses whatever would break a rule.
 import ./layouts { Layout }
 import ./placements { Ad, Spot }
-import ./plans { Extent, PageNumber, Plan }
+import ./plans { Extent, PageNumber }
 import ./positions { is_left }
 
+const attempts_per_style = 3
+
+// Spreading looks better, and packing fits more in.
+pub type Style = spread | pack
+
 // Stacks every booking afresh.
-pub fn restack(layout: Layout) -> Layout {
-  var fresh = layout.cleared()
-  fill(edit fresh, hardest_first(fresh.plan, fresh.unplaced()))
-  fresh
+pub fn restack(layout: Layout) -> Layout { complete(layout.cleared()) }
+
+// Adds as much as it can to a layout, and moves nothing. Each attempt starts with the ads that the
+// last one left out.
+fn complete(base: Layout) -> Layout {
+  ads = hardest_first(base)
+  var best = copy base
+  for style in Style.all {
+    var order = copy ads
+    for _ in 0..attempts_per_style {
+      var attempt = copy base
+      left_out = fill(edit attempt, order, style)
+      if left_out.is_empty() { return attempt }
+
+      order = left_out + order.filter(ad => attempt.is_placed(ad.name))
+      if worth(attempt) > worth(best) { best = attempt }
+    }
+  }
+
+  best
 }
 
-// Ads with the fewest pages to choose from go first. Then wide ones do, to be a base for the rest.
-fn hardest_first(plan: Plan, ads: [Ad]) -> List<Ad> {
-  ranked = ads.map(ad => ((choice_count(plan, ad), -ad.size.width, -ad.size.height), ad))
-  ranked.sorted_by(((rank, _)) => rank).map(((_, ad)) => ad)
+// Keeping promises matters most, and then the amount of space that's sold.
+fn worth(layout: Layout) -> (Int, Int) {
+  (
+    layout.placed.count(one => one.ad.promise is not :anywhere),
+    layout.placed.sum(one => one.ad.size.area()),
+  )
 }
 
-fn choice_count(plan: Plan, ad: Ad) -> Int {
-  plan.pages().count(page => ad.promise.includes(page, plan.page_count))
+// The unplaced ads that some page might take. Those with the fewest pages to choose from go first,
+// and then the wide ones, to be a base for the rest.
+fn hardest_first(layout: Layout) -> List<Ad> {
+  pages = layout.plan.pages()
+  layout.unplaced()
+    .map(ad => (pages.count(page => layout.page_obstacle(ad, page) is none), ad))
+    .filter(((choices, _)) => choices > 0)
+    .sorted_by(((choices, ad)) => (choices, -ad.size.width, -ad.size.height))
+    .map(((_, ad)) => ad)
 }
 
-// Places these ads in order. Two of them can make a level base for one that was passed over, so it
-// goes round until none fits.
-fn fill(edit layout: Layout, ads: [Ad]) {
+// Places these ads in order, and returns those that don't fit. Two ads can make a level base for
+// one that was passed over, so it goes round until nothing changes.
+fn fill(edit layout: Layout, ads: [Ad], style: Style) -> List<Ad> {
   var waiting = copy ads
   loop {
     var passed_over = List<Ad>()
     for ad in waiting {
-      if not place_somewhere(edit layout, ad) { passed_over.push(ad) }
+      if not place_somewhere(edit layout, ad, style) { passed_over.push(ad) }
     }
 
-    if passed_over.size == waiting.size { return }
+    if passed_over.size == waiting.size { return passed_over }
     waiting = passed_over
   }
 }
 
-fn place_somewhere(edit layout: Layout, ad: Ad) -> Bool {
-  for page in pages_by_preference(layout) {
+fn place_somewhere(edit layout: Layout, ad: Ad, style: Style) -> Bool {
+  for page in pages_by_preference(layout, style) {
     spots = layout.openings(ad, page) catch _ { continue }
-    place_at_best(edit layout, ad, spots)
+    place_at_best(edit layout, ad, spots, style)
     return true
   }
 
   false
 }
 
-// The emptiest page comes first, but the front page is the last resort.
-fn pages_by_preference(layout: Layout) -> List<PageNumber> {
+// In either style, the front page is the last resort.
+fn pages_by_preference(layout: Layout, style: Style) -> List<PageNumber> {
   var areas = List.filled(layout.plan.page_count, 0)
   for one in layout.placed { areas[one.spot.page - 1] += one.ad.size.area() }
 
-  layout.plan.pages().sorted_by(page => (page == 1, areas[page - 1]))
+  layout.plan.pages().sorted_by(page => match style {
+    :spread => (page == 1, areas[page - 1])
+    :pack => (page == 1, -areas[page - 1])
+  })
 }
 
 // `spots` has some of the ad's openings on one page.
-pub fn place_at_best(edit layout: Layout, ad: Ad, spots: [Spot]) {
+pub fn place_at_best(edit layout: Layout, ad: Ad, spots: [Spot], style: Style = :spread) {
   require not spots.is_empty()
 
   skyline = layout.skyline(spots[0].page)
-  best = spots.min_by(spot => awkwardness(layout.plan.page, skyline, ad.size, spot))
-    else panic("there's a spot")
+  best = spots.min_by(spot => {
+    level = if style is :pack { spot.bottom } else { 0 }  // Packing finishes a row before the next.
+    (level, awkwardness(layout.plan.page, skyline, ad.size, spot))
+  }) else panic("there's a spot")
+
   layout.place(ad, best.page, best.column) catch _ { panic("an ad fits its own opening") }
 }
 

@@ -53,3 +53,22 @@ test "an ad that isn't placed is listed with what blocked it" {
     ok 1 of 4 placed
     """
 }
+
+test "an ad that the first attempt left out goes first in the next" {
+  var desk = desk_after([
+    "new friday 2", "book a x 3x100 2", "book plug x 1x10 1", "book banner x 6x50",
+    "book b x 3x100 1-2",
+  ])
+  expect desk.send("stack") == "ok 4 of 4 placed"
+}
+
+test "a promised position wins over a larger ad that could go anywhere" {
+  var desk = desk_after([
+    "new friday 2",
+    "book big1 x 6x300",
+    "book big2 x 6x300",
+    "book promised x 1x300 back",
+  ])
+  expect desk.send("stack").ends_with("ok 2 of 3 placed")
+  expect desk.layout().is_placed("promised")
+}
