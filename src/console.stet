@@ -1,8 +1,10 @@
 // Carries out one designer's requests. Nothing here waits or uses a port.
 import ./editions { Edition }
 import ./layouts { Layout }
+import ./moves
 import ./names { Name }
 import ./protocol { Command, Query, Reply, Revision }
+import ./rearrange
 import ./refusals { Refusal }
 import ./reports
 import ./stacker
@@ -47,11 +49,19 @@ fn revise(edit layout: Layout, revision: Revision) -> Reply {
       layout.book(ad)
       Reply { summary: "booked {reports.describe_ad(ad)}" }
     }
+    :cancel(name) => change_to(edit layout, rearrange.cancel(layout, name), "canceled {name}")
     :stack => {
       layout = stacker.restack(layout)
       reports.unplaced(layout)
     }
   }
+}
+
+// The reply lists each ad that the change has moved.
+fn change_to(edit layout: Layout, take next: Layout, summary: Text) -> Reply {
+  details = moves.between(layout, next).map(move => reports.describe_move(next, move))
+  layout = next
+  Reply { details, summary }
 }
 
 fn Session.edition_name(self) -> Name { @edition else fail Refusal.no_open_edition }

@@ -81,6 +81,18 @@ pub fn Layout.unplaced(self) -> List<Ad> {
 // The same bookings, with none of them placed.
 pub fn Layout.cleared(self) -> Layout { Layout { plan: @plan, bookings: copy @bookings } }
 
+pub fn Layout.cleared_without(self, name: Name) -> Layout {
+  // Canceling one booking loses no other.
+  claim if succeeds {
+    every ad in @bookings { result.bookings.has(ad) == (ad.name != name) }
+  }
+
+  index = @bookings.find_where(ad => ad.name == name) else fail Refusal.no_such_ad(name)
+  var bookings = copy @bookings
+  _ = bookings.remove(index)
+  Layout { plan: @plan, bookings }
+}
+
 // Lowers an ad onto the page with its left edge in this column, until it comes to rest.
 pub fn Layout.place(edit self, ad: Ad, page: PageNumber, column: Columns) fails Obstacle {
   require @bookings.has(ad) and not @is_placed(ad.name)

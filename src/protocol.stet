@@ -15,7 +15,7 @@ pub type Query = help | editions | open(Name) | list
 pub type Command = new(Name, Plan) | delete(Name) | revise(Revision)
 
 // A change to the open edition's layout.
-pub type Revision = book(Ad) | stack
+pub type Revision = book(Ad) | cancel(Name) | stack
 
 table Verb | arguments: Str                          | purpose: Str {
   new      | "EDITION PAGES [SIZE]"                  | "start an edition (pages are 6x520)"
@@ -23,6 +23,7 @@ table Verb | arguments: Str                          | purpose: Str {
   editions | ""                                      | "list the saved editions"
   delete   | "EDITION"                               | "delete an edition for good"
   book     | "AD ADVERTISER SIZE [POSITION] [color]" | "book an ad"
+  cancel   | "AD"                                    | "cancel a booking"
   stack    | ""                                      | "stack the ads afresh"
   list     | ""                                      | "list every booking"
   help     | ""                                      | "show this list"
@@ -54,6 +55,7 @@ pub fn parse(line: [u8]) -> Request {
     (:delete, [name]) => :command(:delete(parse_name(name)))
     (:book, [name, advertiser, size, ..]) =>
       revision(:book(parse_ad(name, advertiser, size, words[4..])))
+    (:cancel, [name]) => revision(:cancel(parse_name(name)))
     (:stack, []) => revision(:stack)
     (:list, []) => :query(:list)
     (:help, []) => :query(:help)

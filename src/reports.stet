@@ -1,5 +1,6 @@
 // Describes a layout in words.
 import ./layouts { Layout }
+import ./moves { Move }
 import ./placements { Ad, Spot }
 import ./plans { PageNumber }
 import ./protocol { Reply }
@@ -20,6 +21,11 @@ fn tally(layout: Layout) -> Text { "{layout.placed.size} of {layout.bookings.siz
 pub fn describe_ad(ad: Ad) -> Text {
   color = if ad.is_color { " color" } else { "" }
   "{ad.name} ({ad.advertiser} {ad.size} {ad.promise.word()}{color})"
+}
+
+pub fn describe_move(after: Layout, move: Move) -> Text {
+  origin: Text = if move.from is some(spot) { describe_spot(spot) } else { "unplaced" }
+  "{move.ad.name}: {origin} -> {whereabouts(after, move.ad)}"
 }
 
 fn whereabouts(layout: Layout, ad: Ad) -> Text {
