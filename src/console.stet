@@ -3,7 +3,8 @@ import ./editions { Edition }
 import ./layouts { Layout }
 import ./moves
 import ./names { Name }
-import ./protocol { Command, Query, Reply, Revision }
+import ./plans { Plan }
+import ./protocol { Command, Query, Reply, Revision, Setting }
 import ./rearrange
 import ./refusals { Refusal }
 import ./reports
@@ -21,6 +22,7 @@ pub fn Session.answer(edit self, state: State, query: Query) -> Reply {
       Reply { details, summary: details.size.with_noun("edition", "editions") }
     }
     :open(name) => @open(state, name)
+    :plan => reports.settings(state.edition(@edition_name()).layout.plan)
     :list => reports.bookings(state.edition(@edition_name()).layout)
   }
 }
@@ -50,11 +52,25 @@ fn revise(edit layout: Layout, revision: Revision) -> Reply {
       Reply { summary: "booked {reports.describe_ad(ad)}" }
     }
     :cancel(name) => change_to(edit layout, rearrange.cancel(layout, name), "canceled {name}")
+    :set(setting) => {
+      next = rearrange.replan(layout, with_setting(layout.plan, setting))
+      change_to(edit layout, next, "noted")
+    }
     :stack => {
       layout = stacker.restack(layout)
       reports.unplaced(layout)
     }
   }
+}
+
+fn with_setting(take plan: Plan, setting: Setting) -> Plan {
+  match setting {
+    :color(positions) => plan.color = positions
+    :rivals(a, b) => plan.declare_rivals(a, b)
+    :truce(a, b) => plan.end_rivalry(a, b)
+  }
+
+  plan
 }
 
 // The reply lists each ad that the change has moved.
@@ -69,5 +85,5 @@ fn Session.edition_name(self) -> Name { @edition else fail Refusal.no_open_editi
 fn Session.open(edit self, state: State, name: Name) -> Reply {
   plan = state.edition(name).layout.plan
   self = Session { edition: name }
-  Reply { summary: "opened {name}: {plan.page_count} pages of {plan.page}" }
+  Reply { summary: "opened {name}: {reports.describe_plan(plan)}" }
 }

@@ -6,6 +6,7 @@ import ./names { Name }
 import ./obstacles { Obstacle }
 import ./placements { Ad, Level, Placement, Spot, stack_height }
 import ./plans { Columns, Extent, PageNumber, Plan }
+import ./positions { are_open_together }
 import ./refusals { Refusal }
 
 pub const max_bookings = 1_000
@@ -42,6 +43,19 @@ pub type Layout {
   claim every one in @placed { one.is_resting(@placed) }
   // Each ad is on a page that exists, and that it was promised.
   claim every one in @placed { one.ad.promise.includes(one.spot.page, @plan.page_count) }
+  // Color ads land only on color pages.
+  claim every one in @placed {
+    if one.ad.is_color { @plan.has_color(one.spot.page) }
+  }
+  // Rivals never face each other, or share a page.
+  // allow(slow-guard): As above.
+  claim every a in @placed {
+    every b in @placed {
+      if are_open_together(a.spot.page, b.spot.page) {
+        not @plan.are_rivals(a.ad.advertiser, b.ad.advertiser)
+      }
+    }
+  }
 
 pub Layout is Json, Bytes
 
@@ -78,8 +92,8 @@ pub fn Layout.unplaced(self) -> List<Ad> {
   @bookings.filter(ad => not @is_placed(ad.name))
 }
 
-// The same bookings, with none of them placed.
-pub fn Layout.cleared(self) -> Layout { Layout { plan: @plan, bookings: copy @bookings } }
+// The same bookings under this plan, with none of them placed.
+pub fn Layout.cleared(self, take plan: Plan) -> Layout { Layout { plan, bookings: copy @bookings } }
 
 pub fn Layout.cleared_without(self, name: Name) -> Layout {
   // Canceling one booking loses no other.
@@ -98,8 +112,18 @@ pub fn Layout.place(edit self, ad: Ad, page: PageNumber, column: Columns) fails 
   require @bookings.has(ad) and not @is_placed(ad.name)
 
   if @page_obstacle(ad, page) is some(obstacle) { fail obstacle }
-  bottom = @landing(@skyline(page), ad.size, column)
-  @placed.push(Placement { ad, spot: Spot { page, column, bottom } })
+  skyline = @skyline(page)
+  bottom = @landing(skyline, ad.size, column)
+  added = Placement { ad, spot: Spot { page, column, bottom } }
+
+  // The new ad clears each other one in the leftmost column that they share.
+  prove every one in @placed {
+    if added.shares_column(one) {
+      one.top() <= skyline[max(column, one.spot.column) - 1] <= bottom
+    }
+  }
+
+  @placed.push(added)
 }
 
 // Every spot on this page where the ad could be placed. If there's none, this fails with the
@@ -125,6 +149,8 @@ pub fn Layout.openings(self, ad: Ad, page: PageNumber) -> List<Spot> fails Obsta
 
 // How high the ads reach in each of a page's columns, from the left.
 pub fn Layout.skyline(self, page: PageNumber) -> List<Size> {
+  claim result.size == @plan.page.width
+
   List.filled_by(@plan.page.width, index => stack_height(@placed, page, index + 1))
 }
 
@@ -132,11 +158,27 @@ pub fn Layout.skyline(self, page: PageNumber) -> List<Size> {
 pub fn Layout.page_obstacle(self, ad: Ad, page: PageNumber) -> Obstacle? {
   if not ad.promise.includes(page, @plan.page_count) { return :not_promised }
   if ad.size.width > @plan.page.width or ad.size.height > @plan.page.height { return :too_big }
+  if ad.is_color and not @plan.has_color(page) { return :no_color }
+  for one in @placed {
+    if are_open_together(page, one.spot.page)
+        and @plan.are_rivals(ad.advertiser, one.ad.advertiser) {
+      return :rival(one.ad.advertiser)
+    }
+  }
+
   none
 }
 
 // The level at which an ad of this size would come to rest.
 fn Layout.landing(self, skyline: [Size], size: Extent, column: Columns) -> Level fails Obstacle {
+  claim if succeeds {
+    column - 1 + size.width <= skyline.size and result + size.height <= @plan.page.height
+  }
+
+  claim if succeeds {
+    every index in column - 1..column - 1 + size.width { skyline[index] == result }
+  }
+
   (start, end) = (column - 1, column - 1 + size.width)
   if end > skyline.size { fail Obstacle.past_edge }
   bottom = skyline[start]

@@ -32,3 +32,10 @@ pub fn Position.word(self) -> Text {
 }
 
 pub fn is_left(page: PageNumber) -> Bool { page % 2 == 0 }
+
+// Whether a reader sees both pages at once, which includes their being the same page.
+pub fn are_open_together(a: PageNumber, b: PageNumber) -> Bool {
+  claim result == (a == b or (is_left(a) and b == a + 1) or (is_left(b) and a == b + 1))
+
+  a / 2 == b / 2
+}

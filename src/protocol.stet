@@ -10,12 +10,14 @@ import ./refusals { Refusal }
 pub type Request = query(Query) | command(Command) | quit
 
 // A query saves nothing.
-pub type Query = help | editions | open(Name) | list
+pub type Query = help | editions | open(Name) | list | plan
 
 pub type Command = new(Name, Plan) | delete(Name) | revise(Revision)
 
 // A change to the open edition's layout.
-pub type Revision = book(Ad) | cancel(Name) | stack
+pub type Revision = book(Ad) | cancel(Name) | stack | set(Setting)
+
+pub type Setting = color(List<Position>) | rivals(Name, Name) | truce(Name, Name)
 
 table Verb | arguments: Str                          | purpose: Str {
   new      | "EDITION PAGES [SIZE]"                  | "start an edition (pages are 6x520)"
@@ -24,6 +26,10 @@ table Verb | arguments: Str                          | purpose: Str {
   delete   | "EDITION"                               | "delete an edition for good"
   book     | "AD ADVERTISER SIZE [POSITION] [color]" | "book an ad"
   cancel   | "AD"                                    | "cancel a booking"
+  color    | "POSITION... | none"                    | "say which pages have color"
+  rivals   | "ADVERTISER ADVERTISER"                 | "keep two advertisers apart"
+  truce    | "ADVERTISER ADVERTISER"                 | "let them meet again"
+  plan     | ""                                      | "show the edition's settings"
   stack    | ""                                      | "stack the ads afresh"
   list     | ""                                      | "list every booking"
   help     | ""                                      | "show this list"
@@ -56,6 +62,11 @@ pub fn parse(line: [u8]) -> Request {
     (:book, [name, advertiser, size, ..]) =>
       revision(:book(parse_ad(name, advertiser, size, words[4..])))
     (:cancel, [name]) => revision(:cancel(parse_name(name)))
+    (:color, ["none"]) => revision(:set(:color([])))
+    (:color, [_, ..]) => revision(:set(:color(Set.of(words[1..].map(parse_position)).keys())))
+    (:rivals, [a, b]) => revision(:set(:rivals(parse_name(a), parse_name(b))))
+    (:truce, [a, b]) => revision(:set(:truce(parse_name(a), parse_name(b))))
+    (:plan, []) => :query(:plan)
     (:stack, []) => revision(:stack)
     (:list, []) => :query(:list)
     (:help, []) => :query(:help)

@@ -3,10 +3,15 @@
 import ./layouts { Layout }
 import ./names { Name }
 import ./placements { Placement }
+import ./plans { Plan }
 import ./stacker
 
 pub fn cancel(layout: Layout, name: Name) -> Layout {
   resettle(layout.cleared_without(name), layout.placed.filter(one => one.ad.name != name))
+}
+
+pub fn replan(layout: Layout, plan: Plan) -> Layout {
+  resettle(layout.cleared(plan), layout.placed)
 }
 
 // Puts each ad back in its own column, or failing that on its own page, or else leaves it out.

@@ -11,6 +11,8 @@ pub type Refusal =
   | edition_exists(Name)
   | no_such_ad(Name)
   | ad_exists(Name)
+  | named_twice(Name)
+  | not_rivals(Name, Name)
 
 pub fn Refusal.message(self) -> Text {
   match self {
@@ -23,5 +25,7 @@ pub fn Refusal.message(self) -> Text {
     :edition_exists(name) => "there's already an edition {name}"
     :no_such_ad(name) => "there's no ad {name}"
     :ad_exists(name) => "there's already an ad {name}"
+    :named_twice(name) => "you named {name} twice"
+    :not_rivals(a, b) => "{a} and {b} aren't rivals"
   }
 }

@@ -2,8 +2,19 @@
 import ./layouts { Layout }
 import ./moves { Move }
 import ./placements { Ad, Spot }
-import ./plans { PageNumber }
+import ./plans { PageNumber, Plan }
 import ./protocol { Reply }
+
+pub fn settings(plan: Plan) -> Reply {
+  var details: List<Text> = [
+    "color: {describe_pages(plan.pages().filter(page => plan.has_color(page)))}",
+  ]
+  for (a, b) in plan.rivals { details.push("rivals: {a} and {b}") }
+
+  Reply { details, summary: describe_plan(plan) }
+}
+
+pub fn describe_plan(plan: Plan) -> Text { "{plan.page_count} pages of {plan.page}" }
 
 pub fn bookings(layout: Layout) -> Reply { listing(layout, layout.bookings) }
 
@@ -57,6 +68,7 @@ fn why_unplaced(layout: Layout, ad: Ad) -> Text {
 
 // The pages have to be in order.
 fn describe_pages(pages: [PageNumber]) -> Text {
+  if pages.is_empty() { return "no pages" }
   var runs = List<Text>(), start = 0
   for index, page in pages {
     if pages.get(index + 1) is some(next) and next == page + 1 { continue }

@@ -10,7 +10,7 @@ const attempts_per_style = 3
 pub type Style = spread | pack
 
 // Stacks every booking afresh.
-pub fn restack(layout: Layout) -> Layout { complete(layout.cleared()) }
+pub fn restack(layout: Layout) -> Layout { complete(layout.cleared(copy layout.plan)) }
 
 // Adds as much as it can to a layout, and moves nothing. Each attempt starts with the ads that the
 // last one left out.
