@@ -66,6 +66,7 @@ fn revise(edit layout: Layout, revision: Revision) -> Reply {
 fn with_setting(take plan: Plan, setting: Setting) -> Plan {
   match setting {
     :color(positions) => plan.color = positions
+    :news(rule) => plan.keep_for_news(rule)
     :rivals(a, b) => plan.declare_rivals(a, b)
     :truce(a, b) => plan.end_rivalry(a, b)
   }

@@ -4,8 +4,8 @@ import bytes { Bytes }
 import json { Json }
 import ./names { Name }
 import ./obstacles { Obstacle }
-import ./placements { Ad, Level, Placement, Spot, stack_height }
-import ./plans { Columns, Extent, PageNumber, Plan }
+import ./placements { Ad, Level, Placement, Spot, ad_area, stack_height }
+import ./plans { Columns, Extent, PageNumber, Plan, min_story_height }
 import ./positions { are_open_together }
 import ./refusals { Refusal }
 
@@ -55,6 +55,14 @@ pub type Layout {
         not @plan.are_rivals(a.ad.advertiser, b.ad.advertiser)
       }
     }
+  }
+  // A page with ads keeps its share for the news.
+  claim every one in @placed {
+    @plan.leaves_news_room(one.spot.page, ad_area(@placed, one.spot.page))
+  }
+  // Any gap above an ad is deep enough for a story.
+  claim every one in @placed {
+    one.top() == @plan.page.height or one.top() + min_story_height <= @plan.page.height
   }
 
 pub Layout is Json, Bytes
@@ -159,6 +167,10 @@ pub fn Layout.page_obstacle(self, ad: Ad, page: PageNumber) -> Obstacle? {
   if not ad.promise.includes(page, @plan.page_count) { return :not_promised }
   if ad.size.width > @plan.page.width or ad.size.height > @plan.page.height { return :too_big }
   if ad.is_color and not @plan.has_color(page) { return :no_color }
+  if not @plan.leaves_news_room(page, ad_area(@placed, page) + ad.size.area()) {
+    return :crowds_news(@plan.news_share(page))
+  }
+
   for one in @placed {
     if are_open_together(page, one.spot.page)
         and @plan.are_rivals(ad.advertiser, one.ad.advertiser) {
@@ -186,5 +198,6 @@ fn Layout.landing(self, skyline: [Size], size: Extent, column: Columns) -> Level
 
   gap = @plan.page.height - bottom - size.height
   if gap < 0 { fail Obstacle.too_high }
+  if 0 < gap < min_story_height { fail Obstacle.sliver }
   bottom
 }

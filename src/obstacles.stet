@@ -1,14 +1,17 @@
 // What can keep an ad out of a place.
 import ./names { Name }
+import ./plans { Percent, min_story_height }
 
 pub type Obstacle =
   | not_promised
   | too_big
   | no_color
   | rival(advertiser: Name)
+  | crowds_news(share: Percent)
   | past_edge
   | uneven
   | too_high
+  | sliver
 
 pub fn Obstacle.message(self) -> Text {
   match self {
@@ -16,8 +19,10 @@ pub fn Obstacle.message(self) -> Text {
     :too_big => "larger than the page"
     :no_color => "no color"
     :rival(advertiser) => "rival {advertiser} is on the spread"
+    :crowds_news(share) => "would leave under {share}% for news"
     :past_edge => "would run off the side"
     :uneven => "nothing level to rest on"
     :too_high => "not enough height left"
+    :sliver => "would leave a strip of news under {min_story_height} mm deep"
   }
 }

@@ -50,3 +50,8 @@ pub fn stack_height(placements: [Placement], page: PageNumber, column: Int) -> S
 
   height
 }
+
+// The area that the ads on a page take up, in column-millimeters.
+pub fn ad_area(placements: [Placement], page: PageNumber) -> Int {
+  placements.sum(one => if one.spot.page == page { one.ad.size.area() } else { 0 })
+}

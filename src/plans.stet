@@ -9,11 +9,17 @@ pub const max_pages = 128
 pub const max_columns = 16
 pub const max_height = 1_000
 const max_rivalries = 5_000
+const max_news_rules = 256
+const default_news_share = 40
+
+// A gap above an ad that's shallower than this can't hold a headline and a few lines.
+pub const min_story_height = 50
 
 pub type PageNumber = Int where 1 <= it <= max_pages
 pub type PageCount = Int where 2 <= it <= max_pages and it % 2 == 0  // A leaf has two sides.
 pub type Columns = Int where 1 <= it <= max_columns
 pub type Height = Int where 1 <= it <= max_height
+pub type Percent = Int where 0 <= it <= 100
 
 // The size of a page or an ad.
 pub data Extent { width: Columns, height: Height }
@@ -28,11 +34,15 @@ pub fn Extent.area(self) -> Int { @width * @height }
 
 pub const broadsheet = Extent { width: 6, height: 520 }
 
+// These pages keep at least this share of their area for the news.
+pub data NewsRule { position: Position, share: Percent }
+
 pub data Plan {
   page_count: PageCount,
   page: Extent = broadsheet,
   color: List<Position> = [],  // These aren't page numbers, so that `back` follows the page count.
   rivals: Set<(Name, Name)> = Set(),
+  news: List<NewsRule> = [],  // The last one that includes a page decides.
 }
 
 pub fn Plan.pages(self) -> List<PageNumber> {
@@ -61,4 +71,22 @@ pub fn Plan.declare_rivals(edit self, a: Name, b: Name) {
 pub fn Plan.end_rivalry(edit self, a: Name, b: Name) {
   if not @are_rivals(a, b) { fail Refusal.not_rivals(a, b) }
   @rivals.retain(pair => pair != (a, b) and pair != (b, a))
+}
+
+// ## News
+
+pub fn Plan.news_share(self, page: PageNumber) -> Percent {
+  @news.last_where(rule => rule.position.includes(page, @page_count))?.share else default_news_share
+}
+
+pub fn Plan.leaves_news_room(self, page: PageNumber, ad_area: Int) -> Bool {
+  claim result == (100 * (@page.area() - ad_area) >= @news_share(page) * @page.area())
+
+  ad_area <= @page.area() * (100 - @news_share(page)) / 100
+}
+
+pub fn Plan.keep_for_news(edit self, rule: NewsRule) {
+  @news.retain(earlier => rule.position is not :anywhere and earlier.position != rule.position)
+  if @news.size >= max_news_rules { fail Refusal.over_quota(max_news_rules, "news settings") }
+  @news.push(rule)
 }

@@ -37,3 +37,32 @@ test "declaring rivals parts two ads that already face each other, until a truce
   expect desk.send("truce zed acme") == "error zed and acme aren't rivals"
   expect desk.send("rivals zed zed") == "error you named zed twice"
 }
+
+test "a page keeps exactly its share for the news" {
+  var desk = desk_after(["new friday 4", "book fits x 6x312 2", "book over x 6x313 3"])
+  expect desk.send("stack") == """
+      over (x 6x313 3): BLOCKED: would leave under 40% for news (page 3)
+    ok 1 of 2 placed
+    """
+}
+
+test "one page can be given over to ads, and another kept clear" {
+  var desk = desk_after(["new friday 4", "news 10 2", "news 50", "news 0 back", "news 100% front"])
+  expect desk.send("plan") == """
+      color: no pages
+      news: at least 100% of page 1
+      news: at least 50% of pages 2-3
+      news: at least 0% of page 4
+    ok 4 pages of 6x520
+    """
+  for line in ["book whole x 6x520", "book ear x 1x1 front", "stack"] { desk.accepts(line) }
+
+  expect desk.layout().placed.map(one => (one.ad.name, one.spot.page)) == [("whole", 4)]
+  expect desk.send("news 101") == "error expected a percentage from 0 to 100"
+}
+
+test "an ad reaches the top of the page, or leaves room for a story" {
+  height = each(470, 471, 519, 520)
+  var desk = desk_after(["new friday 2", "book tower x 1x{height}"])
+  expect desk.send("stack").contains("strip of news under 50 mm") == (height is 471 | 519)
+}

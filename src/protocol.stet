@@ -2,7 +2,8 @@
 import ./names { Name, max_name_size }
 import ./placements { Ad }
 import ./plans {
-  Columns, Extent, Height, PageCount, PageNumber, Plan, max_columns, max_height, max_pages,
+  Columns, Extent, Height, NewsRule, PageCount, PageNumber, Percent, Plan, max_columns, max_height,
+  max_pages,
 }
 import ./positions { Position }
 import ./refusals { Refusal }
@@ -17,7 +18,7 @@ pub type Command = new(Name, Plan) | delete(Name) | revise(Revision)
 // A change to the open edition's layout.
 pub type Revision = book(Ad) | cancel(Name) | stack | set(Setting)
 
-pub type Setting = color(List<Position>) | rivals(Name, Name) | truce(Name, Name)
+pub type Setting = color(List<Position>) | rivals(Name, Name) | truce(Name, Name) | news(NewsRule)
 
 table Verb | arguments: Str                          | purpose: Str {
   new      | "EDITION PAGES [SIZE]"                  | "start an edition (pages are 6x520)"
@@ -27,6 +28,7 @@ table Verb | arguments: Str                          | purpose: Str {
   book     | "AD ADVERTISER SIZE [POSITION] [color]" | "book an ad"
   cancel   | "AD"                                    | "cancel a booking"
   color    | "POSITION... | none"                    | "say which pages have color"
+  news     | "PERCENT [POSITION]"                    | "keep this much of a page for news"
   rivals   | "ADVERTISER ADVERTISER"                 | "keep two advertisers apart"
   truce    | "ADVERTISER ADVERTISER"                 | "let them meet again"
   plan     | ""                                      | "show the edition's settings"
@@ -64,6 +66,8 @@ pub fn parse(line: [u8]) -> Request {
     (:cancel, [name]) => revision(:cancel(parse_name(name)))
     (:color, ["none"]) => revision(:set(:color([])))
     (:color, [_, ..]) => revision(:set(:color(Set.of(words[1..].map(parse_position)).keys())))
+    (:news, [share]) => revision(:set(:news(parse_news_rule(share, "any"))))
+    (:news, [share, position]) => revision(:set(:news(parse_news_rule(share, position))))
     (:rivals, [a, b]) => revision(:set(:rivals(parse_name(a), parse_name(b))))
     (:truce, [a, b]) => revision(:set(:truce(parse_name(a), parse_name(b))))
     (:plan, []) => :query(:plan)
@@ -93,6 +97,15 @@ fn parse_ad(name: Str, advertiser: Str, size: Str, options: [Str]) -> Ad {
     promise,
     is_color,
   }
+}
+
+fn parse_news_rule(percent: Str, position: Str) -> NewsRule {
+  if percent.trim_suffix("%").parse_digits(10) is some(number)
+      and Percent.of(number) is some(share) {
+    return NewsRule { position: parse_position(position), share }
+  }
+
+  fail Refusal.bad_value("a percentage from 0 to 100")
 }
 
 fn parse_position(word: Str) -> Position {

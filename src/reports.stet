@@ -9,6 +9,10 @@ pub fn settings(plan: Plan) -> Reply {
   var details: List<Text> = [
     "color: {describe_pages(plan.pages().filter(page => plan.has_color(page)))}",
   ]
+  for share, pages in plan.pages().group_by(page => plan.news_share(page)) {
+    details.push("news: at least {share}% of {describe_pages(pages)}")
+  }
+
   for (a, b) in plan.rivals { details.push("rivals: {a} and {b}") }
 
   Reply { details, summary: describe_plan(plan) }
