@@ -1,9 +1,10 @@
 // Carries out one designer's requests. Nothing here waits or uses a port.
+import ./drawing
 import ./editions { Edition }
 import ./layouts { Layout }
 import ./moves
 import ./names { Name }
-import ./plans { Plan }
+import ./plans { PageNumber, Plan }
 import ./protocol { Command, Query, Reply, Revision, Setting }
 import ./rearrange
 import ./refusals { Refusal }
@@ -12,7 +13,10 @@ import ./stacker
 import ./state { State }
 
 // What a connection remembers between lines.
-pub data Session { edition: Name? = none }
+pub data Session {
+  edition: Name? = none,
+  page: PageNumber? = none,  // This is set in page mode.
+}
 
 pub fn Session.answer(edit self, state: State, query: Query) -> Reply {
   match query {
@@ -24,6 +28,12 @@ pub fn Session.answer(edit self, state: State, query: Query) -> Reply {
     :open(name) => @open(state, name)
     :plan => reports.settings(state.edition(@edition_name()).layout.plan)
     :list => reports.bookings(state.edition(@edition_name()).layout)
+    :page(number) => @show_page(state, number)
+    :turn(pages) => @show_page(state, @current_page() + pages)
+    :done => {
+      @page = none
+      Reply { summary: "left page mode" }
+    }
   }
 }
 
@@ -40,7 +50,8 @@ pub fn Session.run(edit self, edit state: State, command: Command) -> Reply {
     }
     :revise(revision) => {
       edit edition = state.edition_to_edit(@edition_name())
-      revise(edit edition.layout, revision)
+      reply = revise(edit edition.layout, revision)
+      @with_drawing(edition.layout, reply)
     }
   }
 }
@@ -82,6 +93,21 @@ fn change_to(edit layout: Layout, take next: Layout, summary: Text) -> Reply {
 }
 
 fn Session.edition_name(self) -> Name { @edition else fail Refusal.no_open_edition }
+
+fn Session.current_page(self) -> PageNumber { @page else fail Refusal.not_in_page_mode }
+
+fn Session.show_page(edit self, state: State, number: Int) -> Reply {
+  layout = state.edition(@edition_name()).layout
+  page = layout.plan.find_page(number) else fail Refusal.no_such_page(number)
+  @page = page
+  reports.page_view(layout, page)
+}
+
+// In page mode, the reply to a change begins with the page as it now looks.
+fn Session.with_drawing(self, layout: Layout, reply: Reply) -> Reply {
+  page = layout.plan.find_page(@page else return reply) else return reply
+  Reply { ..reply, details: drawing.draw(layout, page) + reply.details }
+}
 
 fn Session.open(edit self, state: State, name: Name) -> Reply {
   plan = state.edition(name).layout.plan

@@ -89,6 +89,10 @@ pub fn Layout.spot_of(self, name: Name) -> Spot? {
   @placed.first_where(one => one.ad.name == name)?.spot
 }
 
+pub fn Layout.on_page(self, page: PageNumber) -> List<Placement> {
+  @placed.filter(one => one.spot.page == page)
+}
+
 pub fn Layout.is_placed(self, name: Name) -> Bool { @placed.any(one => one.ad.name == name) }
 
 pub fn Layout.unplaced(self) -> List<Ad> {

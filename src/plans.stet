@@ -49,6 +49,10 @@ pub fn Plan.pages(self) -> List<PageNumber> {
   List.filled_by(@page_count, index => PageNumber(index + 1))
 }
 
+pub fn Plan.find_page(self, number: Int) -> PageNumber? {
+  if 1 <= number <= @page_count { PageNumber(number) } else { none }
+}
+
 pub fn Plan.has_color(self, page: PageNumber) -> Bool {
   @color.any(position => position.includes(page, @page_count))
 }

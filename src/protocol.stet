@@ -11,7 +11,7 @@ import ./refusals { Refusal }
 pub type Request = query(Query) | command(Command) | quit
 
 // A query saves nothing.
-pub type Query = help | editions | open(Name) | list | plan
+pub type Query = help | editions | open(Name) | list | plan | page(Int) | turn(pages: Int) | done
 
 pub type Command = new(Name, Plan) | delete(Name) | revise(Revision)
 
@@ -34,6 +34,10 @@ table Verb | arguments: Str                          | purpose: Str {
   plan     | ""                                      | "show the edition's settings"
   stack    | ""                                      | "stack the ads afresh"
   list     | ""                                      | "list every booking"
+  page     | "NUMBER"                                | "enter page mode, and draw that page"
+  next     | ""                                      | "page mode: turn to the next page"
+  prev     | ""                                      | "page mode: turn back a page"
+  done     | ""                                      | "leave page mode"
   help     | ""                                      | "show this list"
   quit     | ""                                      | "hang up"
 }
@@ -73,6 +77,11 @@ pub fn parse(line: [u8]) -> Request {
     (:plan, []) => :query(:plan)
     (:stack, []) => revision(:stack)
     (:list, []) => :query(:list)
+    (:page, [number]) =>
+      :query(:page(number.parse_digits(10) else fail Refusal.bad_value("a page number")))
+    (:next, []) => :query(:turn(1))
+    (:prev, []) => :query(:turn(-1))
+    (:done, []) => :query(:done)
     (:help, []) => :query(:help)
     (:quit, []) => :quit
     else => fail Refusal.usage(verb.form())

@@ -13,6 +13,8 @@ pub type Refusal =
   | ad_exists(Name)
   | named_twice(Name)
   | not_rivals(Name, Name)
+  | no_such_page(Int)
+  | not_in_page_mode
 
 pub fn Refusal.message(self) -> Text {
   match self {
@@ -27,5 +29,7 @@ pub fn Refusal.message(self) -> Text {
     :ad_exists(name) => "there's already an ad {name}"
     :named_twice(name) => "you named {name} twice"
     :not_rivals(a, b) => "{a} and {b} aren't rivals"
+    :no_such_page(number) => "there's no page {number}"
+    :not_in_page_mode => "that needs page mode; try page 1"
   }
 }

@@ -1,8 +1,10 @@
 // Describes a layout in words.
+import ./drawing
 import ./layouts { Layout }
 import ./moves { Move }
-import ./placements { Ad, Spot }
+import ./placements { Ad, Spot, ad_area }
 import ./plans { PageNumber, Plan }
+import ./positions { is_left }
 import ./protocol { Reply }
 
 pub fn settings(plan: Plan) -> Reply {
@@ -23,6 +25,18 @@ pub fn describe_plan(plan: Plan) -> Text { "{plan.page_count} pages of {plan.pag
 pub fn bookings(layout: Layout) -> Reply { listing(layout, layout.bookings) }
 
 pub fn unplaced(layout: Layout) -> Reply { listing(layout, layout.unplaced()) }
+
+pub fn page_view(layout: Layout, page: PageNumber) -> Reply {
+  plan = layout.plan
+  key = listing(layout, layout.on_page(page).map(one => one.ad)).details
+  side = if is_left(page) { "left" } else { "right" }
+  ink = if plan.has_color(page) { "color" } else { "no color" }
+  news = 100 * (plan.page.area() - ad_area(layout.placed, page)) / plan.page.area()
+  Reply {
+    details: drawing.draw(layout, page) + key,
+    summary: "page {page} of {plan.page_count}: {side}, {ink}, {news}% news",
+  }
+}
 
 fn listing(layout: Layout, ads: [Ad]) -> Reply {
   Reply {

@@ -1,0 +1,57 @@
+import ./desk as desks { desk_after }
+
+test "a page is drawn to scale, with color ads hatched" {
+  var desk = desk_after([
+    "new friday 4 3x200",
+    "color 3",
+    "book sofas acme 2x80 3",
+    "book roses flo 1x60 3 color",
+    "stack",
+  ])
+  expect desk.send("page 3") == """
+       200 +--------------------------------+
+           |. . . . . . . . . . . . . . . . |
+           |. . . . . . . . . . . . . . . . |
+       140 |. . . . . . . . . . .+----------+
+           |. . . . . . . . . . .|/ roses //|
+           |. . . . . . . . . . .|// flo ///|
+        80 |. . . . . +----------+----------+
+           |. . . . . |        sofas        |
+           |. . . . . |        acme         |
+           |. . . . . |        2x80         |
+         0 +----------+---------------------+
+                1          2          3
+      sofas (acme 2x80 3): page 3, column 2, at the bottom
+      roses (flo 1x60 3 color): page 3, column 3, 80 mm up
+    ok page 3 of 4: right, color, 63% news
+    """
+}
+
+test "even the thinnest ads show their names" {
+  var desk =
+    desk_after(["new friday 2 1x60", "book a x 1x1 2", "book a-very-long-name x 1x1 2", "stack"])
+  expect desk.send("page 2").starts_with("""
+        60 +----------+
+         2 +----------+
+           |a-very-lo~|
+         1 +----------+
+           |    a     |
+         0 +----------+
+    """)
+}
+
+test "page mode turns pages until it's left" {
+  var desk = desk_after(["new friday 2"])
+  expect desk.send("page 3") == "error there's no page 3"
+  expect desk.send("page 1").ends_with("ok page 1 of 2: right, no color, 100% news")
+  expect desk.send("prev") == "error there's no page 0"
+  expect desk.send("next").ends_with("ok page 2 of 2: left, no color, 100% news")
+  expect desk.send("next") == "error there's no page 3"
+  expect desk.send("done") == "ok left page mode"
+  expect desk.send("prev") == "error that needs page mode; try page 1"
+}
+
+test "in page mode, a change draws the page again" {
+  var desk = desk_after(["new friday 2", "book sofas acme 1x100", "page 2"])
+  expect desk.send("stack").contains("|  sofas   |")
+}
