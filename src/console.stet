@@ -9,7 +9,6 @@ import ./protocol { Command, Query, Reply, Revision, Setting }
 import ./rearrange
 import ./refusals { Refusal }
 import ./reports
-import ./stacker
 import ./state { State }
 
 // What a connection remembers between lines.
@@ -27,7 +26,7 @@ pub fn Session.answer(edit self, state: State, query: Query) -> Reply {
     }
     :open(name) => @open(state, name)
     :plan => reports.settings(state.edition(@edition_name()).layout.plan)
-    :list => reports.bookings(state.edition(@edition_name()).layout)
+    :list => reports.bookings(state.edition(@edition_name()))
     :page(number) => @show_page(state, number)
     :turn(pages) => @show_page(state, @current_page() + pages)
     :done => {
@@ -41,7 +40,7 @@ pub fn Session.answer(edit self, state: State, query: Query) -> Reply {
 pub fn Session.run(edit self, edit state: State, command: Command) -> Reply {
   match command {
     :new(name, plan) => {
-      state.add(name, Edition { layout: Layout(plan) })
+      state.add(name, Edition(plan))
       @open(state, name)
     }
     :delete(name) => {
@@ -50,26 +49,39 @@ pub fn Session.run(edit self, edit state: State, command: Command) -> Reply {
     }
     :revise(revision) => {
       edit edition = state.edition_to_edit(@edition_name())
-      reply = revise(edit edition.layout, revision)
-      @with_drawing(edition.layout, reply)
+      reply = @revise(edit edition, revision)
+      @with_drawing(edition, reply)
     }
   }
 }
 
-fn revise(edit layout: Layout, revision: Revision) -> Reply {
+fn Session.revise(self, edit edition: Edition, revision: Revision) -> Reply {
   match revision {
     :book(ad) => {
-      layout.book(ad)
+      var next = copy edition.layout
+      next.book(ad)
+      edition.revise(next)
       Reply { summary: "booked {reports.describe_ad(ad)}" }
     }
-    :cancel(name) => change_to(edit layout, rearrange.cancel(layout, name), "canceled {name}")
+    :cancel(name) =>
+      change_to(edit edition, rearrange.cancel(edition.layout, name), "canceled {name}")
     :set(setting) => {
-      next = rearrange.replan(layout, with_setting(layout.plan, setting))
-      change_to(edit layout, next, "noted")
+      next = rearrange.replan(edition, with_setting(edition.layout.plan, setting))
+      change_to(edit edition, next, "noted")
     }
     :stack => {
-      layout = stacker.restack(layout)
-      reports.unplaced(layout)
+      edition.revise(rearrange.restack(edition))
+      reports.unplaced(edition)
+    }
+    :pin(name, column) => {
+      next = rearrange.bring_to_page(edition.layout, name, @current_page(), column)
+      reply = change_to(edit edition, next, "pinned {name}")
+      edition.pin(name)
+      reply
+    }
+    :unpin(name) => {
+      edition.unpin(name)
+      Reply { summary: "unpinned {name}" }
     }
   }
 }
@@ -86,10 +98,10 @@ fn with_setting(take plan: Plan, setting: Setting) -> Plan {
 }
 
 // The reply lists each ad that the change has moved.
-fn change_to(edit layout: Layout, take next: Layout, summary: Text) -> Reply {
-  details = moves.between(layout, next).map(move => reports.describe_move(next, move))
-  layout = next
-  Reply { details, summary }
+fn change_to(edit edition: Edition, take next: Layout, summary: Text) -> Reply {
+  moved = moves.between(edition.layout, next)
+  edition.revise(next)
+  Reply { details: moved.map(move => reports.describe_move(edition.layout, move)), summary }
 }
 
 fn Session.edition_name(self) -> Name { @edition else fail Refusal.no_open_edition }
@@ -97,16 +109,16 @@ fn Session.edition_name(self) -> Name { @edition else fail Refusal.no_open_editi
 fn Session.current_page(self) -> PageNumber { @page else fail Refusal.not_in_page_mode }
 
 fn Session.show_page(edit self, state: State, number: Int) -> Reply {
-  layout = state.edition(@edition_name()).layout
-  page = layout.plan.find_page(number) else fail Refusal.no_such_page(number)
+  edition = state.edition(@edition_name())
+  page = edition.layout.plan.find_page(number) else fail Refusal.no_such_page(number)
   @page = page
-  reports.page_view(layout, page)
+  reports.page_view(edition, page)
 }
 
 // In page mode, the reply to a change begins with the page as it now looks.
-fn Session.with_drawing(self, layout: Layout, reply: Reply) -> Reply {
-  page = layout.plan.find_page(@page else return reply) else return reply
-  Reply { ..reply, details: drawing.draw(layout, page) + reply.details }
+fn Session.with_drawing(self, edition: Edition, reply: Reply) -> Reply {
+  page = edition.layout.plan.find_page(@page else return reply) else return reply
+  Reply { ..reply, details: drawing.draw(edition, page) + reply.details }
 }
 
 fn Session.open(edit self, state: State, name: Name) -> Reply {

@@ -1,15 +1,15 @@
 // Draws a page in characters, with a ruler in millimeters. Dots are the room that's left for news.
-import ./layouts { Layout }
-import ./placements { Placement }
+import ./editions { Edition }
+import ./placements { Ad, Placement }
 import ./plans { PageNumber }
 
 const characters_per_column = 11
 const millimeters_per_row = 20
 const ruler_width = 4
 
-pub fn draw(layout: Layout, page: PageNumber) -> List<Text> {
-  size = layout.plan.page
-  ads = layout.on_page(page)
+pub fn draw(edition: Edition, page: PageNumber) -> List<Text> {
+  size = edition.layout.plan.page
+  ads = edition.layout.on_page(page)
   rows = rows_by_level(size.height, ads)
   sheet = Frame {
     left: 0,
@@ -31,7 +31,7 @@ pub fn draw(layout: Layout, page: PageNumber) -> List<Text> {
 
     canvas.fill(frame, if one.ad.is_color { "/" } else { " " })
     canvas.outline(frame)
-    canvas.center(frame, caption(one))
+    canvas.center(frame, caption(one.ad, edition.is_pinned(one.ad.name)))
   }
 
   canvas.lines_with_ruler(rows) + [column_numbers(size.width)]
@@ -56,7 +56,10 @@ fn rows_by_level(page_height: Int, ads: [Placement]) -> Map<Int, Int> {
   rows
 }
 
-fn caption(one: Placement) -> List<Text> { [one.ad.name, one.ad.advertiser, "{one.ad.size}"] }
+fn caption(ad: Ad, is_pinned: Bool) -> List<Text> {
+  mark = if is_pinned { "*" } else { "" }
+  ["{mark}{ad.name}", ad.advertiser, "{ad.size}"]
+}
 
 fn column_numbers(columns: Int) -> Text {
   var line = " ".repeat(ruler_width + 1 + characters_per_column / 2)

@@ -85,9 +85,11 @@ pub fn Layout.book(edit self, ad: Ad) {
 
 // ## Placing
 
-pub fn Layout.spot_of(self, name: Name) -> Spot? {
-  @placed.first_where(one => one.ad.name == name)?.spot
+pub fn Layout.placement_of(self, name: Name) -> read Placement? {
+  @placed.first_where(one => one.ad.name == name)
 }
+
+pub fn Layout.spot_of(self, name: Name) -> Spot? { @placement_of(name)?.spot }
 
 pub fn Layout.on_page(self, page: PageNumber) -> List<Placement> {
   @placed.filter(one => one.spot.page == page)

@@ -16,7 +16,13 @@ pub type Query = help | editions | open(Name) | list | plan | page(Int) | turn(p
 pub type Command = new(Name, Plan) | delete(Name) | revise(Revision)
 
 // A change to the open edition's layout.
-pub type Revision = book(Ad) | cancel(Name) | stack | set(Setting)
+pub type Revision =
+  | book(Ad)
+  | cancel(Name)
+  | stack
+  | set(Setting)
+  | pin(name: Name, column: Columns?)
+  | unpin(Name)
 
 pub type Setting = color(List<Position>) | rivals(Name, Name) | truce(Name, Name) | news(NewsRule)
 
@@ -37,6 +43,8 @@ table Verb | arguments: Str                          | purpose: Str {
   page     | "NUMBER"                                | "enter page mode, and draw that page"
   next     | ""                                      | "page mode: turn to the next page"
   prev     | ""                                      | "page mode: turn back a page"
+  pin      | "AD [COLUMN]"                           | "page mode: hold an ad on this page"
+  unpin    | "AD"                                    | "let an ad move again"
   done     | ""                                      | "leave page mode"
   help     | ""                                      | "show this list"
   quit     | ""                                      | "hang up"
@@ -81,6 +89,9 @@ pub fn parse(line: [u8]) -> Request {
       :query(:page(number.parse_digits(10) else fail Refusal.bad_value("a page number")))
     (:next, []) => :query(:turn(1))
     (:prev, []) => :query(:turn(-1))
+    (:pin, [name]) => revision(:pin(parse_name(name), none))
+    (:pin, [name, column]) => revision(:pin(parse_name(name), parse_column(column)))
+    (:unpin, [name]) => revision(:unpin(parse_name(name)))
     (:done, []) => :query(:done)
     (:help, []) => :query(:help)
     (:quit, []) => :quit
@@ -149,6 +160,12 @@ fn parse_page_count(word: Str) -> PageCount {
   fail Refusal.bad_value("an even number of pages from 2 to {max_pages}")
 }
 
+fn parse_column(word: Str) -> Columns {
+  read_columns(word) else fail Refusal.bad_value("a column from 1 to {max_columns}")
+}
+
+fn read_columns(word: Str) -> Columns? { Columns.of(try word.parse_digits(10)) }
+
 fn parse_extent(word: Str) -> Extent {
   read_extent(word) else fail Refusal.bad_value(
     "a size in columns by millimeters, from 1x1 to {max_columns}x{max_height}"
@@ -158,7 +175,7 @@ fn parse_extent(word: Str) -> Extent {
 fn read_extent(word: Str) -> Extent? {
   (width, height) = word.cut('x')
   Extent {
-    width: try Columns.of(try width.parse_digits(10)),
+    width: try read_columns(width),
     height: try Height.of(try (try height).parse_digits(10)),
   }
 }

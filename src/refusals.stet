@@ -1,5 +1,6 @@
 // Why a command was refused. A refused command changes nothing.
 import ./names { Name }
+import ./obstacles { Obstacle }
 
 pub type Refusal =
   | unknown_command
@@ -15,6 +16,10 @@ pub type Refusal =
   | not_rivals(Name, Name)
   | no_such_page(Int)
   | not_in_page_mode
+  | blocked(Name, Obstacle)
+  | would_drop(Name)
+  | would_move_pin(Name)
+  | not_pinned(Name)
 
 pub fn Refusal.message(self) -> Text {
   match self {
@@ -31,5 +36,9 @@ pub fn Refusal.message(self) -> Text {
     :not_rivals(a, b) => "{a} and {b} aren't rivals"
     :no_such_page(number) => "there's no page {number}"
     :not_in_page_mode => "that needs page mode; try page 1"
+    :blocked(name, obstacle) => "{name} can't go there: {obstacle.message()}"
+    :would_drop(name) => "that would leave {name} with no place on its page"
+    :would_move_pin(name) => "that would move {name}, which is pinned"
+    :not_pinned(name) => "{name} isn't pinned"
   }
 }

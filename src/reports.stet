@@ -1,5 +1,6 @@
 // Describes a layout in words.
 import ./drawing
+import ./editions { Edition }
 import ./layouts { Layout }
 import ./moves { Move }
 import ./placements { Ad, Spot, ad_area }
@@ -22,27 +23,30 @@ pub fn settings(plan: Plan) -> Reply {
 
 pub fn describe_plan(plan: Plan) -> Text { "{plan.page_count} pages of {plan.page}" }
 
-pub fn bookings(layout: Layout) -> Reply { listing(layout, layout.bookings) }
+pub fn bookings(edition: Edition) -> Reply { listing(edition, edition.layout.bookings) }
 
-pub fn unplaced(layout: Layout) -> Reply { listing(layout, layout.unplaced()) }
+pub fn unplaced(edition: Edition) -> Reply { listing(edition, edition.layout.unplaced()) }
 
-pub fn page_view(layout: Layout, page: PageNumber) -> Reply {
+pub fn page_view(edition: Edition, page: PageNumber) -> Reply {
+  layout = edition.layout
   plan = layout.plan
-  key = listing(layout, layout.on_page(page).map(one => one.ad)).details
+  key = listing(edition, layout.on_page(page).map(one => one.ad)).details
   side = if is_left(page) { "left" } else { "right" }
   ink = if plan.has_color(page) { "color" } else { "no color" }
   news = 100 * (plan.page.area() - ad_area(layout.placed, page)) / plan.page.area()
   Reply {
-    details: drawing.draw(layout, page) + key,
+    details: drawing.draw(edition, page) + key,
     summary: "page {page} of {plan.page_count}: {side}, {ink}, {news}% news",
   }
 }
 
-fn listing(layout: Layout, ads: [Ad]) -> Reply {
-  Reply {
-    details: ads.map(ad => "{describe_ad(ad)}: {whereabouts(layout, ad)}"),
-    summary: tally(layout),
-  }
+fn listing(edition: Edition, ads: [Ad]) -> Reply {
+  details = ads.map(ad => {
+    pin = if edition.is_pinned(ad.name) { ", pinned" } else { "" }
+    "{describe_ad(ad)}: {whereabouts(edition.layout, ad)}{pin}"
+  })
+
+  Reply { details, summary: tally(edition.layout) }
 }
 
 fn tally(layout: Layout) -> Text { "{layout.placed.size} of {layout.bookings.size} placed" }

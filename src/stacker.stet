@@ -9,12 +9,9 @@ const attempts_per_style = 3
 // Spreading looks better, and packing fits more in.
 pub type Style = spread | pack
 
-// Stacks every booking afresh.
-pub fn restack(layout: Layout) -> Layout { complete(layout.cleared(copy layout.plan)) }
-
 // Adds as much as it can to a layout, and moves nothing. Each attempt starts with the ads that the
 // last one left out.
-fn complete(base: Layout) -> Layout {
+pub fn complete(base: Layout) -> Layout {
   ads = hardest_first(base)
   var best = copy base
   for style in Style.all {

@@ -1,0 +1,69 @@
+import ./desk as desks { desk_after }
+
+test "pinning brings an ad to the page that's open, and it stays there until it's unpinned" {
+  var desk = desk_after(["new friday 4", "book sofas acme 2x100", "stack"])
+  expect desk.send("pin sofas") == "error that needs page mode; try page 1"
+  desk.accepts("page 3")
+  expect desk.send("pin sofas 2").contains(" *sofas ")
+  desk.accepts("stack")
+  expect desk.send("list").contains("page 3, column 2, at the bottom, pinned")
+  expect desk.send("pin sofas 4") == "error that would move sofas, which is pinned"
+
+  desk.accepts("unpin sofas")
+  desk.accepts("stack")
+  expect desk.send("list").contains("page 2, column 1, at the bottom\n")
+  expect desk.send("unpin sofas") == "error sofas isn't pinned"
+}
+
+test "a pin also holds the ads that are under it" {
+  var desk = desk_after([
+    "new friday 4", "book base x 3x100", "book top x 2x50", "page 3", "pin base 2", "pin top 3",
+    "unpin base",
+  ])
+  before = desk.send("list")
+  desk.accepts("stack")
+  expect desk.send("cancel base") == "error that would move top, which is pinned"
+  expect desk.send("list") == before
+}
+
+test "pinning an ad where it stands moves nothing" {
+  var desk =
+    desk_after(["new friday 4", "book base x 4x150 2", "book top x 2x100 2", "stack", "page 2"])
+  before = desk.layout().placed
+  desk.accepts(each("pin base", "pin base 1"))
+  expect desk.layout().placed == before
+}
+
+test "a pin can't break a rule" {
+  var desk = desk_after([
+    "new friday 4",
+    "book red x 2x50 color",
+    "book recto x 2x50 right",
+    "book wide x 4x50",
+    "page 2",
+  ])
+  expect desk.send("pin red") == "error red can't go there: no color"
+  expect desk.send("pin recto") == "error recto can't go there: not its promised position"
+  expect desk.send("pin wide 4") == "error wide can't go there: would run off the side"
+  expect desk.send("pin ghost") == "error there's no ad ghost"
+}
+
+test "a pin can't knock another ad out of the paper" {
+  var desk =
+    desk_after(["new friday 4", "book a x 3x50", "book b x 3x50", "book banner x 6x50", "page 2"])
+  for line in ["pin a 1", "pin b 4", "pin banner", "unpin a", "unpin banner", "next"] {
+    desk.accepts(line)
+  }
+
+  expect desk.send("pin a") == "error that would leave banner with no place on its page"
+}
+
+test "of two new rivals the unpinned one gives way, and two pinned ones can't become rivals" {
+  var desk = desk_after(["new friday 4", "book a acme 2x50 2", "book z zed 1x50 3", "stack"])
+  for line in ["page 2", "pin a", "next", "pin z"] { desk.accepts(line) }
+
+  expect desk.send("rivals acme zed") == "error that would move z, which is pinned"
+  desk.accepts("unpin a")
+  desk.accepts("rivals acme zed")
+  expect desk.layout().unplaced().map(ad => ad.name) == ["a"]
+}
