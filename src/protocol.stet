@@ -23,6 +23,7 @@ pub type Revision =
   | set(Setting)
   | pin(name: Name, column: Columns?)
   | unpin(Name)
+  | swap(Name, Name)
 
 pub type Setting = color(List<Position>) | rivals(Name, Name) | truce(Name, Name) | news(NewsRule)
 
@@ -45,6 +46,7 @@ table Verb | arguments: Str                          | purpose: Str {
   prev     | ""                                      | "page mode: turn back a page"
   pin      | "AD [COLUMN]"                           | "page mode: hold an ad on this page"
   unpin    | "AD"                                    | "let an ad move again"
+  swap     | "AD AD"                                 | "exchange two ads' places"
   done     | ""                                      | "leave page mode"
   help     | ""                                      | "show this list"
   quit     | ""                                      | "hang up"
@@ -92,6 +94,7 @@ pub fn parse(line: [u8]) -> Request {
     (:pin, [name]) => revision(:pin(parse_name(name), none))
     (:pin, [name, column]) => revision(:pin(parse_name(name), parse_column(column)))
     (:unpin, [name]) => revision(:unpin(parse_name(name)))
+    (:swap, [a, b]) => revision(:swap(parse_name(a), parse_name(b)))
     (:done, []) => :query(:done)
     (:help, []) => :query(:help)
     (:quit, []) => :quit

@@ -3,7 +3,7 @@
 import ./editions { Edition }
 import ./layouts { Layout }
 import ./names { Name }
-import ./placements { Placement }
+import ./placements { Ad, Placement }
 import ./plans { Columns, PageNumber, Plan }
 import ./refusals { Refusal }
 import ./stacker
@@ -50,6 +50,47 @@ pub fn bring_to_page(layout: Layout, name: Name, page: PageNumber, column: Colum
   next
 }
 
+// If one of the two isn't placed, the other ends up unplaced instead.
+pub fn swap_ads(layout: Layout, first: Name, second: Name) -> Layout {
+  if first == second { fail Refusal.named_twice(first) }
+  (a, b) = (layout.booking(first), layout.booking(second))
+  if not layout.is_placed(first) and not layout.is_placed(second) { fail Refusal.neither_placed }
+
+  var next = layout.cleared(layout.plan), loose = List<Placement>()
+  for one in layout.placed {
+    if one.ad == a or one.ad == b {
+      incoming = if one.ad == a { b } else { a }
+      is_new_to_page = layout.spot_of(incoming.name)?.page != one.spot.page
+      take_place_of(edit next, incoming, one, is_new_to_page) catch obstacle {
+        fail Refusal.blocked(incoming.name, obstacle)
+      }
+    } else {
+      next.place(one.ad, one.spot.page, one.spot.column) catch _ { loose.push(one) }
+    }
+  }
+
+  place_on_own_pages(edit next, loose)
+  check_none_dropped(next, loose)
+  next
+}
+
+// Lines an ad up with the one that has left, so that the narrower is within the wider's columns. If
+// that fails, an ad that's new to the page may go elsewhere on it.
+fn take_place_of(edit layout: Layout, ad: Ad, vacated: Placement, is_new_to_page: Bool) {
+  spots = layout.openings(ad, vacated.spot.page)
+  (flush_left, flush_right) = (vacated.spot.column, vacated.last_column() - ad.size.width + 1)
+  lined_up = spots.filter(
+    spot => min(flush_left, flush_right) <= spot.column <= max(flush_left, flush_right)
+  )
+  if not lined_up.is_empty() {
+    stacker.place_at_best(edit layout, ad, lined_up)
+  } else if is_new_to_page {
+    stacker.place_at_best(edit layout, ad, spots)
+  } else {
+    layout.place(ad, vacated.spot.page, flush_left)  // This fails with what's in the way there.
+  }
+}
+
 fn check_none_dropped(layout: Layout, wanted: [Placement]) {
   for one in wanted {
     if not layout.is_placed(one.ad.name) { fail Refusal.would_drop(one.ad.name) }
@@ -73,10 +114,13 @@ fn resettle(take layout: Layout, placements: [Placement]) -> Layout {
     layout.place(one.ad, one.spot.page, one.spot.column) catch _ { loose.push(one) }
   }
 
+  place_on_own_pages(edit layout, loose)
+  layout
+}
+
+fn place_on_own_pages(edit layout: Layout, loose: [Placement]) {
   for one in loose {
     spots = layout.openings(one.ad, one.spot.page) catch _ { continue }
     stacker.place_at_best(edit layout, one.ad, spots)
   }
-
-  layout
 }

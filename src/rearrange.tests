@@ -19,3 +19,64 @@ test "an ad that loses half of its support is taken off, and reported" {
     ok canceled a
     """
 }
+
+test "neighbors of different widths swap without leaving a gap" {
+  var desk = desk_after(["new friday 4", "book a x 3x300 2", "book b x 2x250 2", "stack"])
+  expect desk.send("swap a b") == """
+      a: page 2, column 1, at the bottom -> page 2, column 3, at the bottom
+      b: page 2, column 4, at the bottom -> page 2, column 1, at the bottom
+    ok swapped a and b
+    """
+}
+
+test "ads swap between pages, and those above them settle" {
+  var desk = desk_after([
+    "new friday 4",
+    "book a x 4x100 2-3",
+    "book b x 3x200 2-3",
+    "book top x 1x50 2-3",
+    "stack",
+  ])
+  expect desk.send("swap a b") == """
+      a: page 2, column 1, at the bottom -> page 3, column 3, at the bottom
+      b: page 3, column 4, at the bottom -> page 2, column 1, at the bottom
+      top: page 2, column 1, 100 mm up -> page 2, column 1, 200 mm up
+    ok swapped a and b
+    """
+}
+
+test "a blocked ad can be swapped in" {
+  var desk = desk_after(["new friday 4", "book a x 6x300 2", "book b x 6x200 2"])
+  expect desk.send("swap a b") == "error neither ad is placed"
+  desk.accepts("stack")
+  expect desk.send("swap a b") == """
+      a: page 2, column 1, at the bottom -> BLOCKED: would leave under 40% for news (page 2)
+      b: unplaced -> page 2, column 1, at the bottom
+    ok swapped a and b
+    """
+}
+
+test "a swap can't break a rule, move a pin or knock a third ad out" {
+  var desk = desk_after([
+    "new friday 4",
+    "color 4",
+    "rivals acme zed",
+    "book base x 4x100",
+    "book top acme 2x100",
+    "book z zed 4x100",
+    "book red x 2x100 color",
+  ])
+  for line in ["page 2", "pin base", "pin top", "page 4", "pin z", "pin red", "done"] {
+    desk.accepts(line)
+  }
+
+  for name in ["base", "top", "z", "red"] { desk.accepts("unpin {name}") }
+
+  expect desk.send("swap base red") == "error red can't go there: no color"
+  expect desk.send("swap base z") == "error that would leave top with no place on its page"
+  expect desk.send("swap base top") == "error base can't go there: nothing level to rest on"
+  expect desk.send("swap base base") == "error you named base twice"
+  for line in ["book twin x 2x100", "page 2", "pin top"] { desk.accepts(line) }
+
+  expect desk.send("swap top twin") == "error that would move top, which is pinned"
+}

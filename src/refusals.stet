@@ -20,6 +20,7 @@ pub type Refusal =
   | would_drop(Name)
   | would_move_pin(Name)
   | not_pinned(Name)
+  | neither_placed
 
 pub fn Refusal.message(self) -> Text {
   match self {
@@ -40,5 +41,6 @@ pub fn Refusal.message(self) -> Text {
     :would_drop(name) => "that would leave {name} with no place on its page"
     :would_move_pin(name) => "that would move {name}, which is pinned"
     :not_pinned(name) => "{name} isn't pinned"
+    :neither_placed => "neither ad is placed"
   }
 }
