@@ -1,6 +1,6 @@
 // Carries out one designer's requests. Nothing here waits or uses a port.
 import ./drawing
-import ./editions { Edition }
+import ./editions { Edition, TrialListing }
 import ./layouts { Layout }
 import ./moves
 import ./names { Name }
@@ -15,6 +15,7 @@ import ./state { State }
 pub data Session {
   edition: Name? = none,
   page: PageNumber? = none,  // This is set in page mode.
+  shown_trial: TrialListing? = none,
 }
 
 pub fn Session.answer(edit self, state: State, query: Query) -> Reply {
@@ -29,6 +30,7 @@ pub fn Session.answer(edit self, state: State, query: Query) -> Reply {
     :list => reports.bookings(state.edition(@edition_name()))
     :page(number) => @show_page(state, number)
     :turn(pages) => @show_page(state, @current_page() + pages)
+    :trial => @show_trial(state.edition(@edition_name()))
     :done => {
       @page = none
       Reply { summary: "left page mode" }
@@ -49,8 +51,24 @@ pub fn Session.run(edit self, edit state: State, command: Command) -> Reply {
     }
     :revise(revision) => {
       edit edition = state.edition_to_edit(@edition_name())
+      edition.check_no_trial()  // The edition would refuse too, but only after the work was done.
       reply = @revise(edit edition, revision)
       @with_drawing(edition, reply)
+    }
+    :pages(count) => {
+      edit edition = state.edition_to_edit(@edition_name())
+      edition.start_trial(rearrange.with_page_count(edition, count))
+      @show_trial(edition)
+    }
+    :accept => {
+      edit edition = state.edition_to_edit(@edition_name())
+      edition.accept_trial(@shown_trial.take())
+      @with_drawing(edition, reports.unplaced(edition))
+    }
+    :discard => {
+      edit edition = state.edition_to_edit(@edition_name())
+      edition.discard_trial()
+      @with_drawing(edition, Reply { summary: "discarded the trial" })
     }
   }
 }
@@ -70,7 +88,7 @@ fn Session.revise(self, edit edition: Edition, revision: Revision) -> Reply {
       change_to(edit edition, next, "noted")
     }
     :stack => {
-      edition.revise(rearrange.restack(edition))
+      edition.revise(rearrange.restack(edition, edition.layout.plan))
       reports.unplaced(edition)
     }
     :pin(name, column) => {
@@ -110,11 +128,21 @@ fn Session.edition_name(self) -> Name { @edition else fail Refusal.no_open_editi
 
 fn Session.current_page(self) -> PageNumber { @page else fail Refusal.not_in_page_mode }
 
+// During a trial, it's the trial's pages that are shown.
 fn Session.show_page(edit self, state: State, number: Int) -> Reply {
   edition = state.edition(@edition_name())
-  page = edition.layout.plan.find_page(number) else fail Refusal.no_such_page(number)
+  preview = edition.preview()
+  page = preview.layout.plan.find_page(number) else fail Refusal.no_such_page(number)
   @page = page
-  reports.page_view(edition, page)
+  var reply = reports.page_view(preview, page)
+  if edition.trial is not none { reply.summary.add(" (trial)") }
+  reply
+}
+
+fn Session.show_trial(edit self, edition: Edition) -> Reply {
+  listing = edition.trial_listing()
+  @shown_trial = listing
+  reports.trial(edition, listing)
 }
 
 // In page mode, the reply to a change begins with the page as it now looks.
@@ -124,7 +152,8 @@ fn Session.with_drawing(self, edition: Edition, reply: Reply) -> Reply {
 }
 
 fn Session.open(edit self, state: State, name: Name) -> Reply {
-  plan = state.edition(name).layout.plan
+  edition = state.edition(name)
+  trial = if edition.trial is none { "" } else { ", with a trial waiting" }
   self = Session { edition: name }
-  Reply { summary: "opened {name}: {reports.describe_plan(plan)}" }
+  Reply { summary: "opened {name}: {reports.describe_plan(edition.layout.plan)}{trial}" }
 }

@@ -1,13 +1,21 @@
-// One day's paper: its layout, and the designer's pins. Every new layout comes in through here.
+// One day's paper: its layout, the designer's pins, and any trial of another page count. Every new
+// layout comes in through here.
 import bytes { Bytes }
 import json { Json }
 import ./layouts { Layout }
+import ./moves { Move, is_listed, stands_in }
 import ./names { Name }
 import ./placements { Placement }
-import ./plans { Plan }
+import ./plans { PageCount, Plan }
 import ./refusals { Refusal }
 
-pub type Edition { pub readonly layout: Layout, pub readonly pins: List<Placement> = [] }
+pub type Edition {
+  pub readonly layout: Layout,
+  pub readonly pins: List<Placement> = [],
+  pub readonly trial: Layout? = none,
+}
+  // A trial has the same bookings as the layout that it would replace.
+  claim if @trial is some(proposed) { proposed.bookings == @layout.bookings }
   // A pinned ad stands exactly where it was pinned.
   // allow(slow-guard): There are at most max_bookings.
   claim every pin in @pins { @layout.placed.has(pin) }
@@ -17,8 +25,10 @@ pub Edition is Json, Bytes
 pub fn Edition.new(plan: Plan) -> Edition { Edition { layout: Layout(plan) } }
 
 pub fn Edition.revise(edit self, take next: Layout) {
+  require next.plan.page_count == @layout.plan.page_count  // Changing that takes a trial.
   claim @pins == old @pins
 
+  @check_no_trial()
   if @pins.first_where(pin => not next.placed.has(pin)) is some(moved) {
     fail Refusal.would_move_pin(moved.ad.name)
   }
@@ -29,11 +39,62 @@ pub fn Edition.revise(edit self, take next: Layout) {
 pub fn Edition.is_pinned(self, name: Name) -> Bool { @pins.any(pin => pin.ad.name == name) }
 
 pub fn Edition.pin(edit self, name: Name) {
+  @check_no_trial()
   one = @layout.placement_of(name) else panic("an ad is placed before it's pinned")
   @pins.push_unique(one)
 }
 
 pub fn Edition.unpin(edit self, name: Name) {
+  @check_no_trial()
   index = @pins.find_where(pin => pin.ad.name == name) else fail Refusal.not_pinned(name)
   _ = @pins.remove(index)
+}
+
+// ## Trials
+
+// What a designer has to be shown before accepting a trial.
+pub data TrialListing { page_count: PageCount, moves: List<Move> }
+
+pub fn Edition.check_no_trial(self) {
+  if @trial is not none { fail Refusal.trial_in_progress }
+}
+
+// This replaces any earlier trial.
+pub fn Edition.start_trial(edit self, take proposed: Layout) {
+  require proposed.bookings == @layout.bookings
+  claim identical(@layout, old @layout) and @pins == old @pins
+
+  @trial = proposed
+}
+
+pub fn Edition.trial_listing(self) -> TrialListing {
+  proposed = @trial else fail Refusal.no_trial
+  TrialListing { page_count: proposed.plan.page_count, moves: moves.between(@layout, proposed) }
+}
+
+// The edition as it would be if any trial were accepted. A displaced ad loses its pin.
+pub fn Edition.preview(self) -> Edition {
+  proposed = @trial else return self
+  Edition { layout: proposed, pins: @pins.filter(pin => proposed.placed.has(pin)) }
+}
+
+pub fn Edition.accept_trial(edit self, shown: TrialListing?) {
+  // Every ad stands where it stood, unless the designer was shown that it wouldn't.
+  claim if succeeds {
+    shown is some(listing) and every one in old @layout.placed {
+      stands_in(@layout, one) or is_listed(listing.moves, one.ad)
+    }
+  }
+
+  claim @layout.bookings == old @layout.bookings
+
+  if shown != @trial_listing() { fail Refusal.trial_not_shown }
+  self = @preview()
+}
+
+pub fn Edition.discard_trial(edit self) {
+  claim identical(@layout, old @layout) and @pins == old @pins
+
+  if @trial is none { fail Refusal.no_trial }
+  @trial = none
 }

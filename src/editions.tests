@@ -1,4 +1,4 @@
-import ./desk as desks { desk_after }
+import ./desk as desks { Desk, desk_after }
 
 test "pinning brings an ad to the page that's open, and it stays there until it's unpinned" {
   var desk = desk_after(["new friday 4", "book sofas acme 2x100", "stack"])
@@ -66,4 +66,65 @@ test "of two new rivals the unpinned one gives way, and two pinned ones can't be
   desk.accepts("unpin a")
   desk.accepts("rivals acme zed")
   expect desk.layout().unplaced().map(ad => ad.name) == ["a"]
+}
+
+fn six_pages() -> Desk {
+  desk_after([
+    "new friday 6",
+    "color back",
+    "book stays x 2x100 2",
+    "book cover x 6x100 back color",
+    "book late x 2x100 5",
+    "book roams x 1x50",
+    "page 5",
+    "pin roams 1",
+    "done",
+    "stack",
+  ])
+}
+
+test "a trial lists every displaced ad, and changes nothing until it's accepted" {
+  var desk = six_pages()
+  before = desk.send("list")
+  expect desk.send("pages 4") == """
+      cover: page 6, column 1, at the bottom -> page 4, column 1, at the bottom
+      late: page 5, column 5, at the bottom -> BLOCKED: the edition has no such page
+      roams: page 5, column 1, at the bottom -> page 3, column 6, at the bottom (loses its pin)
+    ok trial of 4 pages: 3 displaced, 3 of 4 placed; accept or discard
+    """
+  expect desk.send("page 4").ends_with("ok page 4 of 4: left, color, 80% news (trial)")
+  desk.accepts("done")
+  expect desk.send("list") == before
+  expect desk.send("accept") == """
+      late (x 2x100 5): BLOCKED: the edition has no such page
+    ok 3 of 4 placed
+    """
+  expect desk.layout().plan.page_count == 4
+  expect not desk.send("list").contains("pinned")
+}
+
+test "more pages move only what has to move" {
+  var desk = six_pages()
+  expect desk.send("pages 6") == "error the edition already has that many pages"
+  expect desk.send("pages 8") == """
+      cover: page 6, column 1, at the bottom -> page 8, column 1, at the bottom
+    ok trial of 8 pages: 1 displaced, 4 of 4 placed; accept or discard
+    """
+}
+
+test "a trial holds off other changes, and discarding it leaves no trace" {
+  var desk = six_pages()
+  before = desk.send("list")
+  desk.accepts("pages 2")
+  line =
+    each("stack", "book a b 1x1", "cancel late", "unpin roams", "color none", "swap stays late")
+  expect desk.send(line) == "error there's a trial layout; accept or discard it first"
+  desk.accepts("discard")
+  expect desk.send("list") == before
+  expect desk.send(each("accept", "discard", "trial")) == "error there's no trial layout"
+}
+
+test "a trial stacks afresh if that keeps an ad in the paper" {
+  var desk = desk_after(["new friday 4", "book cover x 6x300 back", "book big x 6x300", "stack"])
+  expect desk.send("pages 2").contains("2 displaced, 2 of 2 placed")
 }

@@ -69,3 +69,18 @@ test "a shutdown doesn't wait for an idle designer" {
     expect elapsed_ms < 1000
   })
 }
+
+test "a designer can't accept a trial that someone else has replaced" {
+  with_server(() => {
+    _ = send("ann", "new friday 8\nbook sofas acme 2x100 5\nstack")
+    expect send("ann", "pages 6").contains("0 displaced")
+    expect send("bo", "open friday").ends_with("with a trial waiting")
+    unseen = "error you haven't seen what this trial displaces; type trial"
+    expect send("bo", "accept") == unseen
+    expect send("bo", "pages 4").contains("1 displaced")
+
+    expect send("ann", "accept") == unseen
+    expect send("ann", "trial").contains("sofas: page 5")
+    expect send("ann", "accept").ends_with("ok 0 of 1 placed")
+  })
+}

@@ -11,9 +11,24 @@ import ./refusals { Refusal }
 pub type Request = query(Query) | command(Command) | quit
 
 // A query saves nothing.
-pub type Query = help | editions | open(Name) | list | plan | page(Int) | turn(pages: Int) | done
+pub type Query =
+  | help
+  | editions
+  | open(Name)
+  | list
+  | plan
+  | page(Int)
+  | turn(pages: Int)
+  | done
+  | trial
 
-pub type Command = new(Name, Plan) | delete(Name) | revise(Revision)
+pub type Command =
+  | new(Name, Plan)
+  | delete(Name)
+  | revise(Revision)
+  | pages(PageCount)
+  | accept
+  | discard
 
 // A change to the open edition's layout.
 pub type Revision =
@@ -48,6 +63,10 @@ table Verb | arguments: Str                          | purpose: Str {
   unpin    | "AD"                                    | "let an ad move again"
   swap     | "AD AD"                                 | "exchange two ads' places"
   done     | ""                                      | "leave page mode"
+  pages    | "COUNT"                                 | "start a trial of another page count"
+  trial    | ""                                      | "list what the trial displaces"
+  accept   | ""                                      | "adopt the trial layout"
+  discard  | ""                                      | "drop the trial layout"
   help     | ""                                      | "show this list"
   quit     | ""                                      | "hang up"
 }
@@ -96,6 +115,10 @@ pub fn parse(line: [u8]) -> Request {
     (:unpin, [name]) => revision(:unpin(parse_name(name)))
     (:swap, [a, b]) => revision(:swap(parse_name(a), parse_name(b)))
     (:done, []) => :query(:done)
+    (:pages, [count]) => :command(:pages(parse_page_count(count)))
+    (:trial, []) => :query(:trial)
+    (:accept, []) => :command(:accept)
+    (:discard, []) => :command(:discard)
     (:help, []) => :query(:help)
     (:quit, []) => :quit
     else => fail Refusal.usage(verb.form())

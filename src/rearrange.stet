@@ -4,7 +4,7 @@ import ./editions { Edition }
 import ./layouts { Layout }
 import ./names { Name }
 import ./placements { Ad, Placement }
-import ./plans { Columns, PageNumber, Plan }
+import ./plans { Columns, PageCount, PageNumber, Plan }
 import ./refusals { Refusal }
 import ./stacker
 
@@ -13,8 +13,19 @@ pub fn cancel(layout: Layout, name: Name) -> Layout {
 }
 
 // Stacks everything afresh, apart from what the pins hold.
-pub fn restack(edition: Edition) -> Layout {
-  stacker.complete(resettle(edition.layout.cleared(edition.layout.plan), held_by_pins(edition)))
+pub fn restack(edition: Edition, plan: Plan) -> Layout {
+  stacker.complete(resettle(edition.layout.cleared(plan), held_by_pins(edition)))
+}
+
+// Leaves every ad that it can where it is, unless stacking afresh gets more into the paper.
+pub fn with_page_count(edition: Edition, page_count: PageCount) -> Layout {
+  if page_count == edition.layout.plan.page_count { fail Refusal.same_page_count }
+  plan = Plan { ..edition.layout.plan, page_count }
+  gentle = stacker.complete(replan(edition, plan))
+  if gentle.unplaced().is_empty() { return gentle }
+
+  fresh = restack(edition, plan)
+  if stacker.worth(fresh) > stacker.worth(gentle) { fresh } else { gentle }
 }
 
 // What the pins hold goes back first, so that it's the other ad that gives way in a conflict.

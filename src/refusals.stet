@@ -21,6 +21,10 @@ pub type Refusal =
   | would_move_pin(Name)
   | not_pinned(Name)
   | neither_placed
+  | same_page_count
+  | trial_in_progress
+  | no_trial
+  | trial_not_shown
 
 pub fn Refusal.message(self) -> Text {
   match self {
@@ -42,5 +46,9 @@ pub fn Refusal.message(self) -> Text {
     :would_move_pin(name) => "that would move {name}, which is pinned"
     :not_pinned(name) => "{name} isn't pinned"
     :neither_placed => "neither ad is placed"
+    :same_page_count => "the edition already has that many pages"
+    :trial_in_progress => "there's a trial layout; accept or discard it first"
+    :no_trial => "there's no trial layout"
+    :trial_not_shown => "you haven't seen what this trial displaces; type trial"
   }
 }

@@ -1,6 +1,6 @@
 // Describes a layout in words.
 import ./drawing
-import ./editions { Edition }
+import ./editions { Edition, TrialListing }
 import ./layouts { Layout }
 import ./moves { Move }
 import ./placements { Ad, Spot, ad_area }
@@ -37,6 +37,20 @@ pub fn page_view(edition: Edition, page: PageNumber) -> Reply {
   Reply {
     details: drawing.draw(edition, page) + key,
     summary: "page {page} of {plan.page_count}: {side}, {ink}, {news}% news",
+  }
+}
+
+pub fn trial(edition: Edition, shown: TrialListing) -> Reply {
+  proposed = edition.preview().layout
+  details = shown.moves.map(move => {
+    pin = if edition.is_pinned(move.ad.name) { " (loses its pin)" } else { "" }
+    "{describe_move(proposed, move)}{pin}"
+  })
+
+  displaced = shown.moves.count(move => move.from is not none)
+  Reply {
+    details,
+    summary: "trial of {shown.page_count} pages: {displaced} displaced, {tally(proposed)}; accept or discard",
   }
 }
 

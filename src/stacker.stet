@@ -30,7 +30,7 @@ pub fn complete(base: Layout) -> Layout {
 }
 
 // Keeping promises matters most, and then the amount of space that's sold.
-fn worth(layout: Layout) -> (Int, Int) {
+pub fn worth(layout: Layout) -> (Int, Int) {
   (
     layout.placed.count(one => one.ad.promise is not :anywhere),
     layout.placed.sum(one => one.ad.size.area()),
