@@ -34,3 +34,13 @@ test "a booking needs an open edition that still exists" {
   desk = desk_after(["new friday 8", "delete friday"])
   expect desk.send("book a b 1x1") == "error there's no edition friday"
 }
+
+test "any line gets a reply or a refusal" (bytes: List<u8>) {
+  verb =
+    each("", "new a ", "book a b ", "book a b 1x1 ", "color ", "news ", "page ", "pin a ", "pages ")
+  var desk = desk_after(["new friday 4"])
+  line = "{verb}{bytes.utf8_lossy()}"
+  if line.trim().lower_ascii() == "quit" { return }
+  last = desk.send(line).lines().last() else panic("no reply")
+  expect last.starts_with("ok ") or last.starts_with("error ")
+}

@@ -75,7 +75,7 @@ pub fn Edition.trial_listing(self) -> TrialListing {
 // The edition as it would be if any trial were accepted. A displaced ad loses its pin.
 pub fn Edition.preview(self) -> Edition {
   proposed = @trial else return self
-  Edition { layout: proposed, pins: @pins.filter(pin => proposed.placed.has(pin)) }
+  Edition { layout: copy proposed, pins: @pins.filter(pin => proposed.placed.has(pin)) }
 }
 
 pub fn Edition.accept_trial(edit self, shown: TrialListing?) {

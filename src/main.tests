@@ -1,6 +1,6 @@
 // These tests run the real main on a simulated network, disk and clock.
 import tasks
-import server/scenarios { checkpoint, power_loss, send_sigterm, start, write_bytes }
+import server/scenarios { checkpoint, power_loss, send_sigterm, set_disk_fault, start, write_bytes }
 
 with scenarios
 
@@ -82,5 +82,43 @@ test "a designer can't accept a trial that someone else has replaced" {
     expect send("ann", "accept") == unseen
     expect send("ann", "trial").contains("sofas: page 5")
     expect send("ann", "accept").ends_with("ok 0 of 1 placed")
+  })
+}
+
+test "when two designers pin rivals to facing pages at once, one is refused" {
+  with_server(() => {
+    _ = send("p2", "new friday 4\nrivals acme zed\nbook p2 acme 1x50\nbook p3 zed 1x50\npage 2")
+    _ = send("p3", "open friday\npage 3")
+    replies = simulate(only: [], () => tasks.map(["p2", "p3"], who => send(who, "pin {who}")))
+    expect replies.count(reply => reply.contains("ok pinned")) == 1
+    expect replies.count(reply => reply.contains("is on the spread")) == 1
+  })
+}
+
+test "a change that can't be saved is refused, and can be repeated" {
+  with_server(() => {
+    _ = send("ann", "new friday 8\npages 4")
+    set_disk_fault(:full)
+    expect send("ann", "accept") == "error not saved; try later"
+    set_disk_fault(:ok)
+    expect send("ann", "accept") == "ok 0 of 0 placed"
+  })
+}
+
+test "whatever fails, a trial is accepted whole or not at all, and pins are kept" {
+  with_server(() => {
+    _ = send("ann", "new friday 8\nbook a x 1x50 back\nbook b x 1x50\npage 2\npin b 3\ndone\nstack")
+    expect send("ann", "pages 4").contains("1 displaced")
+    reply = simulate(() => send("ann", "accept"))
+
+    opened = send("bo", "open friday")
+    was_saved = opened == "ok opened friday: 4 pages of 6x520"
+    was_dropped = opened == "ok opened friday: 8 pages of 6x520, with a trial waiting"
+    expect was_saved or (was_dropped and not reply.starts_with("ok"))
+    expect send("bo", "list") == """
+        a (x 1x50 back): page {if was_saved { 4 } else { 8 }}, column 1, at the bottom
+        b (x 1x50 any): page 2, column 3, at the bottom, pinned
+      ok 2 of 2 placed
+      """
   })
 }
