@@ -12,8 +12,12 @@ test "when an ad is canceled, those above it fall" {
 test "an ad that loses half of its support is taken off, and reported" {
   var desk = desk_after([
     "new friday 2", "book a x 3x270 2", "book plug x 1x10 1", "book banner x 6x40",
-    "book b x 3x270", "stack",
+    "book b x 3x270",
   ])
+  for line in ["page 2", "pin a 1", "pin b 4", "pin banner", "done", "stack"] { desk.accepts(line) }
+
+  for name in ["a", "banner"] { desk.accepts("unpin {name}") }
+
   expect desk.send("cancel a") == """
       banner: page 2, column 1, 270 mm up -> BLOCKED: nothing level to rest on (pages 1-2)
     ok canceled a

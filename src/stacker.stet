@@ -3,15 +3,22 @@ import ./layouts { Layout }
 import ./placements { Ad, Spot }
 import ./plans { Extent, PageNumber }
 import ./positions { is_left }
+import ./tidying
 
 const attempts_per_style = 3
 
 // Spreading looks better, and packing fits more in.
 pub type Style = spread | pack
 
-// Adds as much as it can to a layout, and moves nothing. Each attempt starts with the ads that the
-// last one left out.
+// Adds as much as it can to a layout, and moves nothing that's already there.
 pub fn complete(base: Layout) -> Layout {
+  var layout = tidying.tidy(base, best_attempt(base))
+  _ = fill(edit layout, hardest_first(layout), :spread)  // Tidying can make room for more.
+  layout
+}
+
+// Each attempt starts with the ads that the last one left out.
+fn best_attempt(base: Layout) -> Layout {
   ads = hardest_first(base)
   var best = copy base
   for style in Style.all {
@@ -105,10 +112,17 @@ fn awkwardness(page: Extent, skyline: [Size], size: Extent, spot: Spot) -> (Int,
   var heights = copy skyline
   for index in start..end { heights[index] += size.height }
 
-  if not is_left(spot.page) { heights.reverse() }
-  var climb = 0
-  for index in 1..heights.size { climb += max(heights[index] - heights[index - 1], 0) }
-
   inset = if is_left(spot.page) { start } else { page.width - end }
-  (climb, inset * page.height + spot.bottom * page.width)
+  (climb(heights, spot.page), inset * page.height + spot.bottom * page.width)
+}
+
+// The total of a skyline's steps up, on its way in from the page's outer edge.
+pub fn climb(skyline: [Size], page: PageNumber) -> Int {
+  var total = 0
+  for index in 1..skyline.size {
+    step = skyline[index] - skyline[index - 1]
+    total += max(if is_left(page) { step } else { -step }, 0)
+  }
+
+  total
 }

@@ -33,8 +33,9 @@ test "an ad that was passed over is placed once it has a level base" {
     "new friday 2", "book a x 3x270 2", "book plug x 1x10 1", "book banner x 6x40",
     "book b x 3x270",
   ])
-  expect desk.send("stack") == "ok 4 of 4 placed"
-  expect desk.layout().spot_of("banner") == Spot { page: 2, column: 1, bottom: 270 }
+  var layout = desk.layout()
+  expect fill(edit layout, hardest_first(layout), :spread).is_empty()
+  expect layout.spot_of("banner") == Spot { page: 2, column: 1, bottom: 270 }
 }
 
 test "an ad that isn't placed is listed with what blocked it" {
