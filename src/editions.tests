@@ -128,3 +128,14 @@ test "a trial stacks afresh if that keeps an ad in the paper" {
   var desk = desk_after(["new friday 4", "book cover x 6x300 back", "book big x 6x300", "stack"])
   expect desk.send("pages 2").contains("2 displaced, 2 of 2 placed")
 }
+
+test "a trial doesn't undo a swap just to sell more space" {
+  var desk = desk_after([
+    "new friday 4",
+    "book big x 6x300 2",
+    "book chosen x 6x200 2",
+    "stack",
+    "swap big chosen",
+  ])
+  expect desk.send("pages 6").starts_with("ok trial of 6 pages: 0 displaced")
+}

@@ -17,15 +17,22 @@ pub fn restack(edition: Edition, plan: Plan) -> Layout {
   stacker.complete(resettle(edition.layout.cleared(plan), held_by_pins(edition)))
 }
 
-// Leaves every ad that it can where it is, unless stacking afresh gets more into the paper.
+// Leaves every ad that it can where it is, unless stacking afresh keeps more of them in the paper.
 pub fn with_page_count(edition: Edition, page_count: PageCount) -> Layout {
   if page_count == edition.layout.plan.page_count { fail Refusal.same_page_count }
   plan = Plan { ..edition.layout.plan, page_count }
   gentle = stacker.complete(replan(edition, plan))
-  if gentle.unplaced().is_empty() { return gentle }
+  dropped = count_dropped(edition.layout, gentle)
+  if dropped == 0 { return gentle }
 
   fresh = restack(edition, plan)
-  if stacker.worth(fresh) > stacker.worth(gentle) { fresh } else { gentle }
+  is_better =
+    count_dropped(edition.layout, fresh) < dropped and stacker.worth(fresh) > stacker.worth(gentle)
+  if is_better { fresh } else { gentle }
+}
+
+fn count_dropped(before: Layout, after: Layout) -> Int {
+  before.placed.count(one => not after.is_placed(one.ad.name))
 }
 
 // What the pins hold goes back first, so that it's the other ad that gives way in a conflict.
