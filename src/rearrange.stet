@@ -58,6 +58,7 @@ pub fn bring_to_page(layout: Layout, name: Name, page: PageNumber, column: Colum
   check_none_dropped(next, others)
   {
     match column {
+      // allow(slow-guard): Placing an ad scans the layout anyway.
       some(chosen) => next.place(ad, page, chosen)
       none => stacker.place_at_best(edit next, ad, next.openings(ad, page))
     }
@@ -83,6 +84,7 @@ pub fn swap_ads(layout: Layout, first: Name, second: Name) -> Layout {
         fail Refusal.blocked(incoming.name, obstacle)
       }
     } else {
+      // allow(slow-guard): Placing an ad scans the layout anyway.
       next.place(one.ad, one.spot.page, one.spot.column) catch _ { loose.push(one) }
     }
   }
@@ -105,6 +107,7 @@ fn take_place_of(edit layout: Layout, ad: Ad, vacated: Placement, is_new_to_page
   } else if is_new_to_page {
     stacker.place_at_best(edit layout, ad, spots)
   } else {
+    // allow(slow-guard): Placing an ad scans the layout anyway.
     layout.place(ad, vacated.spot.page, flush_left)  // This fails with what's in the way there.
   }
 }
@@ -129,6 +132,7 @@ fn held_by_pins(edition: Edition) -> List<Placement> {
 fn resettle(take layout: Layout, placements: [Placement]) -> Layout {
   var loose = List<Placement>()
   for one in placements {
+    // allow(slow-guard): Placing an ad scans the layout anyway.
     layout.place(one.ad, one.spot.page, one.spot.column) catch _ { loose.push(one) }
   }
 

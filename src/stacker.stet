@@ -101,6 +101,7 @@ pub fn place_at_best(edit layout: Layout, ad: Ad, spots: [Spot], style: Style = 
     (level, awkwardness(layout.plan.page, skyline, ad.size, spot))
   }) else panic("there's a spot")
 
+  // allow(slow-guard): Placing an ad scans the layout anyway.
   layout.place(ad, best.page, best.column) catch _ { panic("an ad fits its own opening") }
 }
 

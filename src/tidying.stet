@@ -29,6 +29,7 @@ pub fn tidy(base: Layout, stacked: Layout) -> Layout {
 
 fn replay(edit layout: Layout, placements: [Placement]) {
   for one in placements {
+    // allow(slow-guard): Placing an ad scans the layout anyway.
     layout.place(one.ad, one.spot.page, one.spot.column) catch _ { panic("it stood there before") }
   }
 }

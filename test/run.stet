@@ -1,4 +1,4 @@
-// Runs the built server, with real sockets and many designers.
+// Runs the built server, with real sockets, many designers and the largest edition.
 import exec
 import net
 import settings
@@ -15,6 +15,29 @@ fn converse(port: net.Port, lines: [Text]) -> Text {
   received.utf8_lossy()
 }
 
+// Ten designers overbook the largest edition at once, with more than could ever fit.
+fn try_the_largest_edition(port: net.Port) {
+  _ = converse(port, ["new sunday 128 16x1000", "color left", "rivals firm1 firm2"])
+  replies = tasks.map_index(10, designer => {
+    bookings = List.filled_by(101, i => booking(designer * 101 + i))
+    converse(port, ["open sunday", bookings.join("\n")])
+  })
+
+  if replies.sum(reply => reply.count("ok booked")) != 1_000 { panic("the quota isn't 1,000 ads") }
+
+  changes = converse(port, ["open sunday", "stack", "page 2", "pages 120", "accept"])
+  if changes.count("\nok ") != 6 { panic("a command was refused") }
+
+  listed = converse(port, ["open sunday", "list"])
+  (placed, blocked) = (listed.count("): page "), listed.count("): BLOCKED: "))
+  if placed < 240 or placed + blocked != 1_000 { panic("ads are missing") }
+}
+
+fn booking(number: Int) -> Text {
+  color = if number % 7 == 0 { "color" } else { "" }
+  "book ad{number} firm{number % 50} {1 + number % 16}x{1 + number * 37 % 500} {color}"
+}
+
 fn main() {
   program = Env.get("PROGRAM") else panic("PROGRAM isn't set")
   port = settings.port("PORT") else panic("PORT isn't set")
@@ -26,6 +49,8 @@ fn main() {
   replies = tasks.map_index(100, i => converse(port, ["new paper-{i} 8"]))
   if not replies.all(reply => reply.contains("ok opened")) { panic("an edition was refused") }
   if not converse(port, ["editions"]).contains("ok 100 editions") { panic("an edition was lost") }
+
+  try_the_largest_edition(port)
 
   // On Windows, :term is a kill.
   stopped = exec.stop(server, :term, 10s)
