@@ -27,6 +27,7 @@ pub fn Edition.new(plan: Plan) -> Edition { Edition { layout: Layout(plan) } }
 pub fn Edition.revise(edit self, take next: Layout) {
   require next.plan.page_count == @layout.plan.page_count  // Changing that takes a trial.
   claim @pins == old @pins
+  claim identical(@layout, if succeeds { next } else { old @layout })
 
   @check_no_trial()
   if @pins.first_where(pin => not next.placed.has(pin)) is some(moved) {

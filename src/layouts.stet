@@ -124,6 +124,13 @@ pub fn Layout.cleared_without(self, name: Name) -> Layout {
 // Lowers an ad onto the page with its left edge in this column, until it comes to rest.
 pub fn Layout.place(edit self, ad: Ad, page: PageNumber, column: Columns) fails Obstacle {
   require @bookings.has(ad) and not @is_placed(ad.name)
+  claim if succeeds {
+    any one in @placed {
+      one.ad == ad and one.spot.page == page and one.spot.column == column
+    }
+  }
+
+  claim if fails { @placed == old @placed }
 
   if @page_obstacle(ad, page) is some(obstacle) { fail obstacle }
   skyline = @skyline(page)
@@ -136,6 +143,10 @@ pub fn Layout.place(edit self, ad: Ad, page: PageNumber, column: Columns) fails 
       one.top() <= skyline[max(column, one.spot.column) - 1] <= bottom
     }
   }
+
+  // It's held up in every column, since the skyline is level there.
+  prove every under in column..column + ad.size.width { skyline[under - 1] == bottom }
+  prove added.is_resting(@placed)
 
   @placed.push(added)
 }
@@ -206,4 +217,51 @@ fn Layout.landing(self, skyline: [Size], size: Extent, column: Columns) -> Level
   if gap < 0 { fail Obstacle.too_high }
   if 0 < gap < min_story_height { fail Obstacle.sliver }
   bottom
+}
+
+// ## The harm that the rules prevent
+// These are worded without the helpers that the code uses, so a slip in one of those would show.
+
+spec fn prints_at(one: Placement, page: Int, column: Int, level: Int) -> Bool {
+  page == one.spot.page
+    and 0 <= column - one.spot.column < one.ad.size.width
+    and 0 <= level - one.spot.bottom < one.ad.size.height
+}
+
+pub proof fn no_space_is_sold_twice(layout: Layout, page: Int, column: Int, level: Int) {
+  claim every i, a in layout.placed {
+    every j, b in layout.placed {
+      if prints_at(a, page, column, level) and prints_at(b, page, column, level) { i == j }
+    }
+  }
+}
+
+pub proof fn no_ad_is_cut_off(layout: Layout, page: Int, column: Int, level: Int) {
+  claim every one in layout.placed {
+    if prints_at(one, page, column, level) {
+      1 <= page <= layout.plan.page_count
+        and 1 <= column <= layout.plan.page.width
+        and 0 <= level < layout.plan.page.height
+    }
+  }
+}
+
+pub proof fn no_news_is_trapped_under_an_ad(layout: Layout, page: Int, column: Int, level: Int) {
+  claim every one in layout.placed {
+    if prints_at(one, page, column, level) and level > 0 {
+      any under in layout.placed { prints_at(under, page, column, level - 1) }
+    }
+  }
+}
+
+pub proof fn no_reader_sees_two_rivals(layout: Layout, left_page: Int) {
+  require left_page % 2 == 0
+  claim every a in layout.placed {
+    every b in layout.placed {
+      if 0 <= a.spot.page - left_page <= 1 and 0 <= b.spot.page - left_page <= 1 {
+        a.ad.advertiser == b.ad.advertiser
+          or not layout.plan.rivals.has((a.ad.advertiser, b.ad.advertiser))
+      }
+    }
+  }
 }
