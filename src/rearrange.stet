@@ -107,8 +107,11 @@ fn take_place_of(edit layout: Layout, ad: Ad, vacated: Placement, is_new_to_page
   } else if is_new_to_page {
     stacker.place_at_best(edit layout, ad, spots)
   } else {
+    // This isn't an opening, so it fails with what's in the way there.
+    column = min(flush_left, layout.plan.page.width - ad.size.width + 1)
+
     // allow(slow-guard): Placing an ad scans the layout anyway.
-    layout.place(ad, vacated.spot.page, flush_left)  // This fails with what's in the way there.
+    layout.place(ad, vacated.spot.page, column)
   }
 }
 

@@ -84,3 +84,10 @@ test "a swap can't break a rule, move a pin or knock a third ad out" {
 
   expect desk.send("swap top twin") == "error that would move top, which is pinned"
 }
+
+test "a swap is refused for the same reason on a left page and a right one" {
+  page = each(2, 3)
+  var desk =
+    desk_after(["new friday 4", "book base x 2x80 {page}", "book top x 1x60 {page}", "stack"])
+  expect desk.send("swap top base") == "error base can't go there: nothing level to rest on"
+}
