@@ -14,3 +14,17 @@
 5. Every page keeps usable room for the news.
 6. Every booking is placed exactly once, or listed with what blocked it.
 7. A new page count is never accepted before I've been shown every ad that it displaces, and nothing else moves an ad that I've pinned.
+
+## Other rules that a designer would notice
+- Names ignore case, and have up to 40 characters from `a-z 0-9 - _ . & '`. A page count is even.
+- The quotas are 1,000 editions, each with up to 128 pages of 16x1000, 1,000 ads, 5,000 pairs of rivals and 256 news settings.
+- An ad that can't fit is still booked, and listed as blocked. A new booking waits for `stack`, `pin`, `swap` or a trial.
+- When not everything fits, the stacker prefers keeping more promised positions, and then selling more space. The front page is its last resort.
+- `color` replaces the earlier color pages. Where two `news` settings cover a page, the later wins. `back` follows the page count, and a page number doesn't.
+- Canceling an ad, or changing a setting, lets the ads above fall, shift or come off the page, and lists them. A pin or a swap that would knock a third ad off is refused.
+- A change that would move a pinned ad is refused. Only a trial may move one, which then loses its pin.
+- Swapping a placed ad with an unplaced one leaves the first unplaced.
+- A trial leaves ads where they are if it can. If that would drop some, and stacking afresh drops fewer and does better overall, it stacks afresh.
+- A trial is saved and shared, and holds off other changes to the layout. Another `pages` replaces it. Page mode shows the trial, while `list` and `plan` show the accepted layout.
+- `accept` works only on a connection that has been shown the trial's current list.
+- A connection is closed if it begins with an unknown command, sends a line over 1,024 bytes, or is silent for an hour.

@@ -1,6 +1,100 @@
 # Newspaper Advertisement Stacker
 
-A TCP console that stacks booked advertisements onto newspaper pages. Connect, and type `help`.
+A TCP console that stacks booked ads up from the outer bottom corners of newspaper pages. It honors
+promised positions, color pages and rival advertisers, and leaves usable room for the news.
 
     stet build
     tmp/main --listen 127.0.0.1:7070 --data data
+
+Connect to that port with any line client, such as netcat, and type `help`. Each change is saved in
+the data folder before it's confirmed. There's no sign-in, so listen only where you trust everyone.
+
+## A session
+You type what follows each `>`. Dots are news, a color ad is hatched, and `*` marks a pinned one.
+
+    > new friday 6 5x340
+    ok opened friday: 6 pages of 5x340
+    > color 3 back
+    ok noted
+    > rivals acme zenith
+    ok noted
+    > book sofas acme 3x120 3
+    ok booked sofas (acme 3x120 3)
+    > book roses flora 2x80 right color
+    ok booked roses (flora 2x80 right color)
+    > book pies mo 1x60 3
+    ok booked pies (mo 1x60 3)
+    > book beds zenith 2x100 2
+    ok booked beds (zenith 2x100 2)
+    > book cars otto 4x150 5
+    ok booked cars (otto 4x150 5)
+    > stack
+      beds (zenith 2x100 2): BLOCKED: rival acme is on the spread (page 2)
+    ok 4 of 5 placed
+    > page 3
+       340 +------------------------------------------------------+
+           |. . . . . . . . . . . . . . . . . . . . . . . . . . . |
+           |. . . . . . . . . . . . . . . . . . . . . . . . . . . |
+           |. . . . . . . . . . . . . . . . . . . . . . . . . . . |
+       260 |. . . . . . . . . . . . . . . . . . . . . .+----------+
+           |. . . . . . . . . . . . . . . . . . . . . .|   pies   |
+           |. . . . . . . . . . . . . . . . . . . . . .|    mo    |
+       200 |. . . . . . . . . . . . . . . . +----------+----------+
+           |. . . . . . . . . . . . . . . . |/////// roses ///////|
+           |. . . . . . . . . . . . . . . . |/////// flora ///////|
+           |. . . . . . . . . . . . . . . . |/////// 2x80 ////////|
+       120 |. . . . . . . . . . .+----------+---------------------+
+           |. . . . . . . . . . .|                                |
+           |. . . . . . . . . . .|             sofas              |
+           |. . . . . . . . . . .|              acme              |
+           |. . . . . . . . . . .|             3x120              |
+           |. . . . . . . . . . .|                                |
+         0 +---------------------+--------------------------------+
+                1          2          3          4          5
+      sofas (acme 3x120 3): page 3, column 3, at the bottom
+      roses (flora 2x80 right color): page 3, column 4, 120 mm up
+      pies (mo 1x60 3): page 3, column 5, 200 mm up
+    ok page 3 of 6: right, color, 65% news
+    > pages 4
+      cars: page 5, column 2, at the bottom -> BLOCKED: the edition has no such page
+    ok trial of 4 pages: 1 displaced, 3 of 5 placed; accept or discard
+
+## Commands
+A SIZE is columns by millimeters, such as `3x250`. A POSITION is `any`, `left`, `right`, `front`,
+`back`, a page such as `3`, or pages such as `4-7`. A reply is any number of indented lines, and then
+one that begins with `ok` or `error`.
+
+| Command | What it does |
+|-|-|
+| `new EDITION PAGES [SIZE]` | Starts an edition and opens it. Pages are 6x520 by default. |
+| `open EDITION`, `editions`, `delete EDITION` | Open, list and delete saved editions. |
+| `book AD ADVERTISER SIZE [POSITION] [color]`, `cancel AD` | Add and remove a booking. |
+| `color POSITION...`, `color none` | Says which pages have color. At first, none has. |
+| `news PERCENT [POSITION]` | Keeps that much of each page for news, 40% at first. `news 0 back` allows a full-page ad there, and `news 100 front` keeps the front clear. |
+| `rivals A B`, `truce A B` | Keep two advertisers off the same spread, or let them meet again. |
+| `stack` | Stacks everything afresh, apart from pinned ads and those under them, and lists what's blocked. |
+| `list`, `plan` | Show every booking, and the settings. |
+| `page NUMBER`, `next`, `prev`, `done` | Enter page mode, turn its pages, and leave it. It redraws after each change. |
+| `pin AD [COLUMN]`, `unpin AD` | Bring an ad to the page that's open and hold it there, or let it go. |
+| `swap AD AD` | Exchanges two ads, on any pages. Pin them if the next `stack` mustn't undo it. |
+| `pages COUNT`, `trial`, `accept`, `discard` | Start a trial of another page count, list what it displaces again, and end it. |
+| `help`, `quit` | List the commands, and hang up. |
+
+## What's proved
+These hold of every layout, including a trial (src/layouts.stet):
+- No two ads overlap, none runs off its page, and each rests along its whole width on the page bottom or on other ads.
+- Declared rivals are never on the same page or on facing pages.
+- An ad is only on a page that it was promised, a color ad is only on a color page, and each page keeps its share for news. Working out which pages a POSITION or a setting covers is only tested.
+- An ad either reaches the top of the page or stops at least 50 mm short of it.
+- Each booking is either placed or counted as unplaced, and never both.
+
+So do these, of every edition (src/editions.stet):
+- While an ad is pinned, it stands where it was pinned.
+- Accepting a trial loses no booking, and moves no ad that's missing from the list it's accepted with. That this is the list the designer was sent is only tested.
+
+**Checked on every call:** no ad is placed a second time, and only a trial changes the page count.
+
+**Only tested:** parsing, drawing, what the replies say, that a blocked ad has no opening and gets the
+right reason, that ads get placed at all and look neat, and that confirmed changes survive crashes
+and other designers. The stacker is a heuristic, so on a crowded paper another arrangement may fit an
+ad that it left out.
