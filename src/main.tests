@@ -1,6 +1,8 @@
 // These tests run the real main on a simulated network, disk and clock.
 import tasks
-import server/scenarios { checkpoint, power_loss, send_sigterm, set_disk_fault, start, write_bytes }
+import server/scenarios {
+  checkpoint, power_loss, send_sigterm, set_disk_fault, start, wait, write_bytes,
+}
 
 with scenarios
 
@@ -105,11 +107,12 @@ test "a change that can't be saved is refused, and can be repeated" {
   })
 }
 
-test "whatever fails, a trial is accepted whole or not at all, and pins are kept" {
+fn check_accepted_whole_or_not(accept: fn() -> Text) {
   with_server(() => {
     _ = send("ann", "new friday 8\nbook a x 1x50 back\nbook b x 1x50\npage 2\npin b 3\ndone\nstack")
     expect send("ann", "pages 4").contains("1 displaced")
-    reply = simulate(() => send("ann", "accept"))
+    reply = accept()
+    wait(30s)  // A save can outlive its connection, and mustn't land between the two reads below.
 
     opened = send("bo", "open friday")
     was_saved = opened == "ok opened friday: 4 pages of 6x520"
@@ -121,4 +124,17 @@ test "whatever fails, a trial is accepted whole or not at all, and pins are kept
       ok 2 of 2 placed
       """
   })
+}
+
+test "whatever fails, a trial is accepted whole or not at all, and pins are kept" {
+  check_accepted_whole_or_not(() => simulate(() => send("ann", "accept")))
+}
+
+test "a trial is accepted whole if the connection is reset during a slow save" {
+  check_accepted_whole_or_not(
+    () => simulate(
+      replay: "random_fault(step, 1), random_fault(step, 2), random_fault(step, 5), order(3800711648), dice(413307)",
+      () => send("ann", "accept"),
+    )
+  )
 }
