@@ -181,6 +181,18 @@ pub fn Layout.skyline(self, page: PageNumber) -> List<Size> {
 
 // What keeps an ad off this page, whatever its column.
 pub fn Layout.page_obstacle(self, ad: Ad, page: PageNumber) -> Obstacle? {
+  claim if result is none { ad.promise.includes(page, @plan.page_count) }
+  claim if result is none and ad.is_color { @plan.has_color(page) }
+  claim every one in @placed {
+    if result is none and are_open_together(page, one.spot.page) {
+      not @plan.are_rivals(ad.advertiser, one.ad.advertiser)
+    }
+  }
+
+  claim if result is none {
+    @plan.leaves_news_room(page, ad_area(@placed, page) + ad.size.area())
+  }
+
   if not ad.promise.includes(page, @plan.page_count) { return :not_promised }
   if ad.size.width > @plan.page.width or ad.size.height > @plan.page.height { return :too_big }
   if ad.is_color and not @plan.has_color(page) { return :no_color }
