@@ -220,6 +220,11 @@ fn Layout.landing(self, skyline: [Size], size: Extent, column: Columns) -> Level
     every index in column - 1..column - 1 + size.width { skyline[index] == result }
   }
 
+  claim if succeeds {
+    result + size.height == @plan.page.height
+      or result + size.height + min_story_height <= @plan.page.height
+  }
+
   (start, end) = (column - 1, column - 1 + size.width)
   if end > skyline.size { fail Obstacle.past_edge }
   bottom = skyline[start]
