@@ -26,5 +26,6 @@
 - Swapping a placed ad with an unplaced one leaves the first unplaced.
 - A trial leaves ads where they are if it can. If that would drop some, and stacking afresh drops fewer and does better overall, it stacks afresh.
 - A trial is saved and shared, and holds off other changes to the layout. Another `pages` replaces it. Page mode shows the trial, while `list` and `plan` show the accepted layout.
+- If the page that's open is gone when a trial ends, `pin` says that there's no such page until another is opened.
 - `accept` works only on a connection that has been shown the trial's current list.
 - A connection is closed if it begins with an unknown command, sends a line over 1,024 bytes, or is silent for an hour.

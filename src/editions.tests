@@ -48,6 +48,18 @@ test "a pin can't break a rule" {
   expect desk.send("pin ghost") == "error there's no ad ghost"
 }
 
+test "a pin on a page that's gone is refused for that reason" {
+  var desk = desk_after(
+    each(
+      ["new friday 8", "book sofas acme 2x100", "page 8", "pages 4", "accept"],
+      ["new friday 4", "book sofas acme 2x100", "pages 8", "page 8", "discard"],
+    )
+  )
+  expect desk.send(each("pin sofas", "pin sofas 2")) == "error there's no page 8"
+  desk.accepts("page 4")
+  desk.accepts("pin sofas")
+}
+
 test "a pin can't knock another ad out of the paper" {
   var desk =
     desk_after(["new friday 4", "book a x 3x50", "book b x 3x50", "book banner x 6x50", "page 2"])

@@ -193,6 +193,7 @@ pub fn Layout.page_obstacle(self, ad: Ad, page: PageNumber) -> Obstacle? {
     @plan.leaves_news_room(page, ad_area(@placed, page) + ad.size.area())
   }
 
+  if page > @plan.page_count { return :no_such_page }
   if not ad.promise.includes(page, @plan.page_count) { return :not_promised }
   if ad.size.width > @plan.page.width or ad.size.height > @plan.page.height { return :too_big }
   if ad.is_color and not @plan.has_color(page) { return :no_color }

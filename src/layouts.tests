@@ -27,6 +27,6 @@ test "an ad stays inside a page that it was promised" {
   expect layout.try_placing(ad_of("edge", 2, 10), 2, 6) == :past_edge
   expect layout.try_placing(ad_of("tower", 1, 520), 2, 1) is none
   expect layout.try_placing(ad_of("flag", 1, 1), 2, 1) == :too_high
-  expect layout.try_placing(ad_of("beyond", 1, 1), 5, 1) == :not_promised
+  expect layout.try_placing(ad_of("beyond", 1, 1), 5, 1) == :no_such_page
   expect layout.try_placing(Ad { ..ad_of("recto", 1, 1), promise: :right }, 2, 2) == :not_promised
 }

@@ -3,6 +3,7 @@ import ./names { Name }
 import ./plans { Percent, min_story_height }
 
 pub type Obstacle =
+  | no_such_page
   | not_promised
   | too_big
   | no_color
@@ -15,6 +16,7 @@ pub type Obstacle =
 
 pub fn Obstacle.message(self) -> Text {
   match self {
+    :no_such_page => "the edition has no such page"
     :not_promised => "not its promised position"
     :too_big => "larger than the page"
     :no_color => "no color"

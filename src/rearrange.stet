@@ -46,6 +46,8 @@ pub fn replan(edition: Edition, plan: Plan) -> Layout {
 
 // With no column, an ad that's on the page stays where it is, and any other gets the best opening.
 pub fn bring_to_page(layout: Layout, name: Name, page: PageNumber, column: Columns?) -> Layout {
+  // A trial may have ended since the designer opened this page.
+  if page > layout.plan.page_count { fail Refusal.no_such_page(page) }
   ad = layout.booking(name)
   if layout.spot_of(name) is some(spot)
       and spot.page == page

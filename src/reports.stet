@@ -3,6 +3,7 @@ import ./drawing
 import ./editions { Edition, TrialListing }
 import ./layouts { Layout }
 import ./moves { Move }
+import ./obstacles { Obstacle }
 import ./placements { Ad, Spot, ad_area }
 import ./plans { PageNumber, Plan }
 import ./positions { is_left }
@@ -97,7 +98,7 @@ fn why_unplaced(layout: Layout, ad: Ad) -> Text {
     return "waiting to be stacked"
   }
 
-  if pages_by_reason.is_empty() { return "BLOCKED: the edition has no such page" }
+  if pages_by_reason.is_empty() { return "BLOCKED: {Obstacle.no_such_page.message()}" }
   reasons = pages_by_reason.map((reason, pages) => "{reason} ({describe_pages(pages)})")
   "BLOCKED: {reasons.join("; ")}"
 }
