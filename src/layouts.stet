@@ -198,7 +198,8 @@ pub fn Layout.page_obstacle(self, ad: Ad, page: PageNumber) -> Obstacle? {
   if ad.size.width > @plan.page.width or ad.size.height > @plan.page.height { return :too_big }
   if ad.is_color and not @plan.has_color(page) { return :no_color }
   if not @plan.leaves_news_room(page, ad_area(@placed, page) + ad.size.area()) {
-    return :crowds_news(@plan.news_share(page))
+    share = @plan.news_share(page)
+    return if share == 0 { :page_full } else { :crowds_news(share) }
   }
 
   for one in @placed {

@@ -9,6 +9,7 @@ pub type Obstacle =
   | no_color
   | rival(advertiser: Name)
   | crowds_news(share: Percent)
+  | page_full
   | past_edge
   | uneven
   | too_high
@@ -22,6 +23,7 @@ pub fn Obstacle.message(self) -> Text {
     :no_color => "no color"
     :rival(advertiser) => "rival {advertiser} is on the spread"
     :crowds_news(share) => "would leave under {share}% for news"
+    :page_full => "not enough room left on the page"
     :past_edge => "would run off the side"
     :uneven => "nothing level to rest on"
     :too_high => "not enough height left"

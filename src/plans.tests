@@ -61,6 +61,15 @@ test "one page can be given over to ads, and another kept clear" {
   expect desk.send("news 101") == "error expected a percentage from 0 to 100"
 }
 
+test "a page that keeps nothing for the news is just full" {
+  var desk = desk_after(["new friday 4", "news 0 back", "book whole x 6x520 back", "stack"])
+  desk.accepts("book late x 1x50 back")
+  expect desk.send("stack") == """
+      late (x 1x50 back): BLOCKED: not enough room left on the page (page 4)
+    ok 1 of 2 placed
+    """
+}
+
 test "an ad reaches the top of the page, or leaves room for a story" {
   height = each(470, 471, 519, 520)
   var desk = desk_after(["new friday 2", "book tower x 1x{height}"])
