@@ -19,6 +19,7 @@
 - Names ignore case, and have up to 40 characters from `a-z 0-9 - _ . & '`. A page count is even.
 - The quotas are 1,000 editions, each with up to 128 pages of 16x1000, 1,000 ads, 5,000 pairs of rivals and 256 news settings.
 - An ad that can't fit is still booked, and listed as blocked. A new booking waits for `stack`, `pin`, `swap` or a trial.
+- A blocked ad gets one reason for each page that it was promised, the first of these that applies: too large, no color, no room beside the news (or no room at all, if none is kept for news), a rival, nothing level to rest on, no level place with the height, and a strip of news that's too shallow.
 - When not everything fits, the stacker prefers keeping more promised positions, and then selling more space. The front page is its last resort.
 - `color` replaces the earlier color pages. Where two `news` settings cover a page, the later wins. `back` follows the page count, and a page number doesn't.
 - Canceling an ad, or changing a setting, lets the ads above fall, shift or come off the page, and lists them. A pin or a swap that would knock a third ad off is refused.

@@ -152,7 +152,7 @@ pub fn Layout.place(edit self, ad: Ad, page: PageNumber, column: Columns) fails 
 }
 
 // Every spot on this page where the ad could be placed. If there's none, this fails with the
-// reason.
+// reason, taken from the column where the ad came nearest to fitting.
 pub fn Layout.openings(self, ad: Ad, page: PageNumber) -> List<Spot> fails Obstacle {
   claim if succeeds { not result.is_empty() }
 
@@ -161,7 +161,7 @@ pub fn Layout.openings(self, ad: Ad, page: PageNumber) -> List<Spot> fails Obsta
   var spots = List<Spot>(), nearest_miss = Obstacle.uneven
   for column in 1..=@plan.page.width - ad.size.width + 1 {
     bottom = @landing(skyline, ad.size, column) catch obstacle {
-      if obstacle is not :uneven { nearest_miss = obstacle }
+      if obstacle is not :uneven and nearest_miss is not :sliver { nearest_miss = obstacle }
       continue
     }
 

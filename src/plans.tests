@@ -70,6 +70,13 @@ test "a page that keeps nothing for the news is just full" {
     """
 }
 
+test "an ad that has the height in some column isn't told that there's none left" {
+  var desk = desk_after(["new friday 4", "book tower x 1x520", "book tall x 1x500 2", "page 2"])
+  desk.accepts("pin tower {each(1, 6)}")
+  expect desk.send("list")
+    .contains("BLOCKED: would leave a strip of news under 50 mm deep (page 2)")
+}
+
 test "an ad reaches the top of the page, or leaves room for a story" {
   height = each(470, 471, 519, 520)
   var desk = desk_after(["new friday 2", "book tower x 1x{height}"])
