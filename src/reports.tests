@@ -1,103 +1,82 @@
-// Types random commands, and judges what `list` prints against a model of the rules. The model
-// keeps its own record of what was accepted, and calls none of the program's code.
+// Types random commands, and judges what's printed against a model of the rules. The model keeps
+// its own record of what was accepted.
 import random
 import ./desk as desks { Desk, desk_after }
+import ./model as models { Booking, Model, Place, columns, depth }
 
-const columns = 4
-const depth = 200
-const promises: List<Text> = ["any", "any", "any", "left", "right", "front", "back", "2", "3-5"]
+const promises: List<Text> = [
+  "any", "any", "any", "left", "right", "front", "back", "2", "3-5", "6",
+]
 
-data Booking { advertiser: Text, width: Int, height: Int, promise: Text, is_color: Bool }
-data Place { page: Int, column: Int, bottom: Int }
-
-type Model {
-  page_count: Int = 4,
-  color: Text = "none",
-  news: Int = 40,
-  rivals: Set<(Text, Text)> = Set(),
-  booked: Map<Text, Booking> = Map(),
-  places: Map<Text, Place> = Map(),
-  pinned: Set<Text> = Set(),
-}
-
-fn Model.is_within(self, position: Str, page: Int) -> Bool {
-  match position {
-    "any" => true
-    "left" => page is 2 | 4 | 6
-    "right" => page is 1 | 3 | 5
-    "front" => page == 1
-    "back" => page == @page_count
-    "2" => page == 2
-    "3-5" => page is 3 | 4 | 5
-    else => false
-  }
-}
-
-// Whether this ad may stand there, given where all the others are.
-fn Model.allows(self, name: Text, place: Place) -> Bool {
-  ad = @booked[name]
-  (top, end) = (place.bottom + ad.height, place.column + ad.width)
-  if place.page > @page_count or end - 1 > columns or top > depth { return false }
-  if not @is_within(ad.promise, place.page) { return false }
-  if ad.is_color and not @is_within(@color, place.page) { return false }
-  if depth - 50 < top < depth { return false }
-
-  var supported_columns = 0, sold = ad.width * ad.height
-  for other_name, there in @places {
-    if other_name == name { continue }
-    other = @booked[other_name]
-    pair = (min(place.page, there.page), max(place.page, there.page))
-    meet = pair.0 == pair.1 or pair == (2, 3) or pair == (4, 5)
-    if meet and @rivals.has((ad.advertiser, other.advertiser)) { return false }
-    if there.page != place.page { continue }
-
-    sold += other.width * other.height
-    common = min(end, there.column + other.width) - max(place.column, there.column)
-    if common <= 0 { continue }
-    if there.bottom < top and place.bottom < there.bottom + other.height { return false }
-    if there.bottom + other.height == place.bottom { supported_columns += common }
-  }
-
-  (place.bottom == 0 or supported_columns == ad.width)
-    and 100 * sold <= (100 - @news) * columns * depth
-}
-
-fn Model.has_room_for(self, name: Text) -> Bool {
-  levels = @places.map((other, place) => place.bottom + @booked[other].height) + [0]
-  for page in 1..=@page_count {
-    for column in 1..=columns {
-      if levels.any(bottom => @allows(name, Place { page, column, bottom })) { return true }
-    }
-  }
-
-  false
-}
+// ## Reading replies
 
 fn number_in(word: Str) -> Int { word.trim_suffix(",").to_int() else panic("not a number") }
 
-fn Model.read_and_judge(edit self, printed: Str) {
-  lines = printed.lines().filter(line => line.starts_with("  ")).map(line => line.words().list())
-  expect lines.map(words => "{words[0]}").sorted() == @booked.keys().sorted()
+// Reads "page 3, column 1, 120 mm up".
+fn read_place(whereabouts: Str) -> Place? {
+  ["page", page, "column", column, level, ..] = whereabouts.words().list() else return none
+  bottom = if level == "at" { 0 } else { number_in(level) }
+  Place { page: number_in(page), column: number_in(column), bottom }
+}
 
-  @places.clear()
-  for words in lines {
-    at = words.find("page") else continue
-    if words.has("BLOCKED:") { continue }
-    bottom = if words[at + 4] == "at" { 0 } else { number_in(words[at + 4]) }
-    @places[words[0]] = Place {
-      page: number_in(words[at + 1]),
-      column: number_in(words[at + 3]),
-      bottom,
+// Reads "pages 1, 3-5".
+fn read_pages(text: Str) -> List<Int> {
+  var pages = List<Int>()
+  for run in text.words().list()[1..] {
+    (first, last) = run.cut('-')
+    for page in number_in(first)..=number_in(last else first) { pages.push(page) }
+  }
+
+  pages
+}
+
+// A blocked ad has to have one true reason for each page that it was promised.
+fn Model.judge_unplaced(self, name: Text, whereabouts: Str) {
+  if @has_room_for(name) {
+    expect whereabouts == "waiting to be stacked"
+    return
+  }
+
+  promised = @pages().filter(page => @is_within(@booked[name].promise, page))
+  if promised.is_empty() {
+    expect whereabouts == "BLOCKED: the edition has no such page"
+    return
+  }
+
+  expect whereabouts.starts_with("BLOCKED: ")
+  var explained = List<Int>()
+  for clause in whereabouts.trim_prefix("BLOCKED: ").split_text("; ") {
+    (reason, pages) = clause.trim_suffix(")").cut_text(" (")
+    for page in read_pages(pages else panic("a reason names its pages")) {
+      expect @true_reasons(name, page).has(reason)
+      explained.push(page)
     }
   }
 
-  for words in lines {
-    match @places.get(words[0]) {
-      some(place) => expect @allows(words[0], place)
-      none => expect words.has("BLOCKED:") != @has_room_for(words[0])
+  expect explained.sorted() == promised
+}
+
+fn Model.read_and_judge(edit self, printed: Str) {
+  entries = printed.lines().filter(line => line.starts_with("  ")).map(line => {
+    (ad, whereabouts) = line.trim().cut_text("): ")
+    ("{ad.cut(' ').0}", "{whereabouts else panic("a line says where its ad is")}")
+  })
+
+  expect entries.map(((name, _)) => name).sorted() == @booked.keys().sorted()
+  @places.clear()
+  for (name, whereabouts) in entries {
+    if read_place(whereabouts) is some(place) { @places[name] = place }
+  }
+
+  for (name, whereabouts) in entries {
+    match @places.get(name) {
+      some(place) => expect @allows(name, place)
+      none => @judge_unplaced(name, whereabouts)
     }
   }
 }
+
+// ## Typing
 
 fn is_ok(reply: Str) -> Bool { not reply.starts_with("error") }
 
@@ -108,10 +87,10 @@ fn Model.type_something(edit self, edit desk: Desk, edit rng: random.Rng) -> Tex
   position = promises[rng.below(promises.size)]
   match rng.below(16) {
     0..=4 => {
-      height = [25, 50, 50, 75, 100, 200][rng.below(6)]
+      height = [25, 25, 50, 50, 50, 75, 100, 100, 175, 200, 200, 201][rng.below(12)]
       ad = Booking {
         advertiser,
-        width: 1 + rng.below(columns),
+        width: if rng.below(20) == 0 { columns + 1 } else { 1 + rng.below(columns) },
         height,
         promise: position,
         is_color: rng.below(4) == 0,

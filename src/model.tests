@@ -1,0 +1,131 @@
+// A slow and plain model of the rules, for a small paper. It calls none of the program's code.
+
+pub const columns = 4
+pub const depth = 200
+
+pub data Booking { advertiser: Text, width: Int, height: Int, promise: Text, is_color: Bool }
+pub data Place { page: Int, column: Int, bottom: Int }
+
+pub data Model {
+  page_count: Int = 4,
+  color: Text = "none",
+  news: Int = 40,
+  rivals: Set<(Text, Text)> = Set(),
+  booked: Map<Text, Booking> = Map(),
+  places: Map<Text, Place> = Map(),
+  pinned: Set<Text> = Set(),
+}
+
+pub fn Model.pages(self) -> List<Int> { List.filled_by(@page_count, index => index + 1) }
+
+pub fn Model.is_within(self, position: Str, page: Int) -> Bool {
+  match position {
+    "any" => true
+    "left" => page is 2 | 4 | 6
+    "right" => page is 1 | 3 | 5
+    "front" => page == 1
+    "back" => page == @page_count
+    "2" => page == 2
+    "3-5" => page is 3 | 4 | 5
+    "6" => page == 6
+    else => false
+  }
+}
+
+fn Model.has_color(self, page: Int) -> Bool { @is_within(@color, page) }
+
+fn Model.news_share(self, _page: Int) -> Int { @news }
+
+// ## Where an ad may stand
+// Each of these takes the other ads as they are, wherever the named one is now.
+
+pub fn Model.allows(self, name: Text, place: Place) -> Bool {
+  ad = @booked[name]
+  top = place.bottom + ad.height
+  1 <= place.page <= @page_count
+    and @is_within(ad.promise, place.page)
+    and (not ad.is_color or @has_color(place.page))
+    and @rivals_in_sight(name, place.page).is_empty()
+    and 100 * @area_sold_with(name, place.page) <= (100 - @news_share(place.page)) * columns * depth
+    and @can_rest(name, place)
+    and (top == depth or top <= depth - 50)
+}
+
+pub fn Model.has_room_for(self, name: Text) -> Bool {
+  @pages().any(page => @footings(name, page).any(place => @allows(name, place)))
+}
+
+// Whether it would be between the page's sides, clear of the others, and held up all along.
+fn Model.can_rest(self, name: Text, place: Place) -> Bool {
+  ad = @booked[name]
+  (top, end) = (place.bottom + ad.height, place.column + ad.width)
+  var supported_columns = 0
+  for other_name, there in @places {
+    if other_name == name or there.page != place.page { continue }
+    other = @booked[other_name]
+    common = min(end, there.column + other.width) - max(place.column, there.column)
+    if common <= 0 { continue }
+    if there.bottom < top and place.bottom < there.bottom + other.height { return false }
+    if there.bottom + other.height == place.bottom { supported_columns += common }
+  }
+
+  place.column >= 1 and end - 1 <= columns and (place.bottom == 0 or supported_columns == ad.width)
+}
+
+// Everywhere on a page that it could rest, if no other rule mattered.
+fn Model.footings(self, name: Text, page: Int) -> List<Place> {
+  var levels = Set.of([0]), found = List<Place>()
+  for other, there in @places {
+    if there.page == page { levels.add(there.bottom + @booked[other].height) }
+  }
+
+  for bottom in levels {
+    for column in 1..=columns { found.push(Place { page, column, bottom }) }
+  }
+
+  found.filter(place => @can_rest(name, place))
+}
+
+fn Model.rivals_in_sight(self, name: Text, page: Int) -> List<Text> {
+  @places.filter_map((other, there) => {
+    pair = (min(page, there.page), max(page, there.page))
+    meet = pair.0 == pair.1 or pair == (2, 3) or pair == (4, 5)
+    advertiser = @booked[other].advertiser
+    if meet and @rivals.has((@booked[name].advertiser, advertiser)) { advertiser } else { none }
+  })
+}
+
+fn Model.area_sold_with(self, name: Text, page: Int) -> Int {
+  @booked
+    .map((other, ad) => {
+      if other == name or @places.get(other)?.page == page { ad.width * ad.height } else { 0 }
+    })
+    .sum()
+}
+
+// ## What keeps an ad off a page
+
+// Every reason that it would be true to give.
+pub fn Model.true_reasons(self, name: Text, page: Int) -> List<Text> {
+  ad = @booked[name]
+  var reasons = @rivals_in_sight(name, page).map(rival => "rival {rival} is on the spread")
+  if ad.width > columns or ad.height > depth { reasons.push("larger than the page") }
+  if ad.is_color and not @has_color(page) { reasons.push("no color") }
+
+  (sold, share) = (@area_sold_with(name, page), @news_share(page))
+  if sold > columns * depth { reasons.push("not enough room left on the page") }
+  if share > 0 and 100 * (columns * depth - sold) < share * columns * depth {
+    reasons.push("would leave under {share}% for news")
+  }
+
+  gaps = @footings(name, page).map(place => depth - place.bottom - ad.height)
+  if gaps.is_empty() {
+    reasons.push("nothing level to rest on")
+  } else if gaps.all(gap => gap < 0) {
+    reasons.push("not enough height left")
+  } else if gaps.all(gap => gap != 0 and gap < 50) {
+    reasons.push("would leave a strip of news under 50 mm deep")
+  }
+
+  reasons
+}
