@@ -8,8 +8,8 @@ pub data Place { page: Int, column: Int, bottom: Int }
 
 pub data Model {
   page_count: Int = 4,
-  color: Text = "none",
-  news: Int = 40,
+  color: List<Text> = [],
+  news: List<(Text, Int)> = [],  // Every position and share that was ever set, in order.
   rivals: Set<(Text, Text)> = Set(),
   booked: Map<Text, Booking> = Map(),
   places: Map<Text, Place> = Map(),
@@ -32,9 +32,18 @@ pub fn Model.is_within(self, position: Str, page: Int) -> Bool {
   }
 }
 
-fn Model.has_color(self, page: Int) -> Bool { @is_within(@color, page) }
+pub fn Model.has_color(self, page: Int) -> Bool {
+  @color.any(position => @is_within(position, page))
+}
 
-fn Model.news_share(self, _page: Int) -> Int { @news }
+pub fn Model.news_share(self, page: Int) -> Int {
+  var share = 40
+  for (position, percent) in @news {
+    if @is_within(position, page) { share = percent }
+  }
+
+  share
+}
 
 // ## Where an ad may stand
 // Each of these takes the other ads as they are, wherever the named one is now.

@@ -56,104 +56,219 @@ fn Model.judge_unplaced(self, name: Text, whereabouts: Str) {
   expect explained.sorted() == promised
 }
 
-fn Model.read_and_judge(edit self, printed: Str) {
-  entries = printed.lines().filter(line => line.starts_with("  ")).map(line => {
-    (ad, whereabouts) = line.trim().cut_text("): ")
-    ("{ad.cut(' ').0}", "{whereabouts else panic("a line says where its ad is")}")
+// The indented lines of a reply that have the separator, cut there.
+fn read_entries(reply: Str, separator: Str) -> List<(Text, Text)> {
+  reply.lines().filter_map(line => {
+    (before, after) = (try line.strip_prefix("  ")).cut_text(separator)
+    ("{before}", "{try after}")
   })
+}
 
-  expect entries.map(((name, _)) => name).sorted() == @booked.keys().sorted()
+fn describe(name: Str, ad: Booking) -> Text {
+  color = if ad.is_color { " color" } else { "" }
+  "{name} ({ad.advertiser} {ad.width}x{ad.height} {ad.promise}{color})"
+}
+
+// Learns where the ads stand from what `list` printed, and judges all of it.
+fn Model.read_list(edit self, printed: Str) {
+  entries = Map.of_pairs(read_entries(printed, ": "))
+  expect printed.lines().size == @booked.size + 1
+
   @places.clear()
-  for (name, whereabouts) in entries {
-    if read_place(whereabouts) is some(place) { @places[name] = place }
+  for name, ad in @booked {
+    if read_place(entries[describe(name, ad)]) is some(place) { @places[name] = place }
   }
 
-  for (name, whereabouts) in entries {
+  for name, ad in @booked {
+    whereabouts = entries[describe(name, ad)]
+    expect whereabouts.ends_with(", pinned") == @pinned.has(name)
     match @places.get(name) {
       some(place) => expect @allows(name, place)
       none => @judge_unplaced(name, whereabouts)
     }
   }
+
+  expect printed.ends_with("ok {@places.size} of {@booked.size} placed")
+}
+
+fn Model.judge_plan(self, printed: Str) {
+  var color = List<Int>(), shares = List<(Int, Int)>(), rivals = Set<(Text, Text)>()
+  for (setting, value) in read_entries(printed, ": ") {
+    match (setting[..], value.words().list()) {
+      ("color", ["no", "pages"]) => {}
+      ("color", _) => color = read_pages(value)
+      ("news", ["at", "least", share, "of", ..]) => for page in read_pages(
+        value.cut_text(" of ").1 else ""
+      ) {
+        shares.push((page, number_in(share.trim_suffix("%"))))
+      }
+      ("rivals", [a, "and", b]) => rivals.extend([("{a}", "{b}"), ("{b}", "{a}")])
+      else => panic("not a setting")
+    }
+  }
+
+  expect color == @pages().filter(page => @has_color(page))
+  expect shares.sorted() == @pages().map(page => (page, @news_share(page)))
+  expect rivals == @rivals
+  expect printed.ends_with("ok {@page_count} pages of {columns}x{depth}")
 }
 
 // ## Typing
 
+// The model is what this designer believes, having read the replies.
+type Designer { desk: Desk, rng: random.Rng, model: Model = Model {} }
+
+fn Designer.pick(edit self, words: [Text]) -> Text { words[@rng.below(words.size)] }
+
+fn Designer.pick_firm(edit self) -> Text { "firm{@rng.below(5)}" }
+
+// It's usually one that's booked.
+fn Designer.pick_ad(edit self) -> Text {
+  if @model.booked.is_empty() or @rng.below(8) == 0 { return "ad{@rng.below(16)}" }
+  @pick(@model.booked.keys())
+}
+
 fn is_ok(reply: Str) -> Bool { not reply.starts_with("error") }
 
-// Returns the name of an ad that it has newly pinned.
-fn Model.type_something(edit self, edit desk: Desk, edit rng: random.Rng) -> Text? {
-  name: Text = "ad{rng.below(16)}"
-  advertiser: Text = "firm{rng.below(5)}"
-  position = promises[rng.below(promises.size)]
-  match rng.below(16) {
-    0..=4 => {
-      height = [25, 25, 50, 50, 50, 75, 100, 100, 175, 200, 200, 201][rng.below(12)]
-      ad = Booking {
-        advertiser,
-        width: if rng.below(20) == 0 { columns + 1 } else { 1 + rng.below(columns) },
-        height,
-        promise: position,
-        is_color: rng.below(4) == 0,
-      }
-
-      color = if ad.is_color { "color" } else { "" }
-      if is_ok(desk.send("book {name} {advertiser} {ad.width}x{height} {position} {color}")) {
-        @booked[name] = ad
-      }
-    }
-    5 => if is_ok(desk.send("cancel {name}")) { _ = @booked.swap_remove(name) }
-    6 => if is_ok(desk.send("color {position}")) { @color = position }
-    7 => {
-      share = 20 * rng.below(4)
-      if is_ok(desk.send("news {share}")) { @news = share }
-    }
-    8 => {
-      other: Text = "firm{rng.below(5)}"
-      if is_ok(desk.send("rivals {advertiser} {other}")) {
-        @rivals.extend([(advertiser, other), (other, advertiser)])
-      }
-    }
-    9 | 10 => {
-      reply = desk.send("stack")
-      expect is_ok(reply) and not reply.contains("waiting")
-    }
-    11 => _ = desk.send("swap {name} ad{rng.below(16)}")
-    12 | 13 => {
-      desk.accepts("page {1 + rng.below(@page_count)}")
-      if is_ok(desk.send("pin {name} {["", "", "1", "3"][rng.below(4)]}")) { return name }
-    }
-    14 => if is_ok(desk.send("unpin {name}")) { @pinned.swap_remove(name) }
-    else => @change_page_count(edit desk, 2 + 2 * rng.below(3))
-  }
-
-  none
+// Any refusal has to be for a pin that's really there.
+fn Designer.send_unless_pinned(edit self, line: Str) -> Bool {
+  reply = @desk.send(line)
+  expect is_ok(reply)
+    or @model.pinned.any(name => reply == "error that would move {name}, which is pinned")
+  is_ok(reply)
 }
 
-// A trial has to list exactly the ads that accepting it moves.
-fn Model.change_page_count(edit self, edit desk: Desk, count: Int) {
-  if count == @page_count { return }
-  before = copy @places
-  shown = desk.send("pages {count}")
-  desk.accepts("accept")
-  @page_count = count
-  @read_and_judge(desk.send("list"))
-  for name in @booked.keys() {
-    has_moved = before.get(name) != @places.get(name)
-    expect shown.contains("  {name}: ") == has_moved
-    if has_moved { @pinned.swap_remove(name) }
+fn Designer.book(edit self) {
+  name: Text = "ad{@rng.below(16)}"
+  ad = Booking {
+    advertiser: @pick_firm(),
+    width: if @rng.below(20) == 0 { columns + 1 } else { 1 + @rng.below(columns) },
+    height: [25, 25, 50, 50, 50, 75, 100, 100, 175, 200, 200, 201][@rng.below(12)],
+    promise: @pick(promises),
+    is_color: @rng.below(4) == 0,
+  }
+
+  color = if ad.is_color { "color" } else { "" }
+  reply = @desk.send("book {name} {ad.advertiser} {ad.width}x{ad.height} {ad.promise} {color}")
+  expect is_ok(reply) == not @model.booked.has(name)
+  if is_ok(reply) { @model.booked[name] = ad }
+}
+
+fn Designer.cancel(edit self) {
+  name = @pick_ad()
+  if not @model.booked.has(name) {
+    expect @desk.send("cancel {name}") == "error there's no ad {name}"
+  } else if @send_unless_pinned("cancel {name}") {
+    _ = @model.booked.swap_remove(name)
   }
 }
 
-test "whatever a designer types, the printed layout keeps every rule" (seed: u32) {
-  var desk = desk_after(["new friday 4 {columns}x{depth}"])
-  var model = Model {}
-  var rng = random.new(seed)
-  for _ in 0..80 {
-    before = copy model.places
-    newly_pinned = model.type_something(edit desk, edit rng)
-    model.read_and_judge(desk.send("list"))
-    for name in model.pinned { expect model.places.get(name) == before.get(name) }
+fn Designer.set_color(edit self) {
+  var positions = List<Text>()
+  for _ in 0..@rng.below(4) { positions.push(@pick(promises[2..])) }
 
-    if newly_pinned is some(name) { model.pinned.add(name) }
+  words: Text = if positions.is_empty() { "none" } else { positions.join(" ") }
+  if @send_unless_pinned("color {words}") { @model.color = positions }
+}
+
+fn Designer.set_news(edit self) {
+  (share, position) = ([0, 0, 20, 40, 60, 100][@rng.below(6)], @pick(promises[2..]))
+  is_for_all = share < 100 and @rng.below(3) == 0
+  if @send_unless_pinned("news {share} {if is_for_all { "" } else { position[..] }}") {
+    @model.news.push((if is_for_all { "any" } else { position }, share))
   }
+}
+
+fn Designer.declare_rivals(edit self) {
+  (a, b) = (@pick_firm(), @pick_firm())
+  if a == b {
+    expect @desk.send("rivals {a} {b}") == "error you named {a} twice"
+  } else if @send_unless_pinned("rivals {a} {b}") {
+    @model.rivals.extend([(a, b), (b, a)])
+  }
+}
+
+fn Designer.call_truce(edit self) {
+  (a, b) = (@pick_firm(), @pick_firm())
+  expect is_ok(@desk.send("truce {a} {b}")) == @model.rivals.has((a, b))
+  @model.rivals.retain(pair => pair != (a, b) and pair != (b, a))
+}
+
+fn Designer.stack(edit self) {
+  reply = @desk.send("stack")
+  expect is_ok(reply) and not reply.contains("waiting")
+}
+
+fn Designer.swap(edit self) { _ = @desk.send("swap {@pick_ad()} {@pick_ad()}") }
+
+fn Designer.pin(edit self) {
+  name = @pick_ad()
+  @desk.accepts("page {1 + @rng.below(@model.page_count)}")
+  if is_ok(@desk.send("pin {name} {@pick(["", "", "1", "3"])}")) { @model.pinned.add(name) }
+}
+
+fn Designer.unpin(edit self) {
+  name = @pick_ad()
+  expect is_ok(@desk.send("unpin {name}")) == @model.pinned.has(name)
+  @model.pinned.swap_remove(name)
+}
+
+// A trial has to list exactly the ads that accepting it moves, and where each of them ends up.
+fn Designer.try_page_count(edit self) {
+  count = 2 + 2 * @rng.below(3)
+  shown = @desk.send("pages {count}")
+  expect is_ok(shown) == (count != @model.page_count)
+  if not is_ok(shown) { return }
+
+  var proposed = Model { ..@model, page_count: count }
+  for (origin, destination) in read_entries(shown, " -> ") {
+    (name, from) = origin.cut_text(": ")
+    expect read_place(from else "") == @model.places.get(name)
+    expect read_place(destination) != @model.places.get(name)
+    expect destination.ends_with(" (loses its pin)") == @model.pinned.has(name)
+    proposed.pinned.swap_remove(name)
+    _ = proposed.places.swap_remove(name)
+    if read_place(destination) is some(place) { proposed.places[name] = place }
+  }
+
+  expect @desk.send("trial") == shown
+  if @rng.below(3) == 0 {
+    @desk.accepts("discard")
+  } else {
+    @desk.accepts("accept")
+    @model = proposed
+  }
+
+  expected = copy @model.places
+  @model.read_list(@desk.send("list"))
+  expect @model.places == expected
+}
+
+fn Designer.type_something(edit self) {
+  before = copy @model
+  match @rng.below(20) {
+    0..=4 => @book()
+    5 => @cancel()
+    6 => @set_color()
+    7 | 8 => @set_news()
+    9 => @declare_rivals()
+    10 => @call_truce()
+    11 | 12 => @stack()
+    13 | 14 => @swap()
+    15 | 16 => @pin()
+    17 => @unpin()
+    else => @try_page_count()
+  }
+
+  @model.judge_plan(@desk.send("plan"))
+  @model.read_list(@desk.send("list"))
+  for name in before.pinned.intersection(@model.pinned) {
+    expect @model.places.get(name) == before.places.get(name)
+  }
+}
+
+test "whatever a designer types, what's printed is true and keeps every rule" (seed: u32) {
+  desk = desk_after(["new friday 4 {columns}x{depth}"])
+  var designer = Designer { desk, rng: random.new(seed) }
+  for _ in 0..100 { designer.type_something() }
 }
