@@ -64,6 +64,18 @@ pub fn Model.has_room_for(self, name: Text) -> Bool {
   @pages().any(page => @footings(name, page).any(place => @allows(name, place)))
 }
 
+pub fn Model.has_ad_above(self, name: Text) -> Bool {
+  rest = @without(name)
+  rest.places.any((other, place) => not rest.can_rest(other, place))
+}
+
+// The ad is still booked, and nothing falls.
+pub fn Model.without(self, name: Text) -> Model {
+  var rest = copy self
+  _ = rest.places.swap_remove(name)
+  rest
+}
+
 // Whether it would be between the page's sides, clear of the others, and held up all along.
 fn Model.can_rest(self, name: Text, place: Place) -> Bool {
   ad = @booked[name]
@@ -114,10 +126,11 @@ fn Model.area_sold_with(self, name: Text, page: Int) -> Int {
 
 // ## What keeps an ad off a page
 
-// Every reason that it would be true to give.
-pub fn Model.true_reasons(self, name: Text, page: Int) -> List<Text> {
+// Every reason that it would be true to give, for that column or else for the whole page.
+pub fn Model.true_reasons(self, name: Text, page: Int, column: Int? = none) -> List<Text> {
   ad = @booked[name]
   var reasons = @rivals_in_sight(name, page).map(rival => "rival {rival} is on the spread")
+  if not @is_within(ad.promise, page) { reasons.push("not its promised position") }
   if ad.width > columns or ad.height > depth { reasons.push("larger than the page") }
   if ad.is_color and not @has_color(page) { reasons.push("no color") }
 
@@ -127,8 +140,12 @@ pub fn Model.true_reasons(self, name: Text, page: Int) -> List<Text> {
     reasons.push("would leave under {share}% for news")
   }
 
-  gaps = @footings(name, page).map(place => depth - place.bottom - ad.height)
-  if gaps.is_empty() {
+  gaps = @footings(name, page)
+    .filter(place => place.column == (column else place.column))
+    .map(place => depth - place.bottom - ad.height)
+  if column is some(start) and start + ad.width > columns + 1 {
+    reasons.push("would run off the side")
+  } else if gaps.is_empty() {
     reasons.push("nothing level to rest on")
   } else if gaps.all(gap => gap < 0) {
     reasons.push("not enough height left")

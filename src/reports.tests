@@ -8,6 +8,12 @@ const promises: List<Text> = [
   "any", "any", "any", "left", "right", "front", "back", "2", "3-5", "6",
 ]
 
+const reasons_of_shape: List<Text> = [
+  "nothing level to rest on",
+  "not enough height left",
+  "would leave a strip of news under 50 mm deep",
+]
+
 // ## Reading replies
 
 fn number_in(word: Str) -> Int { word.trim_suffix(",").to_int() else panic("not a number") }
@@ -113,10 +119,31 @@ fn Model.judge_plan(self, printed: Str) {
   expect printed.ends_with("ok {@page_count} pages of {columns}x{depth}")
 }
 
+// Makes each move that a reply lists. An ad that's moved loses its pin.
+fn Model.read_moves(edit self, reply: Str) {
+  moves = read_entries(reply, " -> ")
+  for (origin, destination) in moves {
+    (name, from) = origin.cut_text(": ")
+    expect read_place(from else "") == @places.get(name)
+    expect read_place(destination) != @places.get(name)
+    expect destination.ends_with(" (loses its pin)") == @pinned.has(name)
+    @pinned.swap_remove(name)
+    _ = @places.swap_remove(name)
+    if read_place(destination) is some(place) { @places[name] = place }
+  }
+
+  for (origin, destination) in moves {
+    name = origin.cut(':').0
+    if not @places.has(name) {
+      @judge_unplaced(name, destination.trim_suffix(" (loses its pin)"))
+    }
+  }
+}
+
 // ## Typing
 
 // The model is what this designer believes, having read the replies.
-type Designer { desk: Desk, rng: random.Rng, model: Model = Model {} }
+type Designer { desk: Desk, rng: random.Rng, model: Model = Model {}, page: Int = 1 }
 
 fn Designer.pick(edit self, words: [Text]) -> Text { words[@rng.below(words.size)] }
 
@@ -130,12 +157,19 @@ fn Designer.pick_ad(edit self) -> Text {
 
 fn is_ok(reply: Str) -> Bool { not reply.starts_with("error") }
 
-// Any refusal has to be for a pin that's really there.
-fn Designer.send_unless_pinned(edit self, line: Str) -> Bool {
+fn Model.is_about_a_pin(self, reply: Str) -> Bool {
+  @pinned.any(name => reply == "error that would move {name}, which is pinned")
+}
+
+// Only a pin may stand in the way of this change.
+fn Designer.change(edit self, line: Str, changed: fn(edit Model)) {
   reply = @desk.send(line)
-  expect is_ok(reply)
-    or @model.pinned.any(name => reply == "error that would move {name}, which is pinned")
-  is_ok(reply)
+  if is_ok(reply) {
+    changed(edit @model)
+    @model.read_moves(reply)
+  } else {
+    expect @model.is_about_a_pin(reply)
+  }
 }
 
 fn Designer.book(edit self) {
@@ -158,9 +192,13 @@ fn Designer.cancel(edit self) {
   name = @pick_ad()
   if not @model.booked.has(name) {
     expect @desk.send("cancel {name}") == "error there's no ad {name}"
-  } else if @send_unless_pinned("cancel {name}") {
-    _ = @model.booked.swap_remove(name)
+    return
   }
+
+  @change("cancel {name}", (edit model) => {
+    _ = model.booked.swap_remove(name)
+    _ = model.places.swap_remove(name)
+  })
 }
 
 fn Designer.set_color(edit self) {
@@ -168,14 +206,15 @@ fn Designer.set_color(edit self) {
   for _ in 0..@rng.below(4) { positions.push(@pick(promises[2..])) }
 
   words: Text = if positions.is_empty() { "none" } else { positions.join(" ") }
-  if @send_unless_pinned("color {words}") { @model.color = positions }
+  @change("color {words}", (edit model) => model.color = positions)
 }
 
 fn Designer.set_news(edit self) {
   (share, position) = ([0, 0, 20, 40, 60, 100][@rng.below(6)], @pick(promises[2..]))
-  is_for_all = share < 100 and @rng.below(3) == 0
-  if @send_unless_pinned("news {share} {if is_for_all { "" } else { position[..] }}") {
-    @model.news.push((if is_for_all { "any" } else { position }, share))
+  if share < 100 and @rng.below(3) == 0 {
+    @change("news {share}", (edit model) => model.news.push(("any", share)))
+  } else {
+    @change("news {share} {position}", (edit model) => model.news.push((position, share)))
   }
 }
 
@@ -183,8 +222,8 @@ fn Designer.declare_rivals(edit self) {
   (a, b) = (@pick_firm(), @pick_firm())
   if a == b {
     expect @desk.send("rivals {a} {b}") == "error you named {a} twice"
-  } else if @send_unless_pinned("rivals {a} {b}") {
-    @model.rivals.extend([(a, b), (b, a)])
+  } else {
+    @change("rivals {a} {b}", (edit model) => model.rivals.extend([(a, b), (b, a)]))
   }
 }
 
@@ -194,17 +233,90 @@ fn Designer.call_truce(edit self) {
   @model.rivals.retain(pair => pair != (a, b) and pair != (b, a))
 }
 
+// Its reply lists the blocked ads, and not the moves.
 fn Designer.stack(edit self) {
-  reply = @desk.send("stack")
-  expect is_ok(reply) and not reply.contains("waiting")
+  before = copy @model.places
+  blocked = read_entries(@desk.send("stack"), ": BLOCKED: ").map(((ad, _)) => ad)
+  @model.read_list(@desk.send("list"))
+  unplaced = @model.booked.filter((name, _) => not @model.places.has(name))
+  expect blocked.sorted() == unplaced.map((name, ad) => describe(name, ad)).sorted()
+  for name in @model.pinned { expect @model.places.get(name) == before.get(name) }
 }
 
-fn Designer.swap(edit self) { _ = @desk.send("swap {@pick_ad()} {@pick_ad()}") }
+fn Designer.swap(edit self) {
+  (a, b) = (@pick_ad(), @pick_ad())
+  before = copy @model
+  reply = @desk.send("swap {a} {b}")
+  if not is_ok(reply) {
+    expect before.true_refusals_of_swap(a, b).has(reply) or before.is_about_a_pin(reply)
+    return
+  }
+
+  @model.read_moves(reply)
+  expect @model.places.get(a) != before.places.get(a)
+  for name in before.booked.keys() {
+    replaced = if name == a { b } else if name == b { a } else { name }
+    expect @model.places.get(name)?.page == before.places.get(replaced)?.page
+  }
+}
+
+// The model doesn't know how ads fall or shift, so it believes any reason that depends on that.
+fn Model.true_refusals_of_swap(self, a: Text, b: Text) -> List<Text> {
+  if a == b { return ["error you named {a} twice"] }
+  if not @booked.has(a) { return ["error there's no ad {a}"] }
+  if not @booked.has(b) { return ["error there's no ad {b}"] }
+  if not @places.has(a) and not @places.has(b) { return ["error neither ad is placed"] }
+
+  rest = @without(a).without(b)
+  var refusals =
+    rest.places.keys().map(name => "error that would leave {name} with no place on its page")
+  for (incoming, outgoing) in [(a, b), (b, a)] {
+    page = @places.get(outgoing)?.page else continue
+    for reason in rest.true_reasons(incoming, page) + reasons_of_shape {
+      refusals.push("error {incoming} can't go there: {reason}")
+    }
+  }
+
+  refusals
+}
+
+fn Designer.turn_page(edit self) {
+  @page = 1 + @rng.below(@model.page_count)
+  @desk.accepts("page {@page}")
+}
 
 fn Designer.pin(edit self) {
+  if @rng.below(3) > 0 { @turn_page() }
   name = @pick_ad()
-  @desk.accepts("page {1 + @rng.below(@model.page_count)}")
-  if is_ok(@desk.send("pin {name} {@pick(["", "", "1", "3"])}")) { @model.pinned.add(name) }
+  column = if @rng.below(2) == 0 { none } else { some(1 + @rng.below(columns)) }
+  before = copy @model
+  reply = @desk.send("pin {name} {column.map(number => "{number}") else ""}")
+  if not is_ok(reply) {
+    before.judge_refused_pin(name, @page, column, reply)
+    return
+  }
+
+  @model.read_moves(reply)
+  @model.pinned.add(name)
+  expect @model.places[name].page == @page
+  expect column is none or @model.places[name].column == column
+  for other, place in before.places {
+    expect other == name or @model.places[other].page == place.page
+  }
+}
+
+// The model doesn't know how ads fall, so it can't judge the reason if one would.
+fn Model.judge_refused_pin(self, name: Text, page: Int, column: Int?, reply: Str) {
+  if page > @page_count {
+    expect reply == "error there's no page {page}"
+  } else if not @booked.has(name) {
+    expect reply == "error there's no ad {name}"
+  } else if not @has_ad_above(name) {
+    expect (@pinned.has(name) and @is_about_a_pin(reply))
+      or @without(name)
+        .true_reasons(name, page, column)
+        .any(reason => reply == "error {name} can't go there: {reason}")
+  }
 }
 
 fn Designer.unpin(edit self) {
@@ -221,16 +333,7 @@ fn Designer.try_page_count(edit self) {
   if not is_ok(shown) { return }
 
   var proposed = Model { ..@model, page_count: count }
-  for (origin, destination) in read_entries(shown, " -> ") {
-    (name, from) = origin.cut_text(": ")
-    expect read_place(from else "") == @model.places.get(name)
-    expect read_place(destination) != @model.places.get(name)
-    expect destination.ends_with(" (loses its pin)") == @model.pinned.has(name)
-    proposed.pinned.swap_remove(name)
-    _ = proposed.places.swap_remove(name)
-    if read_place(destination) is some(place) { proposed.places[name] = place }
-  }
-
+  proposed.read_moves(shown)
   expect @desk.send("trial") == shown
   if @rng.below(3) == 0 {
     @desk.accepts("discard")
@@ -238,14 +341,9 @@ fn Designer.try_page_count(edit self) {
     @desk.accepts("accept")
     @model = proposed
   }
-
-  expected = copy @model.places
-  @model.read_list(@desk.send("list"))
-  expect @model.places == expected
 }
 
 fn Designer.type_something(edit self) {
-  before = copy @model
   match @rng.below(20) {
     0..=4 => @book()
     5 => @cancel()
@@ -260,15 +358,15 @@ fn Designer.type_something(edit self) {
     else => @try_page_count()
   }
 
+  // Nothing has changed that the designer wasn't told of.
   @model.judge_plan(@desk.send("plan"))
+  told = copy @model.places
   @model.read_list(@desk.send("list"))
-  for name in before.pinned.intersection(@model.pinned) {
-    expect @model.places.get(name) == before.places.get(name)
-  }
+  expect @model.places == told
 }
 
 test "whatever a designer types, what's printed is true and keeps every rule" (seed: u32) {
-  desk = desk_after(["new friday 4 {columns}x{depth}"])
+  desk = desk_after(["new friday 4 {columns}x{depth}", "page 1"])
   var designer = Designer { desk, rng: random.new(seed) }
   for _ in 0..100 { designer.type_something() }
 }
