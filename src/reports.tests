@@ -3,6 +3,7 @@
 import random
 import ./desk as desks { Desk, desk_after }
 import ./model as models { Booking, Model, Place, columns, depth }
+import ./proofreading { drawing_in, proofread }
 
 const promises: List<Text> = [
   "any", "any", "any", "left", "right", "front", "back", "2", "3-5", "6",
@@ -119,6 +120,23 @@ fn Model.judge_plan(self, printed: Str) {
   expect printed.ends_with("ok {@page_count} pages of {columns}x{depth}")
 }
 
+fn Model.judge_page(self, page: Int, printed: Str) {
+  proofread(printed, self, page)
+
+  var key = Map<Text, Place?>(), sold = 0
+  for name, place in @places {
+    if place.page != page { continue }
+    key[describe(name, @booked[name])] = place
+    sold += @booked[name].width * @booked[name].height
+  }
+
+  expect Map.of(read_entries(printed, ": "), ((ad, place)) => (ad, read_place(place))) == key
+  side = if @is_within("left", page) { "left" } else { "right" }
+  ink = if @has_color(page) { "color" } else { "no color" }
+  news = 100 * (columns * depth - sold) / (columns * depth)
+  expect printed.contains("ok page {page} of {@page_count}: {side}, {ink}, {news}% news")
+}
+
 // Makes each move that a reply lists. An ad that's moved loses its pin.
 fn Model.read_moves(edit self, reply: Str) {
   moves = read_entries(reply, " -> ")
@@ -157,13 +175,23 @@ fn Designer.pick_ad(edit self) -> Text {
 
 fn is_ok(reply: Str) -> Bool { not reply.starts_with("error") }
 
+// A change that's made has to redraw the open page, if that's still there.
+fn Designer.send(edit self, line: Str) -> Text {
+  reply = @desk.send(line)
+  if is_ok(reply) {
+    expect drawing_in(reply) == drawing_in(@desk.send("page {@page}"))
+  }
+
+  reply
+}
+
 fn Model.is_about_a_pin(self, reply: Str) -> Bool {
   @pinned.any(name => reply == "error that would move {name}, which is pinned")
 }
 
 // Only a pin may stand in the way of this change.
 fn Designer.change(edit self, line: Str, changed: fn(edit Model)) {
-  reply = @desk.send(line)
+  reply = @send(line)
   if is_ok(reply) {
     changed(edit @model)
     @model.read_moves(reply)
@@ -183,7 +211,7 @@ fn Designer.book(edit self) {
   }
 
   color = if ad.is_color { "color" } else { "" }
-  reply = @desk.send("book {name} {ad.advertiser} {ad.width}x{ad.height} {ad.promise} {color}")
+  reply = @send("book {name} {ad.advertiser} {ad.width}x{ad.height} {ad.promise} {color}")
   expect is_ok(reply) == not @model.booked.has(name)
   if is_ok(reply) { @model.booked[name] = ad }
 }
@@ -229,14 +257,14 @@ fn Designer.declare_rivals(edit self) {
 
 fn Designer.call_truce(edit self) {
   (a, b) = (@pick_firm(), @pick_firm())
-  expect is_ok(@desk.send("truce {a} {b}")) == @model.rivals.has((a, b))
+  expect is_ok(@send("truce {a} {b}")) == @model.rivals.has((a, b))
   @model.rivals.retain(pair => pair != (a, b) and pair != (b, a))
 }
 
 // Its reply lists the blocked ads, and not the moves.
 fn Designer.stack(edit self) {
   before = copy @model.places
-  blocked = read_entries(@desk.send("stack"), ": BLOCKED: ").map(((ad, _)) => ad)
+  blocked = read_entries(@send("stack"), ": BLOCKED: ").map(((ad, _)) => ad)
   @model.read_list(@desk.send("list"))
   unplaced = @model.booked.filter((name, _) => not @model.places.has(name))
   expect blocked.sorted() == unplaced.map((name, ad) => describe(name, ad)).sorted()
@@ -246,7 +274,7 @@ fn Designer.stack(edit self) {
 fn Designer.swap(edit self) {
   (a, b) = (@pick_ad(), @pick_ad())
   before = copy @model
-  reply = @desk.send("swap {a} {b}")
+  reply = @send("swap {a} {b}")
   if not is_ok(reply) {
     expect before.true_refusals_of_swap(a, b).has(reply) or before.is_about_a_pin(reply)
     return
@@ -280,17 +308,17 @@ fn Model.true_refusals_of_swap(self, a: Text, b: Text) -> List<Text> {
   refusals
 }
 
-fn Designer.turn_page(edit self) {
-  @page = 1 + @rng.below(@model.page_count)
-  @desk.accepts("page {@page}")
+fn Designer.turn_page(edit self, shown: Model) {
+  @page = 1 + @rng.below(shown.page_count)
+  shown.judge_page(@page, @desk.send("page {@page}"))
 }
 
 fn Designer.pin(edit self) {
-  if @rng.below(3) > 0 { @turn_page() }
+  if @rng.below(3) > 0 { @turn_page(@model) }
   name = @pick_ad()
   column = if @rng.below(2) == 0 { none } else { some(1 + @rng.below(columns)) }
   before = copy @model
-  reply = @desk.send("pin {name} {column.map(number => "{number}") else ""}")
+  reply = @send("pin {name} {column.map(number => "{number}") else ""}")
   if not is_ok(reply) {
     before.judge_refused_pin(name, @page, column, reply)
     return
@@ -321,7 +349,7 @@ fn Model.judge_refused_pin(self, name: Text, page: Int, column: Int?, reply: Str
 
 fn Designer.unpin(edit self) {
   name = @pick_ad()
-  expect is_ok(@desk.send("unpin {name}")) == @model.pinned.has(name)
+  expect is_ok(@send("unpin {name}")) == @model.pinned.has(name)
   @model.pinned.swap_remove(name)
 }
 
@@ -335,10 +363,11 @@ fn Designer.try_page_count(edit self) {
   var proposed = Model { ..@model, page_count: count }
   proposed.read_moves(shown)
   expect @desk.send("trial") == shown
+  if @rng.below(2) == 0 { @turn_page(proposed) }
   if @rng.below(3) == 0 {
-    @desk.accepts("discard")
+    expect is_ok(@send("discard"))
   } else {
-    @desk.accepts("accept")
+    expect is_ok(@send("accept"))
     @model = proposed
   }
 }
@@ -363,6 +392,7 @@ fn Designer.type_something(edit self) {
   told = copy @model.places
   @model.read_list(@desk.send("list"))
   expect @model.places == told
+  if @page <= @model.page_count { @model.judge_page(@page, @desk.send("page {@page}")) }
 }
 
 test "whatever a designer types, what's printed is true and keeps every rule" (seed: u32) {
