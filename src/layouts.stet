@@ -5,8 +5,8 @@ import json { Json }
 import ./names { Name }
 import ./obstacles { Obstacle }
 import ./placements { Ad, Level, Placement, Spot, ad_area, stack_height }
-import ./plans { Columns, Extent, PageNumber, Plan, min_story_height }
-import ./positions { are_open_together }
+import ./plans { Columns, Extent, PageNumber, Plan, is_color_page, min_story_height, share_set_by }
+import ./positions { are_open_together, names_page }
 import ./refusals { Refusal }
 
 pub const max_bookings = 1_000
@@ -282,5 +282,38 @@ pub proof fn no_reader_sees_two_rivals(layout: Layout, left_page: Int) {
           or not layout.plan.rivals.has((a.ad.advertiser, b.ad.advertiser))
       }
     }
+  }
+}
+
+pub proof fn no_promise_is_broken(layout: Layout) {
+  claim every one in layout.placed {
+    names_page(one.ad.promise, one.spot.page, layout.plan.page_count)
+  }
+}
+
+pub proof fn no_color_ad_prints_in_gray(layout: Layout) {
+  claim every one in layout.placed {
+    if one.ad.is_color { is_color_page(layout.plan, one.spot.page) }
+  }
+}
+
+spec fn area_sold(layout: Layout, page: Int) -> Int {
+  layout.placed.sum(one => if one.spot.page == page {
+    one.ad.size.width * one.ad.size.height
+  } else {
+    0
+  })
+}
+
+pub proof fn no_page_is_short_of_news(layout: Layout, page: PageNumber) {
+  spec plan = layout.plan
+  spec whole = plan.page.width * plan.page.height
+  claim 100 * (whole - area_sold(layout, page))
+    >= share_set_by(plan.news, page, plan.page_count) * whole
+}
+
+pub proof fn no_strip_is_too_shallow_for_a_story(layout: Layout) {
+  claim every one in layout.placed {
+    layout.plan.page.height - one.spot.bottom - one.ad.size.height is not 1..=49
   }
 }

@@ -2,7 +2,7 @@
 import bytes { Bytes }
 import json { Json }
 import ./names { Name }
-import ./positions { Position }
+import ./positions { Position, names_page }
 import ./refusals { Refusal }
 
 pub const max_pages = 128
@@ -54,12 +54,16 @@ pub fn Plan.find_page(self, number: Int) -> PageNumber? {
 }
 
 pub fn Plan.has_color(self, page: PageNumber) -> Bool {
+  claim result == is_color_page(self, page)
+
   @color.any(position => position.includes(page, @page_count))
 }
 
 // ## Rivals
 
 pub fn Plan.are_rivals(self, a: Name, b: Name) -> Bool {
+  claim result == (a != b and is_declared(self, a, b))
+
   a != b and (@rivals.has((a, b)) or @rivals.has((b, a)))
 }
 
@@ -80,6 +84,8 @@ pub fn Plan.end_rivalry(edit self, a: Name, b: Name) {
 // ## News
 
 pub fn Plan.news_share(self, page: PageNumber) -> Percent {
+  claim result == share_set_by(@news, page, @page_count)
+
   @news.last_where(rule => rule.position.includes(page, @page_count))?.share else default_news_share
 }
 
@@ -93,4 +99,22 @@ pub fn Plan.keep_for_news(edit self, rule: NewsRule) {
   @news.retain(earlier => rule.position is not :anywhere and earlier.position != rule.position)
   if @news.size >= max_news_rules { fail Refusal.over_quota(max_news_rules, "news settings") }
   @news.push(rule)
+}
+
+// ## What the settings mean
+// These are for claims to use. They call none of the code, so a slip there would show.
+
+pub spec fn is_color_page(plan: Plan, page: Int) -> Bool {
+  any position in plan.color { names_page(position, page, plan.page_count) }
+}
+
+pub spec fn is_declared(plan: Plan, a: Name, b: Name) -> Bool {
+  any pair in plan.rivals { pair == (a, b) or pair == (b, a) }
+}
+
+// The latest rule that names a page gives its share for the news, and otherwise that's 40%.
+pub spec fn share_set_by(rules: [NewsRule], page: Int, page_count: Int) -> Int {
+  latest = rules.last() else return 40
+  if names_page(latest.position, page, page_count) { return latest.share }
+  share_set_by(rules[..rules.size - 1], page, page_count)
 }

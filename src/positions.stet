@@ -10,6 +10,8 @@ pub type Position =
   | pages(first: PageNumber, last: PageNumber)
 
 pub fn Position.includes(self, page: PageNumber, page_count: PageCount) -> Bool {
+  claim result == names_page(self, page, page_count)
+
   page <= page_count and match self {
     :anywhere => true
     :left => is_left(page)
@@ -17,6 +19,18 @@ pub fn Position.includes(self, page: PageNumber, page_count: PageCount) -> Bool 
     :front => page == 1
     :back => page == page_count
     :pages(first, last) => first <= page <= last
+  }
+}
+
+// What a position means, for claims to use. It calls none of the code, so a slip there would show.
+pub spec fn names_page(position: Position, page: Int, page_count: Int) -> Bool {
+  match position {
+    :anywhere => 1 <= page <= page_count
+    :left => 2 <= page <= page_count and (page_count - page) % 2 == 0
+    :right => 1 <= page < page_count and (page_count - page) % 2 == 1
+    :front => page == 1
+    :back => page == page_count
+    :pages(first, last) => first <= page <= min(last, page_count)
   }
 }
 
