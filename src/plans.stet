@@ -69,6 +69,8 @@ pub fn Plan.are_rivals(self, a: Name, b: Name) -> Bool {
 
 pub fn Plan.declare_rivals(edit self, a: Name, b: Name) {
   claim if succeeds { @are_rivals(a, b) and @are_rivals(b, a) }
+  claim differs_only_in_rivalry(old self, self, a, b)
+  claim if a != b and old @rivals.size < max_rivalries { succeeds }
 
   if a == b { fail Refusal.named_twice(a) }
   if @are_rivals(a, b) { return }
@@ -77,6 +79,10 @@ pub fn Plan.declare_rivals(edit self, a: Name, b: Name) {
 }
 
 pub fn Plan.end_rivalry(edit self, a: Name, b: Name) {
+  claim if succeeds { not is_declared(self, a, b) }
+  claim differs_only_in_rivalry(old self, self, a, b)
+  claim succeeds == (old self).are_rivals(a, b)
+
   if not @are_rivals(a, b) { fail Refusal.not_rivals(a, b) }
   @rivals.retain(pair => pair != (a, b) and pair != (b, a))
 }
@@ -96,9 +102,37 @@ pub fn Plan.leaves_news_room(self, page: PageNumber, ad_area: Int) -> Bool {
 }
 
 pub fn Plan.keep_for_news(edit self, rule: NewsRule) {
+  claim if succeeds { differs_only_by_news_rule(old self, self, rule) }
+
   @news.retain(earlier => rule.position is not :anywhere and earlier.position != rule.position)
   if @news.size >= max_news_rules { fail Refusal.over_quota(max_news_rules, "news settings") }
   @news.push(rule)
+
+  prove every count: PageCount {
+    every page in 1..=count {
+      if not names_page(rule.position, page, count) {
+        share_set_by(@news, page, count) == share_set_by(old @news, page, count)
+      }
+    }
+  } by {
+    dropped_rules_named_other_pages(old @news, rule.position, page, count)
+  }
+}
+
+proof fn dropped_rules_named_other_pages(
+  rules: [NewsRule],
+  position: Position,
+  page: Int,
+  count: Int,
+) {
+  spec kept = rules.filter(earlier => position is not :anywhere and earlier.position != position)
+  claim if 1 <= page <= count and not names_page(position, page, count) {
+    share_set_by(kept, page, count) == share_set_by(rules, page, count)
+  }
+
+  if not rules.is_empty() {
+    dropped_rules_named_other_pages(rules[..rules.size - 1], position, page, count)
+  }
 }
 
 // ## What the settings mean
@@ -117,4 +151,24 @@ pub spec fn share_set_by(rules: [NewsRule], page: Int, page_count: Int) -> Int {
   latest = rules.last() else return 40
   if names_page(latest.position, page, page_count) { return latest.share }
   share_set_by(rules[..rules.size - 1], page, page_count)
+}
+
+pub spec fn differs_only_in_rivalry(before: Plan, after: Plan, a: Name, b: Name) -> Bool {
+  identical(after, Plan { ..before, rivals: after.rivals }) and every pair: (Name, Name) {
+    pair == (a, b) or pair == (b, a) or after.rivals.has(pair) == before.rivals.has(pair)
+  }
+}
+
+// The rule's pages get its share and the others keep theirs, even if the page count changes later.
+pub spec fn differs_only_by_news_rule(before: Plan, after: Plan, rule: NewsRule) -> Bool {
+  identical(after, Plan { ..before, news: after.news }) and every count: PageCount {
+    every page in 1..=count {
+      share_set_by(after.news, page, count)
+        == if names_page(rule.position, page, count) {
+          rule.share
+        } else {
+          share_set_by(before.news, page, count)
+        }
+    }
+  }
 }
