@@ -40,15 +40,30 @@ pub fn Edition.revise(edit self, take next: Layout) {
 pub fn Edition.is_pinned(self, name: Name) -> Bool { @pins.any(pin => pin.ad.name == name) }
 
 pub fn Edition.pin(edit self, name: Name) {
+  claim identical(self, Edition { ..old self, pins: @pins })
+  claim succeeds == (old @trial is none)
+  claim if succeeds { adds_pin(old @pins, @pins, name) }
+
   @check_no_trial()
   one = @layout.placement_of(name) else panic("an ad is placed before it's pinned")
   @pins.push_unique(one)
 }
 
 pub fn Edition.unpin(edit self, name: Name) {
+  claim identical(self, Edition { ..old self, pins: @pins })
+  claim succeeds == (old @trial is none and any pin in old @pins { pin.ad.name == name })
+  claim if succeeds { @pins == (old @pins).filter(pin => pin.ad.name != name) }
+
   @check_no_trial()
-  index = @pins.find_where(pin => pin.ad.name == name) else fail Refusal.not_pinned(name)
-  _ = @pins.remove(index)
+  if not @is_pinned(name) { fail Refusal.not_pinned(name) }
+  @pins.retain(pin => pin.ad.name != name)
+}
+
+// That ad is pinned, and every other is pinned only if it was before.
+pub spec fn adds_pin(before: [Placement], after: [Placement], name: Name) -> Bool {
+  any pin in after { pin.ad.name == name }
+    and every pin in before { after.has(pin) }
+    and every pin in after { pin.ad.name == name or before.has(pin) }
 }
 
 // ## Trials
