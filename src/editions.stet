@@ -3,7 +3,7 @@
 import bytes { Bytes }
 import json { Json }
 import ./layouts { Layout }
-import ./moves { Move, is_listed, stands_in }
+import ./moves { Move, is_listed, is_true_move, stands_in }
 import ./names { Name }
 import ./placements { Placement }
 import ./plans { PageCount, Plan }
@@ -95,17 +95,33 @@ pub fn Edition.preview(self) -> Edition {
 }
 
 pub fn Edition.accept_trial(edit self, shown: TrialListing?) {
-  // Every ad stands where it stood, unless the designer was shown that it wouldn't.
   claim if succeeds {
-    shown is some(listing) and every one in old @layout.placed {
-      stands_in(@layout, one) or is_listed(listing.moves, one.ad)
-    }
+    shown is some(listing) and is_as_listed(listing, old self, self)
   }
 
+  claim succeeds == ((old self).trial_listing() returns listing and shown == listing)
+  claim if succeeds { @trial is none } else { identical(self, old self) }
   claim @layout.bookings == old @layout.bookings
 
   if shown != @trial_listing() { fail Refusal.trial_not_shown }
   self = @preview()
+}
+
+// Accepting a trial has done just what its listing said.
+pub spec fn is_as_listed(listing: TrialListing, before: Edition, after: Edition) -> Bool {
+  after.layout.plan.page_count == listing.page_count
+    // Each ad that's listed has made that very move.
+    and every move in listing.moves { is_true_move(move, before.layout, after.layout) }
+    // Any other stands where it stood, or is still unplaced.
+    and every one in before.layout.placed {
+      stands_in(after.layout, one) or is_listed(listing.moves, one.ad)
+    }
+    and every one in after.layout.placed {
+      stands_in(before.layout, one) or is_listed(listing.moves, one.ad)
+    }
+    // An ad loses its pin only if it's listed, and none gains one.
+    and every pin in before.pins { after.pins.has(pin) != is_listed(listing.moves, pin.ad) }
+    and every pin in after.pins { before.pins.has(pin) }
 }
 
 pub fn Edition.discard_trial(edit self) {

@@ -11,6 +11,9 @@ pub fn between(before: Layout, after: Layout) -> List<Move> {
     if after.bookings.has(one.ad) { stands_in(after, one) or is_listed(result, one.ad) }
   }
 
+  claim every one in after.placed { stands_in(before, one) or is_listed(result, one.ad) }
+  claim every move in result { is_true_move(move, before, after) }
+
   after.bookings
     .map(ad => Move { ad, from: before.spot_of(ad.name), to: after.spot_of(ad.name) })
     .filter(move => move.from != move.to)
@@ -22,4 +25,19 @@ pub spec fn stands_in(layout: Layout, one: Placement) -> Bool {
 
 pub spec fn is_listed(moves: [Move], ad: Ad) -> Bool {
   any move in moves { move.ad == ad }
+}
+
+// The ad was where the move says, and is now where it says, which is somewhere else.
+pub spec fn is_true_move(move: Move, before: Layout, after: Layout) -> Bool {
+  after.bookings.has(move.ad)
+    and move.from != move.to
+    and is_at(before, move.ad, move.from)
+    and is_at(after, move.ad, move.to)
+}
+
+spec fn is_at(layout: Layout, ad: Ad, where_said: Spot?) -> Bool {
+  match where_said {
+    some(spot) => stands_in(layout, Placement { ad, spot })
+    none => every one in layout.placed { one.ad.name != ad.name }
+  }
 }
