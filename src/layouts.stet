@@ -106,6 +106,11 @@ pub fn Layout.unplaced(self) -> List<Ad> {
   @bookings.filter(ad => not @is_placed(ad.name))
 }
 
+// It has just these bookings and this plan, wherever its ads stand.
+pub spec fn is_layout_of(layout: Layout, bookings: [Ad], plan: Plan) -> Bool {
+  layout.bookings == bookings and identical(layout.plan, plan)
+}
+
 // The same bookings under this plan, with none of them placed.
 pub fn Layout.cleared(self, take plan: Plan) -> Layout { Layout { plan, bookings: copy @bookings } }
 
@@ -154,7 +159,9 @@ pub fn Layout.place(edit self, ad: Ad, page: PageNumber, column: Columns) fails 
 // Every spot on this page where the ad could be placed. If there's none, this fails with the
 // reason, taken from the column where the ad came nearest to fitting.
 pub fn Layout.openings(self, ad: Ad, page: PageNumber) -> List<Spot> fails Obstacle {
-  claim if succeeds { not result.is_empty() }
+  claim if succeeds {
+    not result.is_empty() and every spot in result { spot.page == page }
+  }
 
   if @page_obstacle(ad, page) is some(obstacle) { fail obstacle }
   skyline = @skyline(page)

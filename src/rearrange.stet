@@ -1,7 +1,7 @@
 // Changes that disturb ads which are already placed. Each builds a new layout from the bottom up,
 // so an ad that loses its support falls, and every rule is applied again.
 import ./editions { Edition }
-import ./layouts { Layout }
+import ./layouts { Layout, is_layout_of }
 import ./names { Name }
 import ./placements { Ad, Placement }
 import ./plans { Columns, PageCount, PageNumber, Plan }
@@ -9,16 +9,27 @@ import ./refusals { Refusal }
 import ./stacker
 
 pub fn cancel(layout: Layout, name: Name) -> Layout {
+  claim if succeeds {
+    is_layout_of(result, layout.bookings.filter(ad => ad.name != name), layout.plan)
+  }
+
   resettle(layout.cleared_without(name), layout.placed.filter(one => one.ad.name != name))
 }
 
 // Stacks everything afresh, apart from what the pins hold.
 pub fn restack(edition: Edition, plan: Plan) -> Layout {
+  claim is_layout_of(result, edition.layout.bookings, plan)
+
   stacker.complete(resettle(edition.layout.cleared(plan), held_by_pins(edition)))
 }
 
 // Leaves every ad that it can where it is, unless stacking afresh keeps more of them in the paper.
 pub fn with_page_count(edition: Edition, page_count: PageCount) -> Layout {
+  claim succeeds == (page_count != edition.layout.plan.page_count)
+  claim if succeeds {
+    is_layout_of(result, edition.layout.bookings, Plan { ..edition.layout.plan, page_count })
+  }
+
   if page_count == edition.layout.plan.page_count { fail Refusal.same_page_count }
   plan = Plan { ..edition.layout.plan, page_count }
   gentle = stacker.complete(replan(edition, plan))
@@ -37,6 +48,8 @@ fn count_dropped(before: Layout, after: Layout) -> Int {
 
 // What the pins hold goes back first, so that it's the other ad that gives way in a conflict.
 pub fn replan(edition: Edition, plan: Plan) -> Layout {
+  claim is_layout_of(result, edition.layout.bookings, plan)
+
   held = held_by_pins(edition)
   resettle(
     edition.layout.cleared(plan),
@@ -46,6 +59,15 @@ pub fn replan(edition: Edition, plan: Plan) -> Layout {
 
 // With no column, an ad that's on the page stays where it is, and any other gets the best opening.
 pub fn bring_to_page(layout: Layout, name: Name, page: PageNumber, column: Columns?) -> Layout {
+  claim if succeeds { is_layout_of(result, layout.bookings, layout.plan) }
+  claim if succeeds {
+    any one in result.placed {
+      one.ad.name == name
+        and one.spot.page == page
+        and (column is none or column == one.spot.column)
+    }
+  }
+
   // A trial may have ended since the designer opened this page.
   if page > layout.plan.page_count { fail Refusal.no_such_page(page) }
   ad = layout.booking(name)
@@ -73,6 +95,8 @@ pub fn bring_to_page(layout: Layout, name: Name, page: PageNumber, column: Colum
 
 // If one of the two isn't placed, the other ends up unplaced instead.
 pub fn swap_ads(layout: Layout, first: Name, second: Name) -> Layout {
+  claim if succeeds { is_layout_of(result, layout.bookings, layout.plan) }
+
   if first == second { fail Refusal.named_twice(first) }
   (a, b) = (layout.booking(first), layout.booking(second))
   if not layout.is_placed(first) and not layout.is_placed(second) { fail Refusal.neither_placed }
@@ -135,6 +159,8 @@ fn held_by_pins(edition: Edition) -> List<Placement> {
 
 // Puts each ad back in its own column, or failing that on its own page, or else leaves it out.
 fn resettle(take layout: Layout, placements: [Placement]) -> Layout {
+  claim is_layout_of(result, old layout.bookings, old layout.plan)
+
   var loose = List<Placement>()
   for one in placements {
     // allow(slow-guard): Placing an ad scans the layout anyway.

@@ -1,5 +1,5 @@
 // Chooses where ads go. It can only propose: a Layout refuses whatever would break a rule.
-import ./layouts { Layout }
+import ./layouts { Layout, is_layout_of }
 import ./placements { Ad, Spot }
 import ./plans { Extent, PageNumber }
 import ./positions { is_left }
@@ -12,6 +12,8 @@ pub type Style = spread | pack
 
 // Adds as much as it can to a layout, and moves nothing that's already there.
 pub fn complete(base: Layout) -> Layout {
+  claim is_layout_of(result, base.bookings, base.plan)
+
   var layout = tidying.tidy(base, best_attempt(base))
   _ = fill(edit layout, hardest_first(layout), :spread)  // Tidying can make room for more.
   layout
@@ -94,6 +96,9 @@ fn pages_by_preference(layout: Layout, style: Style) -> List<PageNumber> {
 // `spots` has some of the ad's openings on one page.
 pub fn place_at_best(edit layout: Layout, ad: Ad, spots: [Spot], style: Style = :spread) {
   require not spots.is_empty()
+  claim any one in layout.placed {
+    one.ad == ad and any spot in spots { one.spot.page == spot.page }
+  }
 
   skyline = layout.skyline(spots[0].page)
   best = spots.min_by(spot => {
