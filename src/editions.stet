@@ -6,7 +6,7 @@ import ./layouts { Layout }
 import ./moves { Move, is_listed, is_true_move, stands_in }
 import ./names { Name }
 import ./placements { Placement }
-import ./plans { PageCount, Plan }
+import ./plans { PageCount, Plan, has_same_settings }
 import ./refusals { Refusal }
 
 pub type Edition {
@@ -16,6 +16,8 @@ pub type Edition {
 }
   // A trial has the same bookings as the layout that it would replace.
   claim if @trial is some(proposed) { proposed.bookings == @layout.bookings }
+  // It has the same settings too, apart from the page count.
+  claim if @trial is some(proposed) { has_same_settings(proposed.plan, @layout.plan) }
   // A pinned ad stands exactly where it was pinned.
   // allow(slow-guard): There are at most max_bookings.
   claim every pin in @pins { @layout.placed.has(pin) }
@@ -77,7 +79,8 @@ pub fn Edition.check_no_trial(self) {
 
 // This replaces any earlier trial.
 pub fn Edition.start_trial(edit self, take proposed: Layout) {
-  require proposed.bookings == @layout.bookings
+  proved require proposed.bookings == @layout.bookings
+  proved require has_same_settings(proposed.plan, @layout.plan)
   claim identical(@layout, old @layout) and @pins == old @pins
 
   @trial = proposed
@@ -102,6 +105,7 @@ pub fn Edition.accept_trial(edit self, shown: TrialListing?) {
   claim succeeds == ((old self).trial_listing() returns listing and shown == listing)
   claim if succeeds { @trial is none } else { identical(self, old self) }
   claim @layout.bookings == old @layout.bookings
+  claim has_same_settings(@layout.plan, old @layout.plan)
 
   if shown != @trial_listing() { fail Refusal.trial_not_shown }
   self = @preview()

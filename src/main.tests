@@ -32,6 +32,29 @@ test "editions are shared, and survive a power failure" {
   })
 }
 
+test "settings, pins and a waiting trial survive a power failure" {
+  with_server(() => {
+    _ = send(
+      "ann",
+      "new friday 8\nrivals acme zed\ncolor 2 back\nnews 10 2\nbook a acme 2x50 color",
+    )
+    expect send("ann", "page 2\npin a 3\ndone\npages 4").contains("0 displaced")
+
+    power_loss()
+    start([])
+    expect send("bo", "open friday\ntrial\naccept").ends_with("ok 1 of 1 placed")
+    expect send("bo", "plan\nlist") == """
+        color: pages 2, 4
+        news: at least 40% of pages 1, 3-4
+        news: at least 10% of page 2
+        rivals: acme and zed
+      ok 4 pages of 6x520
+        a (acme 2x50 any color): page 2, column 3, at the bottom, pinned
+      ok 1 of 1 placed
+      """
+  })
+}
+
 test "a stranger's first line closes the connection, but a designer's typing mistake doesn't" {
   with_server(() => {
     reply = write_bytes("stranger", "EHLO there\nnew friday 8\n", 1s)

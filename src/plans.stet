@@ -153,6 +153,11 @@ pub spec fn share_set_by(rules: [NewsRule], page: Int, page_count: Int) -> Int {
   share_set_by(rules[..rules.size - 1], page, page_count)
 }
 
+// Only the page count may differ.
+pub spec fn has_same_settings(a: Plan, b: Plan) -> Bool {
+  a == Plan { ..b, page_count: a.page_count }
+}
+
 pub spec fn differs_only_in_rivalry(before: Plan, after: Plan, a: Name, b: Name) -> Bool {
   identical(after, Plan { ..before, rivals: after.rivals }) and every pair: (Name, Name) {
     pair == (a, b) or pair == (b, a) or after.rivals.has(pair) == before.rivals.has(pair)
