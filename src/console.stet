@@ -1,6 +1,7 @@
 // Carries out one designer's requests. Nothing here waits or uses a port.
 import ./drawing
 import ./editions { Edition, TrialListing }
+import ./effects { is_effect, is_revision, is_set }
 import ./layouts { Layout }
 import ./moves
 import ./names { Name }
@@ -40,6 +41,18 @@ pub fn Session.answer(edit self, state: State, query: Query) -> Reply {
 
 // If this fails, the caller discards its edits to the state and the session.
 pub fn Session.run(edit self, edit state: State, command: Command) -> Reply {
+  // Only `delete` removes an edition, only the open one changes, and only as the command says.
+  claim every name: Name {
+    if succeeds and (old state).editions.row(name) is some(before) and command != :delete(name) {
+      state.editions.row(name) is some(after)
+        and if old @edition == name {
+          is_effect(command, old self, before, after)
+        } else {
+          identical(after, before)
+        }
+    }
+  }
+
   match command {
     :new(name, plan) => {
       state.add(name, Edition(plan))
@@ -49,31 +62,29 @@ pub fn Session.run(edit self, edit state: State, command: Command) -> Reply {
       state.delete(name)
       Reply { summary: "deleted {name}" }
     }
-    :revise(revision) => {
-      edit edition = state.edition_to_edit(@edition_name())
+    :revise(revision) => state.change(@edition_name(), (edit edition) => {
       edition.check_no_trial()  // The edition would refuse too, but only after the work was done.
       reply = @revise(edit edition, revision)
       @with_drawing(edition, reply)
-    }
-    :pages(count) => {
-      edit edition = state.edition_to_edit(@edition_name())
+    })
+    :pages(count) => state.change(@edition_name(), (edit edition) => {
       edition.start_trial(rearrange.with_page_count(edition, count))
       @show_trial(edition)
-    }
-    :accept => {
-      edit edition = state.edition_to_edit(@edition_name())
+    })
+    :accept => state.change(@edition_name(), (edit edition) => {
       edition.accept_trial(@shown_trial.take())
       @with_drawing(edition, reports.unplaced(edition))
-    }
-    :discard => {
-      edit edition = state.edition_to_edit(@edition_name())
+    })
+    :discard => state.change(@edition_name(), (edit edition) => {
       edition.discard_trial()
       @with_drawing(edition, Reply { summary: "discarded the trial" })
-    }
+    })
   }
 }
 
 fn Session.revise(self, edit edition: Edition, revision: Revision) -> Reply {
+  claim if succeeds { is_revision(revision, self, old edition, edition) }
+
   match revision {
     :book(ad) => {
       var next = copy edition.layout
@@ -107,6 +118,8 @@ fn Session.revise(self, edit edition: Edition, revision: Revision) -> Reply {
 }
 
 fn with_setting(take plan: Plan, setting: Setting) -> Plan {
+  claim if succeeds { is_set(setting, old plan, result) }
+
   match setting {
     :color(positions) => plan.color = positions
     :news(rule) => plan.keep_for_news(rule)
@@ -119,6 +132,8 @@ fn with_setting(take plan: Plan, setting: Setting) -> Plan {
 
 // The reply lists each ad that the change has moved.
 fn change_to(edit edition: Edition, take next: Layout, summary: Text) -> Reply {
+  proved require next.plan.page_count == edition.layout.plan.page_count
+
   moved = moves.between(edition.layout, next)
   edition.revise(next)
   Reply { details: moved.map(move => reports.describe_move(edition.layout, move)), summary }

@@ -27,7 +27,7 @@ pub Edition is Json, Bytes
 pub fn Edition.new(plan: Plan) -> Edition { Edition { layout: Layout(plan) } }
 
 pub fn Edition.revise(edit self, take next: Layout) {
-  require next.plan.page_count == @layout.plan.page_count  // Changing that takes a trial.
+  proved require next.plan.page_count == @layout.plan.page_count  // Changing that takes a trial.
   claim @pins == old @pins
   claim identical(@layout, if succeeds { next } else { old @layout })
 

@@ -7,8 +7,15 @@ import system
 import tasks
 import server/listener
 import server/saved_state
-import ./state { database }
+import ./console { Session }
+import ./state { State, database }
 import ./talk
+
+// An edition changes only through Session.run, so that function's claim covers every change.
+claim never uses saved_state.Database.change except [talk.run_and_save]
+claim never uses State.add except [Session.run]
+claim never uses State.change except [Session.run]
+claim never uses State.delete except [Session.run]
 
 data Options is cli.Cli {
   listen: net.Address,  // where designers connect

@@ -26,9 +26,12 @@ pub fn State.edition(self, name: Name) -> Edition {
   @editions.get(name) else fail Refusal.no_such_edition(name)
 }
 
-pub fn State.edition_to_edit(edit self, name: Name) -> edit Edition fails Refusal {
-  edit edition = @editions.get_to_edit(name) else fail Refusal.no_such_edition(name)
-  edition
+// This copies the row out and back, since a proof can't follow one that's edited in place.
+pub fn State.change<T>(edit self, name: Name, change: fn(edit Edition) -> T fails Refusal) -> T {
+  var edition = @edition(name)
+  answer = change(edit edition)
+  @editions.put(name, edition)
+  answer
 }
 
 pub fn State.add(edit self, name: Name, take edition: Edition) {
