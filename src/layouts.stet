@@ -5,7 +5,9 @@ import json { Json }
 import ./names { Name }
 import ./obstacles { Obstacle }
 import ./placements { Ad, Level, Placement, Spot, ad_area, stack_height }
-import ./plans { Columns, Extent, PageNumber, Plan, is_color_page, min_story_height, share_set_by }
+import ./plans {
+  Columns, Extent, PageNumber, Plan, is_color_page, is_declared, min_story_height, share_set_by,
+}
 import ./positions { are_open_together, names_page }
 import ./refusals { Refusal }
 
@@ -159,6 +161,11 @@ pub fn Layout.place(edit self, ad: Ad, page: PageNumber, column: Columns) fails 
 // Every spot on this page where the ad could be placed. If there's none, this fails with the
 // reason, taken from the column where the ad came nearest to fitting.
 pub fn Layout.openings(self, ad: Ad, page: PageNumber) -> List<Spot> fails Obstacle {
+  claim if fails obstacle {
+    rules_out_page(obstacle, self, ad, page)
+      or rules_out_columns(obstacle, @skyline(page), ad.size, @plan.page.height)
+  }
+
   claim if succeeds {
     not result.is_empty() and every spot in result { spot.page == page }
   }
@@ -182,12 +189,14 @@ pub fn Layout.openings(self, ad: Ad, page: PageNumber) -> List<Spot> fails Obsta
 // How high the ads reach in each of a page's columns, from the left.
 pub fn Layout.skyline(self, page: PageNumber) -> List<Size> {
   claim result.size == @plan.page.width
+  claim every index, height in result { is_top_of_column(self, page, index + 1, height) }
 
   List.filled_by(@plan.page.width, index => stack_height(@placed, page, index + 1))
 }
 
 // What keeps an ad off this page, whatever its column.
 pub fn Layout.page_obstacle(self, ad: Ad, page: PageNumber) -> Obstacle? {
+  claim if result is some(obstacle) { rules_out_page(obstacle, self, ad, page) }
   claim if result is none { ad.promise.includes(page, @plan.page_count) }
   claim if result is none and ad.is_color { @plan.has_color(page) }
   claim every one in @placed {
@@ -221,6 +230,18 @@ pub fn Layout.page_obstacle(self, ad: Ad, page: PageNumber) -> Obstacle? {
 
 // The level at which an ad of this size would come to rest.
 fn Layout.landing(self, skyline: [Size], size: Extent, column: Columns) -> Level fails Obstacle {
+  spec highest = @plan.page.height - size.height
+  claim if fails obstacle {
+    match obstacle {
+      :past_edge => column - 1 + size.width > skyline.size
+      :uneven => not is_level(skyline, column - 1, size.width)
+      :too_high => is_level(skyline, column - 1, size.width) and skyline[column - 1] > highest
+      :sliver =>
+        is_level(skyline, column - 1, size.width) and 0 < highest - skyline[column - 1] < 50
+      else => false
+    }
+  }
+
   claim if succeeds {
     column - 1 + size.width <= skyline.size and result + size.height <= @plan.page.height
   }
@@ -243,6 +264,61 @@ fn Layout.landing(self, skyline: [Size], size: Extent, column: Columns) -> Level
   if gap < 0 { fail Obstacle.too_high }
   if 0 < gap < min_story_height { fail Obstacle.sliver }
   bottom
+}
+
+// ## When a reason is true
+
+spec fn rules_out_page(obstacle: Obstacle, layout: Layout, ad: Ad, page: Int) -> Bool {
+  plan = layout.plan
+  whole = plan.page.width * plan.page.height
+  left_over = whole - area_sold(layout, page) - ad.size.width * ad.size.height
+  match obstacle {
+    :no_such_page => page > plan.page_count
+    :not_promised => page <= plan.page_count and not names_page(ad.promise, page, plan.page_count)
+    :too_big => ad.size.width > plan.page.width or ad.size.height > plan.page.height
+    :no_color => ad.is_color and not is_color_page(plan, page)
+    :rival(advertiser) => is_declared(plan, ad.advertiser, advertiser)
+      and any one in layout.placed {
+        one.ad.advertiser == advertiser and one.spot.page / 2 == page / 2
+      }
+    :crowds_news(share) => share > 0
+      and share == share_set_by(plan.news, page, plan.page_count)
+      and 100 * left_over < share * whole
+    :page_full => left_over < 0
+    :past_edge | :uneven | :too_high | :sliver => false
+  }
+}
+
+// Wherever the ad would be level, it fails for that reason or a plainer one.
+spec fn rules_out_columns(obstacle: Obstacle, skyline: [Size], size: Extent, height: Int) -> Bool {
+  every start in 0..skyline.size {
+    if is_level(skyline, start, size.width) {
+      gap = height - skyline[start] - size.height
+      obstacle is :too_high | :sliver and (gap < 0 or (obstacle is :sliver and 0 < gap < 50))
+    }
+  }
+    and match obstacle {
+      :uneven => true
+      :too_high => any start in 0..skyline.size { is_level(skyline, start, size.width) }
+      :sliver => any start in 0..skyline.size {
+        is_level(skyline, start, size.width) and 0 < height - skyline[start] - size.height < 50
+      }
+      else => false
+    }
+}
+
+spec fn is_top_of_column(layout: Layout, page: Int, column: Int, height: Int) -> Bool {
+  (height == 0 or any one in layout.placed { prints_at(one, page, column, height - 1) })
+    and every one in layout.placed {
+      if prints_at(one, page, column, one.spot.bottom) {
+        one.spot.bottom + one.ad.size.height <= height
+      }
+    }
+}
+
+spec fn is_level(skyline: [Size], start: Int, width: Int) -> Bool {
+  0 <= start < start + width <= skyline.size
+    and every index in start..start + width { skyline[index] == skyline[start] }
 }
 
 // ## The harm that the rules prevent
