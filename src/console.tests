@@ -35,6 +35,16 @@ test "a booking needs an open edition that still exists" {
   expect desk.send("book a b 1x1") == "error there's no edition friday"
 }
 
+test "there's room for 1,000 editions, and deleting one makes more" {
+  var desk = desk_after([])
+  for number in 0..1_000 { desk.accepts("new paper{number} 2") }
+
+  expect desk.send("new extra 2") == "error there can't be more than 1000 editions"
+  expect desk.send("delete extra") == "error there's no edition extra"
+  desk.accepts("delete paper0")
+  desk.accepts("new extra 2")
+}
+
 test "any line gets a reply or a refusal" (bytes: List<u8>) {
   verb =
     each("", "new a ", "book a b ", "book a b 1x1 ", "color ", "news ", "page ", "pin a ", "pages ")

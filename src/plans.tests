@@ -82,3 +82,28 @@ test "an ad reaches the top of the page, or leaves room for a story" {
   var desk = desk_after(["new friday 2", "book tower x 1x{height}"])
   expect desk.send("stack").contains("strip of news under 50 mm") == (height is 471 | 519)
 }
+
+test "the last pair of rivals that the quota allows is declared, and the next is refused" {
+  var plan = Plan { page_count: 4 }
+  for number in 0..5_000 { plan.declare_rivals("acme", "firm{number}") }
+
+  expect plan.declare_rivals("acme", "zed") fails :over_quota(5_000, _)
+  expect plan.declare_rivals("firm0", "acme") succeeds
+  plan.end_rivalry("acme", "firm0")
+  expect plan.declare_rivals("acme", "zed") succeeds
+}
+
+test "at the quota, a news setting can still be changed, and a refused one changes nothing" {
+  var desk = desk_after(["new friday 4"])
+  for first in 1..=4 {
+    for last in 65..=128 { desk.accepts("news {10 * first} {first}-{last}") }
+  }
+
+  before = desk.send("plan")
+  expect desk.send("news 5 2") == "error there can't be more than 256 news settings"
+  expect desk.send("plan") == before
+  desk.accepts("news 5 4-70")
+  expect desk.send("plan").contains("at least 5% of page 4")
+  desk.accepts("news 50")
+  desk.accepts("news 5 2")
+}
