@@ -84,17 +84,33 @@ one that begins with `ok` or `error`.
 These hold of every layout, including a trial (src/layouts.stet):
 - No two ads overlap, none runs off its page, and each rests along its whole width on the page bottom or on other ads.
 - Declared rivals are never on the same page or on facing pages.
-- An ad is only on a page that it was promised, a color ad is only on a color page, and each page keeps its share for news. Working out which pages a POSITION or a setting covers is only tested.
+- An ad is only on a page that it was promised, a color ad is only on a color page, and each page keeps its share for news. That includes which pages a POSITION covers, and which `news` setting wins.
 - An ad either reaches the top of the page or stops at least 50 mm short of it.
 - Each booking is either placed or counted as unplaced, and never both.
+- When an ad is found to have no opening on a page, the reason found is true of that page. Putting those reasons into a listing, and the reason why a `pin` or a `swap` is refused, are only tested.
 
-So do these, of every edition (src/editions.stet):
-- While an ad is pinned, it stands where it was pinned.
-- Accepting a trial loses no booking, and moves no ad that's missing from the list it's accepted with. That this is the list the designer was sent is only tested.
+These hold of every command that succeeds (src/effects.stet):
+- Only `delete` removes an edition, and otherwise only the open one changes.
+- `book` adds that one booking, and `cancel` removes that one. No other command adds, loses or alters any.
+- `color`, `news`, `rivals` and `truce` make their one change. No other command alters those settings, and only `accept` changes the page count.
+- `pin` pins its ad on the open page, in the column if one is given, and `unpin` removes that pin alone. Only `accept` can take away any other, and a pinned ad stands where it was pinned.
+- `pages` and `discard` leave the accepted layout and its pins as they were.
+- `accept` needs the trial's current list. It puts each ad that's listed just where the list has it, leaves every other as it was, and removes just the pins of those listed. That this is the list the designer was sent is only tested.
 
-**Checked on every call:** no ad is placed a second time, and only a trial changes the page count.
+The proofs begin at a parsed command, and end at the edition that's handed to the store. They're
+about calls that return, and assume that the store keeps its rows as it says.
 
-**Only tested:** parsing, drawing, what the replies say, that a blocked ad has no opening and gets the
-right reason, that ads get placed at all and look neat, and that confirmed changes survive crashes
-and other designers. The stacker is a heuristic, so on a crowded paper another arrangement may fit an
-ad that it left out.
+**Checked on every call:** no ad is placed a second time, or without a booking. An edition that's
+read from disk is checked against the rules for layouts, pins and trials.
+
+**Only tested:**
+- Parsing, drawing, and the words of each reply.
+- That fair commands are accepted, and that a refused one changes nothing.
+- That `swap` exchanges the two ads' pages, and that neither it nor `pin` knocks a third ad off.
+- That `stack` leaves out no ad that has an opening, and that pages look neat. The stacker is a heuristic, so on a crowded paper another arrangement may fit an ad that it left out.
+- The quotas, and that confirmed changes survive crashes and other designers.
+
+Random sessions on a small paper (src/reports.tests) type every command that changes an open
+edition. A model that shares no code with the server judges the lists, moves, reasons, settings and
+drawings that are printed. It doesn't know how ads fall, so only examples test a refusal that
+depends on that.
