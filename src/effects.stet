@@ -1,7 +1,7 @@
 // What each command may do to an edition, whatever the stacker proposes. The console is proved to
 // keep to this. A command that isn't named here has to leave the bookings, settings and pins alone.
-import ./editions { Edition, adds_pin, is_as_listed }
 import ./console { Session }
+import ./editions { Edition, adds_pin, is_as_listed }
 import ./placements { Ad }
 import ./plans {
   Plan, differs_only_by_news_rule, differs_only_in_rivalry, has_same_settings, is_declared,
