@@ -73,3 +73,11 @@ test "a promised position wins over a larger ad that could go anywhere" {
   expect desk.send("stack").ends_with("ok 2 of 3 placed")
   expect desk.layout().is_placed("promised")
 }
+
+test "a promised position wins, however many other ads want its page" {
+  var desk = desk_after(["new friday 4", "color back", "book cover x 4x300 back"])
+  for number in 0..3 { desk.accepts("book red{number} x 6x300 color") }
+
+  desk.accepts("stack")
+  expect desk.layout().is_placed("cover")
+}
