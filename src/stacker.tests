@@ -1,4 +1,6 @@
+import random
 import ./desk as desks { desk_after }
+import ./orders { crowded_paper, promises, random_bookings }
 
 test "ads step down from the outer bottom corner of each page" {
   var desk = desk_after(["new friday 4"])
@@ -80,4 +82,19 @@ test "a promised position wins, however many other ads want its page" {
 
   desk.accepts("stack")
   expect desk.layout().is_placed("cover")
+}
+
+test "booking ads with no promise never makes stack keep fewer promises" (seed: u32) {
+  var rng = random.new(seed), desk = crowded_paper(2 + 2 * rng.below(4))
+  for line in random_bookings(edit rng, "promised", 1 + rng.below(10), promises) {
+    desk.accepts(line)
+  }
+
+  var crowded = copy desk
+  for line in random_bookings(edit rng, "other", rng.below(25), ["any"]) { crowded.accepts(line) }
+
+  desk.accepts("stack")
+  crowded.accepts("stack")
+  kept = crowded.layout().placed.count(one => one.ad.name.starts_with("promised"))
+  expect kept >= desk.layout().placed.size
 }
