@@ -14,17 +14,38 @@ pub type Style = spread | pack
 pub fn complete(base: Layout) -> Layout {
   claim is_layout_of(result, base.bookings, base.plan)
 
-  var layout = tidying.tidy(base, best_attempt(base))
-  _ = fill(edit layout, hardest_first(layout), :spread)  // Tidying can make room for more.
+  add_by_priority(base, base.unplaced())
+}
+
+// Ads pack best if they're all stacked together. But where that leaves out one that outranks
+// others, this also tries holding the lowest back until the rest are in.
+fn add_by_priority(base: Layout, ads: [Ad]) -> Layout {
+  claim is_layout_of(result, base.bookings, base.plan)
+
+  together = finish(base, best_attempt(base, ads), ads)
+  lowest = ads.map(priority).min() else return together
+  preferred = ads.filter(ad => priority(ad) > lowest)
+  if preferred.all(ad => together.is_placed(ad.name)) { return together }
+
+  in_turn = finish(base, best_attempt(add_by_priority(base, preferred), ads), ads)
+  if worth(in_turn) > worth(together) { in_turn } else { together }
+}
+
+fn priority(ad: Ad) -> Bool { ad.promise is not :anywhere }
+
+// Tidies what was added to `base`, which can make room for more of these ads.
+fn finish(base: Layout, stacked: Layout, ads: [Ad]) -> Layout {
+  var layout = tidying.tidy(base, stacked)
+  _ = fill(edit layout, hardest_first(layout, ads), :spread)
   layout
 }
 
 // Each attempt starts with the ads that the last one left out.
-fn best_attempt(base: Layout) -> Layout {
-  ads = hardest_first(base)
+fn best_attempt(base: Layout, ads: [Ad]) -> Layout {
+  first_order = hardest_first(base, ads)
   var best = copy base
   for style in Style.all {
-    var order = copy ads
+    var order = copy first_order
     for _ in 0..attempts_per_style {
       var attempt = copy base
       left_out = fill(edit attempt, order, style)
@@ -46,11 +67,12 @@ pub fn worth(layout: Layout) -> (Int, Int) {
   )
 }
 
-// The unplaced ads that some page might take. Those with the fewest pages to choose from go first,
-// and then the wide ones, to be a base for the rest.
-fn hardest_first(layout: Layout) -> List<Ad> {
+// Of these ads, the unplaced ones that some page might take. Those with the fewest pages to choose
+// from go first, and then the wide ones, to be a base for the rest.
+fn hardest_first(layout: Layout, ads: [Ad]) -> List<Ad> {
   pages = layout.plan.pages()
-  layout.unplaced()
+  ads
+    .filter(ad => not layout.is_placed(ad.name))
     .map(ad => (pages.count(page => layout.page_obstacle(ad, page) is none), ad))
     .filter(((choices, _)) => choices > 0)
     .sorted_by(((choices, ad)) => (choices, -ad.size.width, -ad.size.height))

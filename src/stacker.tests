@@ -36,7 +36,7 @@ test "an ad that was passed over is placed once it has a level base" {
     "book b x 3x270",
   ])
   var layout = desk.layout()
-  expect fill(edit layout, hardest_first(layout), :spread).is_empty()
+  expect fill(edit layout, hardest_first(layout, layout.bookings), :spread).is_empty()
   expect layout.spot_of("banner") == Spot { page: 2, column: 1, bottom: 270 }
 }
 
