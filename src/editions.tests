@@ -151,3 +151,18 @@ test "a trial doesn't undo a swap just to sell more space" {
   ])
   expect desk.send("pages 6").starts_with("ok trial of 6 pages: 0 displaced")
 }
+
+test "the ad that was chosen for the back page keeps it when pages are added" {
+  var desk = desk_after([
+    "new friday 4",
+    "book big x 6x300 back",
+    "book chosen x 6x200 back",
+    "stack",
+    "swap big chosen",
+    "page 4",
+    "pin chosen",
+    "pages 6",
+    "accept",
+  ])
+  expect desk.send("list").contains("chosen (x 6x200 back): page 6")
+}
