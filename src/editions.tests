@@ -1,4 +1,6 @@
+import random
 import ./desk as desks { Desk, desk_after }
+import ./orders { crowded_paper, promises, random_bookings }
 
 test "pinning brings an ad to the page that's open, and it stays there until it's unpinned" {
   var desk = desk_after(["new friday 4", "book sofas acme 2x100", "stack"])
@@ -165,4 +167,35 @@ test "the ad that was chosen for the back page keeps it when pages are added" {
     "accept",
   ])
   expect desk.send("list").contains("chosen (x 6x200 back): page 6")
+}
+
+fn keeps_every_ad(before: Desk, page_count: Int) -> Bool {
+  var desk = copy before
+  desk.accepts("pages {page_count}")
+  desk.accepts("accept")
+  after = desk.layout()
+  before.layout().placed.all(one => after.is_placed(one.ad.name))
+}
+
+test "a trial drops no ad for an unplaced one with no better promise" (seed: u32) {
+  mixed = promises + ["any", "any", "any"]
+  var rng = random.new(seed), desk = crowded_paper(6)
+  is_all_promised = rng.below(2) == 0
+  old_positions = if is_all_promised { promises } else { mixed }
+  for line in random_bookings(edit rng, "old", 1 + rng.below(8), old_positions) {
+    desk.accepts(line)
+  }
+
+  desk.accepts("stack")
+  for ad in desk.layout().unplaced() { desk.accepts("cancel {ad.name}") }
+
+  var crowded = copy desk
+  new_positions: List<Text> = if is_all_promised { mixed } else { ["any"] }
+  for line in random_bookings(edit rng, "new", rng.below(15), new_positions) {
+    crowded.accepts(line)
+  }
+
+  for page_count in [2, 4, 8] {
+    if keeps_every_ad(desk, page_count) { expect keeps_every_ad(crowded, page_count) }
+  }
 }
