@@ -26,6 +26,7 @@
 - A change that would move a pinned ad is refused. Only a trial may move one, which then loses its pin.
 - Swapping a placed ad with an unplaced one leaves the first unplaced.
 - A trial leaves ads where they are if it can. If that would drop some, and stacking afresh drops fewer and does better overall, it stacks afresh.
+- In a trial, a displaced ad comes before one that was unplaced, unless only the unplaced one has a promised position.
 - A trial is saved and shared, and holds off other changes to the layout. Another `pages` replaces it. Page mode shows the trial, while `list` and `plan` show the accepted layout.
 - If the page that's open is gone when a trial ends, `pin` says that there's no such page until another is opened.
 - `accept` works only on a connection that has been shown the trial's current list.

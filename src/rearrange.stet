@@ -5,6 +5,7 @@ import ./layouts { Layout, is_layout_of }
 import ./names { Name }
 import ./placements { Ad, Placement }
 import ./plans { Columns, PageCount, PageNumber, Plan }
+import ./rankings { Ranking }
 import ./refusals { Refusal }
 import ./stacker
 
@@ -17,10 +18,10 @@ pub fn cancel(layout: Layout, name: Name) -> Layout {
 }
 
 // Stacks everything afresh, apart from what the pins hold.
-pub fn restack(edition: Edition, plan: Plan) -> Layout {
+pub fn restack(edition: Edition, plan: Plan, ranking: Ranking = Ranking {}) -> Layout {
   claim is_layout_of(result, edition.layout.bookings, plan)
 
-  stacker.complete(resettle(edition.layout.cleared(plan), held_by_pins(edition)))
+  stacker.complete(resettle(edition.layout.cleared(plan), held_by_pins(edition)), ranking)
 }
 
 // Leaves every ad that it can where it is, unless stacking afresh keeps more of them in the paper.
@@ -32,13 +33,13 @@ pub fn with_page_count(edition: Edition, page_count: PageCount) -> Layout {
 
   if page_count == edition.layout.plan.page_count { fail Refusal.same_page_count }
   plan = Plan { ..edition.layout.plan, page_count }
-  gentle = stacker.complete(replan(edition, plan))
+  ranking = Ranking { incumbents: Set.of(edition.layout.placed.map(one => one.ad.name)) }
+  gentle = stacker.complete(replan(edition, plan), ranking)
   dropped = count_dropped(edition.layout, gentle)
   if dropped == 0 { return gentle }
 
-  fresh = restack(edition, plan)
-  is_better =
-    count_dropped(edition.layout, fresh) < dropped and stacker.worth(fresh) > stacker.worth(gentle)
+  fresh = restack(edition, plan, ranking)
+  is_better = count_dropped(edition.layout, fresh) < dropped and ranking.prefers(fresh, gentle)
   if is_better { fresh } else { gentle }
 }
 

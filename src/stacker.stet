@@ -3,6 +3,7 @@ import ./layouts { Layout, is_layout_of }
 import ./placements { Ad, Spot }
 import ./plans { Extent, PageNumber }
 import ./positions { is_left }
+import ./rankings { Ranking }
 import ./tidying
 
 const attempts_per_style = 3
@@ -11,27 +12,26 @@ const attempts_per_style = 3
 pub type Style = spread | pack
 
 // Adds as much as it can to a layout, and moves nothing that's already there.
-pub fn complete(base: Layout) -> Layout {
+pub fn complete(base: Layout, ranking: Ranking) -> Layout {
   claim is_layout_of(result, base.bookings, base.plan)
 
-  add_by_priority(base, base.unplaced())
+  add_by_rank(base, base.unplaced(), ranking)
 }
 
 // Ads pack best if they're all stacked together. But where that leaves out one that outranks
 // others, this also tries holding the lowest back until the rest are in.
-fn add_by_priority(base: Layout, ads: [Ad]) -> Layout {
+fn add_by_rank(base: Layout, ads: [Ad], ranking: Ranking) -> Layout {
   claim is_layout_of(result, base.bookings, base.plan)
 
-  together = finish(base, best_attempt(base, ads), ads)
-  lowest = ads.map(priority).min() else return together
-  preferred = ads.filter(ad => priority(ad) > lowest)
-  if preferred.all(ad => together.is_placed(ad.name)) { return together }
+  together = finish(base, best_attempt(base, ads, ranking), ads)
+  lowest = ads.map(ad => ranking.rank(ad)).min() else return together
+  higher = ads.filter(ad => ranking.rank(ad) > lowest)
+  if higher.all(ad => together.is_placed(ad.name)) { return together }
 
-  in_turn = finish(base, best_attempt(add_by_priority(base, preferred), ads), ads)
-  if worth(in_turn) > worth(together) { in_turn } else { together }
+  head_start = add_by_rank(base, higher, ranking)
+  in_turn = finish(base, best_attempt(head_start, ads, ranking), ads)
+  if ranking.prefers(in_turn, together) { in_turn } else { together }
 }
-
-fn priority(ad: Ad) -> Bool { ad.promise is not :anywhere }
 
 // Tidies what was added to `base`, which can make room for more of these ads.
 fn finish(base: Layout, stacked: Layout, ads: [Ad]) -> Layout {
@@ -41,7 +41,7 @@ fn finish(base: Layout, stacked: Layout, ads: [Ad]) -> Layout {
 }
 
 // Each attempt starts with the ads that the last one left out.
-fn best_attempt(base: Layout, ads: [Ad]) -> Layout {
+fn best_attempt(base: Layout, ads: [Ad], ranking: Ranking) -> Layout {
   first_order = hardest_first(base, ads)
   var best = copy base
   for style in Style.all {
@@ -52,19 +52,11 @@ fn best_attempt(base: Layout, ads: [Ad]) -> Layout {
       if left_out.is_empty() { return attempt }
 
       order = left_out + order.filter(ad => attempt.is_placed(ad.name))
-      if worth(attempt) > worth(best) { best = attempt }
+      if ranking.prefers(attempt, best) { best = attempt }
     }
   }
 
   best
-}
-
-// Keeping promises matters most, and then the amount of space that's sold.
-pub fn worth(layout: Layout) -> (Int, Int) {
-  (
-    layout.placed.count(one => one.ad.promise is not :anywhere),
-    layout.placed.sum(one => one.ad.size.area()),
-  )
 }
 
 // Of these ads, the unplaced ones that some page might take. Those with the fewest pages to choose
