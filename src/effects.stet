@@ -7,6 +7,7 @@ import ./plans {
   Plan, differs_only_by_news_rule, differs_only_in_rivalry, has_same_settings, is_declared,
 }
 import ./protocol { Command, Revision, Setting }
+import ./rankings { drops_only_for_gain }
 
 // The session is as it was when the command came, with this edition open.
 pub spec fn is_effect(command: Command, session: Session, before: Edition, after: Edition) -> Bool {
@@ -29,6 +30,7 @@ pub spec fn is_revision(
   has_right_bookings(revision, before.layout.bookings, after.layout.bookings)
     and has_right_plan(revision, before.layout.plan, after.layout.plan)
     and has_right_pins(revision, session, before, after)
+    and (revision is not :stack or drops_only_for_gain(before.layout, after.layout))
 }
 
 spec fn has_right_bookings(revision: Revision, before: [Ad], after: [Ad]) -> Bool {

@@ -25,3 +25,23 @@ fn Ranking.worth(self, layout: Layout) -> (Int, Int, Int, Int) {
 }
 
 fn has_promise(ad: Ad) -> Bool { ad.promise is not :anywhere }
+
+// ## What an ad may be dropped for
+// These are for claims to use. They call none of the code, so a slip there would show.
+
+// Every ad is still in the paper, or else it keeps more promises, or as many and sells more space.
+pub spec fn drops_only_for_gain(before: Layout, after: Layout) -> Bool {
+  every one in before.placed {
+    any other in after.placed { other.ad.name == one.ad.name }
+  }
+    or promises_kept(after) > promises_kept(before)
+    or (promises_kept(after) == promises_kept(before) and space_sold(after) > space_sold(before))
+}
+
+spec fn promises_kept(layout: Layout) -> Int {
+  layout.placed.count(one => one.ad.promise is not :anywhere)
+}
+
+spec fn space_sold(layout: Layout) -> Int {
+  layout.placed.sum(one => one.ad.size.width * one.ad.size.height)
+}
