@@ -28,6 +28,7 @@ fn add_by_rank(base: Layout, ads: [Ad], ranking: Ranking) -> Layout {
   higher = ads.filter(ad => ranking.rank(ad) > lowest)
   if higher.all(ad => together.is_placed(ad.name)) { return together }
 
+  // allow(may-not-terminate): Each call has one rank fewer.
   head_start = add_by_rank(base, higher, ranking)
   in_turn = finish(base, best_attempt(head_start, ads, ranking), ads)
   if ranking.prefers(in_turn, together) { in_turn } else { together }
