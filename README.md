@@ -72,7 +72,7 @@ one that begins with `ok` or `error`.
 | `color POSITION...`, `color none` | Says which pages have color. At first, none has. |
 | `news PERCENT [POSITION]` | Keeps that much of each page for news, 40% at first. `news 0 back` allows a full-page ad there, and `news 100 front` keeps the front clear. |
 | `rivals A B`, `truce A B` | Keep two advertisers off the same spread, or let them meet again. |
-| `stack` | Stacks everything afresh, apart from pinned ads and those under them, and lists what's blocked. |
+| `stack` | Stacks everything afresh, apart from pinned ads and those under them, and lists what's blocked. If that would drop an ad and do no better, it adds to the layout that stands. |
 | `list`, `plan` | Show every booking, and the settings. |
 | `page NUMBER`, `next`, `prev`, `done` | Enter page mode, turn its pages, and leave it. It redraws after each change. |
 | `pin AD [COLUMN]`, `unpin AD` | Bring an ad to the page that's open and hold it there, or let it go. |
@@ -94,6 +94,7 @@ These hold of every command that succeeds (src/effects.stet):
 - `book` adds that one booking, and `cancel` removes that one. No other command adds, loses or alters any.
 - `color`, `news`, `rivals` and `truce` make their one change. No other command alters those settings, and only `accept` changes the page count.
 - `pin` pins its ad on the open page, in the column if one is given, and `unpin` removes that pin alone. Only `accept` can take away any other, and a pinned ad stands where it was pinned.
+- `stack` takes an ad out of the paper only if it then keeps more promised positions, or keeps as many and sells more space.
 - `pages` and `discard` leave the accepted layout and its pins as they were.
 - `accept` needs the trial's current list. It puts each ad that's listed just where the list has it, leaves every other as it was, and removes just the pins of those listed. That this is the list the designer was sent is only tested.
 

@@ -99,7 +99,7 @@ fn Session.revise(self, edit edition: Edition, revision: Revision) -> Reply {
       change_to(edit edition, next, "noted")
     }
     :stack => {
-      edition.revise(rearrange.restack(edition, edition.layout.plan))
+      edition.revise(rearrange.restack(edition))
       reports.unplaced(edition)
     }
     :pin(name, column) => {

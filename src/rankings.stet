@@ -9,6 +9,8 @@ pub data Ranking { incumbents: Set<Name> = Set() }
 pub fn Ranking.rank(self, ad: Ad) -> (Bool, Bool) { (has_promise(ad), @incumbents.has(ad.name)) }
 
 pub fn Ranking.prefers(self, layout: Layout, other: Layout) -> Bool {
+  claim if @incumbents.is_empty() { result == is_gain(other, layout) }
+
   @worth(layout) > @worth(other)
 }
 
@@ -29,12 +31,14 @@ fn has_promise(ad: Ad) -> Bool { ad.promise is not :anywhere }
 // ## What an ad may be dropped for
 // These are for claims to use. They call none of the code, so a slip there would show.
 
-// Every ad is still in the paper, or else it keeps more promises, or as many and sells more space.
 pub spec fn drops_only_for_gain(before: Layout, after: Layout) -> Bool {
   every one in before.placed {
     any other in after.placed { other.ad.name == one.ad.name }
-  }
-    or promises_kept(after) > promises_kept(before)
+  } or is_gain(before, after)
+}
+
+pub spec fn is_gain(before: Layout, after: Layout) -> Bool {
+  promises_kept(after) > promises_kept(before)
     or (promises_kept(after) == promises_kept(before) and space_sold(after) > space_sold(before))
 }
 

@@ -5,7 +5,7 @@ import ./layouts { Layout, is_layout_of }
 import ./names { Name }
 import ./placements { Ad, Placement }
 import ./plans { Columns, PageCount, PageNumber, Plan }
-import ./rankings { Ranking }
+import ./rankings { Ranking, drops_only_for_gain }
 import ./refusals { Refusal }
 import ./stacker
 
@@ -17,8 +17,21 @@ pub fn cancel(layout: Layout, name: Name) -> Layout {
   resettle(layout.cleared_without(name), layout.placed.filter(one => one.ad.name != name))
 }
 
-// Stacks everything afresh, apart from what the pins hold.
-pub fn restack(edition: Edition, plan: Plan, ranking: Ranking = Ranking {}) -> Layout {
+// Stacks afresh, unless that drops an ad and does no better than adding to what stands.
+pub fn restack(edition: Edition) -> Layout {
+  claim is_layout_of(result, edition.layout.bookings, edition.layout.plan)
+  claim drops_only_for_gain(edition.layout, result)
+
+  ranking = Ranking {}
+  fresh = stack_afresh(edition, edition.layout.plan, ranking)
+  if count_dropped(edition.layout, fresh) == 0 { return fresh }
+
+  gentle = stacker.complete(edition.layout, ranking)
+  if ranking.prefers(fresh, gentle) { fresh } else { gentle }
+}
+
+// Only what the pins hold is left standing.
+fn stack_afresh(edition: Edition, plan: Plan, ranking: Ranking) -> Layout {
   claim is_layout_of(result, edition.layout.bookings, plan)
 
   stacker.complete(resettle(edition.layout.cleared(plan), held_by_pins(edition)), ranking)
@@ -38,7 +51,7 @@ pub fn with_page_count(edition: Edition, page_count: PageCount) -> Layout {
   dropped = count_dropped(edition.layout, gentle)
   if dropped == 0 { return gentle }
 
-  fresh = restack(edition, plan, ranking)
+  fresh = stack_afresh(edition, plan, ranking)
   is_better = count_dropped(edition.layout, fresh) < dropped and ranking.prefers(fresh, gentle)
   if is_better { fresh } else { gentle }
 }

@@ -3,7 +3,7 @@ import ./layouts { Layout, is_layout_of }
 import ./placements { Ad, Spot }
 import ./plans { Extent, PageNumber }
 import ./positions { is_left }
-import ./rankings { Ranking }
+import ./rankings { Ranking, is_gain }
 import ./tidying
 
 const attempts_per_style = 3
@@ -13,15 +13,22 @@ pub type Style = spread | pack
 
 // Adds as much as it can to a layout, and moves nothing that's already there.
 pub fn complete(base: Layout, ranking: Ranking) -> Layout {
-  claim is_layout_of(result, base.bookings, base.plan)
+  claim only_adds_to(base, result)
+  claim not is_gain(result, base)
 
   add_by_rank(base, base.unplaced(), ranking)
+}
+
+spec fn only_adds_to(base: Layout, layout: Layout) -> Bool {
+  is_layout_of(layout, base.bookings, base.plan)
+    and base.placed.size <= layout.placed.size
+    and layout.placed[..base.placed.size] == base.placed
 }
 
 // Ads pack best if they're all stacked together. But where that leaves out one that outranks
 // others, this also tries holding the lowest back until the rest are in.
 fn add_by_rank(base: Layout, ads: [Ad], ranking: Ranking) -> Layout {
-  claim is_layout_of(result, base.bookings, base.plan)
+  claim only_adds_to(base, result)
 
   together = finish(base, best_attempt(base, ads, ranking), ads)
   lowest = ads.map(ad => ranking.rank(ad)).min() else return together
