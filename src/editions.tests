@@ -199,3 +199,11 @@ test "a trial drops no ad for an unplaced one with no better promise" (seed: u32
     if keeps_every_ad(desk, page_count) { expect keeps_every_ad(crowded, page_count) }
   }
 }
+
+test "a trial lists a booking that it shuts out, though that wasn't stacked yet" {
+  var desk = desk_after(["new friday 8", "book late x 6x300 7"])
+  expect desk.send("pages 4") == """
+      late (x 6x300 7): BLOCKED: the edition has no such page
+    ok trial of 4 pages: 0 displaced, 0 of 1 placed; accept or discard
+    """
+}
