@@ -158,6 +158,16 @@ fn Model.read_moves(edit self, reply: Str) {
   }
 }
 
+// An ad that's unplaced both before and after a trial makes no move, and has to be listed anyway.
+fn Model.judge_left_out(self, before: Model, reply: Str) {
+  entries = Map.of_pairs(read_entries(reply, ": "))
+  for name, ad in @booked {
+    entry = entries.get(describe(name, ad))
+    expect (entry is none) == (@places.has(name) or before.places.has(name))
+    if entry is some(whereabouts) { @judge_unplaced(name, whereabouts) }
+  }
+}
+
 // ## Typing
 
 // The model is what this designer believes, having read the replies.
@@ -362,6 +372,7 @@ fn Designer.try_page_count(edit self) {
 
   var proposed = Model { ..@model, page_count: count }
   proposed.read_moves(shown)
+  proposed.judge_left_out(@model, shown)
   expect @desk.send("trial") == shown
   if @rng.below(2) == 0 { @turn_page(proposed) }
   if @rng.below(3) == 0 {
