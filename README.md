@@ -77,7 +77,7 @@ one that begins with `ok` or `error`.
 | `page NUMBER`, `next`, `prev`, `done` | Enter page mode, turn its pages, and leave it. It redraws after each change. |
 | `pin AD [COLUMN]`, `unpin AD` | Bring an ad to the page that's open and hold it there, or let it go. |
 | `swap AD AD` | Exchanges two ads, on any pages. Pin them if the next `stack` mustn't undo it. |
-| `pages COUNT`, `trial`, `accept`, `discard` | Start a trial of another page count, list what it displaces again, and end it. |
+| `pages COUNT`, `trial`, `accept`, `discard` | Start a trial of another page count, show its list again, and end it. The list has each ad that it moves or leaves out. |
 | `help`, `quit` | List the commands, and hang up. |
 
 ## What's proved

@@ -151,7 +151,10 @@ test "a trial doesn't undo a swap just to sell more space" {
     "stack",
     "swap big chosen",
   ])
-  expect desk.send("pages 6").starts_with("ok trial of 6 pages: 0 displaced")
+  expect desk.send("pages 6") == """
+      big (x 6x300 2): BLOCKED: would leave under 40% for news (page 2)
+    ok trial of 6 pages: 0 displaced, 1 of 2 placed; accept or discard
+    """
 }
 
 test "the ad that was chosen for the back page keeps it when pages are added" {

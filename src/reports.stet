@@ -41,16 +41,18 @@ pub fn page_view(edition: Edition, page: PageNumber) -> Reply {
   }
 }
 
+// Lists the ads that move, and then the others that the trial leaves out.
 pub fn trial(edition: Edition, shown: TrialListing) -> Reply {
   proposed = edition.preview().layout
-  details = shown.moves.map(move => {
+  moved = shown.moves.map(move => {
     pin = if edition.is_pinned(move.ad.name) { " (loses its pin)" } else { "" }
     "{describe_move(proposed, move)}{pin}"
   })
 
+  left_out = proposed.unplaced().filter(ad => not shown.moves.any(move => move.ad == ad))
   displaced = shown.moves.count(move => move.from is not none)
   Reply {
-    details,
+    details: moved + left_out.map(ad => describe_booking(proposed, ad)),
     summary: "trial of {shown.page_count} pages: {displaced} displaced, {tally(proposed)}; accept or discard",
   }
 }
@@ -58,7 +60,7 @@ pub fn trial(edition: Edition, shown: TrialListing) -> Reply {
 fn listing(edition: Edition, ads: [Ad]) -> Reply {
   details = ads.map(ad => {
     pin = if edition.is_pinned(ad.name) { ", pinned" } else { "" }
-    "{describe_ad(ad)}: {whereabouts(edition.layout, ad)}{pin}"
+    "{describe_booking(edition.layout, ad)}{pin}"
   })
 
   Reply { details, summary: tally(edition.layout) }
@@ -69,6 +71,10 @@ fn tally(layout: Layout) -> Text { "{layout.placed.size} of {layout.bookings.siz
 pub fn describe_ad(ad: Ad) -> Text {
   color = if ad.is_color { " color" } else { "" }
   "{ad.name} ({ad.advertiser} {ad.size} {ad.promise.word()}{color})"
+}
+
+fn describe_booking(layout: Layout, ad: Ad) -> Text {
+  "{describe_ad(ad)}: {whereabouts(layout, ad)}"
 }
 
 pub fn describe_move(after: Layout, move: Move) -> Text {
