@@ -110,6 +110,15 @@ test "a designer can't accept a trial that someone else has replaced" {
   })
 }
 
+test "a designer can't accept the loss of a pin that was made since they saw the trial" {
+  with_server(() => {
+    _ = send("ann", "new friday 8\nbook sofas acme 2x100 5\nstack\npages 4")
+    _ = send("bo", "open friday\ndiscard\npage 5\npin sofas")
+    expect send("bo", "pages 4").contains("loses its pin")
+    expect send("ann", "accept") == "error you haven't seen what this trial displaces; type trial"
+  })
+}
+
 test "when two designers pin rivals to facing pages at once, one is refused" {
   with_server(() => {
     _ = send("p2", "new friday 4\nrivals acme zed\nbook p2 acme 1x50\nbook p3 zed 1x50\npage 2")
