@@ -210,3 +210,36 @@ test "a trial lists a booking that it shuts out, though that wasn't stacked yet"
     ok trial of 4 pages: 0 displaced, 0 of 1 placed; accept or discard
     """
 }
+
+test "whatever a colleague does meanwhile, accept needs the very list that a trial now prints" {
+  var desk = six_pages()
+  shown = desk.send("pages 4")
+  own_session = copy desk.session
+
+  meanwhile = each(
+    "list",
+    "book extra x 1x50",
+    "book extra x 1x50 6",
+    "cancel stays",
+    "cancel late",
+    "color none",
+    "news 100 3",
+    "book extra zed 1x50 2; rivals x zed",
+    "book twin x 2x100 5; swap twin late",
+    "page 2; pin stays",
+    "page 5; pin late",
+    "unpin roams",
+    "unpin roams; stack",
+    "delete friday; new friday 8",
+  )
+  desk.accepts("discard")
+  for line in meanwhile.split(';') { desk.accepts(line) }
+
+  current = desk.send("pages 4")
+  desk.session = own_session
+  if current != shown {
+    expect desk.send("accept").starts_with("error you haven't seen")
+  }
+
+  if meanwhile == "list" { desk.accepts("accept") }
+}
