@@ -157,7 +157,7 @@ fn Session.show_page(edit self, state: State, number: Int) -> Reply {
 fn Session.show_trial(edit self, edition: Edition) -> Reply {
   listing = edition.trial_listing()
   @shown_trial = listing
-  reports.trial(edition, listing)
+  reports.trial(listing)
 }
 
 // In page mode, the reply to a change begins with the page as it now looks.

@@ -6,7 +6,7 @@ import ./layouts { Layout }
 import ./moves { Move, is_listed, is_true_move, stands_in }
 import ./names { Name }
 import ./placements { Placement }
-import ./plans { PageCount, Plan, has_same_settings }
+import ./plans { Plan, has_same_settings }
 import ./refusals { Refusal }
 
 pub type Edition {
@@ -70,8 +70,9 @@ pub spec fn adds_pin(before: [Placement], after: [Placement], name: Name) -> Boo
 
 // ## Trials
 
-// What a designer has to be shown before accepting a trial.
-pub data TrialListing { page_count: PageCount, moves: List<Move> }
+// What a designer has to be shown before accepting a trial. Print a trial from this alone, so that
+// accepting notices any change to what was printed.
+pub data TrialListing { proposed: Layout, moves: List<Move>, lost_pins: List<Placement> }
 
 pub fn Edition.check_no_trial(self) {
   if @trial is not none { fail Refusal.trial_in_progress }
@@ -88,7 +89,11 @@ pub fn Edition.start_trial(edit self, take proposed: Layout) {
 
 pub fn Edition.trial_listing(self) -> TrialListing {
   proposed = @trial else fail Refusal.no_trial
-  TrialListing { page_count: proposed.plan.page_count, moves: moves.between(@layout, proposed) }
+  TrialListing {
+    proposed: copy proposed,
+    moves: moves.between(@layout, proposed),
+    lost_pins: @pins.filter(pin => not proposed.placed.has(pin)),
+  }
 }
 
 // The edition as it would be if any trial were accepted. A displaced ad loses its pin.
@@ -113,7 +118,7 @@ pub fn Edition.accept_trial(edit self, shown: TrialListing?) {
 
 // Accepting a trial has done just what its listing said.
 pub spec fn is_as_listed(listing: TrialListing, before: Edition, after: Edition) -> Bool {
-  after.layout.plan.page_count == listing.page_count
+  after.layout == listing.proposed
     // Each ad that's listed has made that very move.
     and every move in listing.moves { is_true_move(move, before.layout, after.layout) }
     // Any other stands where it stood, or is still unplaced.
@@ -125,6 +130,7 @@ pub spec fn is_as_listed(listing: TrialListing, before: Edition, after: Edition)
     }
     // An ad loses its pin only if it's listed, and none gains one.
     and every pin in before.pins { after.pins.has(pin) != is_listed(listing.moves, pin.ad) }
+    and every pin in before.pins { after.pins.has(pin) != listing.lost_pins.has(pin) }
     and every pin in after.pins { before.pins.has(pin) }
 }
 

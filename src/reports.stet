@@ -42,10 +42,11 @@ pub fn page_view(edition: Edition, page: PageNumber) -> Reply {
 }
 
 // Lists the ads that move, and then the others that the trial leaves out.
-pub fn trial(edition: Edition, shown: TrialListing) -> Reply {
-  proposed = edition.preview().layout
+pub fn trial(shown: TrialListing) -> Reply {
+  proposed = shown.proposed
   moved = shown.moves.map(move => {
-    pin = if edition.is_pinned(move.ad.name) { " (loses its pin)" } else { "" }
+    loses_pin = shown.lost_pins.any(lost => lost.ad == move.ad)
+    pin = if loses_pin { " (loses its pin)" } else { "" }
     "{describe_move(proposed, move)}{pin}"
   })
 
@@ -53,7 +54,7 @@ pub fn trial(edition: Edition, shown: TrialListing) -> Reply {
   displaced = shown.moves.count(move => move.from is not none)
   Reply {
     details: moved + left_out.map(ad => describe_booking(proposed, ad)),
-    summary: "trial of {shown.page_count} pages: {displaced} displaced, {tally(proposed)}; accept or discard",
+    summary: "trial of {proposed.plan.page_count} pages: {displaced} displaced, {tally(proposed)}; accept or discard",
   }
 }
 

@@ -15,7 +15,7 @@ pub const options: listener.Options = listener.Options {
   request_read_timeout: 5m,
   shutdown_timeout: 4s,
   files_per_connection: 0,
-  memory_per_connection: 1 << 20,  // for a long reply, and the trial that was last shown
+  memory_per_connection: 2 << 20,  // for a long reply, and the trial that was last shown
 }
 
 pub fn handle_connection(edit connection: listener.Connection) {
