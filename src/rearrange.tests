@@ -109,3 +109,23 @@ test "stack keeps an arrangement that fits more than a fresh one would" {
 
   expect desk.send("stack") == "ok 4 of 4 placed"
 }
+
+test "a wider ad swaps into the free columns, and not into its pinned neighbor's" {
+  var desk = desk_after([
+    "new friday 4",
+    "book narrow x 1x100",
+    "book wide x 2x100",
+    "book neighbor x 2x100",
+  ])
+  desk.accepts("page 2")
+  for line in each(["pin neighbor 1", "pin narrow 3"], ["pin narrow 3", "pin neighbor 1"]) {
+    desk.accepts(line)
+  }
+
+  desk.accepts("unpin narrow")
+  if each(false, true) {
+    for line in ["book top x 1x50", "pin top 3", "unpin top"] { desk.accepts(line) }
+  }
+
+  expect desk.send("swap narrow wide").contains("wide: unplaced -> page 2, column 3, at the bottom")
+}
