@@ -61,7 +61,20 @@ pub fn Model.allows(self, name: Text, place: Place) -> Bool {
 }
 
 pub fn Model.has_room_for(self, name: Text) -> Bool {
-  @pages().any(page => @footings(name, page).any(place => @allows(name, place)))
+  @pages().any(page => @has_room_on(name, page))
+}
+
+fn Model.has_room_on(self, name: Text, page: Int) -> Bool {
+  @footings(name, page).any(place => @allows(name, place))
+}
+
+// Whether two ads could exchange pages while every other stands still.
+pub fn Model.can_swap_freely(self, a: Text, b: Text) -> Bool {
+  rest = @without(a).without(b)
+  @places.get(a)?.page != @places.get(b)?.page and [(a, b), (b, a)].all(((name, other)) => {
+    if not @booked.has(name) or @pinned.has(name) or @has_ad_above(name) { return false }
+    rest.has_room_on(name, @places.get(other)?.page else return true)
+  })
 }
 
 pub fn Model.has_ad_above(self, name: Text) -> Bool {

@@ -220,6 +220,10 @@ fn Designer.book(edit self) {
     is_color: @rng.below(4) == 0,
   }
 
+  @submit(name, ad)
+}
+
+fn Designer.submit(edit self, name: Text, ad: Booking) {
   color = if ad.is_color { "color" } else { "" }
   reply = @send("book {name} {ad.advertiser} {ad.width}x{ad.height} {ad.promise} {color}")
   expect is_ok(reply) == not @model.booked.has(name)
@@ -286,12 +290,17 @@ fn Designer.swap(edit self) {
   before = copy @model
   reply = @send("swap {a} {b}")
   if not is_ok(reply) {
+    expect not before.can_swap_freely(a, b)
     expect before.true_refusals_of_swap(a, b).has(reply) or before.is_about_a_pin(reply)
     return
   }
 
   @model.read_moves(reply)
   expect @model.places.get(a) != before.places.get(a)
+  if before.can_swap_freely(a, b) {
+    expect @model.without(a).without(b).places == before.without(a).without(b).places
+  }
+
   for name in before.booked.keys() {
     replaced = if name == a { b } else if name == b { a } else { name }
     expect @model.places.get(name)?.page == before.places.get(replaced)?.page
@@ -406,8 +415,25 @@ fn Designer.type_something(edit self) {
   if @page <= @model.page_count { @model.judge_page(@page, @desk.send("page {@page}")) }
 }
 
+fn Designer.new(seed: u32) -> Designer {
+  Designer { desk: desk_after(["new friday 4 {columns}x{depth}", "page 1"]), rng: random.new(seed) }
+}
+
 test "whatever a designer types, what's printed is true and keeps every rule" (seed: u32) {
-  desk = desk_after(["new friday 4 {columns}x{depth}", "page 1"])
-  var designer = Designer { desk, rng: random.new(seed) }
+  var designer = Designer(seed)
   for _ in 0..100 { designer.type_something() }
+}
+
+// The sessions above seldom have small ads side by side, with room to spare.
+test "on pages that were laid by hand, a swap disturbs no ad that it needn't" (seed: u32) {
+  var designer = Designer(seed)
+  for number in 0..7 {
+    (width, height) = (1 + designer.rng.below(2), 25 + 25 * designer.rng.below(3))
+    ad = Booking { advertiser: "firm0", width, height, promise: "any", is_color: false }
+    designer.submit("ad{number}", ad)
+  }
+
+  for _ in 0..15 { designer.pin() }
+  for _ in 0..15 { designer.unpin() }
+  for _ in 0..30 { designer.swap() }
 }
