@@ -24,7 +24,7 @@
 - `color` replaces the earlier color pages. Where two `news` settings cover a page, the later wins. `back` follows the page count, and a page number doesn't.
 - Canceling an ad, or changing a setting, lets the ads above fall, shift or come off the page, and lists them. A pin or a swap that would knock a third ad off is refused.
 - A change that would move a pinned ad is refused. Only a trial may move one, which then loses its pin.
-- Swapping a placed ad with an unplaced one leaves the first unplaced.
+- Swapping a placed ad with an unplaced one leaves the first unplaced. A swap pushes a neighbor aside only if it can't be made around it.
 - A trial leaves ads where they are if it can. If that would drop some, and stacking afresh drops fewer and does better overall, it stacks afresh.
 - In a trial, a displaced ad comes before one that was unplaced, unless only the unplaced one has a promised position.
 - A trial is saved and shared, and holds off other changes to the layout. Another `pages` replaces it. Page mode shows the trial, while `list` and `plan` show the accepted layout.

@@ -108,8 +108,7 @@ fn Session.revise(self, edit edition: Edition, revision: Revision) -> Reply {
       edition.pin(name)
       reply
     }
-    :swap(a, b) =>
-      change_to(edit edition, rearrange.swap_ads(edition.layout, a, b), "swapped {a} and {b}")
+    :swap(a, b) => change_to(edit edition, rearrange.swap_ads(edition, a, b), "swapped {a} and {b}")
     :unpin(name) => {
       edition.unpin(name)
       Reply { summary: "unpinned {name}" }

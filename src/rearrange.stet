@@ -107,16 +107,41 @@ pub fn bring_to_page(layout: Layout, name: Name, page: PageNumber, column: Colum
   next
 }
 
-// If one of the two isn't placed, the other ends up unplaced instead.
-pub fn swap_ads(layout: Layout, first: Name, second: Name) -> Layout {
-  claim if succeeds { is_layout_of(result, layout.bookings, layout.plan) }
+// If one of the two isn't placed, the other ends up unplaced instead. Their neighbors are pushed
+// aside only if the swap can't be made around them.
+pub fn swap_ads(edition: Edition, first: Name, second: Name) -> Layout {
+  claim if succeeds {
+    is_layout_of(result, edition.layout.bookings, edition.layout.plan)
+  }
 
+  layout = edition.layout
   if first == second { fail Refusal.named_twice(first) }
   (a, b) = (layout.booking(first), layout.booking(second))
   if not layout.is_placed(first) and not layout.is_placed(second) { fail Refusal.neither_placed }
 
-  var next = layout.cleared(layout.plan), loose = List<Placement>()
+  around = some(exchange(layout, a, b, bystanders_first(layout, [a, b]))) catch _ { none }
+  if around is some(next) and edition.pins.all(pin => next.placed.has(pin)) { return next }
+  exchange(layout, a, b, layout.placed)
+}
+
+// All the placements, with these ads and all that rests on them at the end.
+fn bystanders_first(layout: Layout, ads: [Ad]) -> List<Placement> {
+  var bystanders = List<Placement>(), lifted = List<Placement>()
   for one in layout.placed {
+    if ads.has(one.ad) or lifted.any(under => under.shares_column(one)) {
+      lifted.push(one)
+    } else {
+      bystanders.push(one)
+    }
+  }
+
+  bystanders + lifted
+}
+
+// Puts the ads back in this order, with each of the two in the other's place.
+fn exchange(layout: Layout, a: Ad, b: Ad, order: [Placement]) -> Layout {
+  var next = layout.cleared(layout.plan), loose = List<Placement>()
+  for one in order {
     if one.ad == a or one.ad == b {
       incoming = if one.ad == a { b } else { a }
       is_new_to_page = layout.spot_of(incoming.name)?.page != one.spot.page
