@@ -129,3 +129,17 @@ test "a wider ad swaps into the free columns, and not into its pinned neighbor's
 
   expect desk.send("swap narrow wide").contains("wide: unplaced -> page 2, column 3, at the bottom")
 }
+
+test "any two ads that stand side by side on an otherwise empty page can change sides" {
+  (left_width, right_width) = (each(1..4), each(1..4))
+  left_column = each(1..8 - left_width - right_width)
+  right_column = each(left_column + left_width..8 - right_width)
+  var desk = desk_after(["new friday 4", "book a x {left_width}x100", "book b x {right_width}x150"])
+  desk.accepts("page {each(2, 3)}")
+  pins: List<Text> = ["pin a {left_column}", "pin b {right_column}"]
+  for line in each(pins, pins.reversed()) + ["unpin a", "unpin b"] { desk.accepts(line) }
+
+  desk.accepts(each("swap a b", "swap b a"))
+  from_left = desk.layout().placed.sorted_by(one => one.spot.column)
+  expect from_left.map(one => (one.ad.name, one.spot.bottom)) == [("b", 0), ("a", 0)]
+}
