@@ -119,23 +119,28 @@ pub fn swap_ads(edition: Edition, first: Name, second: Name) -> Layout {
   (a, b) = (layout.booking(first), layout.booking(second))
   if not layout.is_placed(first) and not layout.is_placed(second) { fail Refusal.neither_placed }
 
-  around = some(exchange(layout, a, b, bystanders_first(layout, [a, b]))) catch _ { none }
-  if around is some(next) and edition.pins.all(pin => next.placed.has(pin)) { return next }
+  // Whichever of the two lands first may take room that the other needs, so both orders are tried.
+  for (earlier, later) in [(a, b), (b, a)] {
+    order = move_to_end(move_to_end(layout.placed, earlier), later)
+    next = exchange(layout, a, b, order) catch _ { continue }
+    if edition.pins.all(pin => next.placed.has(pin)) { return next }
+  }
+
   exchange(layout, a, b, layout.placed)
 }
 
-// All the placements, with these ads and all that rests on them at the end.
-fn bystanders_first(layout: Layout, ads: [Ad]) -> List<Placement> {
-  var bystanders = List<Placement>(), lifted = List<Placement>()
-  for one in layout.placed {
-    if ads.has(one.ad) or lifted.any(under => under.shares_column(one)) {
+// The same placements, with this ad and all that rests on it coming last.
+fn move_to_end(placements: [Placement], ad: Ad) -> List<Placement> {
+  var others = List<Placement>(), lifted = List<Placement>()
+  for one in placements {
+    if one.ad == ad or lifted.any(under => under.shares_column(one)) {
       lifted.push(one)
     } else {
-      bystanders.push(one)
+      others.push(one)
     }
   }
 
-  bystanders + lifted
+  others + lifted
 }
 
 // Puts the ads back in this order, with each of the two in the other's place.
