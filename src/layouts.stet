@@ -228,6 +228,16 @@ pub fn Layout.page_obstacle(self, ad: Ad, page: PageNumber) -> Obstacle? {
   none
 }
 
+// Whether an ad of this size could come to rest in some column, on a page with this skyline.
+pub fn Layout.has_landing(self, skyline: [Size], size: Extent) -> Bool {
+  for column in 1..=@plan.page.width - size.width + 1 {
+    _ = @landing(skyline, size, column) catch _ { continue }
+    return true
+  }
+
+  false
+}
+
 // The level at which an ad of this size would come to rest.
 fn Layout.landing(self, skyline: [Size], size: Extent, column: Columns) -> Level fails Obstacle {
   spec highest = @plan.page.height - size.height

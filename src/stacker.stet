@@ -83,10 +83,11 @@ fn hardest_first(layout: Layout, ads: [Ad]) -> List<Ad> {
 // one that was passed over, so it goes round until nothing changes.
 fn fill(edit layout: Layout, ads: [Ad], style: Style) -> List<Ad> {
   var waiting = copy ads
+  var skylines = layout.plan.pages().map(page => layout.skyline(page))
   loop {
     var passed_over = List<Ad>()
     for ad in waiting {
-      if not place_somewhere(edit layout, ad, style) { passed_over.push(ad) }
+      if not place_somewhere(edit layout, edit skylines, ad, style) { passed_over.push(ad) }
     }
 
     if passed_over.size == waiting.size { return passed_over }
@@ -94,10 +95,18 @@ fn fill(edit layout: Layout, ads: [Ad], style: Style) -> List<Ad> {
   }
 }
 
-fn place_somewhere(edit layout: Layout, ad: Ad, style: Style) -> Bool {
+// Finding openings scans the whole edition, so each page's skyline is kept to rule it out cheaply.
+fn place_somewhere(
+  edit layout: Layout,
+  edit skylines: List<List<Size>>,
+  ad: Ad,
+  style: Style,
+) -> Bool {
   for page in pages_by_preference(layout, style) {
+    if not layout.has_landing(skylines[page - 1], ad.size) { continue }
     spots = layout.openings(ad, page) catch _ { continue }
     place_at_best(edit layout, ad, spots, style)
+    skylines[page - 1] = layout.skyline(page)
     return true
   }
 
