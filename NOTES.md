@@ -3,8 +3,11 @@
 ## Open questions for the owner
 - **May rivals share a page?** The spec only says that they never face each other. I took the safer reading: they share neither a page nor a spread (2 and 3, 4 and 5, and so on).
 - **May an ad overhang the one under it?** I took "rests on" to mean along its whole width, so no scrap of news is trapped under an ad.
-- **How much room is "usable" for the news?** I chose 40% of each page, which the designer can change, and no gap above an ad that's under 50 mm deep.
-- **Who may connect?** The spec names no accounts, so anyone who can reach the port may change any edition.
+- **How much room is "usable" for the news?** I chose 40% of each page, which the designer can change, and no gap above an ad that's under 50 mm deep. That holds even where another ad would fill the gap, so a page with `news 0` takes only 11 of the 13 ads of 6x40 that would cover it.
+- **Who may connect?** The spec names no accounts, so anyone who can reach the port may change any edition, or delete it for good.
+- **May a trial evict an ad to keep a promise?** It doesn't, unless fewer ads are dropped that way. So with fewer pages, a `back` ad can be blocked by one with no promise that already stands on the new back page. A `stack` afterward favors the promise.
+- **Should `rivals` warn of an advertiser with no bookings?** It doesn't, since rivals may be declared first. So a misspelled name is noted, and keeps nobody apart.
+- **Must `stack` fit every ad whenever that's possible?** It tries a few orders, and now and then leaves out an ad that pinning by hand would fit. A full search would be too slow for a large paper.
 
 ## Rules that must always hold
 1. No ad overlaps another, or runs off its page.

@@ -57,6 +57,7 @@ You type what follows each `>`. Dots are news, a color ad is hatched, and `*` ma
     ok page 3 of 6: right, color, 65% news
     > pages 4
       cars: page 5, column 2, at the bottom -> BLOCKED: the edition has no such page
+      beds (zenith 2x100 2): BLOCKED: rival acme is on the spread (page 2)
     ok trial of 4 pages: 1 displaced, 3 of 5 placed; accept or discard
 
 ## Commands
@@ -107,8 +108,10 @@ read from disk is checked against the rules for layouts, pins and trials.
 **Only tested:**
 - Parsing, drawing, and the words of each reply.
 - That fair commands are accepted, and that a refused one changes nothing.
-- That `swap` exchanges the two ads' pages, and that neither it nor `pin` knocks a third ad off.
-- That `stack` leaves out no ad that has an opening, and that pages look neat. The stacker is a heuristic, so on a crowded paper another arrangement may fit an ad that it left out.
+- That `pages` starts a trial of the count that was asked for and lists every booking that it leaves out, and that `discard` ends it.
+- That `swap` exchanges the two ads' pages without needless moves, and that neither it nor `pin` knocks a third ad off.
+- That promised ads come first when there isn't room for all, and that a trial favors the ads that are already in the paper.
+- That `stack` leaves out no ad that has an opening, and that pages look neat. The stacker is a heuristic, so even on a small paper another arrangement may fit an ad that it left out.
 - The quotas, and that confirmed changes survive crashes and other designers.
 
 Random sessions on a small paper (src/reports.tests) type every command that changes an open
