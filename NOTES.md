@@ -1,29 +1,27 @@
 # Notes
 
 ## Open questions for the owner
-- **May rivals share a page?** The spec only says that they never face each other. I took the safer reading: they share neither a page nor a spread (2 and 3, 4 and 5, and so on).
-- **May an ad overhang the one under it?** I took "rests on" to mean along its whole width, so no scrap of news is trapped under an ad.
-- **How much room is "usable" for the news?** I chose 40% of each page, which the designer can change, and no gap above an ad that's under 50 mm deep. That holds even where another ad would fill the gap, so a page with `news 0` takes only 11 of the 13 ads of 6x40 that would cover it.
-- **Who may connect?** The spec names no accounts, so anyone who can reach the port may change any edition, or delete it for good.
+- **How much room is "usable" for the news?** I allow no gap above an ad that's under 50 mm deep. That holds even where another ad would fill the gap, so a page with `news 0` takes only 11 of the 13 ads of 6x40 that would cover it.
 - **May a trial evict an ad to keep a promise?** It doesn't, unless fewer ads are dropped that way. So with fewer pages, a `back` ad can be blocked by one with no promise that already stands on the new back page. A `stack` afterward favors the promise.
 - **Should `rivals` warn of an advertiser with no bookings?** It doesn't, since rivals may be declared first. So a misspelled name is noted, and keeps nobody apart.
-- **Must `stack` fit every ad whenever that's possible?** It tries a few orders, and now and then leaves out an ad that pinning by hand would fit. A full search would be too slow for a large paper.
 
 ## Rules that must always hold
 1. No ad overlaps another, or runs off its page.
-2. Every ad rests on the page bottom or on other ads.
+2. Every ad rests along its whole width on the page bottom or on other ads.
 3. An ad lands only where it was promised, and a color ad only on a color page.
-4. Declared rivals never face each other.
-5. Every page keeps usable room for the news.
+4. Declared rivals share neither a page nor a spread (2 and 3, 4 and 5, and so on).
+5. Every page keeps its share for the news, which is 40% at first.
 6. Every booking is placed exactly once, or listed with what blocked it.
 7. A new page count is never accepted before I've been shown every ad that it displaces, and nothing else moves an ad that I've pinned.
 
 ## Other rules that a designer would notice
+- There's no sign-in. Anyone who connects may change any edition, or delete it for good.
 - Names ignore case, and have up to 40 characters from `a-z 0-9 - _ . & '`. A page count is even.
 - The quotas are 1,000 editions, each with up to 128 pages of 16x1000, 1,000 ads, 5,000 pairs of rivals and 256 news settings.
 - An ad that can't fit is still booked, and listed as blocked. A new booking waits for `stack`, `pin`, `swap` or a trial.
 - A blocked ad gets one reason for each page that it was promised, the first of these that applies: too large, no color, no room beside the news (or no room at all, if none is kept for news), a rival, nothing level to rest on, no level place with the height, and a strip of news that's too shallow.
 - When not everything fits, the stacker prefers keeping more promised positions, and then selling more space. The front page is its last resort.
+- `stack` need not find every arrangement that fits, so it may leave out an ad that pinning by hand would fit.
 - `color` replaces the earlier color pages. Where two `news` settings cover a page, the later wins. `back` follows the page count, and a page number doesn't.
 - Canceling an ad, or changing a setting, lets the ads above fall, shift or come off the page, and lists them. A pin or a swap that would knock a third ad off is refused.
 - A change that would move a pinned ad is refused. Only a trial may move one, which then loses its pin.
