@@ -55,3 +55,10 @@ test "in page mode, a change draws the page again" {
   var desk = desk_after(["new friday 2", "book sofas acme 1x100", "page 2"])
   expect desk.send("stack").contains("|  sofas   |")
 }
+
+test "prev turns back from a page that's gone, to the last one" {
+  var desk = desk_after(["new e 8", "page 8", "pages 4", "accept"])
+  reply = desk.send("prev")
+  expect reply.ends_with("ok page 4 of 4: left, no color, 100% news")
+  expect reply == desk.send("page 4")
+}
