@@ -62,3 +62,26 @@ test "prev turns back from a page that's gone, to the last one" {
   expect reply.ends_with("ok page 4 of 4: left, no color, 100% news")
   expect reply == desk.send("page 4")
 }
+
+test "from any page, however the page count changes, next and prev open the nearest page that way" {
+  (before, other) = each((2, 6), (4, 8), (6, 4), (8, 2))
+  ending = each("", "accept", "discard")
+  is_opened_in_trial = each(false, true)
+  open = each(1..1 + if is_opened_in_trial { other } else { before })
+  var desk = desk_after(["new friday {before}"])
+  lines: List<Text> = ["page {open}", "pages {other}"]
+  for line in if is_opened_in_trial { lines.reversed() } else { lines } { desk.accepts(line) }
+
+  if ending != "" { desk.accepts(ending) }
+  pages = List.filled_by(if ending == "discard" { before } else { other }, index => index + 1)
+  (turn, nearest, adjacent) = each(
+    ("prev", pages.filter(page => page < open).last(), open - 1),
+    ("next", pages.filter(page => page > open).first(), open + 1),
+  )
+  reply = desk.send(turn)
+  expect desk.session.page == (nearest else open)
+  expect reply == match nearest {
+    some(page) => desk.send("page {page}")
+    none => "error there's no page {adjacent}"
+  }
+}
