@@ -29,6 +29,6 @@
 - A trial leaves ads where they are if it can. If that would drop some, and stacking afresh drops fewer and does better overall, it stacks afresh.
 - In a trial, a displaced ad comes before one that was unplaced, unless only the unplaced one has a promised position.
 - A trial is saved and shared, and holds off other changes to the layout. Another `pages` replaces it. Page mode shows the trial, while `list` and `plan` show the accepted layout.
-- If the page that's open is gone when a trial ends, `pin` says that there's no such page until another is opened.
+- If the page that's open is past the last one, `prev` opens the last page, which during a trial is the trial's. `next` and `pin` fail there.
 - `accept` works only on a connection that has been shown the trial's current list. If the trial has since been replaced by one with any other layout, bookings, settings or lost pins, it has to be shown again.
 - A connection is closed if it begins with an unknown command, sends a line over 1,024 bytes, or is silent for an hour.

@@ -30,7 +30,8 @@ pub fn Session.answer(edit self, state: State, query: Query) -> Reply {
     :plan => reports.settings(state.edition(@edition_name()).layout.plan)
     :list => reports.bookings(state.edition(@edition_name()))
     :page(number) => @show_page(state, number)
-    :turn(pages) => @show_page(state, @current_page() + pages)
+    :next => @show_page(state, @current_page() + 1)
+    :prev => @show_page(state, @previous_page(state))
     :trial => @show_trial(state.edition(@edition_name()))
     :done => {
       @page = none
@@ -141,6 +142,11 @@ fn change_to(edit edition: Edition, take next: Layout, summary: Text) -> Reply {
 fn Session.edition_name(self) -> Name { @edition else fail Refusal.no_open_edition }
 
 fn Session.current_page(self) -> PageNumber { @page else fail Refusal.not_in_page_mode }
+
+// The open page may be past the last one, if the page count has changed since it was opened.
+fn Session.previous_page(self, state: State) -> Int {
+  min(@current_page() - 1, state.edition(@edition_name()).preview().layout.plan.page_count)
+}
 
 // During a trial, it's the trial's pages that are shown.
 fn Session.show_page(edit self, state: State, number: Int) -> Reply {

@@ -11,16 +11,7 @@ import ./refusals { Refusal }
 pub type Request = query(Query) | command(Command) | quit
 
 // A query saves nothing.
-pub type Query =
-  | help
-  | editions
-  | open(Name)
-  | list
-  | plan
-  | page(Int)
-  | turn(pages: Int)
-  | done
-  | trial
+pub type Query = help | editions | open(Name) | list | plan | page(Int) | next | prev | done | trial
 
 pub type Command =
   | new(Name, Plan)
@@ -108,8 +99,8 @@ pub fn parse(line: [u8]) -> Request {
     (:list, []) => :query(:list)
     (:page, [number]) =>
       :query(:page(number.parse_digits(10) else fail Refusal.bad_value("a page number")))
-    (:next, []) => :query(:turn(1))
-    (:prev, []) => :query(:turn(-1))
+    (:next, []) => :query(:next)
+    (:prev, []) => :query(:prev)
     (:pin, [name]) => revision(:pin(parse_name(name), none))
     (:pin, [name, column]) => revision(:pin(parse_name(name), parse_column(column)))
     (:unpin, [name]) => revision(:unpin(parse_name(name)))
