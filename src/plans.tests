@@ -38,6 +38,33 @@ test "declaring rivals parts two ads that already face each other, until a truce
   expect desk.send("rivals zed zed") == "error you named zed twice"
 }
 
+test "a rival with no bookings is noted, and pointed out for as long as it has none" {
+  var desk = desk_after(["new b 4", "book a acme 3x100"])
+  expect desk.send("rivals acme zentih") == "  note: zentih has no bookings\nok noted"
+  expect desk.send("plan").contains("  rivals: acme and zentih (no bookings: zentih)\n")
+  desk.accepts("cancel a")
+  expect desk.send("plan").contains("  rivals: acme and zentih (no bookings: acme, zentih)\n")
+
+  // Notes are in the order that was typed, and `plan` keeps the order that was first declared.
+  expect desk.send("rivals zentih acme") == """
+      note: zentih has no bookings
+      note: acme has no bookings
+    ok noted
+    """
+  expect desk.send("plan").contains("  rivals: acme and zentih (no bookings: acme, zentih)\n")
+
+  for line in ["book a acme 3x100", "book z zentih 1x60"] { desk.accepts(line) }
+
+  expect desk.send("plan").contains("  rivals: acme and zentih\n")
+}
+
+test "an ad's own name isn't a rival's, and the note on it comes after the drawing" {
+  var desk = desk_after(["new b 4", "book sofas acme 3x100", "page 2"])
+  reply = desk.send("rivals sofas acme")
+  expect reply.starts_with("   520 +")
+  expect reply.ends_with("6\n  note: sofas has no bookings\nok noted")
+}
+
 test "a page keeps exactly its share for the news" {
   var desk = desk_after(["new friday 4", "book fits x 6x312 2", "book over x 6x313 3"])
   expect desk.send("stack") == """
