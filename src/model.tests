@@ -45,6 +45,10 @@ pub fn Model.news_share(self, page: Int) -> Int {
   share
 }
 
+pub fn Model.without_bookings(self, advertisers: [Text]) -> List<Text> {
+  advertisers.filter(advertiser => not @booked.any((_, ad) => ad.advertiser == advertiser))
+}
+
 // ## Where an ad may stand
 // Each of these takes the other ads as they are, wherever the named one is now.
 

@@ -109,7 +109,12 @@ fn Model.judge_plan(self, printed: Str) {
       ) {
         shares.push((page, number_in(share.trim_suffix("%"))))
       }
-      ("rivals", [a, "and", b]) => rivals.extend([("{a}", "{b}"), ("{b}", "{a}")])
+      ("rivals", [a, "and", b, ..]) => {
+        rivals.extend([("{a}", "{b}"), ("{b}", "{a}")])
+        absent = @without_bookings(["{a}", "{b}"]).join(", ")
+        remark: Text = if absent.is_empty() { "" } else { " (no bookings: {absent})" }
+        expect value == "{a} and {b}{remark}"
+      }
       else => panic("not a setting")
     }
   }
@@ -199,10 +204,12 @@ fn Model.is_about_a_pin(self, reply: Str) -> Bool {
   @pinned.any(name => reply == "error that would move {name}, which is pinned")
 }
 
-// Only a pin may stand in the way of this change.
-fn Designer.change(edit self, line: Str, changed: fn(edit Model)) {
+// Only a pin may stand in the way of this change. If it's made, its details end with the notes.
+fn Designer.change(edit self, line: Str, changed: fn(edit Model), notes: List<Text> = []) {
   reply = @send(line)
   if is_ok(reply) {
+    expect reply.count("note: ") == notes.size
+    expect reply.cut_last('\n').0.ends_with(notes.join("\n"))
     changed(edit @model)
     @model.read_moves(reply)
   } else {
@@ -265,7 +272,8 @@ fn Designer.declare_rivals(edit self) {
   if a == b {
     expect @desk.send("rivals {a} {b}") == "error you named {a} twice"
   } else {
-    @change("rivals {a} {b}", (edit model) => model.rivals.extend([(a, b), (b, a)]))
+    notes = @model.without_bookings([a, b]).map(name => "  note: {name} has no bookings")
+    @change("rivals {a} {b}", (edit model) => model.rivals.extend([(a, b), (b, a)]), notes)
   }
 }
 
