@@ -3,7 +3,6 @@
 ## Open questions for the owner
 - **How much room is "usable" for the news?** I allow no gap above an ad that's under 50 mm deep. That holds even where another ad would fill the gap, so a page with `news 0` takes only 11 of the 13 ads of 6x40 that would cover it.
 - **May a trial evict an ad to keep a promise?** It doesn't, unless fewer ads are dropped that way. So with fewer pages, a `back` ad can be blocked by one with no promise that already stands on the new back page. A `stack` afterward favors the promise.
-- **Should `rivals` warn of an advertiser with no bookings?** It doesn't, since rivals may be declared first. So a misspelled name is noted, and keeps nobody apart.
 
 ## Rules that must always hold
 1. No ad overlaps another, or runs off its page.
@@ -23,6 +22,8 @@
 - When not everything fits, the stacker prefers keeping more promised positions, and then selling more space. The front page is its last resort.
 - `stack` need not find every arrangement that fits, so it may leave out an ad that pinning by hand would fit.
 - `color` replaces the earlier color pages. Where two `news` settings cover a page, the later wins. `back` follows the page count, and a page number doesn't.
+- `rivals` notes the pair even if a name has no booking in the edition, placed or not. For each such name, in the order typed, it adds `note: NAME has no bookings` just before `ok noted`.
+- In `plan`, a pair's line ends with `(no bookings: NAME)` while that's so, or with both names in the line's order.
 - Canceling an ad, or changing a setting, lets the ads above fall, shift or come off the page, and lists them. A pin or a swap that would knock a third ad off is refused.
 - A change that would move a pinned ad is refused. Only a trial may move one, which then loses its pin.
 - Swapping a placed ad with an unplaced one leaves the first unplaced. A swap pushes a neighbor aside only if it can't be made around it.

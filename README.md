@@ -17,6 +17,8 @@ You type what follows each `>`. Dots are news, a color ad is hatched, and `*` ma
     > color 3 back
     ok noted
     > rivals acme zenith
+      note: acme has no bookings
+      note: zenith has no bookings
     ok noted
     > book sofas acme 3x120 3
     ok booked sofas (acme 3x120 3)
@@ -72,7 +74,7 @@ one that begins with `ok` or `error`.
 | `book AD ADVERTISER SIZE [POSITION] [color]`, `cancel AD` | Add and remove a booking. |
 | `color POSITION...`, `color none` | Says which pages have color. At first, none has. |
 | `news PERCENT [POSITION]` | Keeps that much of each page for news, 40% at first. `news 0 back` allows a full-page ad there, and `news 100 front` keeps the front clear. |
-| `rivals A B`, `truce A B` | Keep two advertisers off the same spread, or let them meet again. |
+| `rivals A B`, `truce A B` | Keep two advertisers off the same spread, or let them meet again. `rivals` and `plan` point out a rival with no bookings, in case it's misspelled. |
 | `stack` | Stacks everything afresh, apart from pinned ads and those under them, and lists what's blocked. If that would drop an ad and do no better, it adds to the layout that stands. |
 | `list`, `plan` | Show every booking, and the settings. |
 | `page NUMBER`, `next`, `prev`, `done` | Enter page mode, turn its pages, and leave it. It redraws after each change. |

@@ -27,7 +27,7 @@ pub fn Session.answer(edit self, state: State, query: Query) -> Reply {
       Reply { details, summary: details.size.with_noun("edition", "editions") }
     }
     :open(name) => @open(state, name)
-    :plan => reports.settings(state.edition(@edition_name()).layout.plan)
+    :plan => reports.settings(state.edition(@edition_name()).layout)
     :list => reports.bookings(state.edition(@edition_name()))
     :page(number) => @show_page(state, number)
     :next => @show_page(state, @current_page() + 1)
@@ -97,7 +97,12 @@ fn Session.revise(self, edit edition: Edition, revision: Revision) -> Reply {
       change_to(edit edition, rearrange.cancel(edition.layout, name), "canceled {name}")
     :set(setting) => {
       next = rearrange.replan(edition, with_setting(edition.layout.plan, setting))
-      change_to(edit edition, next, "noted")
+      var reply = change_to(edit edition, next, "noted")
+      if setting is :rivals(a, b) {
+        reply.details += reports.notes_on_rivals(edition.layout, a, b)
+      }
+
+      reply
     }
     :stack => {
       edition.revise(rearrange.restack(edition))

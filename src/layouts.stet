@@ -77,6 +77,9 @@ pub fn Layout.booking(self, name: Name) -> Ad {
   @bookings.first_where(ad => ad.name == name) else fail Refusal.no_such_ad(name)
 }
 
+// Those with a booking, whether or not it's placed.
+pub fn Layout.advertisers(self) -> Set<Name> { Set.of(@bookings.map(ad => ad.advertiser)) }
+
 pub fn Layout.book(edit self, ad: Ad) {
   claim if succeeds { @bookings == old @bookings + [ad] }
 

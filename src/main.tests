@@ -47,7 +47,7 @@ test "settings, pins and a waiting trial survive a power failure" {
         color: pages 2, 4
         news: at least 40% of pages 1, 3-4
         news: at least 10% of page 2
-        rivals: acme and zed
+        rivals: acme and zed (no bookings: zed)
       ok 4 pages of 6x520
         a (acme 2x50 any color): page 2, column 3, at the bottom, pinned
       ok 1 of 1 placed

@@ -3,13 +3,15 @@ import ./drawing
 import ./editions { Edition, TrialListing }
 import ./layouts { Layout }
 import ./moves { Move }
+import ./names { Name }
 import ./obstacles { Obstacle }
 import ./placements { Ad, Spot, ad_area }
 import ./plans { PageNumber, Plan }
 import ./positions { is_left }
 import ./protocol { Reply }
 
-pub fn settings(plan: Plan) -> Reply {
+pub fn settings(layout: Layout) -> Reply {
+  plan = layout.plan
   var details: List<Text> = [
     "color: {describe_pages(plan.pages().filter(page => plan.has_color(page)))}",
   ]
@@ -17,9 +19,20 @@ pub fn settings(plan: Plan) -> Reply {
     details.push("news: at least {share}% of {describe_pages(pages)}")
   }
 
-  for (a, b) in plan.rivals { details.push("rivals: {a} and {b}") }
+  booked = layout.advertisers()
+  for (a, b) in plan.rivals {
+    absent = [a, b].filter(name => not booked.has(name)).map(name => "{name}")
+    remark: Text = if absent.is_empty() { "" } else { " (no bookings: {absent.join(", ")})" }
+    details.push("rivals: {a} and {b}{remark}")
+  }
 
   Reply { details, summary: describe_plan(plan) }
+}
+
+// A rival with no bookings may be misspelled, or may just not have booked yet.
+pub fn notes_on_rivals(layout: Layout, a: Name, b: Name) -> List<Text> {
+  booked = layout.advertisers()
+  [a, b].filter(name => not booked.has(name)).map(name => "note: {name} has no bookings")
 }
 
 pub fn describe_plan(plan: Plan) -> Text { "{plan.page_count} pages of {plan.page}" }
