@@ -110,6 +110,36 @@ test "an ad reaches the top of the page, or leaves room for a story" {
   expect desk.send("stack").contains("strip of news under 50 mm") == (height is 471 | 519)
 }
 
+test "a page that keeps nothing for the news can be stacked to the top" {
+  var desk = desk_after(["new c 2", "news 0 2"])
+  for number in 0..13 { desk.accepts("book strip{number} x 6x40 2") }
+
+  expect desk.send("stack") == "ok 13 of 13 placed"
+}
+
+test "an ad may leave a shallow strip only for as long as its page keeps no news" {
+  var desk = desk_after(["new d 2", "news 0 back", "book full x 6x500 back"])
+  expect desk.send("stack") == "ok 1 of 1 placed"
+
+  var pinned = copy desk
+  for line in ["page 2", "pin full"] { pinned.accepts(line) }
+
+  expect pinned.send("news 1 back") == "error that would move full, which is pinned"
+  expect desk.send("news 1 back") == """
+      full: page 2, column 1, at the bottom -> BLOCKED: would leave a strip of news under 50 mm deep (page 2)
+    ok noted
+    """
+}
+
+test "a shallow strip is judged again when a trial makes the back page an inside one" {
+  var desk = desk_after(["new d 2", "news 0 back", "book tower x 1x500 2"])
+  expect desk.send("stack") == "ok 1 of 1 placed"
+  expect desk.send("pages 4") == """
+      tower: page 2, column 1, at the bottom -> BLOCKED: would leave a strip of news under 50 mm deep (page 2)
+    ok trial of 4 pages: 1 displaced, 0 of 1 placed; accept or discard
+    """
+}
+
 test "the last pair of rivals that the quota allows is declared, and the next is refused" {
   var plan = Plan { page_count: 4 }
   for number in 0..5_000 { plan.declare_rivals("acme", "firm{number}") }
