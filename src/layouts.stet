@@ -166,7 +166,7 @@ pub fn Layout.place(edit self, ad: Ad, page: PageNumber, column: Columns) fails 
 pub fn Layout.openings(self, ad: Ad, page: PageNumber) -> List<Spot> fails Obstacle {
   claim if fails obstacle {
     rules_out_page(obstacle, self, ad, page)
-      or rules_out_columns(obstacle, @skyline(page), ad.size, @plan.page.height)
+      or rules_out_columns(obstacle, @skyline(page), ad.size, @plan, page)
   }
 
   claim if succeeds {
@@ -303,21 +303,27 @@ spec fn rules_out_page(obstacle: Obstacle, layout: Layout, ad: Ad, page: Int) ->
 }
 
 // Wherever the ad would be level, it fails for that reason or a plainer one.
-spec fn rules_out_columns(obstacle: Obstacle, skyline: [Size], size: Extent, height: Int) -> Bool {
+spec fn rules_out_columns(obstacle: Obstacle, skyline: [Size], size: Extent, plan: Plan, page: Int) -> Bool {
+  height = plan.page.height
   every start in 0..skyline.size {
     if is_level(skyline, start, size.width) {
       gap = height - skyline[start] - size.height
-      obstacle is :too_high | :sliver and (gap < 0 or (obstacle is :sliver and 0 < gap < 50))
+      obstacle is :too_high | :sliver and (gap < 0 or (obstacle is :sliver and is_sliver(plan, page, gap)))
     }
   }
     and match obstacle {
       :uneven => true
       :too_high => any start in 0..skyline.size { is_level(skyline, start, size.width) }
       :sliver => any start in 0..skyline.size {
-        is_level(skyline, start, size.width) and 0 < height - skyline[start] - size.height < 50
+        is_level(skyline, start, size.width) and is_sliver(plan, page, height - skyline[start] - size.height)
       }
       else => false
     }
+}
+
+// A gap is only too shallow for a story on a page that keeps some news.
+spec fn is_sliver(plan: Plan, page: Int, gap: Int) -> Bool {
+  0 < gap < 50 and share_set_by(plan.news, page, plan.page_count) > 0
 }
 
 spec fn is_top_of_column(layout: Layout, page: Int, column: Int, height: Int) -> Bool {

@@ -61,7 +61,8 @@ pub fn Model.allows(self, name: Text, place: Place) -> Bool {
     and @rivals_in_sight(name, place.page).is_empty()
     and 100 * @area_sold_with(name, place.page) <= (100 - @news_share(place.page)) * columns * depth
     and @can_rest(name, place)
-    and (top == depth or top <= depth - 50)
+    and top <= depth
+    and (top == depth or top <= depth - 50 or @news_share(place.page) == 0)
 }
 
 pub fn Model.has_room_for(self, name: Text) -> Bool {
@@ -166,7 +167,7 @@ pub fn Model.true_reasons(self, name: Text, page: Int, column: Int? = none) -> L
     reasons.push("nothing level to rest on")
   } else if gaps.all(gap => gap < 0) {
     reasons.push("not enough height left")
-  } else if gaps.all(gap => gap != 0 and gap < 50) {
+  } else if share > 0 and gaps.all(gap => gap != 0 and gap < 50) {
     reasons.push("would leave a strip of news under 50 mm deep")
   }
 
