@@ -1,7 +1,6 @@
 # Notes
 
 ## Open questions for the owner
-- **How much room is "usable" for the news?** I allow no gap above an ad that's under 50 mm deep. That holds even where another ad would fill the gap, so a page with `news 0` takes only 11 of the 13 ads of 6x40 that would cover it.
 - **May a trial evict an ad to keep a promise?** It doesn't, unless fewer ads are dropped that way. So with fewer pages, a `back` ad can be blocked by one with no promise that already stands on the new back page. A `stack` afterward favors the promise.
 
 ## Rules that must always hold
@@ -9,7 +8,7 @@
 2. Every ad rests along its whole width on the page bottom or on other ads.
 3. An ad lands only where it was promised, and a color ad only on a color page.
 4. Declared rivals share neither a page nor a spread (2 and 3, 4 and 5, and so on).
-5. Every page keeps its share for the news, which is 40% at first.
+5. Every page keeps its share for the news, which is 40% at first. A page that keeps any news never has a strip under 50 mm above an ad.
 6. Every booking is placed exactly once, or listed with what blocked it.
 7. A new page count is never accepted before I've been shown every ad that it displaces, and nothing else moves an ad that I've pinned.
 
@@ -24,6 +23,7 @@
 - `color` replaces the earlier color pages. Where two `news` settings cover a page, the later wins. `back` follows the page count, and a page number doesn't.
 - `rivals` notes the pair even if a name has no booking in the edition, placed or not. For each such name, in the order typed, it adds `note: NAME has no bookings` just before `ok noted`.
 - In `plan`, a pair's line ends with `(no bookings: NAME)` while that's so, or with both names in the line's order.
+- The 50 mm rule doesn't apply on a page whose news share is 0. Elsewhere it holds even if another ad would fill the strip. If a page's share rises from 0, an ad that now breaks the rule is treated as with any other change of setting or page count.
 - Canceling an ad, or changing a setting, lets the ads above fall, shift or come off the page, and lists them. A pin or a swap that would knock a third ad off is refused.
 - A change that would move a pinned ad is refused. Only a trial may move one, which then loses its pin.
 - Swapping a placed ad with an unplaced one leaves the first unplaced. A swap pushes a neighbor aside only if it can't be made around it.

@@ -73,7 +73,7 @@ one that begins with `ok` or `error`.
 | `open EDITION`, `editions`, `delete EDITION` | Open, list and delete saved editions. |
 | `book AD ADVERTISER SIZE [POSITION] [color]`, `cancel AD` | Add and remove a booking. |
 | `color POSITION...`, `color none` | Says which pages have color. At first, none has. |
-| `news PERCENT [POSITION]` | Keeps that much of each page for news, 40% at first. `news 0 back` allows a full-page ad there, and `news 100 front` keeps the front clear. |
+| `news PERCENT [POSITION]` | Keeps that much of each page for news, 40% at first. `news 0 back` lets ads fill that page to any height, and `news 100 front` keeps the front clear. |
 | `rivals A B`, `truce A B` | Keep two advertisers off the same spread, or let them meet again. `rivals` and `plan` point out a rival with no bookings, in case it's misspelled. |
 | `stack` | Stacks everything afresh, apart from pinned ads and those under them, and lists what's blocked. If that would drop an ad and do no better, it adds to the layout that stands. |
 | `list`, `plan` | Show every booking, and the settings. |
@@ -88,7 +88,7 @@ These hold of every layout, including a trial (src/layouts.stet):
 - No two ads overlap, none runs off its page, and each rests along its whole width on the page bottom or on other ads.
 - Declared rivals are never on the same page or on facing pages.
 - An ad is only on a page that it was promised, a color ad is only on a color page, and each page keeps its share for news. That includes which pages a POSITION covers, and which `news` setting wins.
-- An ad either reaches the top of the page or stops at least 50 mm short of it.
+- On a page that keeps any news, an ad either reaches the top of the page or stops at least 50 mm short of it.
 - Each booking is either placed or counted as unplaced, and never both.
 - When an ad is found to have no opening on a page, the reason found is true of that page. Putting those reasons into a listing, and the reason why a `pin` or a `swap` is refused, are only tested.
 

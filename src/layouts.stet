@@ -5,9 +5,7 @@ import json { Json }
 import ./names { Name }
 import ./obstacles { Obstacle }
 import ./placements { Ad, Level, Placement, Spot, ad_area, stack_height }
-import ./plans {
-  Columns, Extent, PageNumber, Plan, is_color_page, is_declared, min_story_height, share_set_by,
-}
+import ./plans { Columns, Extent, PageNumber, Plan, is_color_page, is_declared, share_set_by }
 import ./positions { are_open_together, names_page }
 import ./refusals { Refusal }
 
@@ -62,9 +60,9 @@ pub type Layout {
   claim every one in @placed {
     @plan.leaves_news_room(one.spot.page, ad_area(@placed, one.spot.page))
   }
-  // Any gap above an ad is deep enough for a story.
+  // On a page that keeps any news, a gap above an ad is deep enough for a story.
   claim every one in @placed {
-    one.top() == @plan.page.height or one.top() + min_story_height <= @plan.page.height
+    not @plan.is_too_shallow(one.spot.page, @plan.page.height - one.top())
   }
 
 pub Layout is Json, Bytes
@@ -144,7 +142,7 @@ pub fn Layout.place(edit self, ad: Ad, page: PageNumber, column: Columns) fails 
 
   if @page_obstacle(ad, page) is some(obstacle) { fail obstacle }
   skyline = @skyline(page)
-  bottom = @landing(skyline, ad.size, column)
+  bottom = @landing(page, skyline, ad.size, column)
   added = Placement { ad, spot: Spot { page, column, bottom } }
 
   // The new ad clears each other one in the leftmost column that they share.
@@ -177,7 +175,7 @@ pub fn Layout.openings(self, ad: Ad, page: PageNumber) -> List<Spot> fails Obsta
   skyline = @skyline(page)
   var spots = List<Spot>(), nearest_miss = Obstacle.uneven
   for column in 1..=@plan.page.width - ad.size.width + 1 {
-    bottom = @landing(skyline, ad.size, column) catch obstacle {
+    bottom = @landing(page, skyline, ad.size, column) catch obstacle {
       if obstacle is not :uneven and nearest_miss is not :sliver { nearest_miss = obstacle }
       continue
     }
@@ -231,10 +229,10 @@ pub fn Layout.page_obstacle(self, ad: Ad, page: PageNumber) -> Obstacle? {
   none
 }
 
-// Whether an ad of this size could come to rest in some column, on a page with this skyline.
-pub fn Layout.has_landing(self, skyline: [Size], size: Extent) -> Bool {
+// Whether an ad of this size could come to rest in some column, given the page's skyline.
+pub fn Layout.has_landing(self, page: PageNumber, skyline: [Size], size: Extent) -> Bool {
   for column in 1..=@plan.page.width - size.width + 1 {
-    _ = @landing(skyline, size, column) catch _ { continue }
+    _ = @landing(page, skyline, size, column) catch _ { continue }
     return true
   }
 
@@ -242,15 +240,16 @@ pub fn Layout.has_landing(self, skyline: [Size], size: Extent) -> Bool {
 }
 
 // The level at which an ad of this size would come to rest.
-fn Layout.landing(self, skyline: [Size], size: Extent, column: Columns) -> Level fails Obstacle {
+fn Layout.landing(self, page: PageNumber, skyline: [Size], size: Extent, column: Columns) -> Level
+    fails Obstacle {
   spec highest = @plan.page.height - size.height
   claim if fails obstacle {
     match obstacle {
       :past_edge => column - 1 + size.width > skyline.size
       :uneven => not is_level(skyline, column - 1, size.width)
       :too_high => is_level(skyline, column - 1, size.width) and skyline[column - 1] > highest
-      :sliver =>
-        is_level(skyline, column - 1, size.width) and 0 < highest - skyline[column - 1] < 50
+      :sliver => is_level(skyline, column - 1, size.width)
+        and is_sliver(@plan, page, highest - skyline[column - 1])
       else => false
     }
   }
@@ -263,10 +262,7 @@ fn Layout.landing(self, skyline: [Size], size: Extent, column: Columns) -> Level
     every index in column - 1..column - 1 + size.width { skyline[index] == result }
   }
 
-  claim if succeeds {
-    result + size.height == @plan.page.height
-      or result + size.height + min_story_height <= @plan.page.height
-  }
+  claim if succeeds { not is_sliver(@plan, page, highest - result) }
 
   (start, end) = (column - 1, column - 1 + size.width)
   if end > skyline.size { fail Obstacle.past_edge }
@@ -275,7 +271,7 @@ fn Layout.landing(self, skyline: [Size], size: Extent, column: Columns) -> Level
 
   gap = @plan.page.height - bottom - size.height
   if gap < 0 { fail Obstacle.too_high }
-  if 0 < gap < min_story_height { fail Obstacle.sliver }
+  if @plan.is_too_shallow(page, gap) { fail Obstacle.sliver }
   bottom
 }
 
@@ -303,19 +299,27 @@ spec fn rules_out_page(obstacle: Obstacle, layout: Layout, ad: Ad, page: Int) ->
 }
 
 // Wherever the ad would be level, it fails for that reason or a plainer one.
-spec fn rules_out_columns(obstacle: Obstacle, skyline: [Size], size: Extent, plan: Plan, page: Int) -> Bool {
+spec fn rules_out_columns(
+  obstacle: Obstacle,
+  skyline: [Size],
+  size: Extent,
+  plan: Plan,
+  page: Int,
+) -> Bool {
   height = plan.page.height
   every start in 0..skyline.size {
     if is_level(skyline, start, size.width) {
       gap = height - skyline[start] - size.height
-      obstacle is :too_high | :sliver and (gap < 0 or (obstacle is :sliver and is_sliver(plan, page, gap)))
+      obstacle is :too_high | :sliver
+        and (gap < 0 or (obstacle is :sliver and is_sliver(plan, page, gap)))
     }
   }
     and match obstacle {
       :uneven => true
       :too_high => any start in 0..skyline.size { is_level(skyline, start, size.width) }
       :sliver => any start in 0..skyline.size {
-        is_level(skyline, start, size.width) and is_sliver(plan, page, height - skyline[start] - size.height)
+        is_level(skyline, start, size.width)
+          and is_sliver(plan, page, height - skyline[start] - size.height)
       }
       else => false
     }
@@ -416,6 +420,8 @@ pub proof fn no_page_is_short_of_news(layout: Layout, page: PageNumber) {
 
 pub proof fn no_strip_is_too_shallow_for_a_story(layout: Layout) {
   claim every one in layout.placed {
-    layout.plan.page.height - one.spot.bottom - one.ad.size.height is not 1..=49
+    if share_set_by(layout.plan.news, one.spot.page, layout.plan.page_count) > 0 {
+      layout.plan.page.height - one.spot.bottom - one.ad.size.height is not 1..=49
+    }
   }
 }

@@ -101,6 +101,11 @@ pub fn Plan.leaves_news_room(self, page: PageNumber, ad_area: Int) -> Bool {
   ad_area <= @page.area() * (100 - @news_share(page)) / 100
 }
 
+// Whether a gap above an ad would spoil the page's news. That can't happen if it keeps none.
+pub fn Plan.is_too_shallow(self, page: PageNumber, gap: Int) -> Bool {
+  0 < gap < min_story_height and @news_share(page) > 0
+}
+
 pub fn Plan.keep_for_news(edit self, rule: NewsRule) {
   claim if succeeds { differs_only_by_news_rule(old self, self, rule) }
 

@@ -103,7 +103,7 @@ fn place_somewhere(
   style: Style,
 ) -> Bool {
   for page in pages_by_preference(layout, style) {
-    if not layout.has_landing(skylines[page - 1], ad.size) { continue }
+    if not layout.has_landing(page, skylines[page - 1], ad.size) { continue }
     spots = layout.openings(ad, page) catch _ { continue }
     place_at_best(edit layout, ad, spots, style)
     skylines[page - 1] = layout.skyline(page)
