@@ -6,6 +6,7 @@ import ./placements { Ad }
 import ./plans {
   Plan, differs_only_by_news_rule, differs_only_in_rivalry, has_same_settings, is_declared,
 }
+import ./precedence { drops_only_by_rank }
 import ./protocol { Command, Revision, Setting }
 import ./rankings { drops_only_for_gain }
 
@@ -17,8 +18,15 @@ pub spec fn is_effect(command: Command, session: Session, before: Edition, after
       and is_as_listed(listing, before, after)
       and after.layout.bookings == before.layout.bookings
       and has_same_settings(after.layout.plan, before.layout.plan)
-    else => identical(after.layout, before.layout) and after.pins == before.pins
+    :pages(_) => is_undisturbed(before, after)
+      and after.trial is some(trial)
+      and drops_only_by_rank(before, trial)
+    else => is_undisturbed(before, after)
   }
+}
+
+spec fn is_undisturbed(before: Edition, after: Edition) -> Bool {
+  identical(after.layout, before.layout) and after.pins == before.pins
 }
 
 pub spec fn is_revision(

@@ -142,6 +142,27 @@ fn Model.area_sold_with(self, name: Text, page: Int) -> Int {
     .sum()
 }
 
+// ## Ranks in a trial
+
+fn Model.rank(self, name: Text) -> Int {
+  match @booked[name].promise {
+    "any" => 0
+    "left" | "right" | "3-5" => 1
+    else => 2
+  }
+}
+
+// Whether some page would take this ad if it were empty, and has only unpinned ads of lower rank.
+pub fn Model.is_owed_a_page(self, name: Text) -> Bool {
+  @pages().any(page => {
+    var emptied = copy self
+    emptied.places.retain((_, place) => place.page != page)
+    emptied.has_room_on(name, page) and @places.all((other, place) => {
+      place.page != page or (not @pinned.has(other) and @rank(other) < @rank(name))
+    })
+  })
+}
+
 // ## What keeps an ad off a page
 
 // Every reason that it would be true to give, for that column or else for the whole page.

@@ -5,6 +5,7 @@ import ./layouts { Layout, is_layout_of }
 import ./names { Name }
 import ./placements { Ad, Placement }
 import ./plans { Columns, PageCount, PageNumber, Plan }
+import ./precedence { drops_only_by_rank }
 import ./rankings { Ranking, drops_only_for_gain }
 import ./refusals { Refusal }
 import ./stacker
@@ -43,6 +44,8 @@ pub fn with_page_count(edition: Edition, page_count: PageCount) -> Layout {
   claim if succeeds {
     is_layout_of(result, edition.layout.bookings, Plan { ..edition.layout.plan, page_count })
   }
+
+  claim if succeeds { drops_only_by_rank(edition, result) }
 
   if page_count == edition.layout.plan.page_count { fail Refusal.same_page_count }
   plan = Plan { ..edition.layout.plan, page_count }

@@ -390,6 +390,10 @@ fn Designer.try_page_count(edit self) {
   var proposed = Model { ..@model, page_count: count }
   proposed.read_moves(shown)
   proposed.judge_left_out(@model, shown)
+  for name in @model.places.keys() {
+    expect proposed.places.has(name) or not proposed.is_owed_a_page(name)
+  }
+
   expect @desk.send("trial") == shown
   if @rng.below(2) == 0 { @turn_page(proposed) }
   if @rng.below(3) == 0 {
@@ -444,4 +448,30 @@ test "on pages that were laid by hand, a swap disturbs no ad that it needn't" (s
   for _ in 0..15 { designer.pin() }
   for _ in 0..15 { designer.unpin() }
   for _ in 0..30 { designer.swap() }
+}
+
+// Nor do they often have a full paper, with few ads to a page.
+test "a trial of a full paper drops no ad for those of lower rank" (seed: u32) {
+  var designer = Designer(seed)
+  designer.try_page_count()
+  for _ in 0..2 { designer.declare_rivals() }
+
+  designer.set_color()
+  for _ in 0..designer.rng.below(3) { designer.set_news() }
+
+  for number in 0..12 {
+    designer.submit("ad{number}", Booking {
+      advertiser: designer.pick_firm(),
+      width: 2 + designer.rng.below(3),
+      height: [50, 100, 100, 120, 175][designer.rng.below(5)],
+      promise: designer.pick(["any", "any", "any", "any", "left", "right", "3-5", "back", "2"]),
+      is_color: designer.rng.below(10) == 0,
+    })
+  }
+
+  for _ in 0..6 {
+    designer.stack()
+    if designer.rng.below(3) == 0 { designer.pin() } else { designer.unpin() }
+    designer.try_page_count()
+  }
 }

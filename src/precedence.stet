@@ -1,0 +1,53 @@
+// The ranks of promises in a trial, and when they entitle an ad to a page that others stand on.
+import ./editions { Edition }
+import ./layouts { Layout }
+import ./placements { Ad }
+import ./plans { is_color_page, is_declared, share_set_by }
+import ./positions { Position, names_page }
+
+// ## What a trial may leave out
+// These are for claims to use. They call none of the code, so a slip there would show.
+
+// No ad is dropped while a page that could take it holds only unpinned ads of lower rank.
+pub spec fn drops_only_by_rank(edition: Edition, trial: Layout) -> Bool {
+  every one in edition.layout.placed {
+    any other in trial.placed { other.ad.name == one.ad.name }
+      or every page in 1..=trial.plan.page_count {
+        not would_take_if_empty(trial, one.ad, page) or is_held_against(edition, trial, one.ad, page)
+      }
+  }
+}
+
+spec fn would_take_if_empty(trial: Layout, ad: Ad, page: Int) -> Bool {
+  plan = trial.plan
+  whole = plan.page.width * plan.page.height
+  share = share_set_by(plan.news, page, plan.page_count)
+  gap = plan.page.height - ad.size.height
+  names_page(ad.promise, page, plan.page_count)
+    and ad.size.width <= plan.page.width
+    and (gap == 0 or gap >= 50 or (gap > 0 and share == 0))
+    and (not ad.is_color or is_color_page(plan, page))
+    and 100 * (whole - ad.size.width * ad.size.height) >= share * whole
+    and every facing in trial.placed {
+      if facing.spot.page != page and facing.spot.page / 2 == page / 2 {
+        facing.ad.advertiser == ad.advertiser
+          or not is_declared(plan, ad.advertiser, facing.ad.advertiser)
+      }
+    }
+}
+
+spec fn is_held_against(edition: Edition, trial: Layout, ad: Ad, page: Int) -> Bool {
+  any one in trial.placed {
+    one.spot.page == page
+      and (edition.pins.has(one) or not outranks(ad.promise, one.ad.promise))
+  }
+}
+
+spec fn outranks(promise: Position, other: Position) -> Bool {
+  (is_one_page(promise) and not is_one_page(other))
+    or (promise is not :anywhere and other is :anywhere)
+}
+
+spec fn is_one_page(promise: Position) -> Bool {
+  promise is :front | :back or (promise is :pages(first, last) and first == last)
+}
