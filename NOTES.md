@@ -1,7 +1,7 @@
 # Notes
 
 ## Open questions for the owner
-- **May a trial evict an ad to keep a promise?** It doesn't, unless fewer ads are dropped that way. So with fewer pages, a `back` ad can be blocked by one with no promise that already stands on the new back page. A `stack` afterward favors the promise.
+- **Should ordinary ads give way to a second back-page ad?** They don't have to. I judge "every ad on the page has a lower rank" by the page as the trial leaves it. So once a small `back` ad is on the new back page, a larger one can still be blocked by the ordinary ads there.
 
 ## Rules that must always hold
 1. No ad overlaps another, or runs off its page.
@@ -11,6 +11,8 @@
 5. Every page keeps its share for the news, which is 40% at first. A page that keeps any news never has a strip under 50 mm above an ad.
 6. Every booking is placed exactly once, or listed with what blocked it.
 7. A new page count is never accepted before I've been shown every ad that it displaces, and nothing else moves an ad that I've pinned.
+8. A trial never drops an ad while a page that could take it holds only unpinned ads of lower rank.
+9. Editions and trials that are saved today still open unchanged.
 
 ## Other rules that a designer would notice
 - There's no sign-in. Anyone who connects may change any edition, or delete it for good.
@@ -27,7 +29,10 @@
 - Canceling an ad, or changing a setting, lets the ads above fall, shift or come off the page, and lists them. A pin or a swap that would knock a third ad off is refused.
 - A change that would move a pinned ad is refused. Only a trial may move one, which then loses its pin.
 - Swapping a placed ad with an unplaced one leaves the first unplaced. A swap pushes a neighbor aside only if it can't be made around it.
-- A trial leaves ads where they are if it can. If that would drop some, and stacking afresh drops fewer and does better overall, it stacks afresh.
+- In a trial, one page (`front`, `back`, a page number or a range like `4-4`) outranks a choice of pages (`left`, `right` or a longer range, however many of its pages exist), which outranks `any`. That comes before a trial's other preferences. `stack` doesn't use these ranks.
+- A page could take an ad if it's promised to it and would have room when empty, given size, color, the news share, the 50 mm rule and any rival on the facing page. An ad that loses its pin in the trial counts as unpinned.
+- Ads give way only to an ad that the accepted layout has placed, and that has no opening. It takes the emptiest page that it's owed, with the front last. There, promised ads are the last to go, and the others stay if they fit. Those that go get other openings where there are any, and are listed like any displaced ad.
+- Otherwise a trial leaves ads where they are if it can. If that would drop some, and stacking afresh drops fewer and does better overall, it stacks afresh.
 - In a trial, a displaced ad comes before one that was unplaced, unless only the unplaced one has a promised position.
 - A trial is saved and shared, and holds off other changes to the layout. Another `pages` replaces it. Page mode shows the trial, while `list` and `plan` show the accepted layout.
 - If the page that's open is past the last one, `prev` opens the last page, which during a trial is the trial's. `next` and `pin` fail there.

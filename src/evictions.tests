@@ -38,3 +38,102 @@ test "an ad with a pin, or of equal rank, doesn't give way" {
     ok trial of 4 pages: 1 displaced, 1 of 2 placed; accept or discard
     """
 }
+
+// The ads are booked in this order, and each is then put in its column of page 4, with no pin.
+fn with_page_four(ads: [(Str, Str, Int)]) -> Desk {
+  var desk = desk_after(["new a 6", "news 100 1-3", "news 100 5", "page 4"])
+  for (name, booking, column) in ads {
+    desk.accepts("book {name} {booking}")
+    desk.accepts("pin {name} {column}")
+  }
+
+  for (name, _, _) in ads { desk.accepts("unpin {name}") }
+
+  desk.accepts("done")
+  desk
+}
+
+fn Desk.add_back_page_ad(edit self, size: Str) {
+  for line in ["book big x {size} back", "page 6", "pin big", "done"] { @accepts(line) }
+}
+
+// The page that each displaced ad goes to, if any.
+fn Desk.displaced_by(edit self, line: Str) -> List<(Text, Int?)> {
+  @accepts(line)
+  moved = @state.edition("a").trial_listing().moves.filter(move => move.from is not none)
+  moved.map(move => ("{move.ad.name}", move.to.map(spot => Int(spot.page))))
+}
+
+test "only the ads that are in the way give way" {
+  var desk = with_page_four(
+    each(
+      [("left", "y 3x100", 1), ("right", "y 3x100", 4), ("loser", "y 6x100", 1)],
+      [("loser", "y 4x300", 3), ("small", "y 2x100", 1)],
+      [("loser", "y 4x300", 1), ("small", "y 2x100", 5)],
+      [("loser", "rival 1x50", 1), ("small", "y 2x100", 5)],
+    )
+  )
+  desk.accepts("rivals x rival")
+  desk.add_back_page_ad("4x300")
+  expect desk.displaced_by("pages 4") == [("loser", none), ("big", 4)]
+}
+
+test "an ad with no promise gives way before one with a choice of pages, even from under it" {
+  var desk = with_page_four([("plain", "y 6x100", 1), ("verso", "y 6x100 left", 1)])
+  desk.add_back_page_ad("6x200")
+  expect desk.displaced_by("pages 4") == [("plain", none), ("verso", 4), ("big", 4)]
+}
+
+test "an ad that gives way gets another opening, ahead of one that was unplaced" {
+  var desk = with_page_four([("fill", "y 6x250", 1)])
+  desk.add_back_page_ad("6x300")
+  for line in ["news 40 3", "book late y 6x300"] { desk.accepts(line) }
+
+  expect desk.displaced_by("pages 4") == [("fill", 3), ("big", 4)]
+}
+
+test "an ad that gives way takes a page from those below it in turn" {
+  var desk = with_page_four([("verso", "y 6x300 left", 1)])
+  desk.add_back_page_ad("6x300")
+  for line in ["news 40 2", "book plain y 6x300", "page 2", "pin plain", "unpin plain"] {
+    desk.accepts(line)
+  }
+
+  expect desk.displaced_by("pages 4") == [("verso", 2), ("big", 4), ("plain", none)]
+}
+
+test "an unplaced booking neither takes a page by rank, nor holds one against an ad that was placed" {
+  var desk = with_page_four([("fill", "y 6x300", 1)])
+  desk.accepts("book late y {each("6x300", "1x10")} back")
+  expect desk.displaced_by("pages 4") == []
+  desk.accepts("discard")
+  desk.add_back_page_ad("6x300")
+  expect desk.displaced_by("pages 4") == [("fill", none), ("big", 4)]
+}
+
+test "nothing gives way to an ad that the page wouldn't take anyway" {
+  var desk = with_page_four([("fill", "y 6x100", 1)])
+  lines = each(
+    "color 6; book big x 6x300 left color",
+    "news 10 6; book big x 6x400 left",
+    "news 0 6; book big x 1x500 left",
+  )
+  for line in "{lines}; page 6; pin big".split(';') { desk.accepts(line) }
+
+  expect desk.displaced_by("pages 4") == [("big", none)]
+}
+
+test "nothing gives way to an ad whose rival is on the facing page" {
+  var desk = desk_after(["new a 6", "news 100 1", "news 100 4", "rivals x zed"])
+  for (page, name, booking) in [
+    (2, "fill", "y 6x100"),
+    (3, "facing", "zed 1x50"),
+    (6, "big", "x 6x300 left"),
+  ] {
+    for line in "book {name} {booking}; page {page}; pin {name}; unpin {name}".split(';') {
+      desk.accepts(line)
+    }
+  }
+
+  expect desk.displaced_by("pages 4") == [("big", none)]
+}

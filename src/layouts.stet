@@ -129,6 +129,11 @@ pub fn Layout.cleared_without(self, name: Name) -> Layout {
   Layout { plan: @plan, bookings }
 }
 
+// Its ads are still booked.
+pub fn Layout.clear_page(edit self, page: PageNumber) {
+  @placed.retain(one => one.spot.page != page)
+}
+
 // Lowers an ad onto the page with its left edge in this column, until it comes to rest.
 pub fn Layout.place(edit self, ad: Ad, page: PageNumber, column: Columns) fails Obstacle {
   require @bookings.has(ad) and not @is_placed(ad.name)

@@ -1,9 +1,44 @@
 // The ranks of promises in a trial, and when they entitle an ad to a page that others stand on.
 import ./editions { Edition }
 import ./layouts { Layout }
-import ./placements { Ad }
-import ./plans { is_color_page, is_declared, share_set_by }
-import ./positions { Position, names_page }
+import ./placements { Ad, Placement }
+import ./plans { PageNumber, Plan, is_color_page, is_declared, share_set_by }
+import ./positions { Position, are_open_together, names_page }
+
+pub fn rank(promise: Position) -> Int {
+  match promise {
+    :front | :back => 2
+    :pages(first, last) => if first == last { 2 } else { 1 }
+    :left | :right => 1
+    :anywhere => 0
+  }
+}
+
+// What decides whether an ad is owed a page, apart from the ads that stand in the trial.
+pub type Precedence { blank: Layout, pins: List<Placement> }
+
+pub fn Precedence.new(plan: Plan, pins: [Placement]) -> Precedence {
+  Precedence { blank: Layout(plan), pins: copy pins }
+}
+
+// Whether the page has only unpinned ads of lower rank, and would take this one without them.
+pub fn Precedence.owes(self, ad: Ad, page: PageNumber, standing: [Placement]) -> Bool {
+  _ = @blank.openings(ad, page) catch _ { return false }
+  standing.all(one => if one.spot.page == page {
+    rank(one.ad.promise) < rank(ad.promise) and not @pins.has(one)
+  } else {
+    not are_open_together(page, one.spot.page)
+      or not @blank.plan.are_rivals(ad.advertiser, one.ad.advertiser)
+  })
+}
+
+// Those of these ads that aren't standing, though they're owed a page.
+pub fn Precedence.wronged(self, ads: [Ad], standing: [Placement]) -> List<Ad> {
+  pages = @blank.plan.pages()
+  ads.filter(ad => {
+    not standing.any(one => one.ad.name == ad.name) and pages.any(page => @owes(ad, page, standing))
+  })
+}
 
 // ## What a trial may leave out
 // These are for claims to use. They call none of the code, so a slip there would show.
@@ -13,7 +48,8 @@ pub spec fn drops_only_by_rank(edition: Edition, trial: Layout) -> Bool {
   every one in edition.layout.placed {
     any other in trial.placed { other.ad.name == one.ad.name }
       or every page in 1..=trial.plan.page_count {
-        not would_take_if_empty(trial, one.ad, page) or is_held_against(edition, trial, one.ad, page)
+        not would_take_if_empty(trial, one.ad, page)
+          or is_held_against(edition, trial, one.ad, page)
       }
   }
 }
@@ -38,8 +74,7 @@ spec fn would_take_if_empty(trial: Layout, ad: Ad, page: Int) -> Bool {
 
 spec fn is_held_against(edition: Edition, trial: Layout, ad: Ad, page: Int) -> Bool {
   any one in trial.placed {
-    one.spot.page == page
-      and (edition.pins.has(one) or not outranks(ad.promise, one.ad.promise))
+    one.spot.page == page and (edition.pins.has(one) or not outranks(ad.promise, one.ad.promise))
   }
 }
 

@@ -26,7 +26,7 @@ fn Ranking.worth(self, layout: Layout) -> (Int, Int, Int, Int) {
   )
 }
 
-fn has_promise(ad: Ad) -> Bool { ad.promise is not :anywhere }
+pub fn has_promise(ad: Ad) -> Bool { ad.promise is not :anywhere }
 
 // ## What an ad may be dropped for
 // These are for claims to use. They call none of the code, so a slip there would show.

@@ -1,6 +1,7 @@
 // Changes that disturb ads which are already placed. Each builds a new layout from the bottom up,
 // so an ad that loses its support falls, and every rule is applied again.
 import ./editions { Edition }
+import ./evictions { complete_trial }
 import ./layouts { Layout, is_layout_of }
 import ./names { Name }
 import ./placements { Ad, Placement }
@@ -24,7 +25,7 @@ pub fn restack(edition: Edition) -> Layout {
   claim drops_only_for_gain(edition.layout, result)
 
   ranking = Ranking {}
-  fresh = stack_afresh(edition, edition.layout.plan, ranking)
+  fresh = stacker.complete(strip_to_pins(edition, edition.layout.plan), ranking)
   if count_dropped(edition.layout, fresh) == 0 { return fresh }
 
   gentle = stacker.complete(edition.layout, ranking)
@@ -32,13 +33,14 @@ pub fn restack(edition: Edition) -> Layout {
 }
 
 // Only what the pins hold is left standing.
-fn stack_afresh(edition: Edition, plan: Plan, ranking: Ranking) -> Layout {
+fn strip_to_pins(edition: Edition, plan: Plan) -> Layout {
   claim is_layout_of(result, edition.layout.bookings, plan)
 
-  stacker.complete(resettle(edition.layout.cleared(plan), held_by_pins(edition)), ranking)
+  resettle(edition.layout.cleared(plan), held_by_pins(edition))
 }
 
-// Leaves every ad that it can where it is, unless stacking afresh keeps more of them in the paper.
+// Leaves every ad where it is that needn't give way, unless stacking afresh keeps more in the
+// paper.
 pub fn with_page_count(edition: Edition, page_count: PageCount) -> Layout {
   claim succeeds == (page_count != edition.layout.plan.page_count)
   claim if succeeds {
@@ -50,11 +52,11 @@ pub fn with_page_count(edition: Edition, page_count: PageCount) -> Layout {
   if page_count == edition.layout.plan.page_count { fail Refusal.same_page_count }
   plan = Plan { ..edition.layout.plan, page_count }
   ranking = Ranking { incumbents: Set.of(edition.layout.placed.map(one => one.ad.name)) }
-  gentle = stacker.complete(replan(edition, plan), ranking)
+  gentle = complete_trial(edition, replan(edition, plan), ranking)
   dropped = count_dropped(edition.layout, gentle)
   if dropped == 0 { return gentle }
 
-  fresh = stack_afresh(edition, plan, ranking)
+  fresh = complete_trial(edition, strip_to_pins(edition, plan), ranking)
   is_better = count_dropped(edition.layout, fresh) < dropped and ranking.prefers(fresh, gentle)
   if is_better { fresh } else { gentle }
 }
@@ -205,7 +207,7 @@ fn held_by_pins(edition: Edition) -> List<Placement> {
 }
 
 // Puts each ad back in its own column, or failing that on its own page, or else leaves it out.
-fn resettle(take layout: Layout, placements: [Placement]) -> Layout {
+pub fn resettle(take layout: Layout, placements: [Placement]) -> Layout {
   claim is_layout_of(result, old layout.bookings, old layout.plan)
 
   var loose = List<Placement>()

@@ -27,7 +27,7 @@ spec fn only_adds_to(base: Layout, layout: Layout) -> Bool {
 
 // Ads pack best if they're all stacked together. But where that leaves out one that outranks
 // others, this also tries holding the lowest back until the rest are in.
-fn add_by_rank(base: Layout, ads: [Ad], ranking: Ranking) -> Layout {
+pub fn add_by_rank(base: Layout, ads: [Ad], ranking: Ranking) -> Layout {
   claim only_adds_to(base, result)
 
   together = finish(base, best_attempt(base, ads, ranking), ads)
@@ -114,7 +114,7 @@ fn place_somewhere(
 }
 
 // In either style, the front page is the last resort.
-fn pages_by_preference(layout: Layout, style: Style) -> List<PageNumber> {
+pub fn pages_by_preference(layout: Layout, style: Style) -> List<PageNumber> {
   var areas = List.filled(layout.plan.page_count, 0)
   for one in layout.placed { areas[one.spot.page - 1] += one.ad.size.area() }
 

@@ -11,14 +11,9 @@ const effort_per_page = 600
 // `stacked` is `base` with more ads added. Only those move, and each stays on its page.
 pub fn tidy(base: Layout, stacked: Layout) -> Layout {
   var tidied = copy base
-  plan = Plan { ..base.plan, rivals: Set() }  // They're settled already, and slow to copy.
   for page, added in stacked.placed[base.placed.size..].group_by(one => one.spot.page) {
     fixed = base.on_page(page)
-    var sketch = Layout(plan)
-    for one in fixed + added {
-      sketch.book(one.ad) catch _ { panic("it was booked before") }
-    }
-
+    var sketch = sketch_of(base.plan, (fixed + added).map(one => one.ad))
     replay(edit sketch, fixed)
     neater = neatest(sketch, page, climb(stacked.skyline(page), page))
     replay(edit tidied, neater else added)
@@ -27,7 +22,17 @@ pub fn tidy(base: Layout, stacked: Layout) -> Layout {
   tidied
 }
 
-fn replay(edit layout: Layout, placements: [Placement]) {
+// A small layout for trying out one page. Leave out any ad that has a rival in sight of it.
+pub fn sketch_of(plan: Plan, ads: [Ad]) -> Layout {
+  var sketch = Layout(Plan { ..plan, rivals: Set() })  // They're slow to copy.
+  for ad in ads {
+    sketch.book(ad) catch _ { panic("it was booked before") }
+  }
+
+  sketch
+}
+
+pub fn replay(edit layout: Layout, placements: [Placement]) {
   for one in placements {
     // allow(slow-guard): Placing an ad scans the layout anyway.
     layout.place(one.ad, one.spot.page, one.spot.column) catch _ { panic("it stood there before") }
