@@ -80,7 +80,7 @@ one that begins with `ok` or `error`.
 | `page NUMBER`, `next`, `prev`, `done` | Enter page mode, turn its pages, and leave it. It redraws after each change. |
 | `pin AD [COLUMN]`, `unpin AD` | Bring an ad to the page that's open and hold it there, or let it go. |
 | `swap AD AD` | Exchanges two ads, on any pages. Pin them if the next `stack` mustn't undo it. |
-| `pages COUNT`, `trial`, `accept`, `discard` | Start a trial of another page count, show its list again, and end it. The list has each ad that it moves or leaves out. |
+| `pages COUNT`, `trial`, `accept`, `discard` | Start a trial of another page count, show its list again, and end it. The list has each ad that it moves or leaves out. In a trial, an ad that was promised one page outranks one with a choice of pages, which outranks one with no promise. |
 | `help`, `quit` | List the commands, and hang up. |
 
 ## What's proved
@@ -98,6 +98,7 @@ These hold of every command that succeeds (src/effects.stet):
 - `color`, `news`, `rivals` and `truce` make their one change. No other command alters those settings, and only `accept` changes the page count.
 - `pin` pins its ad on the open page, in the column if one is given, and `unpin` removes that pin alone. Only `accept` can take away any other, and a pinned ad stands where it was pinned.
 - `stack` takes an ad out of the paper only if it then keeps more promised positions, or keeps as many and sells more space.
+- The trial that `pages` starts never drops an ad while a promised page that would take it when empty holds only unpinned ads of lower rank. A trial that was saved before there were ranks opens as it was, and may.
 - `pages` and `discard` leave the accepted layout and its pins as they were.
 - `accept` needs the trial's current list. It puts each ad that's listed just where the list has it, leaves every other as it was, and removes just the pins of those listed. That this is the list the designer was sent is only tested.
 
@@ -108,11 +109,12 @@ about calls that return, and assume that the store keeps its rows as it says.
 read from disk is checked against the rules for layouts, pins and trials.
 
 **Only tested:**
-- Parsing, drawing, and the words of each reply.
+- Parsing, drawing, turning pages, and the words of each reply, including which rivals have no bookings.
 - That fair commands are accepted, and that a refused one changes nothing.
 - That `pages` starts a trial of the count that was asked for and lists every booking that it leaves out, and that `discard` ends it.
 - That `swap` exchanges the two ads' pages without needless moves, and that neither it nor `pin` knocks a third ad off.
 - That promised ads come first when there isn't room for all, and that a trial favors the ads that are already in the paper.
+- That only the ads in the way give way to one of higher rank, and that they get other openings where there are any.
 - That `stack` leaves out no ad that has an opening, and that pages look neat. The stacker is a heuristic, so even on a small paper another arrangement may fit an ad that it left out.
 - The quotas, and that confirmed changes survive crashes and other designers.
 

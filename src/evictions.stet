@@ -3,7 +3,7 @@ import ./editions { Edition }
 import ./layouts { Layout, is_layout_of }
 import ./placements { Ad, Placement, ad_area }
 import ./plans { PageNumber }
-import ./precedence { Precedence, drops_only_by_rank, rank }
+import ./precedence { Precedence, drops_only_by_rank, has_its_due, rank }
 import ./rankings { Ranking, has_promise }
 import ./rearrange { resettle }
 import ./stacker { climb }
@@ -39,6 +39,9 @@ fn priority(ad: Ad) -> (Int, Int) { (-rank(ad.promise), -ad.size.area()) }
 // An ad that gives way may be owed another page, or may have kept a rival off the facing one. This
 // ends, since each ad that goes in puts out only ads of lower rank.
 fn give_owed_pages(edit layout: Layout, ads: [Ad], rules: Precedence) {
+  claim is_layout_of(layout, old layout.bookings, old layout.plan)
+  claim every ad in ads { has_its_due(ad, rules.blank.plan, rules.pins, layout.placed) }
+
   loop {
     wronged = rules.wronged(ads, layout.placed)
     if wronged.is_empty() { return }

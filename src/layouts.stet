@@ -131,7 +131,16 @@ pub fn Layout.cleared_without(self, name: Name) -> Layout {
 
 // Its ads are still booked.
 pub fn Layout.clear_page(edit self, page: PageNumber) {
-  @placed.retain(one => one.spot.page != page)
+  kept = @placed.filter(one => one.spot.page != page)
+  prove every one in kept { one.is_resting(kept) } by {
+    prove @placed.has(one)
+    prove one.is_resting(@placed)
+    prove every under in @placed {
+      if under.spot.page == one.spot.page { kept.has(under) }
+    }
+  }
+
+  @placed = kept
 }
 
 // Lowers an ad onto the page with its left edge in this column, until it comes to rest.

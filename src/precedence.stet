@@ -15,7 +15,8 @@ pub fn rank(promise: Position) -> Int {
 }
 
 // What decides whether an ad is owed a page, apart from the ads that stand in the trial.
-pub type Precedence { blank: Layout, pins: List<Placement> }
+pub type Precedence { pub readonly blank: Layout, pub readonly pins: List<Placement> }
+  claim @blank.placed.is_empty()
 
 pub fn Precedence.new(plan: Plan, pins: [Placement]) -> Precedence {
   Precedence { blank: Layout(plan), pins: copy pins }
@@ -23,6 +24,8 @@ pub fn Precedence.new(plan: Plan, pins: [Placement]) -> Precedence {
 
 // Whether the page has only unpinned ads of lower rank, and would take this one without them.
 pub fn Precedence.owes(self, ad: Ad, page: PageNumber, standing: [Placement]) -> Bool {
+  claim if is_owed(ad, page, @blank.plan, @pins, standing) { result }
+
   _ = @blank.openings(ad, page) catch _ { return false }
   standing.all(one => if one.spot.page == page {
     rank(one.ad.promise) < rank(ad.promise) and not @pins.has(one)
@@ -34,7 +37,14 @@ pub fn Precedence.owes(self, ad: Ad, page: PageNumber, standing: [Placement]) ->
 
 // Those of these ads that aren't standing, though they're owed a page.
 pub fn Precedence.wronged(self, ads: [Ad], standing: [Placement]) -> List<Ad> {
+  claim if result.is_empty() {
+    every ad in ads { has_its_due(ad, @blank.plan, @pins, standing) }
+  }
+
   pages = @blank.plan.pages()
+  prove every page in 1..=@blank.plan.page_count { pages[page - 1] == page }
+  prove every page in 1..=@blank.plan.page_count { pages.has(page) }
+
   ads.filter(ad => {
     not standing.any(one => one.ad.name == ad.name) and pages.any(page => @owes(ad, page, standing))
   })
@@ -45,17 +55,27 @@ pub fn Precedence.wronged(self, ads: [Ad], standing: [Placement]) -> List<Ad> {
 
 // No ad is dropped while a page that could take it holds only unpinned ads of lower rank.
 pub spec fn drops_only_by_rank(edition: Edition, trial: Layout) -> Bool {
-  every one in edition.layout.placed {
-    any other in trial.placed { other.ad.name == one.ad.name }
-      or every page in 1..=trial.plan.page_count {
-        not would_take_if_empty(trial, one.ad, page)
-          or is_held_against(edition, trial, one.ad, page)
-      }
+  every one in edition.layout.placed { has_its_due(one.ad, trial.plan, edition.pins, trial.placed) }
+}
+
+pub spec fn has_its_due(ad: Ad, plan: Plan, pins: [Placement], standing: [Placement]) -> Bool {
+  any one in standing { one.ad.name == ad.name }
+    or every page in 1..=plan.page_count { not is_owed(ad, page, plan, pins, standing) }
+}
+
+spec fn is_owed(ad: Ad, page: Int, plan: Plan, pins: [Placement], standing: [Placement]) -> Bool {
+  suits_empty_page(ad, page, plan) and every one in standing {
+    if one.spot.page == page {
+      outranks(ad.promise, one.ad.promise) and not pins.has(one)
+    } else if one.spot.page / 2 == page / 2 {
+      one.ad.advertiser == ad.advertiser or not is_declared(plan, ad.advertiser, one.ad.advertiser)
+    } else {
+      true
+    }
   }
 }
 
-spec fn would_take_if_empty(trial: Layout, ad: Ad, page: Int) -> Bool {
-  plan = trial.plan
+spec fn suits_empty_page(ad: Ad, page: Int, plan: Plan) -> Bool {
   whole = plan.page.width * plan.page.height
   share = share_set_by(plan.news, page, plan.page_count)
   gap = plan.page.height - ad.size.height
@@ -64,18 +84,6 @@ spec fn would_take_if_empty(trial: Layout, ad: Ad, page: Int) -> Bool {
     and (gap == 0 or gap >= 50 or (gap > 0 and share == 0))
     and (not ad.is_color or is_color_page(plan, page))
     and 100 * (whole - ad.size.width * ad.size.height) >= share * whole
-    and every facing in trial.placed {
-      if facing.spot.page != page and facing.spot.page / 2 == page / 2 {
-        facing.ad.advertiser == ad.advertiser
-          or not is_declared(plan, ad.advertiser, facing.ad.advertiser)
-      }
-    }
-}
-
-spec fn is_held_against(edition: Edition, trial: Layout, ad: Ad, page: Int) -> Bool {
-  any one in trial.placed {
-    one.spot.page == page and (edition.pins.has(one) or not outranks(ad.promise, one.ad.promise))
-  }
 }
 
 spec fn outranks(promise: Position, other: Position) -> Bool {
