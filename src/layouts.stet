@@ -135,9 +135,6 @@ pub fn Layout.clear_page(edit self, page: PageNumber) {
   prove every one in kept { one.is_resting(kept) } by {
     prove @placed.has(one)
     prove one.is_resting(@placed)
-    prove every under in @placed {
-      if under.spot.page == one.spot.page { kept.has(under) }
-    }
   }
 
   @placed = kept

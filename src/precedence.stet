@@ -43,7 +43,6 @@ pub fn Precedence.wronged(self, ads: [Ad], standing: [Placement]) -> List<Ad> {
 
   pages = @blank.plan.pages()
   prove every page in 1..=@blank.plan.page_count { pages[page - 1] == page }
-  prove every page in 1..=@blank.plan.page_count { pages.has(page) }
 
   ads.filter(ad => {
     not standing.any(one => one.ad.name == ad.name) and pages.any(page => @owes(ad, page, standing))
