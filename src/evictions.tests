@@ -1,4 +1,7 @@
+import bytes
 import ./desk as desks { Desk, desk_after }
+import ./plans { Plan }
+import ./rearrange
 
 // Only pages 4 and 6 take ads. `big` is on the back page, and `fill` is on page 4.
 fn two_open_pages(promise_of_fill: Str) -> Desk {
@@ -136,4 +139,18 @@ test "nothing gives way to an ad whose rival is on the facing page" {
   }
 
   expect desk.displaced_by("pages 4") == [("big", none)]
+}
+
+test "a trial that was saved before there were ranks opens as it was, and can be accepted" {
+  var saved = two_open_pages("any").state.edition("a")
+  saved.start_trial(rearrange.replan(saved, Plan { ..saved.layout.plan, page_count: 4 }))
+
+  var desk = Desk {}
+  desk.state.add("a", bytes.try_decode<Edition>(bytes.encode(saved)) else panic("it's unreadable"))
+  desk.accepts("open a")
+  expect desk.send("trial") == """
+      big: page 6, column 1, at the bottom -> BLOCKED: would leave under 40% for news (page 4)
+    ok trial of 4 pages: 1 displaced, 1 of 2 placed; accept or discard
+    """
+  desk.accepts("accept")
 }
