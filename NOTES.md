@@ -12,7 +12,7 @@
 6. Every booking is placed exactly once, or listed with what blocked it.
 7. A new page count is never accepted before I've been shown every ad that it displaces, and nothing else moves an ad that I've pinned.
 8. A trial never drops an ad while a page that could take it holds only unpinned ads of lower rank.
-9. Editions and trials that are saved today still open unchanged.
+9. Editions and trials that an older build saved still open unchanged.
 
 ## Other rules that a designer would notice
 - There's no sign-in. Anyone who connects may change any edition, or delete it for good.

@@ -98,7 +98,7 @@ These hold of every command that succeeds (src/effects.stet):
 - `color`, `news`, `rivals` and `truce` make their one change. No other command alters those settings, and only `accept` changes the page count.
 - `pin` pins its ad on the open page, in the column if one is given, and `unpin` removes that pin alone. Only `accept` can take away any other, and a pinned ad stands where it was pinned.
 - `stack` takes an ad out of the paper only if it then keeps more promised positions, or keeps as many and sells more space.
-- The trial that `pages` starts never drops an ad while a promised page that would take it when empty holds only unpinned ads of lower rank. A trial that was saved before there were ranks opens as it was, and may.
+- The trial that `pages` starts never drops an ad while a promised page that would take it when empty holds only unpinned ads of lower rank. A trial that an older build saved isn't held to this, until `pages` replaces it.
 - `pages` and `discard` leave the accepted layout and its pins as they were.
 - `accept` needs the trial's current list. It puts each ad that's listed just where the list has it, leaves every other as it was, and removes just the pins of those listed. That this is the list the designer was sent is only tested.
 
