@@ -1,7 +1,9 @@
 # Notes
 
 ## Open questions for the owner
-- **Should ordinary ads give way to a second back-page ad?** They don't have to. I judge "every ad on the page has a lower rank" by the page as the trial leaves it. So once a small `back` ad is on the new back page, a larger one can still be blocked by the ordinary ads there.
+- **Should `pages` be refused when a `back` setting would disturb a released page?** It is, with the same error, though the ticket names only two other causes. `color back` and `news 0 back` follow the page count, so a released page can lose the color or the room that its ads need. Keeping them there would break rule 3 or 5, and moving them would break rule 10.
+- **Should an ad of equal or higher rank be moved out of a dropped ad's way?** It isn't, unless the trial has moved it anyway, or it loses its support. So a narrow ad that was promised page 4, and stands at the bottom of it, can still leave a full-width `back` ad with no opening there. The ordinary ads then stay.
+- **Should `delete` be refused while a page is released?** It isn't. I read rule 10 as being about an edition that exists.
 
 ## Rules that must always hold
 1. No ad overlaps another, or runs off its page.
@@ -11,15 +13,17 @@
 5. Every page keeps its share for the news, which is 40% at first. A page that keeps any news never has a strip under 50 mm above an ad.
 6. Every booking is placed exactly once, or listed with what blocked it.
 7. A new page count is never accepted before I've been shown every ad that it displaces, and nothing else moves an ad that I've pinned.
-8. A trial never drops an ad while a page that could take it holds only unpinned ads of lower rank.
+8. A trial never drops an ad while a draft page that could take it holds only unpinned ads of lower rank.
 9. Editions and trials that an older build saved still open unchanged.
+10. Until I recall a released page, it exists and has exactly the ads that it was released with, each in the same spot.
+11. The depths in `dummy` are exactly the room that the ads leave.
 
 ## Other rules that a designer would notice
 - There's no sign-in. Anyone who connects may change any edition, or delete it for good.
 - Names ignore case, and have up to 40 characters from `a-z 0-9 - _ . & '`. A page count is even.
 - The quotas are 1,000 editions, each with up to 128 pages of 16x1000, 1,000 ads, 5,000 pairs of rivals and 256 news settings.
 - An ad that can't fit is still booked, and listed as blocked. A new booking waits for `stack`, `pin`, `swap` or a trial.
-- A blocked ad gets one reason for each page that it was promised, the first of these that applies: too large, no color, no room beside the news (or no room at all, if none is kept for news), a rival, nothing level to rest on, no level place with the height, and a strip of news that's too shallow.
+- A blocked ad gets one reason for each page that it was promised, the first of these that applies: too large, no color, no room beside the news (or no room at all, if none is kept for news), a rival, nothing level to rest on, no level place with the height, a strip of news that's too shallow, and released to the news desk. So the last is given only where the ad would otherwise have an opening.
 - When not everything fits, the stacker prefers keeping more promised positions, and then selling more space. The front page is its last resort.
 - `stack` need not find every arrangement that fits, so it may leave out an ad that pinning by hand would fit.
 - `color` replaces the earlier color pages. Where two `news` settings cover a page, the later wins. `back` follows the page count, and a page number doesn't.
@@ -28,13 +32,19 @@
 - The 50 mm rule doesn't apply on a page whose news share is 0. Elsewhere it holds even if another ad would fill the strip. If a page's share rises from 0, an ad that now breaks the rule is treated as with any other change of setting or page count.
 - Canceling an ad, or changing a setting, lets the ads above fall, shift or come off the page, and lists them. A pin or a swap that would knock a third ad off is refused.
 - A change that would move a pinned ad is refused. Only a trial may move one, which then loses its pin.
+- A release belongs to a page number, even if it was typed as `back`. It's saved and shared. New pages, and those that an older build saved, are drafts.
+- `release` and `recall` cover the pages that exist, even empty ones, and are refused if that's none. They move no ad and change no pin, and repeating one is harmless. Like other changes, they're refused during a trial, and redraw the open page in page mode.
+- A `cancel`, `pin`, `swap`, `color`, `news` or `rivals` that would change a released page's ads is refused, and names one such page. A setting that disturbs none of them succeeds, even if it changes that page's color or news share.
+- A released page's ads keep their rivals off the facing page. Of new rivals on a released page and a draft, the draft's ad comes off, and `rivals` is refused if that would move a pinned ad.
+- `stack` and trials work around released pages, and no rank entitles an ad to one. `pages` is refused if it would remove one or disturb its ads, as it would a `back` ad. Any earlier trial then stays.
 - Swapping a placed ad with an unplaced one leaves the first unplaced. A swap pushes a neighbor aside only if it can't be made around it.
 - In a trial, one page (`front`, `back`, a page number or a range like `4-4`) outranks a choice of pages (`left`, `right` or a longer range, however many of its pages exist), which outranks `any`. That comes before a trial's other preferences. `stack` doesn't use these ranks.
 - A page could take an ad if it's promised to it and would have room when empty, given size, color, the news share, the 50 mm rule and any rival on the facing page. An ad that loses its pin in the trial counts as unpinned.
+- An ad is owed a draft page that could take it and has no pins, if all the ads there have a lower rank. If only some have, it's owed the page if it has an opening once they give way, and those of equal or higher rank all stay on that page. Those may fall or shift if they lose their support, and one that the trial has moved anyway may be put back around the ad.
 - Ads give way only to an ad that the accepted layout has placed, and that has no opening. It takes the emptiest page that it's owed, with the front last. There, promised ads are the last to go, and the others stay if they fit. Those that go get other openings where there are any, and are listed like any displaced ad.
 - Otherwise a trial leaves ads where they are if it can. If that would drop some, and stacking afresh drops fewer and does better overall, it stacks afresh.
 - In a trial, a displaced ad comes before one that was unplaced, unless only the unplaced one has a promised position.
-- A trial is saved and shared, and holds off other changes to the layout. Another `pages` replaces it. Page mode shows the trial, while `list` and `plan` show the accepted layout.
+- A trial is saved and shared, and holds off other changes to the layout. Another `pages` replaces it. Page mode and `dummy` show the trial, while `list` and `plan` show the accepted layout.
 - If the page that's open is past the last one, `prev` opens the last page, which during a trial is the trial's. `next` and `pin` fail there.
-- `accept` works only on a connection that has been shown the trial's current list. If the trial has since been replaced by one with any other layout, bookings, settings or lost pins, it has to be shown again.
+- `accept` works only on a connection that has been shown the trial's current list. If the trial has since been replaced by one with any other layout, bookings, settings, releases or lost pins, it has to be shown again.
 - A connection is closed if it begins with an unknown command, sends a line over 1,024 bytes, or is silent for an hour.
