@@ -29,6 +29,7 @@ pub fn Session.answer(edit self, state: State, query: Query) -> Reply {
     :open(name) => @open(state, name)
     :plan => reports.settings(state.edition(@edition_name()).layout)
     :list => reports.bookings(state.edition(@edition_name()))
+    :dummy => show_dummy(state.edition(@edition_name()))
     :page(number) => @show_page(state, number)
     :next => @show_page(state, @current_page() + 1)
     :prev => @show_page(state, @previous_page(state))
@@ -159,7 +160,14 @@ fn Session.show_page(edit self, state: State, number: Int) -> Reply {
   preview = edition.preview()
   page = preview.layout.plan.find_page(number) else fail Refusal.no_such_page(number)
   @page = page
-  var reply = reports.page_view(preview, page)
+  with_trial_mark(edition, reports.page_view(preview, page))
+}
+
+fn show_dummy(edition: Edition) -> Reply {
+  with_trial_mark(edition, reports.dummy(edition.preview().layout, :anywhere))
+}
+
+fn with_trial_mark(edition: Edition, take reply: Reply) -> Reply {
   if edition.trial is not none { reply.summary.add(" (trial)") }
   reply
 }

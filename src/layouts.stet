@@ -206,6 +206,11 @@ pub fn Layout.skyline(self, page: PageNumber) -> List<Size> {
   List.filled_by(@plan.page.width, index => stack_height(@placed, page, index + 1))
 }
 
+// The room that's free above the ads in each of a page's columns, from the left.
+pub fn Layout.depths(self, page: PageNumber) -> List<Int> {
+  @skyline(page).map(height => @plan.page.height - height)
+}
+
 // What keeps an ad off this page, whatever its column.
 pub fn Layout.page_obstacle(self, ad: Ad, page: PageNumber) -> Obstacle? {
   claim if result is some(obstacle) { rules_out_page(obstacle, self, ad, page) }

@@ -1,4 +1,4 @@
-// What's decided about an edition before any ad is placed. Heights are in millimeters.
+// What's decided about an edition, apart from its ads. Heights are in millimeters.
 import bytes { Bytes }
 import json { Json }
 import ./names { Name }
@@ -42,11 +42,16 @@ pub data Plan {
   page: Extent = broadsheet,
   color: List<Position> = [],  // These aren't page numbers, so that `back` follows the page count.
   rivals: Set<(Name, Name)> = Set(),
-  news: List<NewsRule> = [],  // The last one that includes a page decides.
+  news: List<NewsRule> = [],        // The last one that includes a page decides.
+  released: List<PageNumber> = [],  // The news desk has these pages, and the others are drafts.
 }
 
 pub fn Plan.pages(self) -> List<PageNumber> {
   List.filled_by(@page_count, index => PageNumber(index + 1))
+}
+
+pub fn Plan.pages_at(self, position: Position) -> List<PageNumber> {
+  @pages().filter(page => position.includes(page, @page_count))
 }
 
 pub fn Plan.find_page(self, number: Int) -> PageNumber? {
@@ -58,6 +63,10 @@ pub fn Plan.has_color(self, page: PageNumber) -> Bool {
 
   @color.any(position => position.includes(page, @page_count))
 }
+
+// ## Releases
+
+pub fn Plan.is_released(self, page: PageNumber) -> Bool { @released.has(page) }
 
 // ## Rivals
 

@@ -11,7 +11,18 @@ import ./refusals { Refusal }
 pub type Request = query(Query) | command(Command) | quit
 
 // A query saves nothing.
-pub type Query = help | editions | open(Name) | list | plan | page(Int) | next | prev | done | trial
+pub type Query =
+  | help
+  | editions
+  | open(Name)
+  | list
+  | plan
+  | dummy
+  | page(Int)
+  | next
+  | prev
+  | done
+  | trial
 
 pub type Command =
   | new(Name, Plan)
@@ -47,6 +58,7 @@ table Verb | arguments: Str                          | purpose: Str {
   plan     | ""                                      | "show the edition's settings"
   stack    | ""                                      | "stack the ads afresh"
   list     | ""                                      | "list every booking"
+  dummy    | ""                                      | "show each page's room for news"
   page     | "NUMBER"                                | "enter page mode, and draw that page"
   next     | ""                                      | "page mode: turn to the next page"
   prev     | ""                                      | "page mode: turn back a page"
@@ -97,6 +109,7 @@ pub fn parse(line: [u8]) -> Request {
     (:plan, []) => :query(:plan)
     (:stack, []) => revision(:stack)
     (:list, []) => :query(:list)
+    (:dummy, []) => :query(:dummy)
     (:page, [number]) =>
       :query(:page(number.parse_digits(10) else fail Refusal.bad_value("a page number")))
     (:next, []) => :query(:next)

@@ -7,7 +7,7 @@ import ./names { Name }
 import ./obstacles { Obstacle }
 import ./placements { Ad, Spot, ad_area }
 import ./plans { PageNumber, Plan }
-import ./positions { is_left }
+import ./positions { Position, is_left }
 import ./protocol { Reply }
 
 pub fn settings(layout: Layout) -> Reply {
@@ -46,12 +46,34 @@ pub fn page_view(edition: Edition, page: PageNumber) -> Reply {
   plan = layout.plan
   key = listing(edition, layout.on_page(page).map(one => one.ad)).details
   side = if is_left(page) { "left" } else { "right" }
-  ink = if plan.has_color(page) { "color" } else { "no color" }
-  news = 100 * (plan.page.area() - ad_area(layout.placed, page)) / plan.page.area()
+  (ink, news) = (describe_ink(plan, page), news_percent(layout, page))
   Reply {
     details: drawing.draw(edition, page) + key,
     summary: "page {page} of {plan.page_count}: {side}, {ink}, {news}% news",
   }
+}
+
+// A line for each page that the position covers.
+pub fn dummy(layout: Layout, position: Position) -> Reply {
+  plan = layout.plan
+  details = plan.pages_at(position).map(page => {
+    status = if plan.is_released(page) { "released" } else { "draft" }
+    (ink, news) = (describe_ink(plan, page), news_percent(layout, page))
+    ads = layout.on_page(page).size.with_noun("ad", "ads")
+    depths = layout.depths(page).map(depth => "{depth}").join(" ")
+    "page {page}: {status}, {ink}, {ads}, {news}% news, depths {depths}"
+  })
+
+  Reply { details, summary: "{plan.released.size} of {plan.page_count} pages released" }
+}
+
+fn describe_ink(plan: Plan, page: PageNumber) -> Text {
+  if plan.has_color(page) { "color" } else { "no color" }
+}
+
+fn news_percent(layout: Layout, page: PageNumber) -> Int {
+  whole = layout.plan.page.area()
+  100 * (whole - ad_area(layout.placed, page)) / whole
 }
 
 // Lists the ads that move, and then the others that the trial leaves out.
