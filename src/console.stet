@@ -6,6 +6,7 @@ import ./layouts { Layout }
 import ./moves
 import ./names { Name }
 import ./plans { PageNumber, Plan }
+import ./positions { Position }
 import ./protocol { Command, Query, Reply, Revision, Setting }
 import ./rearrange
 import ./refusals { Refusal }
@@ -120,7 +121,16 @@ fn Session.revise(self, edit edition: Edition, revision: Revision) -> Reply {
       edition.unpin(name)
       Reply { summary: "unpinned {name}" }
     }
+    :release(position) => set_released(edit edition, position, true)
+    :recall(position) => set_released(edit edition, position, false)
   }
+}
+
+fn set_released(edit edition: Edition, position: Position, is_released: Bool) -> Reply {
+  var next = copy edition.layout
+  next.set_released(position, is_released)
+  edition.revise(next)
+  reports.dummy(edition.layout, position)
 }
 
 fn with_setting(take plan: Plan, setting: Setting) -> Plan {

@@ -46,8 +46,18 @@ test "there's room for 1,000 editions, and deleting one makes more" {
 }
 
 test "any line gets a reply or a refusal" (bytes: List<u8>) {
-  verb =
-    each("", "new a ", "book a b ", "book a b 1x1 ", "color ", "news ", "page ", "pin a ", "pages ")
+  verb = each(
+    "",
+    "new a ",
+    "book a b ",
+    "book a b 1x1 ",
+    "color ",
+    "news ",
+    "page ",
+    "pin a ",
+    "pages ",
+    "release ",
+  )
   var desk = desk_after(["new friday 4"])
   line = "{verb}{bytes.utf8_lossy()}"
   if line.trim().lower_ascii() == "quit" { return }

@@ -130,8 +130,16 @@ test "a trial holds off other changes, and discarding it leaves no trace" {
   var desk = six_pages()
   before = desk.send("list")
   desk.accepts("pages 2")
-  line =
-    each("stack", "book a b 1x1", "cancel late", "unpin roams", "color none", "swap stays late")
+  line = each(
+    "stack",
+    "book a b 1x1",
+    "cancel late",
+    "unpin roams",
+    "color none",
+    "swap stays late",
+    "release 2",
+    "recall 2",
+  )
   expect desk.send(line) == "error there's a trial layout; accept or discard it first"
   desk.accepts("discard")
   expect desk.send("list") == before

@@ -6,7 +6,7 @@ import ./names { Name }
 import ./obstacles { Obstacle }
 import ./placements { Ad, Level, Placement, Spot, ad_area, stack_height }
 import ./plans { Columns, Extent, PageNumber, Plan, is_color_page, is_declared, share_set_by }
-import ./positions { are_open_together, names_page }
+import ./positions { Position, are_open_together, names_page }
 import ./refusals { Refusal }
 
 pub const max_bookings = 1_000
@@ -289,6 +289,12 @@ fn Layout.landing(self, page: PageNumber, skyline: [Size], size: Extent, column:
   if gap < 0 { fail Obstacle.too_high }
   if @plan.is_too_shallow(page, gap) { fail Obstacle.sliver }
   bottom
+}
+
+// ## Released pages
+
+pub fn Layout.set_released(edit self, position: Position, is_released: Bool) {
+  @plan.set_released(position, is_released)
 }
 
 // ## When a reason is true

@@ -43,7 +43,7 @@ pub data Plan {
   color: List<Position> = [],  // These aren't page numbers, so that `back` follows the page count.
   rivals: Set<(Name, Name)> = Set(),
   news: List<NewsRule> = [],        // The last one that includes a page decides.
-  released: List<PageNumber> = [],  // The news desk has these pages, and the others are drafts.
+  released: List<PageNumber> = [],  // The news desk's pages, in order. The others are drafts.
 }
 
 pub fn Plan.pages(self) -> List<PageNumber> {
@@ -67,6 +67,14 @@ pub fn Plan.has_color(self, page: PageNumber) -> Bool {
 // ## Releases
 
 pub fn Plan.is_released(self, page: PageNumber) -> Bool { @released.has(page) }
+
+// Releases or recalls the pages that the position covers.
+pub fn Plan.set_released(edit self, position: Position, is_released: Bool) {
+  covered = @pages_at(position)
+  if covered.is_empty() { fail Refusal.covers_no_page }
+  @released =
+    @pages().filter(page => if covered.has(page) { is_released } else { @is_released(page) })
+}
 
 // ## Rivals
 

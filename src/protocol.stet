@@ -41,6 +41,8 @@ pub type Revision =
   | pin(name: Name, column: Columns?)
   | unpin(Name)
   | swap(Name, Name)
+  | release(Position)
+  | recall(Position)
 
 pub type Setting = color(List<Position>) | rivals(Name, Name) | truce(Name, Name) | news(NewsRule)
 
@@ -59,6 +61,8 @@ table Verb | arguments: Str                          | purpose: Str {
   stack    | ""                                      | "stack the ads afresh"
   list     | ""                                      | "list every booking"
   dummy    | ""                                      | "show each page's room for news"
+  release  | "POSITION"                              | "freeze pages for the news desk"
+  recall   | "POSITION"                              | "make them drafts again"
   page     | "NUMBER"                                | "enter page mode, and draw that page"
   next     | ""                                      | "page mode: turn to the next page"
   prev     | ""                                      | "page mode: turn back a page"
@@ -110,6 +114,8 @@ pub fn parse(line: [u8]) -> Request {
     (:stack, []) => revision(:stack)
     (:list, []) => :query(:list)
     (:dummy, []) => :query(:dummy)
+    (:release, [position]) => revision(:release(parse_position(position)))
+    (:recall, [position]) => revision(:recall(parse_position(position)))
     (:page, [number]) =>
       :query(:page(number.parse_digits(10) else fail Refusal.bad_value("a page number")))
     (:next, []) => :query(:next)

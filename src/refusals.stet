@@ -15,6 +15,7 @@ pub type Refusal =
   | named_twice(Name)
   | not_rivals(Name, Name)
   | no_such_page(Int)
+  | covers_no_page
   | not_in_page_mode
   | blocked(Name, Obstacle)
   | would_drop(Name)
@@ -40,6 +41,7 @@ pub fn Refusal.message(self) -> Text {
     :named_twice(name) => "you named {name} twice"
     :not_rivals(a, b) => "{a} and {b} aren't rivals"
     :no_such_page(number) => "there's no page {number}"
+    :covers_no_page => "the edition has no such page"
     :not_in_page_mode => "that needs page mode; try page 1"
     :blocked(name, obstacle) => "{name} can't go there: {obstacle.message()}"
     :would_drop(name) => "that would leave {name} with no place on its page"

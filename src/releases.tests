@@ -25,6 +25,53 @@ test "dummy gives each page's room for news" {
     """
 }
 
+test "release and recall print the lines of their pages, and can be repeated" {
+  var desk = sofas_and_roses()
+  for _ in 0..2 {
+    expect desk.send("release 2") == """
+        page 2: released, no color, 1 ad, 80% news, depths 320 320 320 520 520 520
+      ok 1 of 4 pages released
+      """
+  }
+
+  expect desk.send("dummy") == """
+      page 1: draft, no color, 0 ads, 100% news, depths 520 520 520 520 520 520
+      page 2: released, no color, 1 ad, 80% news, depths 320 320 320 520 520 520
+      page 3: draft, color, 1 ad, 91% news, depths 520 520 520 520 390 390
+      page 4: draft, no color, 0 ads, 100% news, depths 520 520 520 520 520 520
+    ok 1 of 4 pages released
+    """
+  for _ in 0..2 {
+    expect desk.send("recall left") == """
+        page 2: draft, no color, 1 ad, 80% news, depths 320 320 320 520 520 520
+        page 4: draft, no color, 0 ads, 100% news, depths 520 520 520 520 520 520
+      ok 0 of 4 pages released
+      """
+  }
+}
+
+test "plan and page mode say which pages are released" {
+  var desk = desk_after(["new a 6", "book ad x 1x1", "rivals x y", "release back", "release 2-3"])
+  expect desk.send("plan").ends_with("y)\n  released: pages 2-3, 6\nok 6 pages of 6x520")
+  expect desk.send("page 3").ends_with("ok page 3 of 6: right, no color, 100% news, released")
+  expect desk.send("next").ends_with("ok page 4 of 6: left, no color, 100% news")
+  desk.accepts("recall any")
+  expect not desk.send("plan").contains("released")
+}
+
+test "a release belongs to the page numbers that existed, so new pages are drafts" {
+  var desk = desk_after(["new a 4", each("release back", "release 4-9"), "pages 6"])
+  expect desk.send("page 4").ends_with("100% news, released (trial)")
+  desk.accepts("accept")
+  expect desk.send("plan").contains("released: page 4\n")
+  expect desk.send(each("release 7", "recall 7-9")) == "error the edition has no such page"
+}
+
+test "help lists the commands for releases" {
+  var desk = Desk {}
+  expect desk.send("help").contains(each("  dummy ", "  release POSITION ", "  recall POSITION "))
+}
+
 // The last build without releases wrote this.
 const old_edition: List<Text> = [
   "g6REPrb414MsN3lk2XCiBa4D3zCxa1XL/PpBeENiaWcBwBZ6gv9umPsYyAZBeURoZWxkAMA0W4L/bpj7GDICogJ8u3jV",

@@ -26,6 +26,7 @@ pub fn settings(layout: Layout) -> Reply {
     details.push("rivals: {a} and {b}{remark}")
   }
 
+  if not plan.released.is_empty() { details.push("released: {describe_pages(plan.released)}") }
   Reply { details, summary: describe_plan(plan) }
 }
 
@@ -47,9 +48,10 @@ pub fn page_view(edition: Edition, page: PageNumber) -> Reply {
   key = listing(edition, layout.on_page(page).map(one => one.ad)).details
   side = if is_left(page) { "left" } else { "right" }
   (ink, news) = (describe_ink(plan, page), news_percent(layout, page))
+  status = if plan.is_released(page) { ", released" } else { "" }
   Reply {
     details: drawing.draw(edition, page) + key,
-    summary: "page {page} of {plan.page_count}: {side}, {ink}, {news}% news",
+    summary: "page {page} of {plan.page_count}: {side}, {ink}, {news}% news{status}",
   }
 }
 
