@@ -32,6 +32,7 @@ pub fn Edition.revise(edit self, take next: Layout) {
   claim identical(@layout, if succeeds { next } else { old @layout })
 
   @check_no_trial()
+  @layout.check_releases_kept(next)
   if @pins.first_where(pin => not next.placed.has(pin)) is some(moved) {
     fail Refusal.would_move_pin(moved.ad.name)
   }

@@ -140,7 +140,8 @@ pub fn Layout.clear_page(edit self, page: PageNumber) {
   @placed = kept
 }
 
-// Lowers an ad onto the page with its left edge in this column, until it comes to rest.
+// Lowers an ad onto the page with its left edge in this column, until it comes to rest. This works
+// on a released page too, so that a layout which is being rebuilt can put that page's ads back.
 pub fn Layout.place(edit self, ad: Ad, page: PageNumber, column: Columns) fails Obstacle {
   require @bookings.has(ad) and not @is_placed(ad.name)
   claim if succeeds {
@@ -195,6 +196,9 @@ pub fn Layout.openings(self, ad: Ad, page: PageNumber) -> List<Spot> fails Obsta
   }
 
   if spots.is_empty() { fail nearest_miss }
+
+  // This comes last, so that it's only said of a page that's worth recalling.
+  if @plan.is_released(page) { fail Obstacle.released }
   spots
 }
 
@@ -297,6 +301,15 @@ pub fn Layout.set_released(edit self, position: Position, is_released: Bool) {
   @plan.set_released(position, is_released)
 }
 
+// Fails unless `next` has each page that's released here, with the same ads in the same spots.
+pub fn Layout.check_releases_kept(self, next: Layout) {
+  for page in @plan.released {
+    (before, after) = (@on_page(page), next.on_page(page))
+    is_unchanged = before.all(one => after.has(one)) and after.all(one => before.has(one))
+    if page > next.plan.page_count or not is_unchanged { fail Refusal.would_change_released(page) }
+  }
+}
+
 // ## When a reason is true
 
 spec fn rules_out_page(obstacle: Obstacle, layout: Layout, ad: Ad, page: Int) -> Bool {
@@ -316,7 +329,7 @@ spec fn rules_out_page(obstacle: Obstacle, layout: Layout, ad: Ad, page: Int) ->
       and share == share_set_by(plan.news, page, plan.page_count)
       and 100 * left_over < share * whole
     :page_full => left_over < 0
-    :past_edge | :uneven | :too_high | :sliver => false
+    :past_edge | :uneven | :too_high | :sliver | :released => false
   }
 }
 

@@ -14,6 +14,7 @@ pub type Obstacle =
   | uneven
   | too_high
   | sliver
+  | released
 
 pub fn Obstacle.message(self) -> Text {
   match self {
@@ -28,5 +29,6 @@ pub fn Obstacle.message(self) -> Text {
     :uneven => "nothing level to rest on"
     :too_high => "not enough height left"
     :sliver => "would leave a strip of news under {min_story_height} mm deep"
+    :released => "released to the news desk"
   }
 }

@@ -68,6 +68,14 @@ pub fn Plan.has_color(self, page: PageNumber) -> Bool {
 
 pub fn Plan.is_released(self, page: PageNumber) -> Bool { @released.has(page) }
 
+pub fn Plan.check_draft(self, page: PageNumber) {
+  if @is_released(page) { fail Refusal.would_change_released(page) }
+}
+
+pub fn Plan.draft_pages(self) -> List<PageNumber> {
+  @pages().filter(page => not @is_released(page))
+}
+
 // Releases or recalls the pages that the position covers.
 pub fn Plan.set_released(edit self, position: Position, is_released: Bool) {
   covered = @pages_at(position)

@@ -25,18 +25,18 @@ pub fn restack(edition: Edition) -> Layout {
   claim drops_only_for_gain(edition.layout, result)
 
   ranking = Ranking {}
-  fresh = stacker.complete(strip_to_pins(edition, edition.layout.plan), ranking)
+  fresh = stacker.complete(strip_to_held(edition, edition.layout.plan), ranking)
   if count_dropped(edition.layout, fresh) == 0 { return fresh }
 
   gentle = stacker.complete(edition.layout, ranking)
   if ranking.prefers(fresh, gentle) { fresh } else { gentle }
 }
 
-// Only what the pins hold is left standing.
-fn strip_to_pins(edition: Edition, plan: Plan) -> Layout {
+// Only what releases and pins hold is left standing.
+fn strip_to_held(edition: Edition, plan: Plan) -> Layout {
   claim is_layout_of(result, edition.layout.bookings, plan)
 
-  resettle(edition.layout.cleared(plan), held_by_pins(edition))
+  resettle(edition.layout.cleared(plan), held_in_place(edition))
 }
 
 // Leaves every ad where it is that needn't give way, unless stacking afresh keeps more in the
@@ -56,7 +56,7 @@ pub fn with_page_count(edition: Edition, page_count: PageCount) -> Layout {
   dropped = count_dropped(edition.layout, gentle)
   if dropped == 0 { return gentle }
 
-  fresh = complete_trial(edition, strip_to_pins(edition, plan), ranking)
+  fresh = complete_trial(edition, strip_to_held(edition, plan), ranking)
   is_better = count_dropped(edition.layout, fresh) < dropped and ranking.prefers(fresh, gentle)
   if is_better { fresh } else { gentle }
 }
@@ -65,11 +65,11 @@ fn count_dropped(before: Layout, after: Layout) -> Int {
   before.placed.count(one => not after.is_placed(one.ad.name))
 }
 
-// What the pins hold goes back first, so that it's the other ad that gives way in a conflict.
+// What's held goes back first, so that it's the other ad that gives way in a conflict.
 pub fn replan(edition: Edition, plan: Plan) -> Layout {
   claim is_layout_of(result, edition.layout.bookings, plan)
 
-  held = held_by_pins(edition)
+  held = held_in_place(edition)
   resettle(
     edition.layout.cleared(plan),
     held + edition.layout.placed.filter(one => not held.has(one)),
@@ -96,6 +96,8 @@ pub fn bring_to_page(layout: Layout, name: Name, page: PageNumber, column: Colum
     return layout
   }
 
+  layout.plan.check_draft(page)
+  check_may_move(layout, name)
   others = layout.placed.filter(one => one.ad.name != name)
   var next = resettle(layout.cleared(layout.plan), others)
   check_none_dropped(next, others)
@@ -123,6 +125,8 @@ pub fn swap_ads(edition: Edition, first: Name, second: Name) -> Layout {
   if first == second { fail Refusal.named_twice(first) }
   (a, b) = (layout.booking(first), layout.booking(second))
   if not layout.is_placed(first) and not layout.is_placed(second) { fail Refusal.neither_placed }
+  check_may_move(layout, first)
+  check_may_move(layout, second)
 
   // Whichever of the two lands first may take room that the other needs, so both orders are tried.
   for (earlier, later) in [(a, b), (b, a)] {
@@ -190,17 +194,31 @@ fn take_place_of(edit layout: Layout, ad: Ad, vacated: Placement, is_new_to_page
   }
 }
 
+// The edition would refuse too, but a released page has no openings, so an attempt to move the ad
+// could fail first, with a less helpful refusal.
+fn check_may_move(layout: Layout, name: Name) {
+  if layout.spot_of(name) is some(spot) { layout.plan.check_draft(spot.page) }
+}
+
 fn check_none_dropped(layout: Layout, wanted: [Placement]) {
   for one in wanted {
     if not layout.is_placed(one.ad.name) { fail Refusal.would_drop(one.ad.name) }
   }
 }
 
-// The pinned ads and all that they rest on, from the bottom up.
-fn held_by_pins(edition: Edition) -> List<Placement> {
+// The released pages' ads come first, so that they prevail even over a pinned rival.
+fn held_in_place(edition: Edition) -> List<Placement> {
+  layout = edition.layout
+  released = layout.placed.filter(one => layout.plan.is_released(one.spot.page))
+  others = layout.placed.filter(one => not layout.plan.is_released(one.spot.page))
+  released + with_supports(others, one => edition.pins.has(one))
+}
+
+// The chosen ads and all that they rest on, from the bottom up.
+fn with_supports(placements: [Placement], is_chosen: fn(Placement) -> Bool) -> List<Placement> {
   var held = List<Placement>()
-  for one in reverse edition.layout.placed {
-    if edition.pins.has(one) or held.any(above => above.shares_column(one)) { held.push(one) }
+  for one in reverse placements {
+    if is_chosen(one) or held.any(above => above.shares_column(one)) { held.push(one) }
   }
 
   held.reversed()

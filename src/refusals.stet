@@ -20,6 +20,7 @@ pub type Refusal =
   | blocked(Name, Obstacle)
   | would_drop(Name)
   | would_move_pin(Name)
+  | would_change_released(page: Int)
   | not_pinned(Name)
   | neither_placed
   | same_page_count
@@ -46,6 +47,7 @@ pub fn Refusal.message(self) -> Text {
     :blocked(name, obstacle) => "{name} can't go there: {obstacle.message()}"
     :would_drop(name) => "that would leave {name} with no place on its page"
     :would_move_pin(name) => "that would move {name}, which is pinned"
+    :would_change_released(page) => "that would change page {page}, which is released"
     :not_pinned(name) => "{name} isn't pinned"
     :neither_placed => "neither ad is placed"
     :same_page_count => "the edition already has that many pages"

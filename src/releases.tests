@@ -72,6 +72,88 @@ test "help lists the commands for releases" {
   expect desk.send("help").contains(each("  dummy ", "  release POSITION ", "  recall POSITION "))
 }
 
+// ## A released page is frozen
+
+fn would_change(page: Int) -> Text { "error that would change page {page}, which is released" }
+
+fn with_late_bookings() -> Desk {
+  var desk = sofas_and_roses()
+  for line in ["release 2", "book late mo 2x100 2", "book huge otto 6x300 2"] { desk.accepts(line) }
+
+  desk
+}
+
+test "a release is the reason only where an ad would otherwise have an opening" {
+  var desk = with_late_bookings()
+  expect desk.send("stack") == """
+      late (mo 2x100 2): BLOCKED: released to the news desk (page 2)
+      huge (otto 6x300 2): BLOCKED: would leave under 40% for news (page 2)
+    ok 2 of 4 placed
+    """
+}
+
+test "a change to a released page's ads is refused, and one that disturbs none is made" {
+  var desk = with_late_bookings()
+  desk.accepts("stack")
+  expect desk.send("page 2").ends_with("ok page 2 of 4: left, no color, 80% news, released")
+  for line in [
+    "cancel sofas", "news 90 2", "swap sofas late", "swap late sofas", "pin late", "pin sofas 4",
+  ] {
+    expect desk.send(line) == would_change(2)
+  }
+
+  for line in [
+    "pin sofas", "pin sofas 1", "unpin sofas", "news 50 2", "color 2-3", "cancel huge", "done",
+  ] {
+    desk.accepts(line)
+  }
+
+  desk.accepts("release 3")
+  expect desk.send("color none") == would_change(3)
+}
+
+test "rivals can't be declared across two released pages, until one is recalled" {
+  var desk = with_late_bookings()
+  for line in ["stack", "news 50 2", "cancel huge", "release 3"] { desk.accepts(line) }
+
+  expect [would_change(2), would_change(3)].has(desk.send("rivals acme flora"))
+  desk.accepts("recall 2")
+  expect desk.send("list").contains("late (mo 2x100 2): waiting to be stacked")
+  expect desk.send("rivals acme flora") == """
+      sofas: page 2, column 1, at the bottom -> BLOCKED: rival flora is on the spread (page 2)
+    ok noted
+    """
+  expect desk.send("stack").contains("sofas (acme 3x200 2): BLOCKED: rival flora")
+}
+
+test "a pinned ad can't become the rival of one on the released page that faces it" {
+  var desk = sofas_and_roses()
+  for line in ["release 3", "page 2", "pin sofas"] { desk.accepts(line) }
+
+  expect desk.send("rivals acme flora") == "error that would move sofas, which is pinned"
+}
+
+// The stacker would put `x` elsewhere.
+fn with_page_five_released() -> Desk {
+  desk_after([
+    "new b 8", "book x acme 3x200", "page 5", "pin x 1", "unpin x", "done", "release 5", "stack",
+  ])
+}
+
+test "neither stack nor a pin takes an ad from a released page" {
+  var desk = with_page_five_released()
+  expect desk.send("list").contains("x (acme 3x200 any): page 5, column 1, at the bottom")
+  desk.accepts("page 2")
+  expect desk.send("pin x") == would_change(5)
+}
+
+test "stack leaves an empty released page empty, even if that means using the front" {
+  var desk = desk_after(["new a 4", "release 2-4", "book x acme 3x200", "stack"])
+  expect desk.send("list").contains("x (acme 3x200 any): page 1,")
+}
+
+// ## Older editions
+
 // The last build without releases wrote this.
 const old_edition: List<Text> = [
   "g6REPrb414MsN3lk2XCiBa4D3zCxa1XL/PpBeENiaWcBwBZ6gv9umPsYyAZBeURoZWxkAMA0W4L/bpj7GDICogJ8u3jV",

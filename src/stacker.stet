@@ -70,7 +70,7 @@ fn best_attempt(base: Layout, ads: [Ad], ranking: Ranking) -> Layout {
 // Of these ads, the unplaced ones that some page might take. Those with the fewest pages to choose
 // from go first, and then the wide ones, to be a base for the rest.
 fn hardest_first(layout: Layout, ads: [Ad]) -> List<Ad> {
-  pages = layout.plan.pages()
+  pages = layout.plan.draft_pages()
   ads
     .filter(ad => not layout.is_placed(ad.name))
     .map(ad => (pages.count(page => layout.page_obstacle(ad, page) is none), ad))
@@ -113,12 +113,12 @@ fn place_somewhere(
   false
 }
 
-// In either style, the front page is the last resort.
+// The draft pages. In either style, the front page is the last resort.
 pub fn pages_by_preference(layout: Layout, style: Style) -> List<PageNumber> {
   var areas = List.filled(layout.plan.page_count, 0)
   for one in layout.placed { areas[one.spot.page - 1] += one.ad.size.area() }
 
-  layout.plan.pages().sorted_by(page => match style {
+  layout.plan.draft_pages().sorted_by(page => match style {
     :spread => (page == 1, areas[page - 1])
     :pack => (page == 1, -areas[page - 1])
   })
