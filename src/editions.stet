@@ -79,12 +79,13 @@ pub fn Edition.check_no_trial(self) {
   if @trial is not none { fail Refusal.trial_in_progress }
 }
 
-// This replaces any earlier trial.
+// Unless it's refused, this replaces any earlier trial.
 pub fn Edition.start_trial(edit self, take proposed: Layout) {
   proved require proposed.bookings == @layout.bookings
   proved require has_same_settings(proposed.plan, @layout.plan)
   claim identical(@layout, old @layout) and @pins == old @pins
 
+  @layout.check_releases_kept(proposed)
   @trial = proposed
 }
 

@@ -55,6 +55,23 @@ test "settings, pins and a waiting trial survive a power failure" {
   })
 }
 
+test "a release is shared, and survives a power failure" {
+  with_server(() => {
+    _ = send("ann", "new b 8\nbook x acme 3x200\npage 5\npin x 1\nunpin x\ndone\nrelease 5\nstack")
+    expect send("ann", "pages 6\npages 4\naccept").ends_with("ok 1 of 1 placed")
+
+    power_loss()
+    start([])
+    expect send("bo", "open b\nplan").ends_with("  released: page 5\nok 6 pages of 6x520")
+    expect send("bo", "release 7") == "error the edition has no such page"
+    expect send("bo", "release 5-9") == """
+        page 5: released, no color, 1 ad, 80% news, depths 320 320 320 520 520 520
+        page 6: released, no color, 0 ads, 100% news, depths 520 520 520 520 520 520
+      ok 2 of 6 pages released
+      """
+  })
+}
+
 test "a stranger's first line closes the connection, but a designer's typing mistake doesn't" {
   with_server(() => {
     reply = write_bytes("stranger", "EHLO there\nnew friday 8\n", 1s)
@@ -126,6 +143,22 @@ test "when two designers pin rivals to facing pages at once, one is refused" {
     replies = simulate(only: [], () => tasks.map(["p2", "p3"], who => send(who, "pin {who}")))
     expect replies.count(reply => reply.contains("ok pinned")) == 1
     expect replies.count(reply => reply.contains("is on the spread")) == 1
+  })
+}
+
+test "when a page is released as a colleague changes it, it keeps the ads that it was released with" {
+  change = each("pin late", "cancel sofas", "stack", "pages 2\naccept")
+  with_server(() => {
+    _ = send("ann", "new friday 4\nbook sofas acme 3x200 3\nstack\nbook late mo 2x100 3")
+    _ = send("bo", "open friday\npage 3")
+    requests = [("ann", "release 3"), ("bo", change)]
+    replies = simulate(only: [], () => tasks.map(requests, ((who, line)) => send(who, line)))
+    dummy = send("ann", "dummy")
+    if replies[0].starts_with("error") {
+      expect dummy.ends_with("ok 0 of 2 pages released")
+    } else {
+      expect dummy.lines()[2] == replies[0].lines()[0]
+    }
   })
 }
 

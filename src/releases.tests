@@ -152,6 +152,70 @@ test "stack leaves an empty released page empty, even if that means using the fr
   expect desk.send("list").contains("x (acme 3x200 any): page 1,")
 }
 
+// ## Trials
+
+test "a trial keeps a released page, and one that would remove it leaves the earlier trial" {
+  var desk = with_page_five_released()
+  shown = desk.send("pages 6")
+  expect shown == "ok trial of 6 pages: 0 displaced, 1 of 1 placed; accept or discard"
+  expect desk.send("pages 4") == would_change(5)
+  expect desk.send("dummy").ends_with("ok 1 of 6 pages released (trial)")
+  expect desk.send("recall 5") == "error there's a trial layout; accept or discard it first"
+  expect desk.send("accept") == "ok 1 of 1 placed"
+}
+
+test "a trial can't remove a released page that's empty" {
+  var desk = desk_after(["new a 6", "release 5"])
+  expect desk.send("pages 4") == would_change(5)
+}
+
+test "a back-page ad can neither leave a released page nor take one" {
+  var desk = desk_after(["new c 6", "book big x 6x200 back", "stack", "release back"])
+  expect desk.send("pages 8") == would_change(6)
+  for line in ["recall any", "release 4"] { desk.accepts(line) }
+
+  expect desk.send("pages 4") == """
+      big: page 6, column 1, at the bottom -> BLOCKED: released to the news desk (page 4)
+    ok trial of 4 pages: 1 displaced, 0 of 1 placed; accept or discard
+    """
+}
+
+test "a trial is refused if a setting that follows the back page would disturb a released one" {
+  (before, setting, booking, after) = each(
+    (4, "color back", "2x100 4 color", 6),
+    (4, "news 0 back", "6x520 4", 6),
+    (4, "news 0 back", "1x500 4", 6),
+    (6, "news 100 back", "2x100 4", 4),
+  )
+  var desk = desk_after(["new a {before}", setting, "book ad x {booking}", "stack", "release 4"])
+  expect desk.send("pages {after}") == would_change(4)
+}
+
+test "a trial that stacks afresh keeps a released page as it is" {
+  var desk = desk_after([
+    "new a 4",
+    "book kept x 1x50",
+    "book middle x 2x300",
+    "book wide x 4x300",
+    "page 1",
+    "pin kept 3",
+    "next",
+    "pin middle 3",
+    "next",
+    "pin wide",
+    "done",
+    "unpin kept",
+    "unpin middle",
+    "unpin wide",
+    "release 1",
+  ])
+  expect desk.send("pages 2") == """
+      middle: page 2, column 3, at the bottom -> page 2, column 5, at the bottom
+      wide: page 3, column 3, at the bottom -> page 2, column 1, at the bottom
+    ok trial of 2 pages: 2 displaced, 3 of 3 placed; accept or discard
+    """
+}
+
 // ## Older editions
 
 // The last build without releases wrote this.
