@@ -14,6 +14,7 @@ pub data Model {
   booked: Map<Text, Booking> = Map(),
   places: Map<Text, Place> = Map(),
   pinned: Set<Text> = Set(),
+  released: Map<Int, Map<Text, Place>> = Map(),  // The ads that each page was released with.
 }
 
 pub fn Model.pages(self) -> List<Int> { List.filled_by(@page_count, index => index + 1) }
@@ -49,6 +50,30 @@ pub fn Model.without_bookings(self, advertisers: [Text]) -> List<Text> {
   advertisers.filter(advertiser => not @booked.any((_, ad) => ad.advertiser == advertiser))
 }
 
+pub fn Model.ads_on(self, page: Int) -> Map<Text, Place> {
+  @places.filter((_, place) => place.page == page)
+}
+
+// What's left of a column once each ad in it has had its share.
+pub fn Model.room_in(self, page: Int, column: Int) -> Int {
+  var room = depth
+  for name, place in @ads_on(page) {
+    ad = @booked[name]
+    if place.column <= column < place.column + ad.width { room -= ad.height }
+  }
+
+  room
+}
+
+// The released pages that couldn't keep their ads, even if every draft were cleared.
+pub fn Model.spoiled_releases(self) -> List<Int> {
+  var frozen = copy self
+  frozen.places.retain((_, place) => @released.has(place.page))
+  @released.keys().filter(page => {
+    @released[page].any((name, place) => not @booked.has(name) or not frozen.allows(name, place))
+  })
+}
+
 // ## Where an ad may stand
 // Each of these takes the other ads as they are, wherever the named one is now.
 
@@ -70,6 +95,10 @@ pub fn Model.has_room_for(self, name: Text) -> Bool {
 }
 
 fn Model.has_room_on(self, name: Text, page: Int) -> Bool {
+  not @released.has(page) and @would_fit_draft(name, page)
+}
+
+pub fn Model.would_fit_draft(self, name: Text, page: Int) -> Bool {
   @footings(name, page).any(place => @allows(name, place))
 }
 

@@ -55,7 +55,12 @@ fn Model.judge_unplaced(self, name: Text, whereabouts: Str) {
   for clause in whereabouts.trim_prefix("BLOCKED: ").split_text("; ") {
     (reason, pages) = clause.trim_suffix(")").cut_text(" (")
     for page in read_pages(pages else panic("a reason names its pages")) {
-      expect @true_reasons(name, page).has(reason)
+      if @would_fit_draft(name, page) {
+        expect reason == "released to the news desk"
+      } else {
+        expect @true_reasons(name, page).has(reason)
+      }
+
       explained.push(page)
     }
   }
@@ -100,6 +105,7 @@ fn Model.read_list(edit self, printed: Str) {
 
 fn Model.judge_plan(self, printed: Str) {
   var color = List<Int>(), shares = List<(Int, Int)>(), rivals = Set<(Text, Text)>()
+  var released = List<Int>()
   for (setting, value) in read_entries(printed, ": ") {
     match (setting[..], value.words().list()) {
       ("color", ["no", "pages"]) => {}
@@ -115,6 +121,7 @@ fn Model.judge_plan(self, printed: Str) {
         remark: Text = if absent.is_empty() { "" } else { " (no bookings: {absent})" }
         expect value == "{a} and {b}{remark}"
       }
+      ("released", _) => released = read_pages(value)
       else => panic("not a setting")
     }
   }
@@ -122,6 +129,7 @@ fn Model.judge_plan(self, printed: Str) {
   expect color == @pages().filter(page => @has_color(page))
   expect shares.sorted() == @pages().map(page => (page, @news_share(page)))
   expect rivals == @rivals
+  expect released == @released.keys().sorted()
   expect printed.ends_with("ok {@page_count} pages of {columns}x{depth}")
 }
 
@@ -140,6 +148,21 @@ fn Model.judge_page(self, page: Int, printed: Str) {
   ink = if @has_color(page) { "color" } else { "no color" }
   news = 100 * (columns * depth - sold) / (columns * depth)
   expect printed.contains("ok page {page} of {@page_count}: {side}, {ink}, {news}% news")
+  expect printed.contains("% news, released") == @released.has(page)
+}
+
+fn Model.dummy(self, position: Str) -> Text {
+  lines = @pages().filter(page => @is_within(position, page)).map(page => {
+    status = if @released.has(page) { "released" } else { "draft" }
+    ink = if @has_color(page) { "color" } else { "no color" }
+    count = @ads_on(page).size
+    noun = if count == 1 { "ad" } else { "ads" }
+    room = List.filled_by(columns, index => @room_in(page, index + 1))
+    (news, depths) = (100 * room.sum() / (columns * depth), room.map(free => "{free}").join(" "))
+    "  page {page}: {status}, {ink}, {count} {noun}, {news}% news, depths {depths}\n"
+  })
+
+  "{lines.join("")}ok {@released.size} of {@page_count} pages released"
 }
 
 // Makes each move that a reply lists. An ad that's moved loses its pin.
@@ -204,7 +227,14 @@ fn Model.is_about_a_pin(self, reply: Str) -> Bool {
   @pinned.any(name => reply == "error that would move {name}, which is pinned")
 }
 
-// Only a pin may stand in the way of this change. If it's made, its details end with the notes.
+fn would_change(page: Int) -> Text { "error that would change page {page}, which is released" }
+
+fn Model.is_about_a_release(self, pages: [Int?], reply: Str) -> Bool {
+  @released.keys().any(page => pages.has(page) and reply == would_change(page))
+}
+
+// Only a pin or a release may stand in the way of this change. If it's made, its details end with
+// the notes.
 fn Designer.change(edit self, line: Str, changed: fn(edit Model), notes: List<Text> = []) {
   reply = @send(line)
   if is_ok(reply) {
@@ -213,7 +243,10 @@ fn Designer.change(edit self, line: Str, changed: fn(edit Model), notes: List<Te
     changed(edit @model)
     @model.read_moves(reply)
   } else {
+    var wanted = copy @model
+    changed(edit wanted)
     expect @model.is_about_a_pin(reply)
+      or wanted.spoiled_releases().any(page => reply == would_change(page))
   }
 }
 
@@ -299,7 +332,9 @@ fn Designer.swap(edit self) {
   reply = @send("swap {a} {b}")
   if not is_ok(reply) {
     expect not before.can_swap_freely(a, b)
-    expect before.true_refusals_of_swap(a, b).has(reply) or before.is_about_a_pin(reply)
+    expect before.true_refusals_of_swap(a, b).has(reply)
+      or before.is_about_a_pin(reply)
+      or before.is_about_a_release([a, b].map(name => before.places.get(name)?.page), reply)
     return
   }
 
@@ -366,6 +401,11 @@ fn Model.judge_refused_pin(self, name: Text, page: Int, column: Int?, reply: Str
     expect reply == "error there's no page {page}"
   } else if not @booked.has(name) {
     expect reply == "error there's no ad {name}"
+  } else if reply.contains("released") {
+    expect @is_about_a_release([page, @places.get(name)?.page], reply)
+    expect not (@places.get(name) is some(place)
+      and place.page == page
+      and place.column == (column else place.column))
   } else if not @has_ad_above(name) {
     expect (@pinned.has(name) and @is_about_a_pin(reply))
       or @without(name)
@@ -380,14 +420,38 @@ fn Designer.unpin(edit self) {
   @model.pinned.swap_remove(name)
 }
 
+fn Designer.release_or_recall(edit self, verb: Str, position: Text) {
+  reply = @send("{verb} {position}")
+  covered = @model.pages().filter(page => @model.is_within(position, page))
+  if covered.is_empty() {
+    expect reply == "error the edition has no such page"
+    return
+  }
+
+  for page in covered {
+    _ = @model.released.swap_remove(page)
+    if verb == "release" { @model.released[page] = @model.ads_on(page) }
+  }
+
+  expect reply.ends_with(@model.dummy(position))
+  expect reply.count(" depths ") == covered.size
+}
+
+fn Designer.release(edit self) { @release_or_recall("release", @pick(promises[2..])) }
+
+// It's often of every page, so that there are drafts for the other commands to work on.
+fn Designer.recall(edit self) { @release_or_recall("recall", @pick(promises)) }
+
 // A trial has to list exactly the ads that accepting it moves, and where each of them ends up.
 fn Designer.try_page_count(edit self) {
   count = 2 + 2 * @rng.below(3)
   shown = @desk.send("pages {count}")
-  expect is_ok(shown) == (count != @model.page_count)
+  var proposed = Model { ..@model, page_count: count }
+  lost = proposed.spoiled_releases() + @model.released.keys().filter(page => page > count)
+  expect is_ok(shown) == (count != @model.page_count and lost.is_empty())
+  expect lost.is_empty() or lost.any(page => shown == would_change(page))
   if not is_ok(shown) { return }
 
-  var proposed = Model { ..@model, page_count: count }
   proposed.read_moves(shown)
   proposed.judge_left_out(@model, shown)
   for name in @model.places.keys() {
@@ -395,6 +459,7 @@ fn Designer.try_page_count(edit self) {
   }
 
   expect @desk.send("trial") == shown
+  expect @desk.send("dummy") == "{proposed.dummy("any")} (trial)"
   if @rng.below(2) == 0 { @turn_page(proposed) }
   if @rng.below(3) == 0 {
     expect is_ok(@send("discard"))
@@ -419,11 +484,20 @@ fn Designer.type_something(edit self) {
     else => @try_page_count()
   }
 
-  // Nothing has changed that the designer wasn't told of.
+  @check_edition()
+}
+
+// Nothing has changed that the designer wasn't told of, or on a released page.
+fn Designer.check_edition(edit self) {
   @model.judge_plan(@desk.send("plan"))
   told = copy @model.places
   @model.read_list(@desk.send("list"))
   expect @model.places == told
+  for page, ads in @model.released {
+    expect page <= @model.page_count and @model.ads_on(page) == ads
+  }
+
+  expect @desk.send("dummy") == @model.dummy("any")
   if @page <= @model.page_count { @model.judge_page(@page, @desk.send("page {@page}")) }
 }
 
@@ -434,6 +508,18 @@ fn Designer.new(seed: u32) -> Designer {
 test "whatever a designer types, what's printed is true and keeps every rule" (seed: u32) {
   var designer = Designer(seed)
   for _ in 0..100 { designer.type_something() }
+}
+
+test "whatever a designer types, a released page keeps its ads until it's recalled" (seed: u32) {
+  var designer = Designer(seed)
+  for _ in 0..12 { designer.book() }
+
+  designer.stack()
+  for _ in 0..16 {
+    if designer.rng.below(2) == 0 { designer.release() } else { designer.recall() }
+    designer.check_edition()
+    for _ in 0..5 { designer.type_something() }
+  }
 }
 
 // The sessions above seldom have small ads side by side, with room to spare.
