@@ -1,13 +1,13 @@
 // In a trial, ads give way to one of higher rank that would otherwise be dropped.
 import ./editions { Edition }
 import ./layouts { Layout, is_layout_of }
-import ./placements { Ad, Placement, ad_area }
+import ./mockups { Mockup }
+import ./placements { Ad, Placement }
 import ./plans { PageNumber }
 import ./precedence { Precedence, drops_only_by_rank, has_its_due, rank }
 import ./rankings { Ranking, has_promise }
-import ./rearrange { resettle }
 import ./stacker { climb }
-import ./tidying { replay, sketch_of }
+import ./tidying { replay }
 
 // Adds as much as it can to `base`, and moves what's there only for an ad that's owed its page.
 pub fn complete_trial(edition: Edition, base: Layout, ranking: Ranking) -> Layout {
@@ -69,39 +69,37 @@ fn give_page(edit layout: Layout, ad: Ad, rules: Precedence) {
 fn make_room(layout: Layout, ad: Ad, page: PageNumber) -> List<Placement> {
   residents =
     layout.on_page(page).filter(one => not layout.plan.are_rivals(ad.advertiser, one.ad.advertiser))
-  sketch = sketch_of(layout.plan, residents.map(one => one.ad) + [ad])
-  drafts = drafts_with(sketch, ad, page, residents)
-    + drafts_with(sketch, ad, page, residents.sorted_by(one => priority(one.ad)))
-  best = drafts.max_by(
-    draft => (
-      draft.placed.count(one => has_promise(one.ad)),
-      draft.placed.size,
-      draft.placed.count(one => residents.has(one)),
-      ad_area(draft.placed, page),
-      -climb(draft.skyline(page), page),
+  empty = Mockup(layout, page)
+  choices = arrangements_with(empty, ad, residents)
+    + arrangements_with(empty, ad, residents.sorted_by(one => priority(one.ad)))
+  best = choices.max_by(
+    choice => (
+      choice.placed.count(one => has_promise(one.ad)),
+      choice.placed.size,
+      choice.placed.count(one => residents.has(one)),
+      choice.area,
+      -climb(choice.skyline, page),
     )
   ) else panic("an ad has an opening on a page that it's owed")
   copy best.placed
 }
 
-// Puts back as many of the first residents as leave the ad an opening. There's a draft for each
-// opening, in which the rest settle around it if they can.
-fn drafts_with(sketch: Layout, ad: Ad, page: PageNumber, residents: [Placement]) -> List<Layout> {
-  var refilled = copy sketch, kept = 0
+// Puts back as many of the first residents as leave the ad an opening. There's an arrangement for
+// each opening, in which the rest settle around it if they can.
+fn arrangements_with(start: Mockup, ad: Ad, residents: [Placement]) -> List<Mockup> {
+  var refilled = copy start, kept = 0
   for one in residents {
-    // allow(slow-guard): Placing an ad scans the layout anyway.
-    refilled.place(one.ad, page, one.spot.column) catch _ { continue }
-    _ = refilled.openings(ad, page) catch _ { continue }
-    kept = refilled.placed.size
+    refilled.put(one.ad, refilled.spot_in(one.ad, one.spot.column) else continue)
+    if not refilled.openings(ad).is_empty() { kept = refilled.placed.size }
   }
 
-  var base = copy sketch
-  replay(edit base, refilled.placed[..kept])
-  rest = residents.filter(one => not base.is_placed(one.ad.name))
-  spots = base.openings(ad, page) catch _ { panic("these ads left it an opening") }
-  spots.map(spot => {
-    var draft = copy base
-    replay(edit draft, [Placement { ad, spot }])
-    resettle(draft, rest)
+  var base = copy start
+  base.settle(refilled.placed[..kept])
+  rest = base.missing(residents)
+  base.openings(ad).map(spot => {
+    var arranged = copy base
+    arranged.put(ad, spot)
+    arranged.settle(rest)
+    arranged
   })
 }

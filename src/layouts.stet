@@ -260,8 +260,13 @@ pub fn Layout.has_landing(self, page: PageNumber, skyline: [Size], size: Extent)
 }
 
 // The level at which an ad of this size would come to rest.
-fn Layout.landing(self, page: PageNumber, skyline: [Size], size: Extent, column: Columns) -> Level
-    fails Obstacle {
+pub fn Layout.landing(
+  self,
+  page: PageNumber,
+  skyline: [Size],
+  size: Extent,
+  column: Columns,
+) -> Level fails Obstacle {
   spec highest = @plan.page.height - size.height
   claim if fails obstacle {
     match obstacle {

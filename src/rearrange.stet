@@ -225,7 +225,7 @@ fn with_supports(placements: [Placement], is_chosen: fn(Placement) -> Bool) -> L
 }
 
 // Puts each ad back in its own column, or failing that on its own page, or else leaves it out.
-pub fn resettle(take layout: Layout, placements: [Placement]) -> Layout {
+fn resettle(take layout: Layout, placements: [Placement]) -> Layout {
   claim is_layout_of(result, old layout.bookings, old layout.plan)
 
   var loose = List<Placement>()

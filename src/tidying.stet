@@ -23,7 +23,7 @@ pub fn tidy(base: Layout, stacked: Layout) -> Layout {
 }
 
 // A small layout for trying out one page. Leave out any ad that has a rival in sight of it.
-pub fn sketch_of(plan: Plan, ads: [Ad]) -> Layout {
+fn sketch_of(plan: Plan, ads: [Ad]) -> Layout {
   var sketch = Layout(Plan { ..plan, rivals: Set() })  // They're slow to copy.
   for ad in ads {
     sketch.book(ad) catch _ { panic("it was booked before") }

@@ -1,0 +1,67 @@
+// One page, for trying out many arrangements. It's quicker than a Layout, since it keeps its
+// skyline and judges only shape and area. So give it only ads that may be on that page together.
+import ./layouts { Layout }
+import ./placements { Ad, Placement, Spot }
+import ./plans { Columns, PageNumber }
+import ./stacker { awkwardness }
+
+pub type Mockup {
+  layout: read Layout,  // Only its plan matters.
+  page: PageNumber,
+  pub readonly skyline: List<Size>,
+  pub readonly area: Int = 0,
+  pub readonly placed: List<Placement> = [],
+}
+
+// The page starts out empty.
+pub fn Mockup.new(layout: Layout, page: PageNumber) -> Mockup {
+  Mockup { layout, page, skyline: List.filled(layout.plan.page.width, 0) }
+}
+
+// Where the ad would come to rest, with its left edge in this column.
+pub fn Mockup.spot_in(self, ad: Ad, column: Columns) -> Spot? {
+  bottom = @layout.landing(@page, @skyline, ad.size, column) catch _ { return none }
+  if not @layout.plan.leaves_news_room(@page, @area + ad.size.area()) { return none }
+  Spot { page: @page, column, bottom }
+}
+
+pub fn Mockup.openings(self, ad: Ad) -> List<Spot> {
+  var spots = List<Spot>()
+  for column in 1..=@layout.plan.page.width - ad.size.width + 1 {
+    if @spot_in(ad, column) is some(spot) { spots.push(spot) }
+  }
+
+  spots
+}
+
+// The spot has to be one of the ad's openings.
+pub fn Mockup.put(edit self, ad: Ad, spot: Spot) {
+  for column in spot.column..spot.column + ad.size.width { @skyline[column - 1] += ad.size.height }
+
+  @area += ad.size.area()
+  @placed.push(Placement { ad, spot })
+}
+
+// Puts each ad back in its own column, or failing that in its best opening, or else leaves it out.
+pub fn Mockup.settle(edit self, placements: [Placement]) {
+  var loose = List<Ad>()
+  for one in placements {
+    if @spot_in(one.ad, one.spot.column) is some(spot) {
+      @put(one.ad, spot)
+    } else {
+      loose.push(one.ad)
+    }
+  }
+
+  for ad in loose {
+    best = @openings(ad).min_by(spot => awkwardness(@layout.plan.page, @skyline, ad.size, spot))
+      else continue
+    @put(ad, best)
+  }
+}
+
+// Those of these whose ads aren't on the page.
+pub fn Mockup.missing(self, placements: [Placement]) -> List<Placement> {
+  names = Set.of(@placed.map(one => one.ad.name))
+  placements.filter(one => not names.has(one.ad.name))
+}
