@@ -63,7 +63,8 @@ fn Desk.add_back_page_ad(edit self, size: Str) {
 // The page that each displaced ad goes to, if any.
 fn Desk.displaced_by(edit self, line: Str) -> List<(Text, Int?)> {
   @accepts(line)
-  moved = @state.edition("a").trial_listing().moves.filter(move => move.from is not none)
+  edition = @state.edition(@session.edition else panic("no edition is open"))
+  moved = edition.trial_listing().moves.filter(move => move.from is not none)
   moved.map(move => ("{move.ad.name}", move.to.map(spot => Int(spot.page))))
 }
 
@@ -138,6 +139,79 @@ test "nothing gives way to an ad whose rival is on the facing page" {
     }
   }
 
+  expect desk.displaced_by("pages 4") == [("big", none)]
+}
+
+test "an ordinary ad gives way to a second back-page ad" {
+  var desk = desk_after([
+    "new d 6",
+    "news 100 1-3",
+    "news 100 5",
+    "book big x 6x200 back",
+    "book small x 6x50 back",
+    "book fill y 6x250",
+    "stack",
+  ])
+  expect desk.layout().spot_of("fill")?.page == 4
+  expect desk.displaced_by("pages 4") == [("big", 4), ("small", 4), ("fill", none)]
+  expect desk.send("trial")
+    .ends_with("ok trial of 4 pages: 3 displaced, 2 of 3 placed; accept or discard")
+}
+
+fn Desk.add_back_page_ads(edit self, big: Str, small: Str) {
+  @add_back_page_ad(big)
+  for line in ["book small x {small} back", "page 6", "pin small", "done"] { @accepts(line) }
+}
+
+test "the first back-page ad doesn't block the second by where the trial happened to put it" {
+  var desk = with_page_four([("fill", each("y 6x250", "y 3x300"), 1)])
+  desk.add_back_page_ads("6x200", "2x50")
+  expect desk.displaced_by("pages 4") == [("fill", none), ("big", 4), ("small", 4)]
+}
+
+test "nothing gives way to a second back-page ad on a page with a pin" {
+  var desk = with_page_four([("held", "y 6x10", 1), ("fill", "y 6x240", 1)])
+  desk.add_back_page_ads("6x200", "6x50")
+  for line in ["page 4", "pin held"] { desk.accepts(line) }
+
+  expect desk.displaced_by("pages 4") == [("big", none), ("small", 4)]
+}
+
+test "an ad of equal rank stays on its page, and falls only if what's under it has to go" {
+  (under, over) = each((200, 50), (50, 200))
+  var desk = with_page_four([
+    ("under", "y 6x{under}", 1),
+    ("equal", "y 6x50 4", 1),
+    ("over", "y 6x{over}", 1),
+  ])
+  desk.add_back_page_ad("6x200")
+  displaced = desk.displaced_by("pages 4")
+  if under == 200 {
+    expect displaced == [("under", none), ("equal", 4), ("big", 4)]
+  } else {
+    expect displaced == [("over", none), ("big", 4)]
+  }
+}
+
+test "an ordinary ad stays if it makes a level base with one of equal rank" {
+  var desk =
+    with_page_four([("equal", "y 3x100 4", 1), ("base", "y 3x100", 4), ("fill", "y 6x200", 1)])
+  desk.add_back_page_ad("6x200")
+  expect desk.displaced_by("pages 4") == [("fill", none), ("big", 4)]
+}
+
+test "nothing gives way if an ad of equal rank would still leave no opening" {
+  equal = each("y 6x150 4", "rival 6x50 4", "y 2x100 4")
+  var desk = with_page_four([("equal", equal, 1), ("fill", "y 2x300", 3)])
+  desk.accepts("rivals x rival")
+  desk.add_back_page_ad("6x250")
+  expect desk.displaced_by("pages 4") == [("big", none)]
+}
+
+test "nothing gives way if an ad of equal rank would then have to leave the page" {
+  // Without `fill`, it would stop 30 mm short of the top.
+  var desk = with_page_four([("fill", "y 6x30", 1), ("equal", "y 1x490 4", 1)])
+  desk.add_back_page_ad("5x270")
   expect desk.displaced_by("pages 4") == [("big", none)]
 }
 

@@ -43,7 +43,9 @@ pub fn Mockup.put(edit self, ad: Ad, spot: Spot) {
 }
 
 // Puts each ad back in its own column, or failing that in its best opening, or else leaves it out.
-pub fn Mockup.settle(edit self, placements: [Placement]) {
+pub fn Mockup.settled(take self, placements: [Placement]) -> Mockup {
+  from self
+
   var loose = List<Ad>()
   for one in placements {
     if @spot_in(one.ad, one.spot.column) is some(spot) {
@@ -58,6 +60,8 @@ pub fn Mockup.settle(edit self, placements: [Placement]) {
       else continue
     @put(ad, best)
   }
+
+  self
 }
 
 // Those of these whose ads aren't on the page.

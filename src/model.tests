@@ -181,14 +181,22 @@ fn Model.rank(self, name: Text) -> Int {
   }
 }
 
-// Whether some page would take this ad if it were empty, and has only unpinned ads of lower rank.
+// Whether some draft page with no pins would have room for this ad, if those of lower rank went and
+// the others fell straight down.
 pub fn Model.is_owed_a_page(self, name: Text) -> Bool {
   @pages().any(page => {
-    var emptied = copy self
-    emptied.places.retain((_, place) => place.page != page)
-    emptied.has_room_on(name, page) and @places.all((other, place) => {
-      place.page != page or (not @pinned.has(other) and @rank(other) < @rank(name))
-    })
+    if @ads_on(page).any((other, _) => @pinned.has(other)) { return false }
+    var after = copy self
+    after.places.retain((_, place) => place.page != page)
+    for other in @ads_on(page).keys().sorted_by(key => @places[key].bottom) {
+      if @rank(other) < @rank(name) { continue }
+      column = @places[other].column
+      fallen = Place { page, column, bottom: depth - after.room_in(page, column) }
+      if not after.allows(other, fallen) { return false }
+      after.places[other] = fallen
+    }
+
+    after.has_room_on(name, page)
   })
 }
 

@@ -1,4 +1,5 @@
 // The ranks of promises in a trial, and when they entitle an ad to a page that others stand on.
+import ./arrangements
 import ./editions { Edition }
 import ./layouts { Layout }
 import ./placements { Ad, Placement }
@@ -14,25 +15,40 @@ pub fn rank(promise: Position) -> Int {
   }
 }
 
+pub fn gives_way(ad: Ad, to: Ad) -> Bool { rank(ad.promise) < rank(to.promise) }
+
+// Sorting by this puts the highest rank first, and then the largest ad.
+pub fn priority(ad: Ad) -> (Int, Int) { (-rank(ad.promise), -ad.size.area()) }
+
 // What decides whether an ad is owed a page, apart from the ads that stand in the trial.
-pub type Precedence { pub readonly blank: Layout, pub readonly pins: List<Placement> }
+pub type Precedence {
+  pub readonly blank: Layout,
+  pub readonly pins: List<Placement>,
+  pub readonly accepted: Set<Placement>,  // Where the ads stood before the trial.
+}
   claim @blank.placed.is_empty()
 
-pub fn Precedence.new(plan: Plan, pins: [Placement]) -> Precedence {
-  Precedence { blank: Layout(plan), pins: copy pins }
+pub fn Precedence.new(edition: Edition, plan: Plan) -> Precedence {
+  Precedence { blank: Layout(plan), pins: edition.pins, accepted: Set.of(edition.layout.placed) }
 }
 
-// Whether the page has only unpinned ads of lower rank, and would take this one without them.
+// Whether it's a draft page with no pins, which would take this ad if those of lower rank gave way.
 pub fn Precedence.owes(self, ad: Ad, page: PageNumber, standing: [Placement]) -> Bool {
   claim if is_owed(ad, page, @blank.plan, @pins, standing) { result }
 
   _ = @blank.openings(ad, page) catch _ { return false }
-  standing.all(one => if one.spot.page == page {
-    rank(one.ad.promise) < rank(ad.promise) and not @pins.has(one)
+  on_page = standing.filter(one => one.spot.page == page)
+  has_peers = on_page.any(one => not gives_way(one.ad, ad))
+  if has_peers and not on_page.any(one => gives_way(one.ad, ad)) { return false }
+
+  is_open = standing.all(one => if one.spot.page == page {
+    not @pins.has(one)
   } else {
     not are_open_together(page, one.spot.page)
       or not @blank.plan.are_rivals(ad.advertiser, one.ad.advertiser)
   })
+
+  is_open and (not has_peers or not arrangements.fitting(ad, page, on_page, self).is_empty())
 }
 
 // Those of these ads that aren't standing, though they're owed a page.

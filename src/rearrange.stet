@@ -215,7 +215,7 @@ fn held_in_place(edition: Edition) -> List<Placement> {
 }
 
 // The chosen ads and all that they rest on, from the bottom up.
-fn with_supports(placements: [Placement], is_chosen: fn(Placement) -> Bool) -> List<Placement> {
+pub fn with_supports(placements: [Placement], is_chosen: fn(Placement) -> Bool) -> List<Placement> {
   var held = List<Placement>()
   for one in reverse placements {
     if is_chosen(one) or held.any(above => above.shares_column(one)) { held.push(one) }

@@ -561,3 +561,24 @@ test "a trial of a full paper drops no ad for those of lower rank" (seed: u32) {
     designer.try_page_count()
   }
 }
+
+// There, a page seldom has ads of several ranks.
+test "a trial drops no ad for those of lower rank that share a page with its equals" (seed: u32) {
+  var designer = Designer(seed)
+  designer.try_page_count()
+  designer.declare_rivals()
+  for number in 0..16 {
+    designer.submit("ad{number}", Booking {
+      advertiser: designer.pick_firm(),
+      width: [1, 2, 2, 4, 4][designer.rng.below(5)],
+      height: [25, 25, 50, 75][designer.rng.below(4)],
+      promise: designer.pick(["any", "any", "any", "any", "left", "right", "3-5", "back"]),
+      is_color: false,
+    })
+  }
+
+  for _ in 0..6 {
+    designer.stack()
+    designer.try_page_count()
+  }
+}
