@@ -2,7 +2,7 @@
 import ./drawing
 import ./editions { Edition, TrialListing }
 import ./effects { is_effect, is_revision, is_set }
-import ./layouts { Layout }
+import ./layouts { Layout, keeps_released_pages }
 import ./moves
 import ./names { Name }
 import ./plans { PageNumber, Plan }
@@ -45,11 +45,13 @@ pub fn Session.answer(edit self, state: State, query: Query) -> Reply {
 // If this fails, the caller discards its edits to the state and the session.
 pub fn Session.run(edit self, edit state: State, command: Command) -> Reply {
   // Only `delete` removes an edition, only the open one changes, and only as the command says.
+  // Whatever the command is, it disturbs no released page.
   claim every name: Name {
     if succeeds and (old state).editions.row(name) is some(before) and command != :delete(name) {
       state.editions.row(name) is some(after)
         and if old @edition == name {
           is_effect(command, old self, before, after)
+            and keeps_released_pages(before.layout, after.layout)
         } else {
           identical(after, before)
         }
@@ -149,6 +151,7 @@ fn with_setting(take plan: Plan, setting: Setting) -> Plan {
 // The reply lists each ad that the change has moved.
 fn change_to(edit edition: Edition, take next: Layout, summary: Text) -> Reply {
   proved require next.plan.page_count == edition.layout.plan.page_count
+  proved require next.plan.released == edition.layout.plan.released
 
   moved = moves.between(edition.layout, next)
   edition.revise(next)

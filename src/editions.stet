@@ -2,7 +2,7 @@
 // layout comes in through here.
 import bytes { Bytes }
 import json { Json }
-import ./layouts { Layout }
+import ./layouts { Layout, keeps_released_pages }
 import ./moves { Move, is_listed, is_true_move, stands_in }
 import ./names { Name }
 import ./placements { Placement }
@@ -18,16 +18,25 @@ pub type Edition {
   claim if @trial is some(proposed) { proposed.bookings == @layout.bookings }
   // It has the same settings too, apart from the page count.
   claim if @trial is some(proposed) { has_same_settings(proposed.plan, @layout.plan) }
+  // A released page exists, and a trial keeps it as it is.
+  claim every page in @layout.plan.released { page <= @layout.plan.page_count }
+  // allow(slow-guard): There are at most max_pages, and max_bookings.
+  claim if @trial is some(proposed) { keeps_released_pages(@layout, proposed) }
   // A pinned ad stands exactly where it was pinned.
   // allow(slow-guard): There are at most max_bookings.
   claim every pin in @pins { @layout.placed.has(pin) }
 
 pub Edition is Json, Bytes
 
-pub fn Edition.new(plan: Plan) -> Edition { Edition { layout: Layout(plan) } }
+pub fn Edition.new(plan: Plan) -> Edition {
+  require plan.released.is_empty()
+
+  Edition { layout: Layout(plan) }
+}
 
 pub fn Edition.revise(edit self, take next: Layout) {
   proved require next.plan.page_count == @layout.plan.page_count  // Changing that takes a trial.
+  proved require every page in next.plan.released { page <= next.plan.page_count }
   claim @pins == old @pins
   claim identical(@layout, if succeeds { next } else { old @layout })
 
@@ -84,6 +93,7 @@ pub fn Edition.start_trial(edit self, take proposed: Layout) {
   proved require proposed.bookings == @layout.bookings
   proved require has_same_settings(proposed.plan, @layout.plan)
   claim identical(@layout, old @layout) and @pins == old @pins
+  claim succeeds == keeps_released_pages(@layout, proposed)
 
   @layout.check_releases_kept(proposed)
   @trial = proposed

@@ -4,7 +4,8 @@ import ./console { Session }
 import ./editions { Edition, adds_pin, is_as_listed }
 import ./placements { Ad }
 import ./plans {
-  Plan, differs_only_by_news_rule, differs_only_in_rivalry, has_same_settings, is_declared,
+  Plan, differs_only_by_news_rule, differs_only_in_releases, differs_only_in_rivalry,
+  has_same_settings, is_declared,
 }
 import ./precedence { drops_only_by_rank }
 import ./protocol { Command, Revision, Setting }
@@ -39,6 +40,7 @@ pub spec fn is_revision(
     and has_right_plan(revision, before.layout.plan, after.layout.plan)
     and has_right_pins(revision, session, before, after)
     and (revision is not :stack or drops_only_for_gain(before.layout, after.layout))
+    and (revision is not :release(_) | :recall(_) or after.layout.placed == before.layout.placed)
 }
 
 spec fn has_right_bookings(revision: Revision, before: [Ad], after: [Ad]) -> Bool {
@@ -52,6 +54,8 @@ spec fn has_right_bookings(revision: Revision, before: [Ad], after: [Ad]) -> Boo
 spec fn has_right_plan(revision: Revision, before: Plan, after: Plan) -> Bool {
   match revision {
     :set(setting) => is_set(setting, before, after)
+    :release(position) => differs_only_in_releases(before, after, position, true)
+    :recall(position) => differs_only_in_releases(before, after, position, false)
     else => identical(after, before)
   }
 }

@@ -179,6 +179,13 @@ pub fn Layout.openings(self, ad: Ad, page: PageNumber) -> List<Spot> fails Obsta
       or rules_out_columns(obstacle, @skyline(page), ad.size, @plan, page)
   }
 
+  // A release is the reason only where the ad would otherwise have an opening.
+  claim if fails obstacle {
+    if obstacle is :released {
+      @page_obstacle(ad, page) is none and fits_some_column(@skyline(page), ad.size, @plan, page)
+    }
+  }
+
   claim if succeeds {
     not result.is_empty() and every spot in result { spot.page == page }
   }
@@ -212,6 +219,11 @@ pub fn Layout.skyline(self, page: PageNumber) -> List<Size> {
 
 // The room that's free above the ads in each of a page's columns, from the left.
 pub fn Layout.depths(self, page: PageNumber) -> List<Int> {
+  claim result.size == @plan.page.width
+  claim every index, depth in result {
+    is_top_of_column(self, page, index + 1, @plan.page.height - depth)
+  }
+
   @skyline(page).map(height => @plan.page.height - height)
 }
 
@@ -308,6 +320,8 @@ pub fn Layout.set_released(edit self, position: Position, is_released: Bool) {
 
 // Fails unless `next` has each page that's released here, with the same ads in the same spots.
 pub fn Layout.check_releases_kept(self, next: Layout) {
+  claim succeeds == keeps_released_pages(self, next)
+
   for page in @plan.released {
     (before, after) = (@on_page(page), next.on_page(page))
     is_unchanged = before.all(one => after.has(one)) and after.all(one => before.has(one))
@@ -315,9 +329,18 @@ pub fn Layout.check_releases_kept(self, next: Layout) {
   }
 }
 
+// Each released page is still there, and no ad has arrived on it, left it or moved on it.
+pub spec fn keeps_released_pages(before: Layout, after: Layout) -> Bool {
+  every page in before.plan.released {
+    page <= after.plan.page_count
+      and every one in before.placed { one.spot.page != page or after.placed.has(one) }
+      and every one in after.placed { one.spot.page != page or before.placed.has(one) }
+  }
+}
+
 // ## When a reason is true
 
-spec fn rules_out_page(obstacle: Obstacle, layout: Layout, ad: Ad, page: Int) -> Bool {
+spec fn rules_out_page(obstacle: Obstacle, layout: Layout, ad: Ad, page: PageNumber) -> Bool {
   plan = layout.plan
   whole = plan.page.width * plan.page.height
   left_over = whole - area_sold(layout, page) - ad.size.width * ad.size.height
@@ -334,7 +357,8 @@ spec fn rules_out_page(obstacle: Obstacle, layout: Layout, ad: Ad, page: Int) ->
       and share == share_set_by(plan.news, page, plan.page_count)
       and 100 * left_over < share * whole
     :page_full => left_over < 0
-    :past_edge | :uneven | :too_high | :sliver | :released => false
+    :released => plan.released.has(page)
+    :past_edge | :uneven | :too_high | :sliver => false
   }
 }
 
@@ -363,6 +387,13 @@ spec fn rules_out_columns(
       }
       else => false
     }
+}
+
+spec fn fits_some_column(skyline: [Size], size: Extent, plan: Plan, page: Int) -> Bool {
+  any start in 0..skyline.size {
+    gap = plan.page.height - skyline[start] - size.height
+    is_level(skyline, start, size.width) and gap >= 0 and not is_sliver(plan, page, gap)
+  }
 }
 
 // A gap is only too shallow for a story on a page that keeps some news.
@@ -416,6 +447,36 @@ pub proof fn no_news_is_trapped_under_an_ad(layout: Layout, page: Int, column: I
     if prints_at(one, page, column, level) and level > 0 {
       any under in layout.placed { prints_at(under, page, column, level - 1) }
     }
+  }
+}
+
+// A story that's cut to a column's depth hits no ad, and there's no other room in that column.
+pub proof fn depth_is_exactly_the_room(layout: Layout, page: PageNumber, column: Int, level: Int) {
+  require 1 <= column <= layout.plan.page.width and 0 <= level < layout.plan.page.height
+  claim is_sold(layout, page, column, level)
+    == (level < layout.plan.page.height - layout.depths(page)[column - 1])
+
+  all_below_is_sold(
+    layout,
+    page,
+    column,
+    layout.plan.page.height - layout.depths(page)[column - 1] - 1,
+    level,
+  )
+}
+
+spec fn is_sold(layout: Layout, page: Int, column: Int, level: Int) -> Bool {
+  any one in layout.placed { prints_at(one, page, column, level) }
+}
+
+proof fn all_below_is_sold(layout: Layout, page: Int, column: Int, high: Int, low: Int) {
+  claim if 0 <= low <= high and is_sold(layout, page, column, high) {
+    is_sold(layout, page, column, low)
+  }
+
+  if 0 <= low < high {
+    no_news_is_trapped_under_an_ad(layout, page, column, high)
+    all_below_is_sold(layout, page, column, high - 1, low)
   }
 }
 

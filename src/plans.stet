@@ -78,10 +78,18 @@ pub fn Plan.draft_pages(self) -> List<PageNumber> {
 
 // Releases or recalls the pages that the position covers.
 pub fn Plan.set_released(edit self, position: Position, is_released: Bool) {
-  covered = @pages_at(position)
-  if covered.is_empty() { fail Refusal.covers_no_page }
-  @released =
-    @pages().filter(page => if covered.has(page) { is_released } else { @is_released(page) })
+  claim if succeeds {
+    differs_only_in_releases(old self, self, position, is_released)
+  }
+
+  prove every page in 1..=@page_count { @pages()[page - 1] == page }
+
+  if @pages_at(position).is_empty() { fail Refusal.covers_no_page }
+  @released = @pages().filter(page => if position.includes(page, @page_count) {
+    is_released
+  } else {
+    @is_released(page)
+  })
 }
 
 // ## Rivals
@@ -205,5 +213,22 @@ pub spec fn differs_only_by_news_rule(before: Plan, after: Plan, rule: NewsRule)
           share_set_by(before.news, page, count)
         }
     }
+  }
+}
+
+// The position's pages are released or recalled, and the others stay as they were.
+pub spec fn differs_only_in_releases(
+  before: Plan,
+  after: Plan,
+  position: Position,
+  is_released: Bool,
+) -> Bool {
+  identical(after, Plan { ..before, released: after.released }) and every page: PageNumber {
+    after.released.has(page)
+      == if names_page(position, page, before.page_count) {
+        is_released
+      } else {
+        page <= before.page_count and before.released.has(page)
+      }
   }
 }

@@ -68,7 +68,7 @@ pub fn Precedence.wronged(self, ads: [Ad], standing: [Placement]) -> List<Ad> {
 // ## What a trial may leave out
 // These are for claims to use. They call none of the code, so a slip there would show.
 
-// No ad is dropped while a page that could take it holds only unpinned ads of lower rank.
+// No ad is dropped while a draft page that could take it holds only unpinned ads of lower rank.
 pub spec fn drops_only_by_rank(edition: Edition, trial: Layout) -> Bool {
   every one in edition.layout.placed { has_its_due(one.ad, trial.plan, edition.pins, trial.placed) }
 }
@@ -79,7 +79,8 @@ pub spec fn has_its_due(ad: Ad, plan: Plan, pins: [Placement], standing: [Placem
 }
 
 spec fn is_owed(ad: Ad, page: Int, plan: Plan, pins: [Placement], standing: [Placement]) -> Bool {
-  suits_empty_page(ad, page, plan) and every one in standing {
+  is_draft = every released in plan.released { released != page }
+  is_draft and suits_empty_page(ad, page, plan) and every one in standing {
     if one.spot.page == page {
       outranks(ad.promise, one.ad.promise) and not pins.has(one)
     } else if one.spot.page / 2 == page / 2 {
