@@ -33,6 +33,20 @@ fn try_the_largest_edition(port: net.Port) {
   if placed < 240 or placed + blocked != 1_000 { panic("ads are missing") }
 }
 
+// Half of that edition is released, and the rest is stacked again and cut.
+fn try_releasing_pages(port: net.Port) {
+  changes = converse(port, ["open sunday", "release 1-60", "stack", "pages 80", "accept"])
+  if changes.count("\nok ") != 6 { panic("a command was refused") }
+
+  released = released_lines(changes)
+  dummy = converse(port, ["open sunday", "dummy"])
+  if released.size != 60 or released_lines(dummy) != released { panic("a released page changed") }
+}
+
+fn released_lines(replies: Str) -> List<Str> {
+  replies.lines().filter(line => line.contains(": released, "))
+}
+
 fn booking(number: Int) -> Text {
   color = if number % 7 == 0 { "color" } else { "" }
   "book ad{number} firm{number % 50} {1 + number % 16}x{1 + number * 37 % 500} {color}"
@@ -51,6 +65,7 @@ fn main() {
   if not converse(port, ["editions"]).contains("ok 100 editions") { panic("an edition was lost") }
 
   try_the_largest_edition(port)
+  try_releasing_pages(port)
 
   // On Windows, :term is a kill.
   stopped = exec.stop(server, :term, 10s)
