@@ -75,12 +75,14 @@ one that begins with `ok` or `error`.
 | `color POSITION...`, `color none` | Says which pages have color. At first, none has. |
 | `news PERCENT [POSITION]` | Keeps that much of each page for news, 40% at first. `news 0 back` lets ads fill that page to any height, and `news 100 front` keeps the front clear. |
 | `rivals A B`, `truce A B` | Keep two advertisers off the same spread, or let them meet again. `rivals` and `plan` point out a rival with no bookings, in case it's misspelled. |
-| `stack` | Stacks everything afresh, apart from pinned ads and those under them, and lists what's blocked. If that would drop an ad and do no better, it adds to the layout that stands. |
+| `stack` | Stacks everything afresh, apart from released pages, pinned ads and those under them, and lists what's blocked. If that would drop an ad and do no better, it adds to the layout that stands. |
 | `list`, `plan` | Show every booking, and the settings. |
+| `dummy` | Prints a line for each page, such as `page 2: released, no color, 1 ad, 80% news, depths 320 320 320 520 520 520`. The depths are the millimeters free above the ads in each column, from the left. During a trial, these are the trial's pages. |
+| `release POSITION`, `recall POSITION` | Hand pages to the news desk, or make them drafts again. No ad arrives on a released page, leaves it or moves on it: `stack` and trials work around it, and a command that can't is refused. An ad is listed as `released to the news desk` only for a page where it would otherwise have an opening. |
 | `page NUMBER`, `next`, `prev`, `done` | Enter page mode, turn its pages, and leave it. It redraws after each change. |
 | `pin AD [COLUMN]`, `unpin AD` | Bring an ad to the page that's open and hold it there, or let it go. |
 | `swap AD AD` | Exchanges two ads, on any pages. Pin them if the next `stack` mustn't undo it. |
-| `pages COUNT`, `trial`, `accept`, `discard` | Start a trial of another page count, show its list again, and end it. The list has each ad that it moves or leaves out. In a trial, an ad that was promised one page outranks one with a choice of pages, which outranks one with no promise. |
+| `pages COUNT`, `trial`, `accept`, `discard` | Start a trial of another page count, show its list again, and end it. The list has each ad that it moves or leaves out. In a trial, an ad that was promised one page outranks one with a choice of pages, which outranks one with no promise. On a draft page with no pins, ads of lower rank give way to one that would be dropped, if it then has an opening and the others all stay on that page. |
 | `help`, `quit` | List the commands, and hang up. |
 
 ## What's proved
@@ -90,15 +92,18 @@ These hold of every layout, including a trial (src/layouts.stet):
 - An ad is only on a page that it was promised, a color ad is only on a color page, and each page keeps its share for news. That includes which pages a POSITION covers, and which `news` setting wins.
 - On a page that keeps any news, an ad either reaches the top of the page or stops at least 50 mm short of it.
 - Each booking is either placed or counted as unplaced, and never both.
-- When an ad is found to have no opening on a page, the reason found is true of that page. Putting those reasons into a listing, and the reason why a `pin` or a `swap` is refused, are only tested.
+- When an ad is found to have no opening on a page, the reason found is true of that page, and it's the page's release only if the ad would otherwise have an opening. Putting those reasons into a listing, and the reason why a `pin` or a `swap` is refused, are only tested.
+- A column's depth is exactly its room: no ad reaches into it, and ads fill all that's below it. Printing the depths in `dummy` is only tested.
 
-These hold of every command that succeeds (src/effects.stet):
+These hold of every command that succeeds (src/console.stet and src/effects.stet):
 - Only `delete` removes an edition, and otherwise only the open one changes.
+- Until it's recalled, or its edition is deleted, a released page exists and has exactly the ads that it was released with, each in the same spot. That's so in any trial too.
+- `release` and `recall` change just the pages that their position covers, and move no ad. No other command releases or recalls a page.
 - `book` adds that one booking, and `cancel` removes that one. No other command adds, loses or alters any.
 - `color`, `news`, `rivals` and `truce` make their one change. No other command alters those settings, and only `accept` changes the page count.
 - `pin` pins its ad on the open page, in the column if one is given, and `unpin` removes that pin alone. Only `accept` can take away any other, and a pinned ad stands where it was pinned.
 - `stack` takes an ad out of the paper only if it then keeps more promised positions, or keeps as many and sells more space.
-- The trial that `pages` starts never drops an ad while a promised page that would take it when empty holds only unpinned ads of lower rank. A trial that an older build saved isn't held to this, until `pages` replaces it.
+- The trial that `pages` starts never drops an ad while a promised draft page that would take it when empty holds only unpinned ads of lower rank. A trial that an older build saved isn't held to this, until `pages` replaces it.
 - `pages` and `discard` leave the accepted layout and its pins as they were.
 - `accept` needs the trial's current list. It puts each ad that's listed just where the list has it, leaves every other as it was, and removes just the pins of those listed. That this is the list the designer was sent is only tested.
 
@@ -110,15 +115,16 @@ read from disk is checked against the rules for layouts, pins and trials.
 
 **Only tested:**
 - Parsing, drawing, turning pages, and the words of each reply, including which rivals have no bookings.
-- That fair commands are accepted, and that a refused one changes nothing.
+- That fair commands are accepted, and that a refused one changes nothing. That includes that `stack` and trials work around released pages, and that a draft's ad comes off for a new rival on a released one.
 - That `pages` starts a trial of the count that was asked for and lists every booking that it leaves out, and that `discard` ends it.
 - That `swap` exchanges the two ads' pages without needless moves, and that neither it nor `pin` knocks a third ad off.
 - That promised ads come first when there isn't room for all, and that a trial favors the ads that are already in the paper.
+- That ads of lower rank also give way on a page that has some of equal or higher rank, and that those stay on it.
 - That only the ads in the way give way to one of higher rank, and that they get other openings where there are any.
 - That `stack` leaves out no ad that has an opening, and that pages look neat. The stacker is a heuristic, so even on a small paper another arrangement may fit an ad that it left out.
 - The quotas, and that confirmed changes survive crashes and other designers.
 
 Random sessions on a small paper (src/reports.tests) type every command that changes an open
-edition. A model that shares no code with the server judges the lists, moves, reasons, settings and
-drawings that are printed. It doesn't know how ads fall, so only examples test a refusal that
-depends on that.
+edition. A model that shares no code with the server judges the lists, moves, reasons, settings, depths
+and drawings that are printed. It doesn't know how ads shift when they fall, so only examples test a
+refusal that depends on that.
