@@ -40,7 +40,7 @@
 - Swapping a placed ad with an unplaced one leaves the first unplaced. A swap pushes a neighbor aside only if it can't be made around it.
 - In a trial, one page (`front`, `back`, a page number or a range like `4-4`) outranks a choice of pages (`left`, `right` or a longer range, however many of its pages exist), which outranks `any`. That comes before a trial's other preferences. `stack` doesn't use these ranks.
 - A page could take an ad if it's promised to it and would have room when empty, given size, color, the news share, the 50 mm rule and any rival on the facing page. An ad that loses its pin in the trial counts as unpinned.
-- An ad is owed a draft page that could take it and has no pins, if all the ads there have a lower rank. If only some have, it's owed the page if it has an opening once they give way, and those of equal or higher rank all stay on that page. Those may fall or shift if they lose their support, and one that the trial has moved anyway may be put back around the ad.
+- An ad is owed a draft page with no pins if all the ads there have a lower rank, and the page could take it. If only some have a lower rank, it's owed the page if it has an opening once they give way, and those of equal or higher rank all stay on that page. Those may fall or shift if they lose their support, and one that the trial has moved anyway may be put back around the ad.
 - Ads give way only to an ad that the accepted layout has placed, and that has no opening. It takes the emptiest page that it's owed, with the front last. There, promised ads are the last to go, and the others stay if they fit. Those that go get other openings where there are any, and are listed like any displaced ad.
 - Otherwise a trial leaves ads where they are if it can. If that would drop some, and stacking afresh drops fewer and does better overall, it stacks afresh.
 - In a trial, a displaced ad comes before one that was unplaced, unless only the unplaced one has a promised position.

@@ -6,7 +6,7 @@ import ./plans { PageNumber }
 import ./precedence { Precedence, gives_way, priority }
 import ./rearrange { with_supports }
 
-// The page has to suit the ad when it's empty. `on_page` is what stands there, from the bottom up.
+// The ad has to be allowed on this page. `on_page` is what stands there, from the bottom up.
 pub fn fitting(ad: Ad, page: PageNumber, on_page: [Placement], rules: Precedence) -> List<Mockup> {
   plan = rules.blank.plan
   peers = on_page.filter(one => not gives_way(one.ad, ad))

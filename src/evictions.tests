@@ -200,6 +200,13 @@ test "an ordinary ad stays if it makes a level base with one of equal rank" {
   expect desk.displaced_by("pages 4") == [("fill", none), ("big", 4)]
 }
 
+test "an ad is owed a page where it only reaches the top by resting on one of equal rank" {
+  var desk = with_page_four([("equal", "y 6x30 4", 1), ("fill", "y 6x250", 1)])
+  desk.accepts("news 0 6")
+  desk.add_back_page_ad("2x490")
+  expect desk.displaced_by("pages 4") == [("fill", none), ("big", 4)]
+}
+
 test "nothing gives way if an ad of equal rank would still leave no opening" {
   equal = each("y 6x150 4", "rival 6x50 4", "y 2x100 4")
   var desk = with_page_four([("equal", equal, 1), ("fill", "y 2x300", 3)])

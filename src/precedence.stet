@@ -36,7 +36,7 @@ pub fn Precedence.new(edition: Edition, plan: Plan) -> Precedence {
 pub fn Precedence.owes(self, ad: Ad, page: PageNumber, standing: [Placement]) -> Bool {
   claim if is_owed(ad, page, @blank.plan, @pins, standing) { result }
 
-  _ = @blank.openings(ad, page) catch _ { return false }
+  if @blank.plan.is_released(page) or @blank.page_obstacle(ad, page) is not none { return false }
   on_page = standing.filter(one => one.spot.page == page)
   has_peers = on_page.any(one => not gives_way(one.ad, ad))
   if has_peers and not on_page.any(one => gives_way(one.ad, ad)) { return false }
@@ -48,7 +48,13 @@ pub fn Precedence.owes(self, ad: Ad, page: PageNumber, standing: [Placement]) ->
       or not @blank.plan.are_rivals(ad.advertiser, one.ad.advertiser)
   })
 
-  is_open and (not has_peers or not arrangements.fitting(ad, page, on_page, self).is_empty())
+  if not is_open { return false }
+  if has_peers {
+    return not arrangements.fitting(ad, page, on_page, self).is_empty()
+  }
+
+  _ = @blank.openings(ad, page) catch _ { return false }
+  true
 }
 
 // Those of these ads that aren't standing, though they're owed a page.
