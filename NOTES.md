@@ -1,9 +1,8 @@
 # Notes
 
 ## Open questions for the owner
-- **Should `pages` be refused when a `back` setting would disturb a released page?** It is, with the same error, though the ticket names only two other causes. `color back` and `news 0 back` follow the page count, so a released page can lose the color or the room that its ads need. Keeping them there would break rule 3 or 5, and moving them would break rule 10.
-- **Should an ad of equal or higher rank be moved out of a dropped ad's way?** It isn't, unless the trial has moved it anyway, or it loses its support. So a narrow ad that was promised page 4, and stands at the bottom of it, can still leave a full-width `back` ad with no opening there. The ordinary ads then stay.
-- **Should `delete` be refused while a page is released?** It isn't. I read rule 10 as being about an edition that exists.
+- **Should `advertiser` be refused when the new name has a rival on the ad's spread?** It is, though the ticket names no such refusal. Making the correction would break rule 4, and moving either ad would break rule 12. Move one of them, or call a `truce`, and then correct it.
+- **May an ad on a released page be corrected?** It may. I read rule 10 as being about which ads are there and where, and a corrected ad is the same ad in the same spot. The page's drawing shows the new name, and its `dummy` line doesn't change.
 
 ## Rules that must always hold
 1. No ad overlaps another, or runs off its page.
@@ -17,9 +16,10 @@
 9. Editions and trials that an older build saved still open unchanged.
 10. Until I recall a released page, it exists and has exactly the ads that it was released with, each in the same spot.
 11. The depths in `dummy` are exactly the room that the ads leave.
+12. A correction alters no other booking, and nothing about this booking but its advertiser.
 
 ## Other rules that a designer would notice
-- There's no sign-in. Anyone who connects may change any edition, or delete it for good.
+- There's no sign-in. Anyone who connects may change any edition, or delete it for good, even if it has released pages.
 - Names ignore case, and have up to 40 characters from `a-z 0-9 - _ . & '`. A page count is even.
 - The quotas are 1,000 editions, each with up to 128 pages of 16x1000, 1,000 ads, 5,000 pairs of rivals and 256 news settings.
 - An ad that can't fit is still booked, and listed as blocked. A new booking waits for `stack`, `pin`, `swap` or a trial.
@@ -29,6 +29,8 @@
 - `color` replaces the earlier color pages. Where two `news` settings cover a page, the later wins. `back` follows the page count, and a page number doesn't.
 - `rivals` notes the pair even if a name has no booking in the edition, placed or not. For each such name, in the order typed, it adds `note: NAME has no bookings` just before `ok noted`.
 - In `plan`, a pair's line ends with `(no bookings: NAME)` while that's so, or with both names in the line's order.
+- `advertiser` corrects one booking, which keeps its place in `list`, its spot and any pin, even on a released page. An unplaced ad stays unplaced. Giving the name that it already has is harmless. Like other changes, it's refused during a trial, and redraws the open page in page mode.
+- A correction changes no pair of rivals, so the ad has its new advertiser's rivals from then on. If it's placed, and another ad on its spread belongs to one of them, the reply is like `error that would put sofas on a spread with rival zenith`.
 - The 50 mm rule doesn't apply on a page whose news share is 0. Elsewhere it holds even if another ad would fill the strip. If a page's share rises from 0, an ad that now breaks the rule is treated as with any other change of setting or page count.
 - Canceling an ad, or changing a setting, lets the ads above fall, shift or come off the page, and lists them. A pin or a swap that would knock a third ad off is refused.
 - A change that would move a pinned ad is refused. Only a trial may move one, which then loses its pin.
@@ -36,11 +38,12 @@
 - `release` and `recall` cover the pages that exist, even empty ones, and are refused if that's none. They move no ad and change no pin, and repeating one is harmless. Like other changes, they're refused during a trial, and redraw the open page in page mode.
 - A `cancel`, `pin`, `swap`, `color`, `news` or `rivals` that would change a released page's ads is refused, and names one such page. A setting that disturbs none of them succeeds, even if it changes that page's color or news share.
 - A released page's ads keep their rivals off the facing page. Of new rivals on a released page and a draft, the draft's ad comes off, and `rivals` is refused if that would move a pinned ad.
-- `stack` and trials work around released pages, and no rank entitles an ad to one. `pages` is refused if it would remove one or disturb its ads, as it would a `back` ad. Any earlier trial then stays.
+- `stack` and trials work around released pages, and no rank entitles an ad to one. `pages` is refused if it would remove one or disturb its ads, as it would a `back` ad, or one that needs the color or the room that a `back` setting gives. Any earlier trial then stays.
 - Swapping a placed ad with an unplaced one leaves the first unplaced. A swap pushes a neighbor aside only if it can't be made around it.
 - In a trial, one page (`front`, `back`, a page number or a range like `4-4`) outranks a choice of pages (`left`, `right` or a longer range, however many of its pages exist), which outranks `any`. That comes before a trial's other preferences. `stack` doesn't use these ranks.
 - A page could take an ad if it's promised to it and would have room when empty, given size, color, the news share, the 50 mm rule and any rival on the facing page. An ad that loses its pin in the trial counts as unpinned.
 - An ad is owed a draft page with no pins if all the ads there have a lower rank, and the page could take it. If only some have a lower rank, it's owed the page if it has an opening once they give way, and those of equal or higher rank all stay on that page. Those may fall or shift if they lose their support, and one that the trial has moved anyway may be put back around the ad.
+- An ad of equal or higher rank needn't move out of a dropped ad's way. So a narrow ad at the bottom of page 4, which it was promised, can leave a full-width `back` ad with no opening there. The ordinary ads then stay.
 - Ads give way only to an ad that the accepted layout has placed, and that has no opening. It takes the emptiest page that it's owed, with the front last. There, promised ads are the last to go, and the others stay if they fit. Those that go get other openings where there are any, and are listed like any displaced ad.
 - Otherwise a trial leaves ads where they are if it can. If that would drop some, and stacking afresh drops fewer and does better overall, it stacks afresh.
 - In a trial, a displaced ad comes before one that was unplaced, unless only the unplaced one has a promised position.
