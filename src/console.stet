@@ -99,6 +99,10 @@ fn Session.revise(self, edit edition: Edition, revision: Revision) -> Reply {
     }
     :cancel(name) =>
       change_to(edit edition, rearrange.cancel(edition.layout, name), "canceled {name}")
+    :correct(name, advertiser) => {
+      edition.correct(name, advertiser)
+      Reply { summary: "corrected {reports.describe_ad(edition.layout.booking(name))}" }
+    }
     :set(setting) => {
       next = rearrange.replan(edition, with_setting(edition.layout.plan, setting))
       var reply = change_to(edit edition, next, "noted")

@@ -51,6 +51,7 @@ test "any line gets a reply or a refusal" (bytes: List<u8>) {
     "new a ",
     "book a b ",
     "book a b 1x1 ",
+    "advertiser a ",
     "color ",
     "news ",
     "page ",

@@ -49,6 +49,13 @@ pub fn Edition.revise(edit self, take next: Layout) {
   @layout = next
 }
 
+// This moves no ad, so neither a pin nor a release stands in its way.
+pub fn Edition.correct(edit self, name: Name, advertiser: Name) {
+  @check_no_trial()
+  @layout.correct(name, advertiser)
+  @pins = @pins.map(pin => pin.corrected(name, advertiser))
+}
+
 pub fn Edition.is_pinned(self, name: Name) -> Bool { @pins.any(pin => pin.ad.name == name) }
 
 pub fn Edition.pin(edit self, name: Name) {

@@ -86,6 +86,23 @@ pub fn Layout.book(edit self, ad: Ad) {
   @bookings.push(ad)
 }
 
+// No ad may move to make way for a correction, so one that would bring rivals together is refused.
+pub fn Layout.correct(edit self, name: Name, advertiser: Name) {
+  if not @bookings.any(ad => ad.name == name) { fail Refusal.no_such_ad(name) }
+  if @spot_of(name) is some(spot) {
+    for other in @placed {
+      if other.ad.name != name
+          and are_open_together(spot.page, other.spot.page)
+          and @plan.are_rivals(advertiser, other.ad.advertiser) {
+        fail Refusal.would_meet_rival(name, other.ad.advertiser)
+      }
+    }
+  }
+
+  @bookings = @bookings.map(ad => ad.corrected(name, advertiser))
+  @placed = @placed.map(one => one.corrected(name, advertiser))
+}
+
 // ## Placing
 
 pub fn Layout.placement_of(self, name: Name) -> read Placement? {

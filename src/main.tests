@@ -72,6 +72,35 @@ test "a release is shared, and survives a power failure" {
   })
 }
 
+test "a correction is shared, and survives a power failure with its ad's pin" {
+  with_server(() => {
+    _ = send("ann", "new a 4\nbook sofas acmee 3x200 2\nbook lamps acmee 3x100 2")
+    _ = send("ann", "book roses agency 2x130 3 color\nstack")
+    _ = send("ann", "advertiser sofas acme\nadvertiser ROSES Flora")
+    _ = send("ann", "page 2\npin lamps\nadvertiser lamps lux\ndone")
+    _ = send("ann", "book late mo 2x100\nadvertiser late acme")
+    listed = """
+        sofas (acme 3x200 2): page 2, column 1, at the bottom
+        lamps (lux 3x100 2): page 2, column 1, 200 mm up, pinned
+        roses (flora 2x130 3 color): BLOCKED: no color (page 3)
+        late (acme 2x100 any): waiting to be stacked
+      ok 2 of 4 placed
+      """
+    expect send("bo", "advertiser sofas acme") == "error open an edition first"
+    expect send("bo", "open a\nlist") == "ok opened a: 4 pages of 6x520\n{listed}"
+
+    _ = send("ann", "pages 6")
+    expect send("ann", "advertiser sofas otto")
+      == "error there's a trial layout; accept or discard it first"
+    expect send("ann", "discard") == "ok discarded the trial"
+
+    power_loss()
+    start([])
+    expect send("cy", "open a\nlist") == "ok opened a: 4 pages of 6x520\n{listed}"
+    expect send("cy", "unpin lamps") == "ok unpinned lamps"
+  })
+}
+
 test "a stranger's first line closes the connection, but a designer's typing mistake doesn't" {
   with_server(() => {
     reply = write_bytes("stranger", "EHLO there\nnew friday 8\n", 1s)

@@ -5,6 +5,11 @@ import ./positions { Position }
 
 pub data Ad { name: Name, advertiser: Name, size: Extent, promise: Position, is_color: Bool }
 
+// If this is the named ad, it gets that advertiser.
+pub fn Ad.corrected(self, name: Name, advertiser: Name) -> Ad {
+  if @name == name { Ad { ..self, advertiser } } else { self }
+}
+
 // Millimeters above the bottom of the page.
 pub type Level = Int where 0 <= it <= max_height
 
@@ -12,6 +17,10 @@ pub type Level = Int where 0 <= it <= max_height
 pub data Spot { page: PageNumber, column: Columns, bottom: Level }
 
 pub data Placement { ad: Ad, spot: Spot }
+
+pub fn Placement.corrected(self, name: Name, advertiser: Name) -> Placement {
+  Placement { ad: @ad.corrected(name, advertiser), spot: @spot }
+}
 
 pub fn Placement.top(self) -> Int { @spot.bottom + @ad.size.height }
 

@@ -36,6 +36,7 @@ pub type Command =
 pub type Revision =
   | book(Ad)
   | cancel(Name)
+  | correct(name: Name, advertiser: Name)
   | stack
   | set(Setting)
   | pin(name: Name, column: Columns?)
@@ -46,36 +47,37 @@ pub type Revision =
 
 pub type Setting = color(List<Position>) | rivals(Name, Name) | truce(Name, Name) | news(NewsRule)
 
-table Verb | arguments: Str                          | purpose: Str {
-  new      | "EDITION PAGES [SIZE]"                  | "start an edition (pages are 6x520)"
-  open     | "EDITION"                               | "open a saved edition"
-  editions | ""                                      | "list the saved editions"
-  delete   | "EDITION"                               | "delete an edition for good"
-  book     | "AD ADVERTISER SIZE [POSITION] [color]" | "book an ad"
-  cancel   | "AD"                                    | "cancel a booking"
-  color    | "POSITION... | none"                    | "say which pages have color"
-  news     | "PERCENT [POSITION]"                    | "keep this much of a page for news"
-  rivals   | "ADVERTISER ADVERTISER"                 | "keep two advertisers apart"
-  truce    | "ADVERTISER ADVERTISER"                 | "let them meet again"
-  plan     | ""                                      | "show the edition's settings"
-  stack    | ""                                      | "stack the ads afresh"
-  list     | ""                                      | "list every booking"
-  dummy    | ""                                      | "show each page's room for news"
-  release  | "POSITION"                              | "freeze pages for the news desk"
-  recall   | "POSITION"                              | "make them drafts again"
-  page     | "NUMBER"                                | "enter page mode, and draw that page"
-  next     | ""                                      | "page mode: turn to the next page"
-  prev     | ""                                      | "page mode: turn back a page"
-  pin      | "AD [COLUMN]"                           | "page mode: hold an ad on this page"
-  unpin    | "AD"                                    | "let an ad move again"
-  swap     | "AD AD"                                 | "exchange two ads' places"
-  done     | ""                                      | "leave page mode"
-  pages    | "COUNT"                                 | "start a trial of another page count"
-  trial    | ""                                      | "list what the trial displaces"
-  accept   | ""                                      | "adopt the trial layout"
-  discard  | ""                                      | "drop the trial layout"
-  help     | ""                                      | "show this list"
-  quit     | ""                                      | "hang up"
+table Verb   | arguments: Str                          | purpose: Str {
+  new        | "EDITION PAGES [SIZE]"                  | "start an edition (pages are 6x520)"
+  open       | "EDITION"                               | "open a saved edition"
+  editions   | ""                                      | "list the saved editions"
+  delete     | "EDITION"                               | "delete an edition for good"
+  book       | "AD ADVERTISER SIZE [POSITION] [color]" | "book an ad"
+  cancel     | "AD"                                    | "cancel a booking"
+  advertiser | "AD ADVERTISER"                         | "correct a booking's advertiser"
+  color      | "POSITION... | none"                    | "say which pages have color"
+  news       | "PERCENT [POSITION]"                    | "keep this much of a page for news"
+  rivals     | "ADVERTISER ADVERTISER"                 | "keep two advertisers apart"
+  truce      | "ADVERTISER ADVERTISER"                 | "let them meet again"
+  plan       | ""                                      | "show the edition's settings"
+  stack      | ""                                      | "stack the ads afresh"
+  list       | ""                                      | "list every booking"
+  dummy      | ""                                      | "show each page's room for news"
+  release    | "POSITION"                              | "freeze pages for the news desk"
+  recall     | "POSITION"                              | "make them drafts again"
+  page       | "NUMBER"                                | "enter page mode, and draw that page"
+  next       | ""                                      | "page mode: turn to the next page"
+  prev       | ""                                      | "page mode: turn back a page"
+  pin        | "AD [COLUMN]"                           | "page mode: hold an ad on this page"
+  unpin      | "AD"                                    | "let an ad move again"
+  swap       | "AD AD"                                 | "exchange two ads' places"
+  done       | ""                                      | "leave page mode"
+  pages      | "COUNT"                                 | "start a trial of another page count"
+  trial      | ""                                      | "list what the trial displaces"
+  accept     | ""                                      | "adopt the trial layout"
+  discard    | ""                                      | "drop the trial layout"
+  help       | ""                                      | "show this list"
+  quit       | ""                                      | "hang up"
 }
 
 fn Verb.form(self) -> Text { "{@name} {@arguments}".trim_end() }
@@ -104,6 +106,8 @@ pub fn parse(line: [u8]) -> Request {
     (:book, [name, advertiser, size, ..]) =>
       revision(:book(parse_ad(name, advertiser, size, words[4..])))
     (:cancel, [name]) => revision(:cancel(parse_name(name)))
+    (:advertiser, [name, advertiser]) =>
+      revision(:correct(parse_name(name), parse_name(advertiser)))
     (:color, ["none"]) => revision(:set(:color([])))
     (:color, [_, ..]) => revision(:set(:color(Set.of(words[1..].map(parse_position)).keys())))
     (:news, [share]) => revision(:set(:news(parse_news_rule(share, "any"))))

@@ -19,6 +19,7 @@ pub type Refusal =
   | not_in_page_mode
   | blocked(Name, Obstacle)
   | would_drop(Name)
+  | would_meet_rival(name: Name, rival: Name)
   | would_move_pin(Name)
   | would_change_released(page: Int)
   | not_pinned(Name)
@@ -46,6 +47,7 @@ pub fn Refusal.message(self) -> Text {
     :not_in_page_mode => "that needs page mode; try page 1"
     :blocked(name, obstacle) => "{name} can't go there: {obstacle.message()}"
     :would_drop(name) => "that would leave {name} with no place on its page"
+    :would_meet_rival(name, rival) => "that would put {name} on a spread with rival {rival}"
     :would_move_pin(name) => "that would move {name}, which is pinned"
     :would_change_released(page) => "that would change page {page}, which is released"
     :not_pinned(name) => "{name} isn't pinned"
