@@ -175,6 +175,20 @@ test "when two designers pin rivals to facing pages at once, one is refused" {
   })
 }
 
+test "when two designers correct facing ads to rivals at once, one is refused" {
+  with_server(() => {
+    _ = send("acme", "new friday 4\nrivals acme zed\nbook acme x 1x50 2\nbook zed x 1x50 3\nstack")
+    _ = send("zed", "open friday")
+    replies = simulate(
+      only: [],
+      () => tasks.map(["acme", "zed"], who => send(who, "advertiser {who} {who}")),
+    )
+    expect replies.count(reply => reply.starts_with("ok corrected")) == 1
+    expect replies.count(reply => reply.contains("on a spread with rival")) == 1
+    expect send("zed", "list").count("(x 1x50") == 1
+  })
+}
+
 test "when a page is released as a colleague changes it, it keeps the ads that it was released with" {
   change = each("pin late", "cancel sofas", "stack", "pages 2\naccept")
   with_server(() => {

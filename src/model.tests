@@ -154,7 +154,7 @@ fn Model.footings(self, name: Text, page: Int) -> List<Place> {
   found.filter(place => @can_rest(name, place))
 }
 
-fn Model.rivals_in_sight(self, name: Text, page: Int) -> List<Text> {
+pub fn Model.rivals_in_sight(self, name: Text, page: Int) -> List<Text> {
   @places.filter_map((other, there) => {
     pair = (min(page, there.page), max(page, there.page))
     meet = pair.0 == pair.1 or pair == (2, 3) or pair == (4, 5)

@@ -283,6 +283,32 @@ fn Designer.cancel(edit self) {
   })
 }
 
+// Only a rival may stand in the way of a correction.
+fn Designer.correct(edit self) {
+  (name, advertiser) = (@pick_ad(), @pick_firm())
+  reply = @send("advertiser {name} {advertiser}")
+  if not @model.booked.has(name) {
+    expect reply == "error there's no ad {name}"
+    return
+  }
+
+  var wanted = copy @model
+  wanted.booked[name].advertiser = advertiser
+  rivals: List<Text> = match wanted.places.get(name) {
+    some(place) => wanted.rivals_in_sight(name, place.page)
+    none => []
+  }
+
+  if rivals.is_empty() {
+    expect reply.ends_with("ok corrected {describe(name, wanted.booked[name])}")
+    @model = wanted
+  } else {
+    expect rivals.any(
+      rival => reply == "error that would put {name} on a spread with rival {rival}"
+    )
+  }
+}
+
 fn Designer.set_color(edit self) {
   var positions = List<Text>()
   for _ in 0..@rng.below(4) { positions.push(@pick(promises[2..])) }
@@ -470,7 +496,7 @@ fn Designer.try_page_count(edit self) {
 }
 
 fn Designer.type_something(edit self) {
-  match @rng.below(20) {
+  match @rng.below(22) {
     0..=4 => @book()
     5 => @cancel()
     6 => @set_color()
@@ -481,6 +507,7 @@ fn Designer.type_something(edit self) {
     13 | 14 => @swap()
     15 | 16 => @pin()
     17 => @unpin()
+    18 | 19 => @correct()
     else => @try_page_count()
   }
 
@@ -522,7 +549,34 @@ test "whatever a designer types, a released page keeps its ads until it's recall
   }
 }
 
-// The sessions above seldom have small ads side by side, with room to spare.
+// The sessions above seldom correct an ad that's held in place, or that's near a rival.
+test "a correction changes one advertiser alone, and only a rival stops it" (seed: u32) {
+  var designer = Designer(seed)
+  for _ in 0..3 { designer.declare_rivals() }
+  for number in 0..10 {
+    (width, height) = (1 + designer.rng.below(2), 25 + 25 * designer.rng.below(3))
+    ad = Booking {
+      advertiser: designer.pick_firm(),
+      width,
+      height,
+      promise: "any",
+      is_color: false,
+    }
+
+    designer.submit("ad{number}", ad)
+  }
+
+  designer.stack()
+  for _ in 0..4 { designer.pin() }
+
+  designer.release()
+  for _ in 0..15 {
+    designer.correct()
+    designer.check_edition()
+  }
+}
+
+// They seldom have small ads side by side, with room to spare.
 test "on pages that were laid by hand, a swap disturbs no ad that it needn't" (seed: u32) {
   var designer = Designer(seed)
   for number in 0..7 {
