@@ -1,8 +1,8 @@
 // Carries out one designer's requests. Nothing here waits or uses a port.
 import ./drawing
 import ./editions { Edition, TrialListing }
-import ./effects { is_effect, is_revision, is_set }
-import ./layouts { Layout, keeps_released_pages }
+import ./effects { is_effect, is_revision, is_set, spares_released_pages }
+import ./layouts { Layout }
 import ./moves
 import ./names { Name }
 import ./plans { PageNumber, Plan }
@@ -51,7 +51,7 @@ pub fn Session.run(edit self, edit state: State, command: Command) -> Reply {
       state.editions.row(name) is some(after)
         and if old @edition == name {
           is_effect(command, old self, before, after)
-            and keeps_released_pages(before.layout, after.layout)
+            and spares_released_pages(command, before.layout, after.layout)
         } else {
           identical(after, before)
         }

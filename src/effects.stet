@@ -2,7 +2,10 @@
 // keep to this. A command that isn't named here has to leave the bookings, settings and pins alone.
 import ./console { Session }
 import ./editions { Edition, adds_pin, is_as_listed }
-import ./placements { Ad }
+import ./layouts { Layout, keeps_released_pages }
+import ./moves { stands_in }
+import ./names { Name }
+import ./placements { Ad, Placement }
 import ./plans {
   Plan, differs_only_by_news_rule, differs_only_in_releases, differs_only_in_rivalry,
   has_same_settings, is_declared,
@@ -26,6 +29,14 @@ pub spec fn is_effect(command: Command, session: Session, before: Edition, after
   }
 }
 
+// A correction may change an advertiser on a released page, so it's held to moving no ad anywhere.
+pub spec fn spares_released_pages(command: Command, before: Layout, after: Layout) -> Bool {
+  if command is not :revise(:correct(_, _)) { return keeps_released_pages(before, after) }
+  identical(after.plan, before.plan)
+    and every one in before.placed { stands_in(after, one) }
+    and every one in after.placed { stands_in(before, one) }
+}
+
 spec fn is_undisturbed(before: Edition, after: Edition) -> Bool {
   identical(after.layout, before.layout) and after.pins == before.pins
 }
@@ -41,13 +52,36 @@ pub spec fn is_revision(
     and has_right_pins(revision, session, before, after)
     and (revision is not :stack or drops_only_for_gain(before.layout, after.layout))
     and (revision is not :release(_) | :recall(_) or after.layout.placed == before.layout.placed)
+    and if revision is :correct(name, advertiser) {
+      are_corrected_in_place(before.layout.placed, after.layout.placed, name, advertiser)
+    }
 }
 
 spec fn has_right_bookings(revision: Revision, before: [Ad], after: [Ad]) -> Bool {
   match revision {
     :book(ad) => after == before + [ad]
     :cancel(name) => after == before.filter(ad => ad.name != name)
+    :correct(name, advertiser) => after.size == before.size
+      and before.any(ad => ad.name == name)
+      and every i in 0..before.size { is_corrected(before[i], after[i], name, advertiser) }
     else => after == before
+  }
+}
+
+// The named ad gets that advertiser, and nothing else differs.
+spec fn is_corrected(before: Ad, after: Ad, name: Name, advertiser: Name) -> Bool {
+  after == Ad { ..before, advertiser: after.advertiser }
+    and after.advertiser == if before.name == name { advertiser } else { before.advertiser }
+}
+
+spec fn are_corrected_in_place(
+  before: [Placement],
+  after: [Placement],
+  name: Name,
+  advertiser: Name,
+) -> Bool {
+  after.size == before.size and every i in 0..before.size {
+    after[i].spot == before[i].spot and is_corrected(before[i].ad, after[i].ad, name, advertiser)
   }
 }
 
@@ -83,6 +117,7 @@ spec fn has_right_pins(
       }
     }
     :unpin(name) => after.pins == before.pins.filter(pin => pin.ad.name != name)
+    :correct(name, advertiser) => are_corrected_in_place(before.pins, after.pins, name, advertiser)
     else => after.pins == before.pins
   }
 }

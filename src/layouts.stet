@@ -88,6 +88,10 @@ pub fn Layout.book(edit self, ad: Ad) {
 
 // No ad may move to make way for a correction, so one that would bring rivals together is refused.
 pub fn Layout.correct(edit self, name: Name, advertiser: Name) {
+  claim succeeds
+    == (any ad in old @bookings { ad.name == name }
+      and not would_meet_rival(old self, name, advertiser))
+
   if not @bookings.any(ad => ad.name == name) { fail Refusal.no_such_ad(name) }
   if @spot_of(name) is some(spot) {
     for other in @placed {
@@ -99,8 +103,25 @@ pub fn Layout.correct(edit self, name: Name, advertiser: Name) {
     }
   }
 
+  placed = @placed.map(one => one.corrected(name, advertiser))
+  prove every i in 0..placed.size { placed[i].is_resting(placed) } by {
+    prove @placed[i].is_resting(@placed)
+    prove @placed[i].is_resting(placed)
+  }
+
   @bookings = @bookings.map(ad => ad.corrected(name, advertiser))
-  @placed = @placed.map(one => one.corrected(name, advertiser))
+  @placed = placed
+}
+
+spec fn would_meet_rival(layout: Layout, name: Name, advertiser: Name) -> Bool {
+  any one in layout.placed {
+    one.ad.name == name and any other in layout.placed {
+      other.ad.name != name
+        and other.spot.page / 2 == one.spot.page / 2
+        and other.ad.advertiser != advertiser
+        and is_declared(layout.plan, advertiser, other.ad.advertiser)
+    }
+  }
 }
 
 // ## Placing
