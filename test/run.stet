@@ -43,6 +43,25 @@ fn try_releasing_pages(port: net.Port) {
   if released.size != 60 or released_lines(dummy) != released { panic("a released page changed") }
 }
 
+// Every ad in that edition is corrected, and none of them moves.
+fn try_correcting_every_ad(port: net.Port) {
+  before = converse(port, ["open sunday", "list"])
+  for batch in 0..10 {
+    corrections = List.filled_by(101, i => correction(batch * 101 + i))
+    _ = converse(port, ["open sunday", corrections.join("\n")])
+  }
+
+  after = converse(port, ["open sunday", "list"])
+  if after.count("(new-firm") != 1_000 { panic("an ad wasn't corrected") }
+  if placed_lines(after.replace("(new-", "(")) != placed_lines(before) { panic("an ad moved") }
+}
+
+fn correction(number: Int) -> Text { "advertiser ad{number} new-firm{number % 50}" }
+
+fn placed_lines(replies: Str) -> List<Str> {
+  replies.lines().filter(line => line.contains("): page "))
+}
+
 fn released_lines(replies: Str) -> List<Str> {
   replies.lines().filter(line => line.contains(": released, "))
 }
@@ -66,6 +85,7 @@ fn main() {
 
   try_the_largest_edition(port)
   try_releasing_pages(port)
+  try_correcting_every_ad(port)
 
   // On Windows, :term is a kill.
   stopped = exec.stop(server, :term, 10s)
