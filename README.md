@@ -72,6 +72,7 @@ one that begins with `ok` or `error`.
 | `new EDITION PAGES [SIZE]` | Starts an edition and opens it. Pages are 6x520 by default. |
 | `open EDITION`, `editions`, `delete EDITION` | Open, list and delete saved editions. |
 | `book AD ADVERTISER SIZE [POSITION] [color]`, `cancel AD` | Add and remove a booking. |
+| `advertiser AD ADVERTISER` | Corrects one booking's advertiser. The ad keeps its spot and any pin, even on a released page. It's refused if the ad would then share a spread with a rival. |
 | `color POSITION...`, `color none` | Says which pages have color. At first, none has. |
 | `news PERCENT [POSITION]` | Keeps that much of each page for news, 40% at first. `news 0 back` lets ads fill that page to any height, and `news 100 front` keeps the front clear. |
 | `rivals A B`, `truce A B` | Keep two advertisers off the same spread, or let them meet again. `rivals` and `plan` point out a rival with no bookings, in case it's misspelled. |
@@ -82,7 +83,7 @@ one that begins with `ok` or `error`.
 | `page NUMBER`, `next`, `prev`, `done` | Enter page mode, turn its pages, and leave it. It redraws after each change. |
 | `pin AD [COLUMN]`, `unpin AD` | Bring an ad to the page that's open and hold it there, or let it go. |
 | `swap AD AD` | Exchanges two ads, on any pages. Pin them if the next `stack` mustn't undo it. |
-| `pages COUNT`, `trial`, `accept`, `discard` | Start a trial of another page count, show its list again, and end it. The list has each ad that it moves or leaves out. In a trial, an ad that was promised one page outranks one with a choice of pages, which outranks one with no promise. On a draft page with no pins, ads of lower rank give way to one that would be dropped, if it then has an opening and the others all stay on that page. |
+| `pages COUNT`, `trial`, `accept`, `discard` | Start a trial of another page count, show its list again, and end it. The list has each ad that it moves or leaves out. In a trial, an ad that was promised one page outranks one with a choice of pages, which outranks one with no promise. On a draft page with no pins, ads of lower rank give way to one that would be dropped, if it then has an opening and the others all stay on that page. An ad of equal or higher rank needn't move out of its way, so it may still be dropped. |
 | `help`, `quit` | List the commands, and hang up. |
 
 ## What's proved
@@ -93,13 +94,14 @@ These hold of every layout, including a trial (src/layouts.stet):
 - On a page that keeps any news, an ad either reaches the top of the page or stops at least 50 mm short of it.
 - Each booking is either placed or counted as unplaced, and never both.
 - When an ad is found to have no opening on a page, the reason found is true of that page, and it's the page's release only if the ad would otherwise have an opening. Putting those reasons into a listing, and the reason why a `pin` or a `swap` is refused, are only tested.
+- A layout refuses a correction only if there's no such ad, or if the ad would then share a spread with a rival. Which rival the refusal names is only tested.
 - A column's depth is exactly its room: no ad reaches into it, and ads fill all that's below it. Printing the depths in `dummy` is only tested.
 
 These hold of every command that succeeds (src/console.stet and src/effects.stet):
 - Only `delete` removes an edition, and otherwise only the open one changes.
-- Until it's recalled, or its edition is deleted, a released page exists and has exactly the ads that it was released with, each in the same spot. That's so in any trial too.
+- Until it's recalled, or its edition is deleted, a released page exists and has exactly the ads that it was released with, each in the same spot. That's so in any trial too. Only `advertiser` can alter one of those ads, and only its advertiser.
 - `release` and `recall` change just the pages that their position covers, and move no ad. No other command releases or recalls a page.
-- `book` adds that one booking, and `cancel` removes that one. No other command adds, loses or alters any.
+- `book` adds that one booking, and `cancel` removes that one. `advertiser` gives that one booking its new advertiser, alters nothing else about it or any other, and leaves the order of the bookings, every spot and every pin as they were. No other command adds, loses or alters any booking.
 - `color`, `news`, `rivals` and `truce` make their one change. No other command alters those settings, and only `accept` changes the page count.
 - `pin` pins its ad on the open page, in the column if one is given, and `unpin` removes that pin alone. Only `accept` can take away any other, and a pinned ad stands where it was pinned.
 - `stack` takes an ad out of the paper only if it then keeps more promised positions, or keeps as many and sells more space.
@@ -115,7 +117,7 @@ read from disk is checked against the rules for layouts, pins and trials.
 
 **Only tested:**
 - Parsing, drawing, turning pages, and the words of each reply, including which rivals have no bookings.
-- That fair commands are accepted, and that a refused one changes nothing. That includes that `stack` and trials work around released pages, and that a draft's ad comes off for a new rival on a released one.
+- That fair commands are accepted, and that a refused one changes nothing. That includes that `stack` and trials work around released pages, that neither a pin nor a release stops a correction, and that a draft's ad comes off for a new rival on a released one.
 - That `pages` starts a trial of the count that was asked for and lists every booking that it leaves out, and that `discard` ends it.
 - That `swap` exchanges the two ads' pages without needless moves, and that neither it nor `pin` knocks a third ad off.
 - That promised ads come first when there isn't room for all, and that a trial favors the ads that are already in the paper.
