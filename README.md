@@ -93,8 +93,8 @@ These hold of every layout, including a trial (src/layouts.stet):
 - An ad is only on a page that it was promised, a color ad is only on a color page, and each page keeps its share for news. That includes which pages a POSITION covers, and which `news` setting wins.
 - On a page that keeps any news, an ad either reaches the top of the page or stops at least 50 mm short of it.
 - Each booking is either placed or counted as unplaced, and never both.
-- When an ad is found to have no opening on a page, the reason found is true of that page, and it's the page's release only if the ad would otherwise have an opening. Putting those reasons into a listing, and the reason why a `pin` or a `swap` is refused, are only tested.
-- A layout refuses a correction only if there's no such ad, or if the ad would then share a spread with a rival. Which rival the refusal names is only tested.
+- The reason why an ad is blocked from a page is true of that page. It's `released to the news desk` only if the ad would otherwise fit there. Printing those reasons, and the reason why a `pin` or a `swap` is refused, are only tested.
+- The rule on rivals is the only one of these that can stop `advertiser` from correcting a booked ad. Which rival the refusal names is only tested.
 - A column's depth is exactly its room: no ad reaches into it, and ads fill all that's below it. Printing the depths in `dummy` is only tested.
 
 These hold of every command that succeeds (src/console.stet and src/effects.stet):
@@ -105,7 +105,9 @@ These hold of every command that succeeds (src/console.stet and src/effects.stet
 - `color`, `news`, `rivals` and `truce` make their one change. No other command alters those settings, and only `accept` changes the page count.
 - `pin` pins its ad on the open page, in the column if one is given, and `unpin` removes that pin alone. Only `accept` can take away any other, and a pinned ad stands where it was pinned.
 - `stack` takes an ad out of the paper only if it then keeps more promised positions, or keeps as many and sells more space.
-- The trial that `pages` starts never drops an ad while a promised draft page that would take it when empty holds only unpinned ads of lower rank. A trial that an older build saved isn't held to this, until `pages` replaces it.
+- A trial never drops a placed ad if one of its promised pages is a draft, would take it when empty, holds only unpinned ads of lower rank, and faces none of its rivals.
+  - That goes by the pages as the trial leaves them. So an ad can lose its own page to ads of lower rank, if another ad there is pinned, or if the trial moves a rival opposite (REVIEWS.md, bug 1).
+  - A trial that an older build saved isn't held to this, until `pages` replaces it.
 - `pages` and `discard` leave the accepted layout and its pins as they were.
 - `accept` needs the trial's current list. It puts each ad that's listed just where the list has it, leaves every other as it was, and removes just the pins of those listed. That this is the list the designer was sent is only tested.
 
@@ -120,7 +122,8 @@ read from disk is checked against the rules for layouts, pins and trials.
 - That fair commands are accepted, and that a refused one changes nothing. That includes that `stack` and trials work around released pages, that neither a pin nor a release stops a correction, and that a draft's ad comes off for a new rival on a released one.
 - That `pages` starts a trial of the count that was asked for and lists every booking that it leaves out, and that `discard` ends it.
 - That `swap` exchanges the two ads' pages without needless moves, and that neither it nor `pin` knocks a third ad off.
-- That promised ads come first when there isn't room for all, and that a trial favors the ads that are already in the paper.
+- Which unpinned ads fall, shift or come off a draft page after a `cancel` or a change of setting.
+- That promised ads come first when there isn't room for all, and that a trial favors the ads that are already in the paper. Both fail in rare cases (REVIEWS.md, bugs 2 and 3).
 - That ads of lower rank also give way on a page that has some of equal or higher rank, and that those stay on it.
 - That only the ads in the way give way to one of higher rank, and that they get other openings where there are any.
 - That `stack` leaves out no ad that has an opening, and that pages look neat. The stacker is a heuristic, so even on a small paper another arrangement may fit an ad that it left out.
