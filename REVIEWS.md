@@ -63,3 +63,68 @@ Each of these was seen, and may be deliberate.
 - Eight designers at once with the server killed midway, a restart with a trial waiting, a client that stops reading, and a data folder behind a link. No confirmed change was lost.
 - A second server on the same folder, and a journal that was cut short, emptied, corrupted or removed. The server refuses to start. Replacing the journal in use lost no confirmed change.
 - Lines of 1,024 and 1,025 bytes, half a line before a hang-up, CRLF, tabs, bad UTF-8, huge numbers, keywords as names, a 1x1 page, and `help` piped back in.
+
+## 2027-01-08, again, at 02bb3a5
+This looked where the first review didn't. There are two small bugs, both in moving an ad that others
+rest on. Every move is listed, and nothing is lost.
+
+### 4. `swap` moves other ads, or is refused, when no other ad needs to move
+    new a 2; book a x 2x150; book b x 3x150 2; book c x 1x50 2; book d x 3x150 2; stack; swap b a
+
+**Right:** only `a` and `b` move, as they do if it's typed `swap a b`. README.md says that `swap` makes
+no needless moves, and NOTES.md that it "pushes a neighbor aside only if it can't be made around it".
+
+**Seen:** `a` and `b` get the same spots either way, but `swap b a` also gives
+`c: page 2, column 1, 300 mm up -> page 2, column 1, 150 mm up` and
+`d: page 2, column 1, 150 mm up -> page 2, column 2, 150 mm up`.
+
+A fair swap can be refused for a pin that it needn't touch:
+
+    new b 4; book base x 4x100; book top x 2x60; book other y 2x100
+    page 2; pin base 1; pin top 3; unpin base; swap base other
+
+**Right:** `other` goes in column 3, under `top`, as it does with `page 3` in place of `page 2`.
+
+**Seen:** `error that would move top, which is pinned`. After `unpin top`, the swap puts `other` in
+column 1, and `top` falls to the bottom.
+
+And a swap that was just made can be impossible to swap back:
+
+    new c 2; book a x 1x100; book b x 4x100 2; book c x 3x100; book d x 1x100
+    stack; swap b d; swap b d
+
+**Right:** the second swap puts `b` in column 1 and `d` in column 5, with `a` and `c` still resting
+where they are. Pinning by hand builds that page.
+
+**Seen:** `error that would leave c with no place on its page`, in either order.
+
+Of 220,000 random swaps, 381 moved a third ad and 39 were refused, where the two could have changed
+places with every other ad left alone.
+
+### 5. `pin` says there's nothing level to rest on, at the bottom of a page that's clear
+    new d 4; book base x 4x100; book top x 2x60
+    page 2; pin base 1; pin top 3; unpin base; pin base 2
+
+**Right:** `base` slides to columns 2-5, and `top` stays on it in columns 3-4. That moves no other ad
+and breaks no rule, and README.md says that fair commands are accepted. Parking `top` on another page
+and bringing it back gives just that layout.
+
+**Seen:** `error base can't go there: nothing level to rest on`, though `base` is the only ad on the
+page bottom. It's the same if `top` isn't pinned. Of 94,000 random pins, 38 were refused like this.
+
+### For the owner to decide
+Each of these was seen, and may be deliberate.
+- **`stack` can take away a waiting ad's opening, and gain nothing.** After `new e 8; book p x 4x250 2-3; book q x 6x150 2-3; stack; book late x 3x250 2`, `late` is `waiting to be stacked`, and fits on `q`. `stack` exchanges the pages of `p` and `q`, and blocks `late`. Pinning it on page 2 works before that `stack`, and not after. NOTES.md allows this, and it's rare: 1 of 24,000 late bookings that had an opening.
+- **A setting takes off a promised ad, and keeps one with no promise.** After `new f 4; news 100 1-3; book fill x 6x150; book premium y 3x200 back; stack`, either `news 70 back` or `rivals x y` blocks `premium` and keeps `fill`. The next `stack` turns that round.
+- **A trial can take the color from a released page, without a word.** `new g 4; color back; release 4; pages 6` lists nothing about page 4, which then has no color. A `back` news share leaves a released page in the same way.
+- **A trial of crowded pages holds up changes to every edition.** With `new h 4 16x1000; news 100 right`, 500 ads of `1x19 back`, 500 of `1x19` and `stack`, `pages 2` took 13 s. With 40-character names and 5,000 pairs of rivals it took 29 s. A colleague's `book` in another edition waited as long. Random editions of 1,000 ads took under 4 s.
+- **A small color ad can be drawn with no hatching.** `book bouquets interflora 1x50 color` is drawn as `| bouquets |`, like a plain ad.
+
+### Tried, with nothing else wrong
+- 1,600 editions and 586 trials saved by the builds at 1263975, 5aded54, e6d27a4 and 667fe3e, after a clean stop or a kill. All opened with the same spots, pins and settings, and each trial could be accepted. The three builds from before `release` refuse to start on today's data, so going back loses nothing.
+- 36,000 random trials, most with pins. None of the 23,000 that added pages dropped an ad, and no pin was lost without cause.
+- 6,000 drawings of pages from 1x1 to 16x1000, compared with `list` and `dummy`.
+- A full store of 1,000 editions, of 150 or 1,000 ads and a trial each. It used 100 MB of memory, and was back, whole, a second after a kill.
+- Writes that fail and then work again, and a shutdown in the middle of a trial. Each said `not saved`, and wasn't.
+- `accept` after a colleague remade the trial with a correction, a release or a pin. Each was refused.
+- A `list` of 4.8 MB, 500 connections at once, and 16 minutes of silence. I didn't wait out the hour.
