@@ -14,6 +14,11 @@ pub fn desk_after(lines: [Str]) -> Desk {
   desk
 }
 
+// The same, for lines that are separated by `;` or a line break.
+pub fn desk_after_typing(script: Str) -> Desk {
+  desk_after(script.lines().flat_map(line => line.split(';').list()))
+}
+
 pub fn Desk.accepts(edit self, line: Str) {
   reply = @send(line)
   expect not reply.starts_with("error")

@@ -1,5 +1,5 @@
 import bytes
-import ./desk as desks { Desk, desk_after }
+import ./desk as desks { Desk, desk_after, desk_after_typing }
 import ./plans { Plan }
 import ./rearrange
 
@@ -220,6 +220,70 @@ test "nothing gives way if an ad of equal rank would then have to leave the page
   var desk = with_page_four([("fill", "y 6x30", 1), ("equal", "y 1x490 4", 1)])
   desk.add_back_page_ad("5x270")
   expect desk.displaced_by("pages 4") == [("big", none)]
+}
+
+test "an ad keeps its page, though rivals of lower rank could move opposite" {
+  var desk = desk_after_typing("""
+    new a 6; news 100 front; rivals acme zenith; book sofas acme 6x300 2
+    book beds zenith 1x50 right; book cots zenith 1x50 right; stack
+    """)
+  reasons = "would leave under 100% for news (page 1); rival acme is on the spread (page 3)"
+  expect desk.send("pages 4") == """
+      beds: page 5, column 6, at the bottom -> BLOCKED: {reasons}
+      cots: page 5, column 6, 50 mm up -> BLOCKED: {reasons}
+    ok trial of 4 pages: 2 displaced, 1 of 3 placed; accept or discard
+    """
+}
+
+test "pinning its neighbor doesn't cost the front-page ad its place" {
+  var desk = desk_after_typing("""
+    new b 4; book ear x 1x60 front; book premium x 5x300 front; book p x 2x200 right
+    book q x 2x200 right; page 1; pin ear; done; stack
+    """)
+  expect desk.send("pages 2") == """
+      p: page 3, column 5, at the bottom -> BLOCKED: would leave under 40% for news (page 1)
+      q: page 3, column 3, at the bottom -> BLOCKED: would leave under 40% for news (page 1)
+    ok trial of 2 pages: 2 displaced, 2 of 4 placed; accept or discard
+    """
+}
+
+test "rank decides which of two displaced ads gets the room beside a pin" {
+  var desk = desk_after_typing("""
+    new c 4 3x300; book a r 2x50 1-6; page 2; pin a 2; done; book b q 1x250 2-7
+    book c q 1x100 back; book d s 2x200 left; stack; news 10 back
+    """)
+  expect desk.send("pages 2") == """
+      b: page 3, column 3, at the bottom -> BLOCKED: would leave under 10% for news (page 2)
+      c: page 4, column 1, at the bottom -> page 2, column 1, at the bottom
+    ok trial of 2 pages: 2 displaced, 3 of 4 placed; accept or discard
+    """
+}
+
+// In 4 pages, `big` can only go on page 2. The script lays out page 3, where zed is its rival.
+fn with_page_three(script: Str) -> Desk {
+  desk_after_typing("""
+    new d 6; news 100 1; news 100 4; rivals x zed; page 3; {script}
+    book big x 6x300 left; page 6; pin big; unpin big; done
+    """)
+}
+
+test "a rival of lower rank on the facing page gives way, unless it's pinned or released" {
+  var desk = with_page_three("book facing zed 1x50; pin facing")
+  blocked = """
+      big: page 6, column 1, at the bottom -> BLOCKED: rival zed is on the spread (page 2); would leave under 100% for news (page 4)
+    ok trial of 4 pages: 1 displaced, 1 of 2 placed; accept or discard
+    """
+  expect desk.send("pages 4") == blocked
+  for line in ["discard", "unpin facing", "release 3"] { desk.accepts(line) }
+
+  expect desk.send("pages 4") == blocked
+  for line in ["discard", "recall 3"] { desk.accepts(line) }
+
+  expect desk.send("pages 4") == """
+      facing: page 3, column 6, at the bottom -> BLOCKED: would leave under 100% for news (pages 1, 4); rival x is on the spread (pages 2-3)
+      big: page 6, column 1, at the bottom -> page 2, column 1, at the bottom
+    ok trial of 4 pages: 2 displaced, 1 of 2 placed; accept or discard
+    """
 }
 
 test "a trial that was saved before there were ranks opens as it was, and can be accepted" {
