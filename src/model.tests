@@ -154,10 +154,14 @@ fn Model.footings(self, name: Text, page: Int) -> List<Place> {
   found.filter(place => @can_rest(name, place))
 }
 
+fn are_in_sight(page: Int, other: Int) -> Bool {
+  pair = (min(page, other), max(page, other))
+  page == other or pair == (2, 3) or pair == (4, 5)
+}
+
 pub fn Model.rivals_in_sight(self, name: Text, page: Int) -> List<Text> {
   @places.filter_map((other, there) => {
-    pair = (min(page, there.page), max(page, there.page))
-    meet = pair.0 == pair.1 or pair == (2, 3) or pair == (4, 5)
+    meet = are_in_sight(page, there.page)
     advertiser = @booked[other].advertiser
     if meet and @rivals.has((@booked[name].advertiser, advertiser)) { advertiser } else { none }
   })
@@ -181,23 +185,51 @@ fn Model.rank(self, name: Text) -> Int {
   }
 }
 
-// Whether some draft page with no pins would have room for this ad, if those of lower rank went and
-// the others fell straight down.
+// Whether some draft page would have room for this ad, if the ads of lower rank there gave way, and
+// its rivals of lower rank on the facing page.
 pub fn Model.is_owed_a_page(self, name: Text) -> Bool {
   @pages().any(page => {
-    if @ads_on(page).any((other, _) => @pinned.has(other)) { return false }
-    var after = copy self
-    after.places.retain((_, place) => place.page != page)
-    for other in @ads_on(page).keys().sorted_by(key => @places[key].bottom) {
-      if @rank(other) < @rank(name) { continue }
-      column = @places[other].column
-      fallen = Place { page, column, bottom: depth - after.room_in(page, column) }
-      if not after.allows(other, fallen) { return false }
-      after.places[other] = fallen
-    }
+    rivals = @rivals_in_sight(name, page)
+    lower = @places.keys().filter(other => {
+      is_in_the_way = @places[other].page == page
+        or (are_in_sight(page, @places[other].page) and rivals.has(@booked[other].advertiser))
+      is_in_the_way and @rank(other) < @rank(name) and not @is_held(other)
+    })
 
-    after.has_room_on(name, page)
+    @after_taking_off(lower) is some(after) and after.has_room_on(name, page)
   })
+}
+
+fn Model.is_held(self, name: Text) -> Bool {
+  @released.has(@places[name].page) or @with_all_above(name).any(other => @pinned.has(other))
+}
+
+// The ad, and all that would come down if it were pulled out.
+fn Model.with_all_above(self, name: Text) -> List<Text> {
+  var rest = @without(name)
+  for other in rest.from_the_bottom() {
+    if not rest.can_rest(other, @places[other]) { _ = rest.places.swap_remove(other) }
+  }
+
+  @places.keys().filter(other => not rest.places.has(other))
+}
+
+fn Model.from_the_bottom(self) -> List<Text> {
+  @places.keys().sorted_by(name => @places[name].bottom)
+}
+
+// The other ads fall straight down. It's none if one of them couldn't stand there.
+fn Model.after_taking_off(self, names: [Text]) -> Model? {
+  var after = Model { ..self, places: Map() }
+  for other in @from_the_bottom() {
+    if names.has(other) { continue }
+    place = @places[other]
+    fallen = Place { ..place, bottom: depth - after.room_in(place.page, place.column) }
+    if not after.allows(other, fallen) { return none }
+    after.places[other] = fallen
+  }
+
+  after
 }
 
 // ## What keeps an ad off a page

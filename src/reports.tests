@@ -636,3 +636,27 @@ test "a trial drops no ad for those of lower rank that share a page with its equ
     designer.try_page_count()
   }
 }
+
+// Nor do those have many pins or rivals.
+test "neither a pin nearby nor a facing rival costs an ad its rank in a trial" (seed: u32) {
+  var designer = Designer(seed)
+  designer.try_page_count()
+  for _ in 0..8 { designer.declare_rivals() }
+  for number in 0..12 {
+    designer.submit("ad{number}", Booking {
+      advertiser: designer.pick_firm(),
+      width: [1, 1, 2, 3, 4][designer.rng.below(5)],
+      height: [25, 50, 100][designer.rng.below(3)],
+      promise: designer.pick(["any", "any", "any", "left", "right", "3-5", "back", "2"]),
+      is_color: false,
+    })
+  }
+
+  for _ in 0..6 {
+    designer.stack()
+    for _ in 0..3 { designer.pin() }
+
+    designer.unpin()
+    designer.try_page_count()
+  }
+}
