@@ -12,7 +12,7 @@
 5. Every page keeps its share for the news, which is 40% at first. A page that keeps any news never has a strip under 50 mm above an ad.
 6. Every booking is placed exactly once, or listed with what blocked it.
 7. A new page count is never accepted before I've been shown every ad that it displaces, and nothing else moves an ad that I've pinned.
-8. A trial never drops an ad while a draft page that could take it holds only unpinned ads of lower rank.
+8. A trial never drops an ad that would have an opening on a draft page once the ads of lower rank that may give way did so.
 9. Editions and trials that an older build saved still open unchanged.
 10. Until I recall a released page, it exists and has exactly the ads that it was released with, each in the same spot.
 11. The depths in `dummy` are exactly the room that the ads leave.
@@ -41,8 +41,9 @@
 - `stack` and trials work around released pages, and no rank entitles an ad to one. `pages` is refused if it would remove one or disturb its ads, as it would a `back` ad, or one that needs the color or the room that a `back` setting gives. Any earlier trial then stays.
 - Swapping a placed ad with an unplaced one leaves the first unplaced. A swap pushes a neighbor aside only if it can't be made around it.
 - In a trial, one page (`front`, `back`, a page number or a range like `4-4`) outranks a choice of pages (`left`, `right` or a longer range, however many of its pages exist), which outranks `any`. That comes before a trial's other preferences. `stack` doesn't use these ranks.
-- A page could take an ad if it's promised to it and would have room when empty, given size, color, the news share, the 50 mm rule and any rival on the facing page. An ad that loses its pin in the trial counts as unpinned.
-- An ad is owed a draft page with no pins if all the ads there have a lower rank, and the page could take it. If only some have a lower rank, it's owed the page if it has an opening once they give way, and those of equal or higher rank all stay on that page. Those may fall or shift if they lose their support, and one that the trial has moved anyway may be put back around the ad.
+- The ads that may give way to another are those of lower rank on the page, and its rivals of lower rank on the facing page, whether they stood there or the trial put them there. An ad that keeps its pin never does, nor one under it, nor one on a released page. One that loses its pin in the trial counts as unpinned.
+- An ad is owed a draft page if it has an opening once they give way, and those of equal or higher rank all stay on their pages. Those may fall or shift if they lose their support, and one that the trial has moved anyway may be put back around the ad.
+- On the facing page, only the rivals and what rests on them move. An ad of lower rank that then has no place there gives way too. If one of equal or higher rank would have none, the rivals stay.
 - An ad of equal or higher rank needn't move out of a dropped ad's way. So a narrow ad at the bottom of page 4, which it was promised, can leave a full-width `back` ad with no opening there. The ordinary ads then stay.
 - Ads give way only to an ad that the accepted layout has placed, and that has no opening. It takes the emptiest page that it's owed, with the front last. There, promised ads are the last to go, and the others stay if they fit. Those that go get other openings where there are any, and are listed like any displaced ad.
 - Otherwise a trial leaves ads where they are if it can. If that would drop some, and stacking afresh drops fewer and does better overall, it stacks afresh.

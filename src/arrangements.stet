@@ -1,38 +1,76 @@
-// The ways to fit an ad onto a page where ads of lower rank give way to it. Its peers are those of
-// equal or higher rank, and they all have to stay on the page.
+// The ways to fit an ad onto a page where others give way to it.
+import ./layouts { Layout }
 import ./mockups { Mockup }
-import ./placements { Ad, Placement, ad_area }
+import ./placements { Ad, Placement, ad_area, with_supports }
 import ./plans { PageNumber }
-import ./precedence { Precedence, gives_way, priority }
-import ./rearrange { with_supports }
+import ./precedence { priority }
+import ./rankings { has_promise }
+import ./stacker { climb }
 
-// The ad has to be allowed on this page. `on_page` is what stands there, from the bottom up.
-pub fn fitting(ad: Ad, page: PageNumber, on_page: [Placement], rules: Precedence) -> List<Mockup> {
-  plan = rules.blank.plan
-  peers = on_page.filter(one => not gives_way(one.ad, ad))
-  if not plan.leaves_news_room(page, ad_area(peers, page) + ad.size.area()) { return [] }
-  if peers.any(one => plan.are_rivals(ad.advertiser, one.ad.advertiser)) { return [] }
+// An ad that needs room on a spread.
+pub data Arrival {
+  blank: read Layout,  // Only its plan matters.
+  ad: Ad,
+  peers: Set<Placement>,     // These don't give way, so they all have to stay on their pages.
+  anchored: Set<Placement>,  // These peers move only if they lose their support.
+}
 
-  residents = on_page.filter(one => not plan.are_rivals(ad.advertiser, one.ad.advertiser))
+// Arranges the spread with the ad on this page, which has to suit it. Of the ads that are there, it
+// tries to keep the promised ones, then as many as it can, and then to leave them where they are.
+pub fn Arrival.make_room(self, page: PageNumber, spread: [Placement]) -> List<Placement>? {
+  if @peers.any(one => @is_rival(one)) { return none }
+  facing = try @without_rivals(spread.filter(one => one.spot.page != page))
+  residents = spread.filter(one => one.spot.page == page and not @is_rival(one))
+  unmoved = Set.of(residents)
+  choices = @fitting(page, residents)
+  best = try choices.max_by(
+    choice => (
+      choice.placed.count(one => has_promise(one.ad)),
+      choice.placed.size,
+      choice.placed.count(one => unmoved.has(one)),
+      choice.area,
+      -climb(choice.skyline, page),
+    )
+  )
+  facing + best.placed
+}
+
+fn Arrival.is_rival(self, one: Placement) -> Bool {
+  @blank.plan.are_rivals(@ad.advertiser, one.ad.advertiser)
+}
+
+// The facing page once the rivals have gone, and what rested on them has settled. It's none if a
+// peer would have no place there.
+fn Arrival.without_rivals(self, facing: [Placement]) -> List<Placement>? {
+  rest = facing.filter(one => not @is_rival(one))
+  if rest.size == facing.size { return rest }
+
+  var fallen = Mockup(@blank, facing[0].spot.page)
+  loose = fallen.lower(rest)
+  arranged = try @settle(fallen, loose)
+  copy arranged.placed
+}
+
+// The residents are what stands on the page, from the bottom up, apart from any rivals.
+fn Arrival.fitting(self, page: PageNumber, residents: [Placement]) -> List<Mockup> {
+  peers = residents.filter(one => @peers.has(one))
+  if not @blank.plan.leaves_news_room(page, ad_area(peers, page) + @ad.size.area()) { return [] }
+
   by_priority = residents.sorted_by(one => priority(one.ad))
-  empty = Mockup(rules.blank, page)
+  empty = Mockup(@blank, page)
   var found = List<Mockup>()
 
   // The peers either keep all that they rest on, or fall when it goes.
-  var foundations: List<List<Placement>> = [
-    with_supports(residents, one => not gives_way(one.ad, ad)),
-  ]
+  var foundations: List<List<Placement>> = [with_supports(residents, one => @peers.has(one))]
   foundations.push_unique(peers)
   for foundation in foundations {
     start = empty.settled(foundation)
-    found += around(ad, refilled(start, ad, residents), residents)
-    found += around(ad, refilled(start, ad, by_priority), by_priority)
+    found += @around(refilled(start, @ad, residents), residents)
+    found += @around(refilled(start, @ad, by_priority), by_priority)
   }
 
   if not found.is_empty() { return found }
-
-  // A peer that the trial has moved anyway needn't keep the spot that it happened to get.
-  around(ad, empty.settled(peers.filter(one => rules.accepted.has(one))), by_priority)
+  @around(empty.settled(peers.filter(one => @anchored.has(one))), by_priority)
 }
 
 // Puts back as many of the first residents as leave the ad an opening.
@@ -49,15 +87,20 @@ fn refilled(take start: Mockup, ad: Ad, residents: [Placement]) -> Mockup {
 }
 
 // Tries the ad in each of its openings, with the other residents settling around it if they can.
-fn around(ad: Ad, take base: Mockup, residents: [Placement]) -> List<Mockup> {
+fn Arrival.around(self, take base: Mockup, residents: [Placement]) -> List<Mockup> {
   from base
 
   rest = base.missing(residents)
-  peers = rest.filter(one => not gives_way(one.ad, ad))
-  lower = rest.filter(one => gives_way(one.ad, ad))
-  base.openings(ad).filter_map(spot => {
-    arranged = base.settled([Placement { ad, spot }]).settled(peers)
-    if arranged.placed.size < base.placed.size + 1 + peers.size { return none }
-    arranged.settled(lower)
-  })
+  base.openings(@ad).filter_map(spot => @settle(base.settled([Placement { ad: @ad, spot }]), rest))
+}
+
+// Puts these ads back, with the peers first. It's none if one of those doesn't fit.
+fn Arrival.settle(self, take base: Mockup, loose: [Placement]) -> Mockup? {
+  from base
+
+  peers = loose.filter(one => @peers.has(one))
+  wanted = base.placed.size + peers.size
+  arranged = base.settled(peers)
+  if arranged.placed.size < wanted { return none }
+  arranged.settled(loose.filter(one => not @peers.has(one)))
 }

@@ -1,12 +1,12 @@
 // In a trial, ads give way to one of higher rank that would otherwise be dropped.
-import ./arrangements
 import ./editions { Edition }
 import ./layouts { Layout, is_layout_of }
 import ./placements { Ad, Placement }
 import ./plans { PageNumber }
+import ./positions { are_open_together }
 import ./precedence { Precedence, drops_only_by_rank, has_its_due, priority }
 import ./rankings { Ranking, has_promise }
-import ./stacker { climb }
+import ./stacker
 import ./tidying { replay }
 
 // Adds as much as it can to `base`, and moves what's there only for an ad that's owed its page.
@@ -58,23 +58,14 @@ fn give_page(edit layout: Layout, ad: Ad, rules: Precedence) {
     return
   }
 
-  arranged = make_room(layout, ad, owed, rules)
-  layout.clear_page(owed)
-  replay(edit layout, arranged)
+  arranged = rules.make_room(ad, owed, layout.placed) else panic("an ad fits a page that it's owed")
+  replace_spread(edit layout, owed, arranged)
 }
 
-// Arranges the page with this ad on it. Of the ads that are there, it tries to keep the promised
-// ones, then as many as it can, and then to leave them where they are.
-fn make_room(layout: Layout, ad: Ad, page: PageNumber, rules: Precedence) -> List<Placement> {
-  residents = Set.of(layout.on_page(page))
-  best = arrangements.fitting(ad, page, residents.keys(), rules).max_by(
-    choice => (
-      choice.placed.count(one => has_promise(one.ad)),
-      choice.placed.size,
-      choice.placed.count(one => residents.has(one)),
-      choice.area,
-      -climb(choice.skyline, page),
-    )
-  ) else panic("an ad has an opening on a page that it's owed")
-  copy best.placed
+fn replace_spread(edit layout: Layout, page: PageNumber, arranged: [Placement]) {
+  for side in layout.plan.pages().filter(other => are_open_together(page, other)) {
+    layout.clear_page(side)
+  }
+
+  replay(edit layout, arranged)
 }

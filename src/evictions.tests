@@ -127,11 +127,11 @@ test "nothing gives way to an ad that the page wouldn't take anyway" {
   expect desk.displaced_by("pages 4") == [("big", none)]
 }
 
-test "nothing gives way to an ad whose rival is on the facing page" {
+test "nothing gives way to an ad whose rival on the facing page has equal or higher rank" {
   var desk = desk_after(["new a 6", "news 100 1", "news 100 4", "rivals x zed"])
   for (page, name, booking) in [
     (2, "fill", "y 6x100"),
-    (3, "facing", "zed 1x50"),
+    (3, "facing", each("zed 1x50 right", "zed 1x50 3")),
     (6, "big", "x 6x300 left"),
   ] {
     for line in "book {name} {booking}; page {page}; pin {name}; unpin {name}".split(';') {
@@ -169,12 +169,12 @@ test "the first back-page ad doesn't block the second by where the trial happene
   expect desk.displaced_by("pages 4") == [("fill", none), ("big", 4), ("small", 4)]
 }
 
-test "nothing gives way to a second back-page ad on a page with a pin" {
+test "a pin doesn't keep the rest of its page from giving way" {
   var desk = with_page_four([("held", "y 6x10", 1), ("fill", "y 6x240", 1)])
   desk.add_back_page_ads("6x200", "6x50")
   for line in ["page 4", "pin held"] { desk.accepts(line) }
 
-  expect desk.displaced_by("pages 4") == [("big", none), ("small", 4)]
+  expect desk.displaced_by("pages 4") == [("fill", none), ("big", 4), ("small", 4)]
 }
 
 test "an ad of equal rank stays on its page, and falls only if what's under it has to go" {
@@ -284,6 +284,45 @@ test "a rival of lower rank on the facing page gives way, unless it's pinned or 
       big: page 6, column 1, at the bottom -> page 2, column 1, at the bottom
     ok trial of 4 pages: 2 displaced, 1 of 2 placed; accept or discard
     """
+}
+
+test "a facing rival and an ad on the page both give way, and get any other openings" {
+  var desk = with_page_three("""
+    book facing zed 1x50; pin facing; unpin facing
+    book fill y 6x100; page 2; pin fill; unpin fill
+    """)
+  expect desk.displaced_by("pages 4") == [("facing", none), ("fill", 3), ("big", 2)]
+}
+
+test "what rests on a facing rival falls when it goes, and the rest of that page stays put" {
+  var desk = with_page_three("""
+    book facing zed 2x50; book top y 1x50 {each("any", "right", "3")}; book aside y 1x50
+    pin facing 1; pin top 2; pin aside 4; unpin facing; unpin top; unpin aside
+    """)
+  expect desk.displaced_by("pages 4") == [("facing", none), ("top", 3), ("big", 2)]
+}
+
+test "a facing rival stays if an ad of equal rank would have no place on that page without it" {
+  promise = each("right", "any")
+  var desk = with_page_three("""
+    book facing zed 3x50; book post y 3x50; book bridge y 6x50 {promise}
+    pin facing 1; pin post 4; pin bridge; unpin facing; unpin bridge
+    """)
+  displaced = desk.displaced_by("pages 4")
+  if promise == "right" {
+    expect displaced == [("big", none)]
+  } else {
+    expect displaced == [("facing", none), ("bridge", none), ("big", 2)]
+  }
+}
+
+test "an ad that's under a pinned one never gives way, on either page" {
+  (page, advertiser) = each((2, "y"), (3, "zed"))
+  var desk = with_page_three("""
+    book base {advertiser} 6x50; book middle y 6x5; book top y 6x5
+    page {page}; pin base; pin middle; pin top; unpin base; unpin middle
+    """)
+  expect desk.displaced_by("pages 4") == [("big", none)]
 }
 
 test "a trial that was saved before there were ranks opens as it was, and can be accepted" {

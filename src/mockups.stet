@@ -42,20 +42,26 @@ pub fn Mockup.put(edit self, ad: Ad, spot: Spot) {
   @placed.push(Placement { ad, spot })
 }
 
-// Puts each ad back in its own column, or failing that in its best opening, or else leaves it out.
-pub fn Mockup.settled(take self, placements: [Placement]) -> Mockup {
-  from self
-
-  var loose = List<Ad>()
+// Puts each ad back in its own column, and returns those that can't rest there.
+pub fn Mockup.lower(edit self, placements: [Placement]) -> List<Placement> {
+  var loose = List<Placement>()
   for one in placements {
     if @spot_in(one.ad, one.spot.column) is some(spot) {
       @put(one.ad, spot)
     } else {
-      loose.push(one.ad)
+      loose.push(one)
     }
   }
 
-  for ad in loose {
+  loose
+}
+
+// Puts each ad back in its own column, or failing that in its best opening, or else leaves it out.
+pub fn Mockup.settled(take self, placements: [Placement]) -> Mockup {
+  from self
+
+  for one in @lower(placements) {
+    ad = one.ad
     best = @openings(ad).min_by(spot => awkwardness(@layout.plan.page, @skyline, ad.size, spot))
       else continue
     @put(ad, best)

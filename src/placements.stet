@@ -1,7 +1,7 @@
 // Ads, and the geometry of where they stand.
 import ./names { Name }
 import ./plans { Columns, Extent, PageNumber, max_height }
-import ./positions { Position }
+import ./positions { Position, are_open_together }
 
 pub data Ad { name: Name, advertiser: Name, size: Extent, promise: Position, is_color: Bool }
 
@@ -41,6 +41,21 @@ pub fn Placement.is_resting(self, others: [Placement]) -> Bool {
   @spot.bottom == 0 or every column in @spot.column..@spot.column + @ad.size.width {
     others.any(under => under.covers(@spot.page, column) and under.top() == @spot.bottom)
   }
+}
+
+// The chosen ads and all that they rest on, from the bottom up.
+pub fn with_supports(placements: [Placement], is_chosen: fn(Placement) -> Bool) -> List<Placement> {
+  var held = List<Placement>()
+  for one in reverse placements {
+    if is_chosen(one) or held.any(above => above.shares_column(one)) { held.push(one) }
+  }
+
+  held.reversed()
+}
+
+// Those on this page, and on the one that faces it.
+pub fn on_spread(placements: [Placement], page: PageNumber) -> List<Placement> {
+  placements.filter(one => are_open_together(page, one.spot.page))
 }
 
 // How high the ads reach in one column of a page.

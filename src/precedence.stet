@@ -1,10 +1,11 @@
 // The ranks of promises in a trial, and when they entitle an ad to a page that others stand on.
-import ./arrangements
+import ./arrangements { Arrival }
 import ./editions { Edition }
 import ./layouts { Layout }
-import ./placements { Ad, Placement }
+import ./placements { Ad, Placement, on_spread, with_supports }
 import ./plans { PageNumber, Plan, is_color_page, is_declared, share_set_by }
-import ./positions { Position, are_open_together, names_page }
+import ./positions { Position, names_page }
+import ./vacancies { could_take, has_opening_among }
 
 pub fn rank(promise: Position) -> Int {
   match promise {
@@ -14,8 +15,6 @@ pub fn rank(promise: Position) -> Int {
     :anywhere => 0
   }
 }
-
-pub fn gives_way(ad: Ad, to: Ad) -> Bool { rank(ad.promise) < rank(to.promise) }
 
 // Sorting by this puts the highest rank first, and then the largest ad.
 pub fn priority(ad: Ad) -> (Int, Int) { (-rank(ad.promise), -ad.size.area()) }
@@ -32,29 +31,44 @@ pub fn Precedence.new(edition: Edition, plan: Plan) -> Precedence {
   Precedence { blank: Layout(plan), pins: edition.pins, accepted: Set.of(edition.layout.placed) }
 }
 
-// Whether it's a draft page with no pins, which would take this ad if those of lower rank gave way.
+// Whether it's a draft page that would take this ad, if the ads that may give way to it did so.
 pub fn Precedence.owes(self, ad: Ad, page: PageNumber, standing: [Placement]) -> Bool {
   claim if is_owed(ad, page, @blank.plan, @pins, standing) { result }
 
-  if @blank.plan.is_released(page) or @blank.page_obstacle(ad, page) is not none { return false }
-  on_page = standing.filter(one => one.spot.page == page)
-  has_peers = on_page.any(one => not gives_way(one.ad, ad))
-  if has_peers and not on_page.any(one => gives_way(one.ad, ad)) { return false }
+  if not could_take(@blank, ad, page) { return false }
+  spread = on_spread(standing, page)
+  leaving = Set.of(@giving_way(ad, spread).filter(one => {
+    one.spot.page == page or @blank.plan.are_rivals(ad.advertiser, one.ad.advertiser)
+  }))
 
-  is_open = standing.all(one => if one.spot.page == page {
-    not @pins.has(one)
-  } else {
-    not are_open_together(page, one.spot.page)
-      or not @blank.plan.are_rivals(ad.advertiser, one.ad.advertiser)
-  })
+  // It's quicker to see if there's an opening for which no other ad has to fall.
+  has_opening_among(@blank, ad, page, with_supports(spread, one => not leaving.has(one)))
+    or (not leaving.is_empty() and @make_room(ad, page, standing) is not none)
+}
 
-  if not is_open { return false }
-  if has_peers {
-    return not arrangements.fitting(ad, page, on_page, self).is_empty()
-  }
+// The ads on a spread that go if they're in this one's way.
+fn Precedence.giving_way(self, ad: Ad, spread: [Placement]) -> List<Placement> {
+  held = Set.of(@held(spread))
+  spread.filter(one => rank(one.ad.promise) < rank(ad.promise) and not held.has(one))
+}
 
-  _ = @blank.openings(ad, page) catch _ { return false }
-  true
+fn Precedence.held(self, spread: [Placement]) -> List<Placement> {
+  with_supports(spread, one => @blank.plan.is_released(one.spot.page) or @pins.has(one))
+}
+
+// The page's spread with this ad on it, if it's owed that page.
+pub fn Precedence.make_room(
+  self,
+  ad: Ad,
+  page: PageNumber,
+  standing: [Placement],
+) -> List<Placement>? {
+  spread = on_spread(standing, page)
+  peers = Set.of(spread).difference(Set.of(@giving_way(ad, spread)))
+
+  // A peer that the trial has moved anyway needn't keep the spot that it happened to get.
+  anchored = Set.of(@held(spread) + peers.keys().filter(one => @accepted.has(one)))
+  Arrival { blank: @blank, ad, peers, anchored }.make_room(page, spread)
 }
 
 // Those of these ads that aren't standing, though they're owed a page.

@@ -4,7 +4,7 @@ import ./editions { Edition }
 import ./evictions { complete_trial }
 import ./layouts { Layout, is_layout_of }
 import ./names { Name }
-import ./placements { Ad, Placement }
+import ./placements { Ad, Placement, with_supports }
 import ./plans { Columns, PageCount, PageNumber, Plan }
 import ./precedence { drops_only_by_rank }
 import ./rankings { Ranking, drops_only_for_gain }
@@ -212,16 +212,6 @@ fn held_in_place(edition: Edition) -> List<Placement> {
   released = layout.placed.filter(one => layout.plan.is_released(one.spot.page))
   others = layout.placed.filter(one => not layout.plan.is_released(one.spot.page))
   released + with_supports(others, one => edition.pins.has(one))
-}
-
-// The chosen ads and all that they rest on, from the bottom up.
-pub fn with_supports(placements: [Placement], is_chosen: fn(Placement) -> Bool) -> List<Placement> {
-  var held = List<Placement>()
-  for one in reverse placements {
-    if is_chosen(one) or held.any(above => above.shares_column(one)) { held.push(one) }
-  }
-
-  held.reversed()
 }
 
 // Puts each ad back in its own column, or failing that on its own page, or else leaves it out.
