@@ -325,6 +325,19 @@ test "an ad that's under a pinned one never gives way, on either page" {
   expect desk.displaced_by("pages 4") == [("big", none)]
 }
 
+test "a late booking doesn't take the level base that a placed ad needs" {
+  var desk = desk_after_typing("""
+    new e 4; news 100 2; book ear x 2x100 front; book wide x 6x100 right; book fill x 4x100
+    stack; page 1; pin ear; done; book late x 2x60 right
+    """)
+  expect desk.send("pages 2") == """
+      wide: page 3, column 1, at the bottom -> page 1, column 1, 100 mm up
+      fill: page 4, column 1, at the bottom -> page 1, column 1, at the bottom
+      late: unplaced -> page 1, column 5, 200 mm up
+    ok trial of 2 pages: 2 displaced, 4 of 4 placed; accept or discard
+    """
+}
+
 test "a trial that was saved before there were ranks opens as it was, and can be accepted" {
   var saved = two_open_pages("any").state.edition("a")
   saved.start_trial(rearrange.replan(saved, Plan { ..saved.layout.plan, page_count: 4 }))
