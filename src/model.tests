@@ -200,6 +200,16 @@ pub fn Model.is_owed_a_page(self, name: Text) -> Bool {
   })
 }
 
+// Whether this ad would have room, if the bookings of its rank or lower that weren't placed before
+// were left out.
+pub fn Model.is_kept_out_by_late_bookings(self, name: Text, before: Model) -> Bool {
+  late = @places.keys().filter(other => {
+    not before.places.has(other) and @rank(other) <= @rank(name) and not @is_held(other)
+  })
+
+  @after_taking_off(late) is some(after) and after.has_room_for(name)
+}
+
 fn Model.is_held(self, name: Text) -> Bool {
   @released.has(@places[name].page) or @with_all_above(name).any(other => @pinned.has(other))
 }

@@ -270,6 +270,11 @@ fn Designer.submit(edit self, name: Text, ad: Booking) {
   if is_ok(reply) { @model.booked[name] = ad }
 }
 
+fn Designer.book_plain(edit self, width: Int, height: Int, promise: Text) {
+  ad = Booking { advertiser: @pick_firm(), width, height, promise, is_color: false }
+  @submit("ad{@model.booked.size}", ad)
+}
+
 fn Designer.cancel(edit self) {
   name = @pick_ad()
   if not @model.booked.has(name) {
@@ -404,7 +409,10 @@ fn Designer.turn_page(edit self, shown: Model) {
 fn Designer.pin(edit self) {
   if @rng.below(3) > 0 { @turn_page(@model) }
   name = @pick_ad()
-  column = if @rng.below(2) == 0 { none } else { some(1 + @rng.below(columns)) }
+  @pin_at(name, if @rng.below(2) == 0 { none } else { some(1 + @rng.below(columns)) })
+}
+
+fn Designer.pin_at(edit self, name: Text, column: Int?) {
   before = copy @model
   reply = @send("pin {name} {column.map(number => "{number}") else ""}")
   if not is_ok(reply) {
@@ -468,9 +476,10 @@ fn Designer.release(edit self) { @release_or_recall("release", @pick(promises[2.
 // It's often of every page, so that there are drafts for the other commands to work on.
 fn Designer.recall(edit self) { @release_or_recall("recall", @pick(promises)) }
 
+fn Designer.try_page_count(edit self) { @try_pages(2 + 2 * @rng.below(3)) }
+
 // A trial has to list exactly the ads that accepting it moves, and where each of them ends up.
-fn Designer.try_page_count(edit self) {
-  count = 2 + 2 * @rng.below(3)
+fn Designer.try_pages(edit self, count: Int) {
   shown = @desk.send("pages {count}")
   var proposed = Model { ..@model, page_count: count }
   lost = proposed.spoiled_releases() + @model.released.keys().filter(page => page > count)
@@ -482,6 +491,7 @@ fn Designer.try_page_count(edit self) {
   proposed.judge_left_out(@model, shown)
   for name in @model.places.keys() {
     expect proposed.places.has(name) or not proposed.is_owed_a_page(name)
+    expect proposed.places.has(name) or not proposed.is_kept_out_by_late_bookings(name, @model)
   }
 
   expect @desk.send("trial") == shown
@@ -659,4 +669,24 @@ test "neither a pin nearby nor a facing rival costs an ad its rank in a trial" (
     designer.unpin()
     designer.try_page_count()
   }
+}
+
+// Nor does a displaced ad often have to wait for others to make it a level base.
+test "a trial drops no ad for late bookings of its rank or lower" (seed: u32) {
+  var designer = Designer(seed), rng = random.new(seed)
+  designer.declare_rivals()
+  designer.change("news 100 2", (edit model) => model.news.push(("2", 100)))
+  designer.book_plain(1 + rng.below(2), 25, "front")
+  designer.pin_at("ad0", none)
+  for _ in 0..1 + rng.below(2) { designer.book_plain(1 + rng.below(2), 25, "any") }
+  for _ in 0..1 + rng.below(2) {
+    designer.book_plain(columns, 25, designer.pick(["right", "right", "any"]))
+  }
+
+  designer.stack()
+  for _ in 0..1 + rng.below(3) {
+    designer.book_plain(1 + rng.below(2), 10, designer.pick(["right", "right", "any", "front"]))
+  }
+
+  designer.try_pages(2)
 }
