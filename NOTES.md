@@ -47,7 +47,7 @@
 - An ad of equal or higher rank needn't move out of a dropped ad's way. So a narrow ad at the bottom of page 4, which it was promised, can leave a full-width `back` ad with no opening there. The ordinary ads then stay.
 - Ads give way only to an ad that the accepted layout has placed, and that has no opening. It takes the emptiest page that it's owed, with the front last. There, promised ads are the last to go, and the others stay if they fit. Those that go get other openings where there are any, and are listed like any displaced ad.
 - Otherwise a trial leaves ads where they are if it can. If that would drop some, and stacking afresh drops fewer and does better overall, it stacks afresh.
-- In a trial, a displaced ad comes before one that was unplaced, unless only the unplaced one has a promised position.
+- In a trial, a displaced ad comes before one that was unplaced, unless only the unplaced one has a promised position. Newly placed bookings of a dropped ad's rank or lower give way to it as lower ranks do, and get any openings that remain. That's tried on every page first, then the lower ranks alone, and then both together.
 - A trial is saved and shared, and holds off other changes to the layout. Another `pages` replaces it. Page mode and `dummy` show the trial, while `list` and `plan` show the accepted layout.
 - If the page that's open is past the last one, `prev` opens the last page, which during a trial is the trial's. `next` and `pin` fail there.
 - `accept` works only on a connection that has been shown the trial's current list. If the trial has since been replaced by one with any other layout, bookings, settings, releases or lost pins, it has to be shown again.

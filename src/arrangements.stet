@@ -12,7 +12,7 @@ pub data Arrival {
   blank: read Layout,  // Only its plan matters.
   ad: Ad,
   peers: Set<Placement>,     // These don't give way, so they all have to stay on their pages.
-  anchored: Set<Placement>,  // These peers move only if they lose their support.
+  anchored: Set<Placement>,  // Unless they give way, these move only if they lose their support.
 }
 
 // Arranges the spread with the ad on this page, which has to suit it. Of the ads that are there, it
@@ -45,10 +45,15 @@ fn Arrival.without_rivals(self, facing: [Placement]) -> List<Placement>? {
   rest = facing.filter(one => not @is_rival(one))
   if rest.size == facing.size { return rest }
 
-  var fallen = Mockup(@blank, facing[0].spot.page)
-  loose = fallen.lower(rest)
-  arranged = try @settle(fallen, loose)
-  copy arranged.placed
+  // If the peers don't all fit where they fall, whatever isn't anchored makes way for them.
+  for foundation in [copy rest, rest.filter(one => @peers.has(one) or @anchored.has(one))] {
+    var fallen = Mockup(@blank, facing[0].spot.page)
+    _ = fallen.lower(foundation)
+    arranged = @settle(fallen, fallen.missing(rest)) else continue
+    return copy arranged.placed
+  }
+
+  none
 }
 
 // The residents are what stands on the page, from the bottom up, apart from any rivals.

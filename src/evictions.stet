@@ -1,10 +1,10 @@
-// In a trial, ads give way to one of higher rank that would otherwise be dropped.
+// In a trial, late bookings and ads of lower rank give way to one that would otherwise be dropped.
 import ./editions { Edition }
 import ./layouts { Layout, is_layout_of }
 import ./placements { Ad, Placement }
 import ./plans { PageNumber }
 import ./positions { are_open_together }
-import ./precedence { Precedence, drops_only_by_rank, has_its_due, priority }
+import ./precedence { Grounds, Precedence, drops_only_by_rank, has_its_due, priority }
 import ./rankings { Ranking, has_promise }
 import ./stacker
 import ./tidying { replay }
@@ -36,7 +36,7 @@ pub fn complete_trial(edition: Edition, base: Layout, ranking: Ranking) -> Layou
 }
 
 // An ad that gives way may be owed another page, or may have kept a rival off the facing one. This
-// ends, since each ad that goes in puts out only ads of lower rank.
+// ends, since each ad that goes in puts out only ads of lower rank, or late bookings of its own.
 fn give_owed_pages(take layout: Layout, ads: [Ad], rules: Precedence) -> Layout {
   claim is_layout_of(result, old layout.bookings, old layout.plan)
   claim every ad in ads { has_its_due(ad, rules.blank.plan, rules.pins, result.placed) }
@@ -51,15 +51,31 @@ fn give_owed_pages(take layout: Layout, ads: [Ad], rules: Precedence) -> Layout 
 // If the ad is still owed a page, it gets any opening, or else the emptiest page that it's owed.
 fn give_page(edit layout: Layout, ad: Ad, rules: Precedence) {
   pages = stacker.pages_by_preference(layout, :spread)
-  owed = pages.first_where(page => rules.owes(ad, page, layout.placed)) else return
+  (owed, grounds) = first_owed(layout, ad, pages, rules) else return
   for page in pages {
     spots = layout.openings(ad, page) catch _ { continue }
     stacker.place_at_best(edit layout, ad, spots)
     return
   }
 
-  arranged = rules.make_room(ad, owed, layout.placed) else panic("an ad fits a page that it's owed")
+  arranged =
+    rules.make_room(ad, owed, layout.placed, grounds) else panic("an ad fits a page that it's owed")
   replace_spread(edit layout, owed, arranged)
+}
+
+fn first_owed(
+  layout: Layout,
+  ad: Ad,
+  pages: [PageNumber],
+  rules: Precedence,
+) -> (PageNumber, Grounds)? {
+  for grounds in Grounds.all {
+    for page in pages {
+      if rules.owes(ad, page, layout.placed, grounds) { return (page, grounds) }
+    }
+  }
+
+  none
 }
 
 fn replace_spread(edit layout: Layout, page: PageNumber, arranged: [Placement]) {

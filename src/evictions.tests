@@ -338,6 +338,23 @@ test "a late booking doesn't take the level base that a placed ad needs" {
     """
 }
 
+test "a late booking doesn't keep a placed rival off the facing page" {
+  var desk = desk_after_typing("""
+    new a 6; news 100 1; news 100 4; news 95 3; rivals x zed; book ear y 2x100; page 2; pin ear
+    book wide x 6x100 left; book fill y 4x100; page 6; pin wide; pin fill; done
+    book late zed 1x50 right
+    """)
+  expect desk.displaced_by("pages 4") == [("wide", 2), ("fill", 2)]
+}
+
+test "a late booking and an ad of lower rank both give way, if neither would be enough" {
+  var desk = desk_after_typing("""
+    new e 4; news 100 2; book ear x 2x100 front; book wide x 6x200 right; book fill x 4x100
+    book extra x 3x100; stack; page 1; pin ear; done; book late x 2x60 right
+    """)
+  expect desk.displaced_by("pages 2") == [("wide", 1), ("fill", 1), ("extra", none)]
+}
+
 test "a trial that was saved before there were ranks opens as it was, and can be accepted" {
   var saved = two_open_pages("any").state.edition("a")
   saved.start_trial(rearrange.replan(saved, Plan { ..saved.layout.plan, page_count: 4 }))

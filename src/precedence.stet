@@ -2,7 +2,8 @@
 import ./arrangements { Arrival }
 import ./editions { Edition }
 import ./layouts { Layout }
-import ./placements { Ad, Placement, on_spread, with_supports }
+import ./names { Name }
+import ./placements { Ad, Placement, Spot, on_spread, with_supports }
 import ./plans { PageNumber, Plan, is_color_page, is_declared, share_set_by }
 import ./positions { Position, names_page }
 import ./vacancies { could_take, has_opening_among }
@@ -19,37 +20,59 @@ pub fn rank(promise: Position) -> Int {
 // Sorting by this puts the highest rank first, and then the largest ad.
 pub fn priority(ad: Ad) -> (Int, Int) { (-rank(ad.promise), -ad.size.area()) }
 
+// Why an ad gives way to one that would be dropped. Leaving out late bookings costs no placed ad
+// its page, so that's tried first.
+pub type Grounds = late_booking | lower_rank | either
+
 // What decides whether an ad is owed a page, apart from the ads that stand in the trial.
 pub type Precedence {
   pub readonly blank: Layout,
   pub readonly pins: List<Placement>,
-  pub readonly accepted: Set<Placement>,  // Where the ads stood before the trial.
+  pub readonly accepted: Map<Name, Spot>,  // Where the ads stood before the trial.
 }
   claim @blank.placed.is_empty()
 
 pub fn Precedence.new(edition: Edition, plan: Plan) -> Precedence {
-  Precedence { blank: Layout(plan), pins: edition.pins, accepted: Set.of(edition.layout.placed) }
+  accepted = Map.of(edition.layout.placed, one => (one.ad.name, one.spot))
+  Precedence { blank: Layout(plan), pins: edition.pins, accepted }
 }
 
 // Whether it's a draft page that would take this ad, if the ads that may give way to it did so.
-pub fn Precedence.owes(self, ad: Ad, page: PageNumber, standing: [Placement]) -> Bool {
-  claim if is_owed(ad, page, @blank.plan, @pins, standing) { result }
+pub fn Precedence.owes(
+  self,
+  ad: Ad,
+  page: PageNumber,
+  standing: [Placement],
+  grounds: Grounds,
+) -> Bool {
+  claim if grounds is :lower_rank and is_owed(ad, page, @blank.plan, @pins, standing) { result }
 
   if not could_take(@blank, ad, page) { return false }
   spread = on_spread(standing, page)
-  leaving = Set.of(@giving_way(ad, spread).filter(one => {
+  leaving = Set.of(@giving_way(ad, spread, grounds).filter(one => {
     one.spot.page == page or @blank.plan.are_rivals(ad.advertiser, one.ad.advertiser)
   }))
 
+  // If all that's there is staying, any opening is for the stacker to find.
+  if leaving.is_empty() and spread.any(one => one.spot.page == page) { return false }
+
   // It's quicker to see if there's an opening for which no other ad has to fall.
   has_opening_among(@blank, ad, page, with_supports(spread, one => not leaving.has(one)))
-    or (not leaving.is_empty() and @make_room(ad, page, standing) is not none)
+    or (not leaving.is_empty() and @make_room(ad, page, standing, grounds) is not none)
 }
 
 // The ads on a spread that go if they're in this one's way.
-fn Precedence.giving_way(self, ad: Ad, spread: [Placement]) -> List<Placement> {
+fn Precedence.giving_way(self, ad: Ad, spread: [Placement], grounds: Grounds) -> List<Placement> {
   held = Set.of(@held(spread))
-  spread.filter(one => rank(one.ad.promise) < rank(ad.promise) and not held.has(one))
+  spread.filter(one => {
+    is_lower = rank(one.ad.promise) < rank(ad.promise)
+    is_late = rank(one.ad.promise) <= rank(ad.promise) and not @accepted.has(one.ad.name)
+    not held.has(one) and match grounds {
+      :late_booking => is_late
+      :lower_rank => is_lower
+      :either => is_late or is_lower
+    }
+  })
 }
 
 fn Precedence.held(self, spread: [Placement]) -> List<Placement> {
@@ -62,12 +85,13 @@ pub fn Precedence.make_room(
   ad: Ad,
   page: PageNumber,
   standing: [Placement],
+  grounds: Grounds,
 ) -> List<Placement>? {
   spread = on_spread(standing, page)
-  peers = Set.of(spread).difference(Set.of(@giving_way(ad, spread)))
+  peers = Set.of(spread).difference(Set.of(@giving_way(ad, spread, grounds)))
 
-  // A peer that the trial has moved anyway needn't keep the spot that it happened to get.
-  anchored = Set.of(@held(spread) + peers.keys().filter(one => @accepted.has(one)))
+  // An ad that the trial has moved anyway needn't keep the spot that it happened to get.
+  anchored = Set.of(@held(spread) + spread.filter(one => @accepted.get(one.ad.name) == one.spot))
   Arrival { blank: @blank, ad, peers, anchored }.make_room(page, spread)
 }
 
@@ -81,7 +105,8 @@ pub fn Precedence.wronged(self, ads: [Ad], standing: [Placement]) -> List<Ad> {
   prove every page in 1..=@blank.plan.page_count { pages[page - 1] == page }
 
   ads.filter(ad => {
-    not standing.any(one => one.ad.name == ad.name) and pages.any(page => @owes(ad, page, standing))
+    not standing.any(one => one.ad.name == ad.name)
+      and Grounds.all.any(grounds => pages.any(page => @owes(ad, page, standing, grounds)))
   })
 }
 
