@@ -1,5 +1,5 @@
 import random
-import ./desk as desks { desk_after }
+import ./desk as desks { desk_after, desk_after_typing }
 import ./orders { crowded_paper, promises, random_bookings }
 
 test "ads step down from the outer bottom corner of each page" {
@@ -82,6 +82,18 @@ test "a promised position wins, however many other ads want its page" {
 
   desk.accepts("stack")
   expect desk.layout().is_placed("cover")
+}
+
+test "the back-page ad isn't blocked by an ad with no promise" {
+  var desk = desk_after_typing("""
+    new f 4; book p x 3x150 2-3; book q x 6x300 right; book r x 4x200 right
+    book s x 6x250 left; book premium x 1x300 back; book fill x 6x200
+    """)
+  for _ in 0..2 {
+    expect desk.send("stack").ends_with("ok 5 of 6 placed")
+    expect desk.layout().spot_of("premium")?.page == 4
+    expect desk.layout().unplaced().map(ad => ad.name) == ["fill"]
+  }
 }
 
 test "booking ads with no promise never makes stack keep fewer promises" (seed: u32) {
