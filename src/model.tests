@@ -27,6 +27,7 @@ pub fn Model.is_within(self, position: Str, page: Int) -> Bool {
     "front" => page == 1
     "back" => page == @page_count
     "2" => page == 2
+    "2-3" => page is 2 | 3
     "3-5" => page is 3 | 4 | 5
     "6" => page == 6
     else => false
@@ -175,12 +176,12 @@ fn Model.area_sold_with(self, name: Text, page: Int) -> Int {
     .sum()
 }
 
-// ## Ranks in a trial
+// ## Which ads give way
 
 fn Model.rank(self, name: Text) -> Int {
   match @booked[name].promise {
     "any" => 0
-    "left" | "right" | "3-5" => 1
+    "left" | "right" | "2-3" | "3-5" => 1
     else => 2
   }
 }
@@ -208,6 +209,18 @@ pub fn Model.is_kept_out_by_late_bookings(self, name: Text, before: Model) -> Bo
   })
 
   @after_taking_off(late) is some(after) and after.has_room_for(name)
+}
+
+// Whether this is a promised ad that some draft page would have room for, if the ads with no promise
+// came off it, and no other moved.
+pub fn Model.is_kept_out_by_ordinary_ads(self, name: Text) -> Bool {
+  @rank(name) > 0 and @pages().any(page => {
+    ordinary = @ads_on(page).keys().filter(other => {
+      not @is_held(other) and @with_all_above(other).all(above => @rank(above) == 0)
+    })
+
+    @after_taking_off(ordinary) is some(after) and after.has_room_on(name, page)
+  })
 }
 
 fn Model.is_held(self, name: Text) -> Bool {

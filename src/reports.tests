@@ -355,6 +355,7 @@ fn Designer.stack(edit self) {
   unplaced = @model.booked.filter((name, _) => not @model.places.has(name))
   expect blocked.sorted() == unplaced.map((name, ad) => describe(name, ad)).sorted()
   for name in @model.pinned { expect @model.places.get(name) == before.get(name) }
+  for name, _ in unplaced { expect not @model.is_kept_out_by_ordinary_ads(name) }
 }
 
 fn Designer.swap(edit self) {
@@ -689,4 +690,19 @@ test "a trial drops no ad for late bookings of its rank or lower" (seed: u32) {
   }
 
   designer.try_pages(2)
+}
+
+// Nor do large ads often have promises that overlap.
+test "stack leaves out no promised ad for those with no promise" (seed: u32) {
+  var designer = Designer(seed), rng = random.new(seed)
+  for promise in ["2-3", "right", "right", "left", "back", "any", "any"] {
+    width = if promise == "back" { 1 + rng.below(2) } else { 2 + rng.below(3) }
+    designer.book_plain(width, 60 + 20 * rng.below(4), promise)
+  }
+
+  for _ in 0..3 {
+    designer.stack()
+    designer.pin()
+    designer.declare_rivals()
+  }
 }
