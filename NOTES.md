@@ -25,6 +25,7 @@
 - An ad that can't fit is still booked, and listed as blocked. A new booking waits for `stack`, `pin`, `swap` or a trial.
 - A blocked ad gets one reason for each page that it was promised, the first of these that applies: too large, no color, no room beside the news (or no room at all, if none is kept for news), a rival, nothing level to rest on, no level place with the height, a strip of news that's too shallow, and released to the news desk. So the last is given only where the ad would otherwise have an opening.
 - When not everything fits, the stacker prefers keeping more promised positions, and then selling more space. The front page is its last resort.
+- `stack` never leaves out a promised ad that would have an opening on a draft page if the ads with no promise came off it. Those stay if they're pinned, or under a pinned or promised ad, and so does all of the facing page. Only the ones in the way go, and they get other openings where there are any.
 - `stack` need not find every arrangement that fits, so it may leave out an ad that pinning by hand would fit.
 - `color` replaces the earlier color pages. Where two `news` settings cover a page, the later wins. `back` follows the page count, and a page number doesn't.
 - `rivals` notes the pair even if a name has no booking in the edition, placed or not. For each such name, in the order typed, it adds `note: NAME has no bookings` just before `ok noted`.

@@ -78,7 +78,8 @@ fn first_owed(
   none
 }
 
-fn replace_spread(edit layout: Layout, page: PageNumber, arranged: [Placement]) {
+// The page and the one that faces it get just these ads, which have to fit there.
+pub fn replace_spread(edit layout: Layout, page: PageNumber, arranged: [Placement]) {
   for side in layout.plan.pages().filter(other => are_open_together(page, other)) {
     layout.clear_page(side)
   }

@@ -211,8 +211,8 @@ pub fn Model.is_kept_out_by_late_bookings(self, name: Text, before: Model) -> Bo
   @after_taking_off(late) is some(after) and after.has_room_for(name)
 }
 
-// Whether this is a promised ad that some draft page would have room for, if the ads with no promise
-// came off it, and no other moved.
+// Whether this is a promised ad that some draft page would have room for, if the ads with no
+// promise came off it, and no other moved.
 pub fn Model.is_kept_out_by_ordinary_ads(self, name: Text) -> Bool {
   @rank(name) > 0 and @pages().any(page => {
     ordinary = @ads_on(page).keys().filter(other => {

@@ -7,6 +7,7 @@ import ./names { Name }
 import ./placements { Ad, Placement, with_supports }
 import ./plans { Columns, PageCount, PageNumber, Plan }
 import ./precedence { drops_only_by_rank }
+import ./promises
 import ./rankings { Ranking, drops_only_for_gain }
 import ./refusals { Refusal }
 import ./stacker
@@ -26,10 +27,10 @@ pub fn restack(edition: Edition) -> Layout {
 
   ranking = Ranking {}
   fresh = stacker.complete(strip_to_held(edition, edition.layout.plan), ranking)
-  if count_dropped(edition.layout, fresh) == 0 { return fresh }
+  if count_dropped(edition.layout, fresh) == 0 { return promises.honor(fresh, edition.pins) }
 
   gentle = stacker.complete(edition.layout, ranking)
-  if ranking.prefers(fresh, gentle) { fresh } else { gentle }
+  promises.honor(if ranking.prefers(fresh, gentle) { fresh } else { gentle }, edition.pins)
 }
 
 // Only what releases and pins hold is left standing.

@@ -1,0 +1,57 @@
+// After stacking, ads with no promise come off a page for a promised one that was left out.
+import ./arrangements { Arrival }
+import ./evictions { replace_spread }
+import ./layouts { Layout, is_layout_of }
+import ./placements { Ad, Placement, on_spread, with_supports }
+import ./plans { PageNumber }
+import ./rankings { Ranking, has_promise, is_gain }
+import ./stacker
+import ./vacancies { has_opening_among }
+
+pub fn honor(take layout: Layout, pins: [Placement]) -> Layout {
+  claim is_layout_of(result, old layout.bookings, old layout.plan)
+  claim result.placed == old layout.placed or is_gain(old layout, result)
+
+  (blank, ranking) = (Layout(layout.plan), Ranking {})
+  loop {
+    pages = stacker.pages_by_preference(layout, :spread)
+      .filter(page => not kept_off(layout, blank, page, pins).is_empty())
+    if pages.is_empty() { return layout }
+
+    var next = copy layout
+    for page in pages { admit(edit next, blank, page, pins) }
+
+    // The ads that came off get any other openings, and may make a level base there.
+    filled = stacker.complete(next, ranking)
+    if not ranking.prefers(filled, layout) { panic("each round keeps another promise") }
+    layout = filled
+  }
+}
+
+// Puts on this page the promised ads that are kept off it, from the largest, while there are any.
+fn admit(edit layout: Layout, blank: Layout, page: PageNumber, pins: [Placement]) {
+  loop {
+    waiting = kept_off(layout, blank, page, pins)
+    ad = waiting.max_by(other => other.size.area()) else return
+    peers = Set.of(staying(layout, page, pins))
+    arranged = Arrival { blank, ad, peers, anchored: peers }.make_room(
+      page,
+      on_spread(layout.placed, page),
+    ) else panic("it has an opening among them")
+    replace_spread(edit layout, page, arranged)
+  }
+}
+
+// The unplaced, promised ads that would have an opening on this page but for those with no promise.
+fn kept_off(layout: Layout, blank: Layout, page: PageNumber, pins: [Placement]) -> List<Ad> {
+  others = staying(layout, page, pins)
+  layout.bookings.filter(ad => {
+    has_promise(ad) and has_opening_among(blank, ad, page, others) and not layout.is_placed(ad.name)
+  })
+}
+
+fn staying(layout: Layout, page: PageNumber, pins: [Placement]) -> List<Placement> {
+  with_supports(on_spread(layout.placed, page), one => {
+    one.spot.page != page or has_promise(one.ad) or pins.has(one)
+  })
+}
