@@ -1,4 +1,4 @@
-import ./desk as desks { desk_after }
+import ./desk as desks { Desk, desk_after, desk_after_typing }
 
 test "when an ad is canceled, those above it fall" {
   var desk = desk_after(["new friday 4", "book base x 4x150 2", "book top x 2x100 2", "stack"])
@@ -142,4 +142,48 @@ test "any two ads that stand side by side on an otherwise empty page can change 
   desk.accepts(each("swap a b", "swap b a"))
   from_left = desk.layout().placed.sorted_by(one => one.spot.column)
   expect from_left.map(one => (one.ad.name, one.spot.bottom)) == [("b", 0), ("a", 0)]
+}
+
+test "two ads swap under others that stay put, whichever is named first" {
+  var desk = desk_after_typing(
+    "new g 2; book a x 2x150; book b x 3x150 2; book c x 1x50 2; book d x 3x150 2; stack"
+  )
+  (first, second) = each(("a", "b"), ("b", "a"))
+  expect desk.send("swap {first} {second}") == """
+      a: page 2, column 4, at the bottom -> page 2, column 1, at the bottom
+      b: page 2, column 1, at the bottom -> page 2, column 3, at the bottom
+    ok swapped {first} and {second}
+    """
+}
+
+test "a swap under other ads can be swapped back" {
+  var desk = desk_after_typing("""
+    new h 2; book a x 1x100; book b x 4x100 2; book c x 3x100; book d x 1x100; stack; swap b d
+    """)
+  (first, second) = each(("b", "d"), ("d", "b"))
+  expect desk.send("swap {first} {second}") == """
+      b: page 2, column 2, at the bottom -> page 2, column 1, at the bottom
+      d: page 2, column 1, at the bottom -> page 2, column 5, at the bottom
+    ok swapped {first} and {second}
+    """
+}
+
+// `top` is pinned in this column, on an ad that fills the first four.
+fn with_top_pinned(column: Int) -> Desk {
+  desk_after_typing("""
+    new i 4; book base x 4x100; book top x 2x60; page 2; pin base 1; pin top {column}; unpin base
+    """)
+}
+
+test "an ad swaps in under a pinned one, if it has the height to hold it up" {
+  var desk = with_top_pinned(3)
+  for line in ["done", "book other y 2x100", "book short y 2x90"] { desk.accepts(line) }
+
+  expect desk.send("swap base short") == "error that would move top, which is pinned"
+  expect desk.send("swap base other") == """
+      base: page 2, column 1, at the bottom -> waiting to be stacked
+      other: unplaced -> page 2, column 3, at the bottom
+    ok swapped base and other
+    """
+  expect desk.send("list").contains("top (x 2x60 any): page 2, column 3, 100 mm up, pinned")
 }
