@@ -112,6 +112,47 @@ pub fn Model.can_swap_freely(self, a: Text, b: Text) -> Bool {
   })
 }
 
+// Whether two ads could change places, each lined up with the other's old columns, while every other
+// stands still. They may be on one page, and hold others up.
+pub fn Model.can_swap_in_place(self, a: Text, b: Text) -> Bool {
+  if a == b or not @may_move(a) or not @may_move(b) { return false }
+  if not @places.has(a) and not @places.has(b) { return false }
+
+  @lined_up(a, b).any(place_of_a => @lined_up(b, a).any(place_of_b => {
+    var after = @without(a).without(b)
+    if place_of_a is some(place) { after.places[a] = place }
+    if place_of_b is some(place) { after.places[b] = place }
+    after.keeps_every_rule()
+  }))
+}
+
+// Where an ad could take another's place, with the narrower within the wider's columns.
+fn Model.lined_up(self, name: Text, other: Text) -> List<Place?> {
+  there = @places.get(other) else return [none]
+  (ad, leaving) = (@booked[name], @booked[other])
+
+  // If the other rested on this one, they turn over.
+  var levels = Set.of([there.bottom]), found = List<Place?>()
+  if @places.get(name) is some(own) and own.page == there.page and own.bottom + ad.height == there.bottom {
+    levels.add(own.bottom + leaving.height)
+  }
+
+  for column in 1..=columns {
+    common = min(column + ad.width, there.column + leaving.width) - max(column, there.column)
+    if common < min(ad.width, leaving.width) { continue }
+    for bottom in levels { found.push(Place { page: there.page, column, bottom }) }
+  }
+
+  found
+}
+
+fn Model.may_move(self, name: Text) -> Bool {
+  is_released = @places.get(name) is some(place) and @released.has(place.page)
+  @booked.has(name) and not @pinned.has(name) and not is_released
+}
+
+fn Model.keeps_every_rule(self) -> Bool { @places.all((name, place) => @allows(name, place)) }
+
 pub fn Model.has_ad_above(self, name: Text) -> Bool {
   rest = @without(name)
   rest.places.any((other, place) => not rest.can_rest(other, place))

@@ -361,9 +361,10 @@ fn Designer.stack(edit self) {
 fn Designer.swap(edit self) {
   (a, b) = (@pick_ad(), @pick_ad())
   before = copy @model
+  is_free = before.can_swap_freely(a, b) or before.can_swap_in_place(a, b)
   reply = @send("swap {a} {b}")
   if not is_ok(reply) {
-    expect not before.can_swap_freely(a, b)
+    expect not is_free
     expect before.true_refusals_of_swap(a, b).has(reply)
       or before.is_about_a_pin(reply)
       or before.is_about_a_release([a, b].map(name => before.places.get(name)?.page), reply)
@@ -372,7 +373,7 @@ fn Designer.swap(edit self) {
 
   @model.read_moves(reply)
   expect @model.places.get(a) != before.places.get(a)
-  if before.can_swap_freely(a, b) {
+  if is_free {
     expect @model.without(a).without(b).places == before.without(a).without(b).places
   }
 
@@ -599,6 +600,24 @@ test "on pages that were laid by hand, a swap disturbs no ad that it needn't" (s
   for _ in 0..15 { designer.pin() }
   for _ in 0..15 { designer.unpin() }
   for _ in 0..30 { designer.swap() }
+}
+
+// Nor ads of one height, which can take over holding each other's neighbors up.
+fn Designer.lay_bricks(edit self) {
+  for number in 0..8 {
+    @book_plain([1, 1, 2, 3][@rng.below(4)], 25, "any")
+    @pin_at("ad{number}", 1 + @rng.below(3))
+  }
+
+  for _ in 0..20 { @unpin() }
+}
+
+test "two ads that can change places under others do so, and nothing else moves" (seed: u32) {
+  var designer = Designer(seed)
+  designer.lay_bricks()
+  for _ in 0..30 { designer.swap() }
+
+  designer.check_edition()
 }
 
 // Nor do they often have a full paper, with few ads to a page.
