@@ -112,8 +112,8 @@ pub fn Model.can_swap_freely(self, a: Text, b: Text) -> Bool {
   })
 }
 
-// Whether two ads could change places, each lined up with the other's old columns, while every other
-// stands still. They may be on one page, and hold others up.
+// Whether two ads could change places, each lined up with the other's old columns, while every
+// other stands still. They may be on one page, and hold others up.
 pub fn Model.can_swap_in_place(self, a: Text, b: Text) -> Bool {
   if a == b or not @may_move(a) or not @may_move(b) { return false }
   if not @places.has(a) and not @places.has(b) { return false }
@@ -133,7 +133,9 @@ fn Model.lined_up(self, name: Text, other: Text) -> List<Place?> {
 
   // If the other rested on this one, they turn over.
   var levels = Set.of([there.bottom]), found = List<Place?>()
-  if @places.get(name) is some(own) and own.page == there.page and own.bottom + ad.height == there.bottom {
+  if @places.get(name) is some(own)
+      and own.page == there.page
+      and own.bottom + ad.height == there.bottom {
     levels.add(own.bottom + leaving.height)
   }
 

@@ -36,6 +36,12 @@ pub fn Placement.shares_column(self, other: Placement) -> Bool {
     and other.spot.column <= @last_column()
 }
 
+// Whether the narrower ad would be within the wider's columns, if the other began in this column.
+pub fn Placement.lines_up_with(self, other: Ad, column: Int) -> Bool {
+  flush_right = @last_column() - other.size.width + 1
+  min(@spot.column, flush_right) <= column <= max(@spot.column, flush_right)
+}
+
 // Whether there's something directly under every column of this ad.
 pub fn Placement.is_resting(self, others: [Placement]) -> Bool {
   @spot.bottom == 0 or every column in @spot.column..@spot.column + @ad.size.width {

@@ -10,6 +10,7 @@ import ./precedence { drops_only_by_rank }
 import ./promises
 import ./rankings { Ranking, drops_only_for_gain }
 import ./refusals { Refusal }
+import ./slides
 import ./stacker
 
 pub fn cancel(layout: Layout, name: Name) -> Layout {
@@ -130,13 +131,17 @@ pub fn swap_ads(edition: Edition, first: Name, second: Name) -> Layout {
   check_may_move(layout, second)
 
   // Whichever of the two lands first may take room that the other needs, so both orders are tried.
+  var attempts = List<Layout>()
   for (earlier, later) in [(a, b), (b, a)] {
     order = move_to_end(move_to_end(layout.placed, earlier), later)
     next = exchange(layout, a, b, order) catch _ { continue }
-    if edition.pins.all(pin => next.placed.has(pin)) { return next }
+    if layout.placed.all(one => one.ad == a or one.ad == b or next.placed.has(one)) { return next }
+    attempts.push(next)
   }
 
-  exchange(layout, a, b, layout.placed)
+  slides.swapped(layout, a, b)
+    else attempts.first_where(next => edition.pins.all(pin => next.placed.has(pin)))
+    else exchange(layout, a, b, layout.placed)
 }
 
 // The same placements, with this ad and all that rests on it coming last.
@@ -178,17 +183,14 @@ fn exchange(layout: Layout, a: Ad, b: Ad, order: [Placement]) -> Layout {
 // that fails, an ad that's new to the page may go elsewhere on it.
 fn take_place_of(edit layout: Layout, ad: Ad, vacated: Placement, is_new_to_page: Bool) {
   spots = layout.openings(ad, vacated.spot.page)
-  (flush_left, flush_right) = (vacated.spot.column, vacated.last_column() - ad.size.width + 1)
-  lined_up = spots.filter(
-    spot => min(flush_left, flush_right) <= spot.column <= max(flush_left, flush_right)
-  )
+  lined_up = spots.filter(spot => vacated.lines_up_with(ad, spot.column))
   if not lined_up.is_empty() {
     stacker.place_at_best(edit layout, ad, lined_up)
   } else if is_new_to_page {
     stacker.place_at_best(edit layout, ad, spots)
   } else {
     // This isn't an opening, so it fails with what's in the way there.
-    column = min(flush_left, layout.plan.page.width - ad.size.width + 1)
+    column = min(vacated.spot.column, layout.plan.page.width - ad.size.width + 1)
 
     // allow(slow-guard): Placing an ad scans the layout anyway.
     layout.place(ad, vacated.spot.page, column)

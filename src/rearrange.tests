@@ -187,3 +187,17 @@ test "an ad swaps in under a pinned one, if it has the height to hold it up" {
     """
   expect desk.send("list").contains("top (x 2x60 any): page 2, column 3, 100 mm up, pinned")
 }
+
+test "an ad can't swap in under another if that would break a rule, or move a pin" {
+  (lines, refusal) = each(
+    ("book other y 2x100 color", "other can't go there: no color"),
+    ("book other y 2x100 right", "other can't go there: not its promised position"),
+    ("book other y 2x100; rivals x y", "that would leave top with no place on its page"),
+    ("book other y 2x100; pin base", "that would move base, which is pinned"),
+    ("book other y 2x100; release 2", "that would change page 2, which is released"),
+  )
+  var desk = with_top_pinned(3)
+  for line in lines.split(';') { desk.accepts(line) }
+
+  expect desk.send("swap base other") == "error {refusal}"
+}

@@ -1,0 +1,71 @@
+// Moves that leave every other ad in its spot, even one that rests on an ad that moves.
+import ./layouts { Layout, is_layout_of }
+import ./mockups { Mockup }
+import ./placements { Ad, Level, Placement, Spot }
+import ./positions { is_left }
+
+// Lines each ad up with the other's old columns, as low as they'll go, and then as far out.
+pub fn swapped(layout: Layout, a: Ad, b: Ad) -> Layout? {
+  claim if result is some(next) { is_layout_of(next, layout.bookings, layout.plan) }
+
+  lifted = layout.placed.filter(one => one.ad == a or one.ad == b)
+  var choices: List<List<Placement>> = [[]]
+  for vacated in lifted {
+    places = in_place_of(layout, if vacated.ad == a { b } else { a }, vacated)
+    choices = choices.flat_map(earlier => places.map(one => earlier + [one]))
+  }
+
+  for moved in choices.sorted_by(choice => choice.sum(one => Int(one.spot.bottom))) {
+    if replaced(layout, lifted, moved) is some(next) { return next }
+  }
+
+  none
+}
+
+// Where an ad might stand to take another's place, from the page's outer edge in.
+fn in_place_of(layout: Layout, ad: Ad, vacated: Placement) -> List<Placement> {
+  page = vacated.spot.page
+  var levels: List<Level> = [vacated.spot.bottom]
+
+  // If the other rested on this one, it comes down, and this one goes on it or beside it.
+  if layout.placement_of(ad.name) is some(own)
+      and own.shares_column(vacated)
+      and own.top() == vacated.spot.bottom {
+    levels.push_unique(own.spot.bottom + vacated.ad.size.height)
+    levels.push_unique(own.spot.bottom)
+  }
+
+  var found = List<Placement>()
+  for column in 1..=layout.plan.page.width - ad.size.width + 1 {
+    if not vacated.lines_up_with(ad, column) { continue }
+    for bottom in levels {
+      found.push(Placement { ad, spot: Spot { page, column, bottom } })
+    }
+  }
+
+  if is_left(page) { found } else { found.reversed() }
+}
+
+// The layout with `moved` in place of `lifted`, on the same pages. It's none if that breaks a rule.
+fn replaced(layout: Layout, lifted: [Placement], moved: [Placement]) -> Layout? {
+  claim if result is some(next) { is_layout_of(next, layout.bookings, layout.plan) }
+
+  pages = Set.of(lifted.map(one => one.spot.page))
+  others = layout.placed.filter(one => pages.has(one.spot.page) and not lifted.has(one))
+  wanted = (others + moved).sorted_by(one => one.spot.bottom)
+  for page, on_page in wanted.group_by(one => one.spot.page) {
+    var mockup = Mockup(layout, page)
+    _ = mockup.lower(on_page)
+    if mockup.placed != on_page { return none }
+  }
+
+  // The shapes fit, which leaves promises, color and rivals.
+  var next = copy layout
+  for page in pages { next.clear_page(page) }
+  for one in wanted {
+    // allow(slow-guard): Placing an ad scans the layout anyway.
+    next.place(one.ad, one.spot.page, one.spot.column) catch _ { return none }
+  }
+
+  next
+}
