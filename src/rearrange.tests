@@ -201,3 +201,22 @@ test "an ad can't swap in under another if that would break a rule, or move a pi
 
   expect desk.send("swap base other") == "error {refusal}"
 }
+
+test "a pin slides an ad along under another" {
+  var desk = with_top_pinned(3)
+  if each(false, true) { desk.accepts("unpin top") }
+  reply = desk.send("pin base 2")
+  expect reply.ends_with("""
+      base: page 2, column 1, at the bottom -> page 2, column 2, at the bottom
+    ok pinned base
+    """)
+  expect reply.count(" -> ") == 1
+  expect desk.send("list").contains("top (x 2x60 any): page 2, column 3, 100 mm up")
+}
+
+test "a pin doesn't slide an ad so far that the one on it would overhang" {
+  var desk = with_top_pinned(1)
+  before = desk.send("list")
+  expect desk.send("pin base 2") == "error base can't go there: nothing level to rest on"
+  expect desk.send("list") == before
+}
