@@ -148,6 +148,14 @@ fn Model.lined_up(self, name: Text, other: Text) -> List<Place?> {
   found
 }
 
+// Whether an ad could go along this page to that column, while every other stands still.
+pub fn Model.can_slide(self, name: Text, page: Int, column: Int) -> Bool {
+  place = @places.get(name) else return false
+  var after = copy self
+  after.places[name] = Place { ..place, column }
+  place.page == page and @may_move(name) and after.keeps_every_rule()
+}
+
 fn Model.may_move(self, name: Text) -> Bool {
   is_released = @places.get(name) is some(place) and @released.has(place.page)
   @booked.has(name) and not @pinned.has(name) and not is_released

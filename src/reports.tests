@@ -416,8 +416,10 @@ fn Designer.pin(edit self) {
 
 fn Designer.pin_at(edit self, name: Text, column: Int?) {
   before = copy @model
+  is_free = column is some(chosen) and before.can_slide(name, @page, chosen)
   reply = @send("pin {name} {column.map(number => "{number}") else ""}")
   if not is_ok(reply) {
+    expect not is_free
     before.judge_refused_pin(name, @page, column, reply)
     return
   }
@@ -426,6 +428,11 @@ fn Designer.pin_at(edit self, name: Text, column: Int?) {
   @model.pinned.add(name)
   expect @model.places[name].page == @page
   expect column is none or @model.places[name].column == column
+  if is_free {
+    expect @model.places[name].bottom == before.places[name].bottom
+    expect @model.without(name).places == before.without(name).places
+  }
+
   for other, place in before.places {
     expect other == name or @model.places[other].page == place.page
   }
@@ -616,6 +623,17 @@ test "two ads that can change places under others do so, and nothing else moves"
   var designer = Designer(seed)
   designer.lay_bricks()
   for _ in 0..30 { designer.swap() }
+
+  designer.check_edition()
+}
+
+test "an ad that can slide under others is pinned there, and nothing else moves" (seed: u32) {
+  var designer = Designer(seed)
+  designer.lay_bricks()
+  for _ in 0..30 {
+    designer.pin_at(designer.pick_ad(), 1 + designer.rng.below(columns))
+    for _ in 0..3 { designer.unpin() }
+  }
 
   designer.check_edition()
 }
