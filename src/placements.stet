@@ -42,6 +42,10 @@ pub fn Placement.lines_up_with(self, other: Ad, column: Int) -> Bool {
   min(@spot.column, flush_right) <= column <= max(@spot.column, flush_right)
 }
 
+pub fn Placement.rests_on(self, under: Placement) -> Bool {
+  @shares_column(under) and under.top() == @spot.bottom
+}
+
 // Whether there's something directly under every column of this ad.
 pub fn Placement.is_resting(self, others: [Placement]) -> Bool {
   @spot.bottom == 0 or every column in @spot.column..@spot.column + @ad.size.width {

@@ -100,6 +100,13 @@ pub fn bring_to_page(layout: Layout, name: Name, page: PageNumber, column: Colum
 
   layout.plan.check_draft(page)
   check_may_move(layout, name)
+  if column is some(chosen)
+      and layout.placement_of(name) is some(own)
+      and own.spot.page == page
+      and slides.slid_under(layout, own, chosen) is some(slid) {
+    return slid
+  }
+
   others = layout.placed.filter(one => one.ad.name != name)
   var next = resettle(layout.cleared(layout.plan), others)
   check_none_dropped(next, others)

@@ -2,7 +2,14 @@
 import ./layouts { Layout, is_layout_of }
 import ./mockups { Mockup }
 import ./placements { Ad, Level, Placement, Spot }
+import ./plans { Columns }
 import ./positions { is_left }
+
+// Moves an ad along its page, under those that rest on it. It's none if there are none of those.
+pub fn slid_under(layout: Layout, one: Placement, column: Columns) -> Layout? {
+  if not layout.placed.any(above => above.rests_on(one)) { return none }
+  replaced(layout, [one], [Placement { ad: one.ad, spot: Spot { ..one.spot, column } }])
+}
 
 // Lines each ad up with the other's old columns, as low as they'll go, and then as far out.
 pub fn swapped(layout: Layout, a: Ad, b: Ad) -> Layout? {
@@ -28,9 +35,7 @@ fn in_place_of(layout: Layout, ad: Ad, vacated: Placement) -> List<Placement> {
   var levels: List<Level> = [vacated.spot.bottom]
 
   // If the other rested on this one, it comes down, and this one goes on it or beside it.
-  if layout.placement_of(ad.name) is some(own)
-      and own.shares_column(vacated)
-      and own.top() == vacated.spot.bottom {
+  if layout.placement_of(ad.name) is some(own) and vacated.rests_on(own) {
     levels.push_unique(own.spot.bottom + vacated.ad.size.height)
     levels.push_unique(own.spot.bottom)
   }
