@@ -40,7 +40,7 @@
 - A `cancel`, `pin`, `swap`, `color`, `news` or `rivals` that would change a released page's ads is refused, and names one such page. A setting that disturbs none of them succeeds, even if it changes that page's color or news share.
 - A released page's ads keep their rivals off the facing page. Of new rivals on a released page and a draft, the draft's ad comes off, and `rivals` is refused if that would move a pinned ad.
 - `stack` and trials work around released pages, and no rank entitles an ad to one. `pages` is refused if it would remove one or disturb its ads, as it would a `back` ad, or one that needs the color or the room that a `back` setting gives. Any earlier trial then stays.
-- Swapping a placed ad with an unplaced one leaves the first unplaced. If the two can change places, each lined up with the other's old columns (the narrower within the wider's), while every other ad stays in its spot, only those two move, whichever is named first. Otherwise neighbors may fall or be pushed aside.
+- Swapping a placed ad with an unplaced one leaves the first unplaced. If the two can change places, each lined up with the other's old columns (the narrower within the wider's), while every other ad stays in its spot, only those two move, whichever is named first. Of two on one page, the higher takes the lower's level, and the lower may end up on it or beside it. Otherwise neighbors may fall or be pushed aside.
 - `pin AD COLUMN` slides an ad along its page at its present height, if every other ad can stay in its spot and no rule is broken. Otherwise those above it fall, and it's lowered into that column.
 - In a trial, one page (`front`, `back`, a page number or a range like `4-4`) outranks a choice of pages (`left`, `right` or a longer range, however many of its pages exist), which outranks `any`. That comes before a trial's other preferences. `stack` doesn't use these ranks.
 - The ads that may give way to another are those of lower rank on the page, and its rivals of lower rank on the facing page, whether they stood there or the trial put them there. An ad that keeps its pin never does, nor one under it, nor one on a released page. One that loses its pin in the trial counts as unpinned.

@@ -131,12 +131,10 @@ fn Model.lined_up(self, name: Text, other: Text) -> List<Place?> {
   there = @places.get(other) else return [none]
   (ad, leaving) = (@booked[name], @booked[other])
 
-  // If the other rested on this one, they turn over.
+  // The lower of two ads on a page may also end up on the other, or beside it.
   var levels = Set.of([there.bottom]), found = List<Place?>()
-  if @places.get(name) is some(own)
-      and own.page == there.page
-      and own.bottom + ad.height == there.bottom {
-    levels.add(own.bottom + leaving.height)
+  if @places.get(name) is some(own) and own.page == there.page and own.bottom < there.bottom {
+    levels.extend([own.bottom + leaving.height, own.bottom])
   }
 
   for column in 1..=columns {

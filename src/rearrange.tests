@@ -168,6 +168,18 @@ test "a swap under other ads can be swapped back" {
     """
 }
 
+test "an ad from higher up swaps down beside the one that slides over for it" {
+  var desk = desk_after_typing("""
+    new a 2; book base x 4x100; book middle x 1x50; book top x 1x60; page 2; pin base 1
+    pin middle 3; pin top 3; unpin base; unpin top; done
+    """)
+  expect desk.send("swap base top") == """
+      base: page 2, column 1, at the bottom -> page 2, column 2, at the bottom
+      top: page 2, column 3, 150 mm up -> page 2, column 1, at the bottom
+    ok swapped base and top
+    """
+}
+
 // `top` is pinned in this column, on an ad that fills the first four.
 fn with_top_pinned(column: Int) -> Desk {
   desk_after_typing("""

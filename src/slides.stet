@@ -34,10 +34,12 @@ fn in_place_of(layout: Layout, ad: Ad, vacated: Placement) -> List<Placement> {
   page = vacated.spot.page
   var levels: List<Level> = [vacated.spot.bottom]
 
-  // If the other rested on this one, it comes down, and this one goes on it or beside it.
-  if layout.placement_of(ad.name) is some(own) and vacated.rests_on(own) {
-    levels.push_unique(own.spot.bottom + vacated.ad.size.height)
-    levels.push_unique(own.spot.bottom)
+  // If the other was higher up the page, it comes down, and this one may go on it or beside it.
+  if layout.spot_of(ad.name) is some(own)
+      and own.page == page
+      and own.bottom < vacated.spot.bottom {
+    levels.push_unique(own.bottom + vacated.ad.size.height)
+    levels.push_unique(own.bottom)
   }
 
   var found = List<Placement>()
