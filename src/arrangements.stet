@@ -1,8 +1,8 @@
 // The ways to fit an ad onto a page where others give way to it.
 import ./layouts { Layout }
 import ./mockups { Mockup }
-import ./placements { Ad, Placement, ad_area, with_supports }
-import ./plans { PageNumber }
+import ./placements { Ad, Placement, Spot, ad_area, with_supports }
+import ./plans { Columns, PageNumber }
 import ./precedence { priority }
 import ./rankings { has_promise }
 import ./stacker { climb }
@@ -75,7 +75,39 @@ fn Arrival.fitting(self, page: PageNumber, residents: [Placement]) -> List<Mocku
   }
 
   if not found.is_empty() { return found }
-  @around(empty.settled(peers.filter(one => @anchored.has(one))), by_priority)
+  found = @around(empty.settled(peers.filter(one => @anchored.has(one))), by_priority)
+  if not found.is_empty() { return found }
+
+  // It may take just the right ones of the others to make the ad a level base.
+  rows = residents.group_by(one => one.top()).values().sorted_by(row => row[0].top())
+  for column in 1..=@blank.plan.page.width - @ad.size.width + 1 {
+    wanted = @lowest_perch(page, column, rows, peers) else continue
+    foundation = with_supports(residents, one => @peers.has(one) or wanted.rests_on(one))
+    found += @around(Mockup(@blank, page).settled(foundation), residents)
+  }
+
+  found
+}
+
+// The lowest place in this column where the ad would rest on others, with no peer above it. The ads
+// in each row have level tops.
+fn Arrival.lowest_perch(
+  self,
+  page: PageNumber,
+  column: Columns,
+  rows: [List<Placement>],
+  peers: [Placement],
+) -> Placement? {
+  for row in rows {
+    wanted = Placement { ad: @ad, spot: Spot { page, column, bottom: row[0].top() } }
+    gap = @blank.plan.page.height - wanted.top()
+    if gap < 0 or @blank.plan.is_too_shallow(page, gap) or not wanted.is_resting(row) { continue }
+    if not peers.any(one => one.shares_column(wanted) and one.top() > wanted.spot.bottom) {
+      return wanted
+    }
+  }
+
+  none
 }
 
 // Puts back as many of the first residents as leave the ad an opening.

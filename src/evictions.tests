@@ -325,6 +325,19 @@ test "an ad that's under a pinned one never gives way, on either page" {
   expect desk.displaced_by("pages 4") == [("big", none)]
 }
 
+test "the ads of lower rank that make a level base stay, in whatever order they were laid" {
+  var desk = with_page_four([
+    ("held", "y 3x50", 1),
+    ("step", "y 3x50", 1),
+    ("loser", "y 3x200", 1),
+    ("base", "y 3x100", 4),
+  ])
+  desk.add_back_page_ad("6x200")
+  for line in ["page 4", "pin held"] { desk.accepts(line) }
+
+  expect desk.displaced_by("pages 4") == [("loser", none), ("big", 4)]
+}
+
 test "a late booking doesn't take the level base that a placed ad needs" {
   var desk = desk_after_typing("""
     new e 4; news 100 2; book ear x 2x100 front; book wide x 6x100 right; book fill x 4x100
