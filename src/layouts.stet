@@ -301,6 +301,10 @@ pub fn Layout.page_obstacle(self, ad: Ad, page: PageNumber) -> Obstacle? {
 
 // Whether an ad of this size could come to rest in some column, given the page's skyline.
 pub fn Layout.has_landing(self, page: PageNumber, skyline: [Size], size: Extent) -> Bool {
+  claim if skyline.size == @plan.page.width and fits_some_column(skyline, size, @plan, page) {
+    result
+  }
+
   for column in 1..=@plan.page.width - size.width + 1 {
     _ = @landing(page, skyline, size, column) catch _ { continue }
     return true
@@ -427,7 +431,7 @@ spec fn rules_out_columns(
     }
 }
 
-spec fn fits_some_column(skyline: [Size], size: Extent, plan: Plan, page: Int) -> Bool {
+pub spec fn fits_some_column(skyline: [Size], size: Extent, plan: Plan, page: Int) -> Bool {
   any start in 0..skyline.size {
     gap = plan.page.height - skyline[start] - size.height
     is_level(skyline, start, size.width) and gap >= 0 and not is_sliver(plan, page, gap)

@@ -55,16 +55,43 @@ pub fn Placement.is_resting(self, others: [Placement]) -> Bool {
 
 // The chosen ads and all that they rest on, from the bottom up.
 pub fn with_supports(placements: [Placement], is_chosen: fn(Placement) -> Bool) -> List<Placement> {
+  claim if stand_alone(placements, is_chosen) { result == placements.filter(is_chosen) }
+
   var held = List<Placement>()
-  for one in reverse placements {
+  for at, one in reverse placements {
+    invariant if stand_alone(placements, is_chosen) {
+      held.reversed() == placements[at..].filter(is_chosen)
+    }
+
+    invariant every above in held {
+      any i in at..placements.size { placements[i] == above }
+    }
+
+    invariant if stand_alone(placements, is_chosen) {
+      every above in held { is_chosen(above) }
+    }
+
     if is_chosen(one) or held.any(above => above.shares_column(one)) { held.push(one) }
   }
 
   held.reversed()
 }
 
+// Whatever is under a chosen ad is chosen too. An ad comes after those under it.
+pub spec fn stand_alone(placements: [Placement], is_chosen: fn(Placement) -> Bool) -> Bool {
+  every i in 0..placements.size {
+    every j in 0..i {
+      if is_chosen(placements[i]) and placements[i].shares_column(placements[j]) {
+        is_chosen(placements[j])
+      }
+    }
+  }
+}
+
 // Those on this page, and on the one that faces it.
 pub fn on_spread(placements: [Placement], page: PageNumber) -> List<Placement> {
+  claim result == placements.filter(one => one.spot.page / 2 == page / 2)
+
   placements.filter(one => are_open_together(page, one.spot.page))
 }
 

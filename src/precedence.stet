@@ -3,10 +3,10 @@ import ./arrangements { Arrival }
 import ./editions { Edition }
 import ./layouts { Layout }
 import ./names { Name }
-import ./placements { Ad, Placement, Spot, on_spread, with_supports }
-import ./plans { PageNumber, Plan, is_color_page, is_declared, share_set_by }
-import ./positions { Position, names_page }
-import ./vacancies { could_take, has_opening_among }
+import ./placements { Ad, Placement, Spot, on_spread, stand_alone, with_supports }
+import ./plans { PageNumber, Plan, is_declared }
+import ./positions { Position }
+import ./vacancies { could_take, has_opening_among, has_room_among }
 
 pub fn rank(promise: Position) -> Int {
   match promise {
@@ -49,34 +49,53 @@ pub fn Precedence.owes(
 
   if not could_take(@blank, ad, page) { return false }
   spread = on_spread(standing, page)
-  leaving = Set.of(@giving_way(ad, spread, grounds).filter(one => {
-    one.spot.page == page or @blank.plan.are_rivals(ad.advertiser, one.ad.advertiser)
-  }))
+  can_clear = spread.any(one => @clears_for(one, ad, page, grounds))
 
   // If all that's there is staying, any opening is for the stacker to find.
-  if leaving.is_empty() and spread.any(one => one.spot.page == page) { return false }
+  if not can_clear and spread.any(one => one.spot.page == page) { return false }
 
   // It's quicker to see if there's an opening for which no other ad has to fall.
-  has_opening_among(@blank, ad, page, with_supports(spread, one => not leaving.has(one)))
-    or (not leaving.is_empty() and @make_room(ad, page, standing, grounds) is not none)
-}
-
-// The ads on a spread that go if they're in this one's way.
-fn Precedence.giving_way(self, ad: Ad, spread: [Placement], grounds: Grounds) -> List<Placement> {
-  held = Set.of(@held(spread))
-  spread.filter(one => {
-    is_lower = rank(one.ad.promise) < rank(ad.promise)
-    is_late = rank(one.ad.promise) <= rank(ad.promise) and not @accepted.has(one.ad.name)
-    not held.has(one) and match grounds {
-      :late_booking => is_late
-      :lower_rank => is_lower
-      :either => is_late or is_lower
+  staying = with_supports(spread, one => not @clears_for(one, ad, page, grounds))
+  spec is_due = grounds is :lower_rank and is_owed(ad, page, @blank.plan, @pins, standing)
+  prove if is_due {
+    every one in spread {
+      @clears_for(one, ad, page, grounds) == gives_way(one, ad, page, @blank.plan, @pins)
     }
-  })
+  }
+
+  prove if is_due {
+    stand_alone(spread, one => not @clears_for(one, ad, page, grounds))
+  }
+
+  prove if is_due {
+    staying == spread.filter(one => not gives_way(one, ad, page, @blank.plan, @pins))
+  }
+
+  prove if is_due { has_room_among(@blank.plan, ad, page, staying) }
+
+  has_opening_among(@blank, ad, page, staying)
+    or (can_clear and @make_room(ad, page, standing, grounds) is not none)
 }
 
-fn Precedence.held(self, spread: [Placement]) -> List<Placement> {
-  with_supports(spread, one => @blank.plan.is_released(one.spot.page) or @pins.has(one))
+// Whether it would go to let the ad onto this page, unless it's under a pinned one.
+fn Precedence.clears_for(self, one: Placement, ad: Ad, page: PageNumber, grounds: Grounds) -> Bool {
+  @yields(one.ad, ad, grounds)
+    and (one.spot.page == page or @blank.plan.are_rivals(ad.advertiser, one.ad.advertiser))
+    and not @is_fixed(one)
+}
+
+fn Precedence.yields(self, ad: Ad, to: Ad, grounds: Grounds) -> Bool {
+  if rank(ad.promise) > rank(to.promise) { return false }
+  is_lower = rank(ad.promise) < rank(to.promise)
+  match grounds {
+    :late_booking => not @accepted.has(ad.name)
+    :lower_rank => is_lower
+    :either => is_lower or not @accepted.has(ad.name)
+  }
+}
+
+fn Precedence.is_fixed(self, one: Placement) -> Bool {
+  @blank.plan.is_released(one.spot.page) or @pins.has(one)
 }
 
 // The page's spread with this ad on it, if it's owed that page.
@@ -88,10 +107,11 @@ pub fn Precedence.make_room(
   grounds: Grounds,
 ) -> List<Placement>? {
   spread = on_spread(standing, page)
-  peers = Set.of(spread).difference(Set.of(@giving_way(ad, spread, grounds)))
+  held = with_supports(spread, one => @is_fixed(one))
+  peers = Set.of(held + spread.filter(one => not @yields(one.ad, ad, grounds)))
 
   // An ad that the trial has moved anyway needn't keep the spot that it happened to get.
-  anchored = Set.of(@held(spread) + spread.filter(one => @accepted.get(one.ad.name) == one.spot))
+  anchored = Set.of(held + spread.filter(one => @accepted.get(one.ad.name) == one.spot))
   Arrival { blank: @blank, ad, peers, anchored }.make_room(page, spread)
 }
 
@@ -113,7 +133,7 @@ pub fn Precedence.wronged(self, ads: [Ad], standing: [Placement]) -> List<Ad> {
 // ## What a trial may leave out
 // These are for claims to use. They call none of the code, so a slip there would show.
 
-// No ad is dropped while a draft page that could take it holds only unpinned ads of lower rank.
+// No ad is dropped that would have an opening once those of lower rank gave way, if no other fell.
 pub spec fn drops_only_by_rank(edition: Edition, trial: Layout) -> Bool {
   every one in edition.layout.placed { has_its_due(one.ad, trial.plan, edition.pins, trial.placed) }
 }
@@ -124,27 +144,25 @@ pub spec fn has_its_due(ad: Ad, plan: Plan, pins: [Placement], standing: [Placem
 }
 
 spec fn is_owed(ad: Ad, page: Int, plan: Plan, pins: [Placement], standing: [Placement]) -> Bool {
-  is_draft = every released in plan.released { released != page }
-  is_draft and suits_empty_page(ad, page, plan) and every one in standing {
-    if one.spot.page == page {
-      outranks(ad.promise, one.ad.promise) and not pins.has(one)
-    } else if one.spot.page / 2 == page / 2 {
-      one.ad.advertiser == ad.advertiser or not is_declared(plan, ad.advertiser, one.ad.advertiser)
-    } else {
-      true
-    }
-  }
+  spread = standing.filter(one => one.spot.page / 2 == page / 2)
+  (spread.any(one => gives_way(one, ad, page, plan, pins))
+      or spread.all(one => one.spot.page != page))
+    and stand_alone(spread, one => not gives_way(one, ad, page, plan, pins))
+    and has_room_among(
+      plan,
+      ad,
+      page,
+      spread.filter(one => not gives_way(one, ad, page, plan, pins)),
+    )
 }
 
-spec fn suits_empty_page(ad: Ad, page: Int, plan: Plan) -> Bool {
-  whole = plan.page.width * plan.page.height
-  share = share_set_by(plan.news, page, plan.page_count)
-  gap = plan.page.height - ad.size.height
-  names_page(ad.promise, page, plan.page_count)
-    and ad.size.width <= plan.page.width
-    and (gap == 0 or gap >= 50 or (gap > 0 and share == 0))
-    and (not ad.is_color or is_color_page(plan, page))
-    and 100 * (whole - ad.size.width * ad.size.height) >= share * whole
+spec fn gives_way(one: Placement, ad: Ad, page: Int, plan: Plan, pins: [Placement]) -> Bool {
+  is_rival =
+    one.ad.advertiser != ad.advertiser and is_declared(plan, ad.advertiser, one.ad.advertiser)
+  outranks(ad.promise, one.ad.promise)
+    and (one.spot.page == page or is_rival)
+    and not pins.has(one)
+    and not plan.released.has(one.spot.page)
 }
 
 spec fn outranks(promise: Position, other: Position) -> Bool {

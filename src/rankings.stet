@@ -1,7 +1,7 @@
 // Which ads matter most, when there isn't room for all.
 import ./layouts { Layout }
 import ./names { Name }
-import ./placements { Ad }
+import ./placements { Ad, Placement }
 
 // In a trial, the incumbents are the ads that the accepted layout has placed.
 pub data Ranking { incumbents: Set<Name> = Set() }
@@ -48,4 +48,24 @@ spec fn promises_kept(layout: Layout) -> Int {
 
 spec fn space_sold(layout: Layout) -> Int {
   layout.placed.sum(one => one.ad.size.width * one.ad.size.height)
+}
+
+// Keeping every ad loses no promise and no space.
+pub proof fn keeping_all_loses_nothing(before: [Placement], after: [Placement]) {
+  require every i in 0..before.size {
+    every j in 0..i { before[i].ad.name != before[j].ad.name }
+  }
+
+  require every one in before {
+    any other in after { other.ad == one.ad }
+  }
+
+  claim before.count(one => one.ad.promise is not :anywhere)
+    <= after.count(one => one.ad.promise is not :anywhere)
+  claim before.sum(one => one.ad.size.width * one.ad.size.height)
+    <= after.sum(one => one.ad.size.width * one.ad.size.height)
+
+  if before.last() is some(last) and after.find_where(other => other.ad == last.ad) is some(at) {
+    keeping_all_loses_nothing(before[..before.size - 1], after.without(at))
+  }
 }

@@ -8,7 +8,7 @@ import ./placements { Ad, Placement, with_supports }
 import ./plans { Columns, PageCount, PageNumber, Plan }
 import ./precedence { drops_only_by_rank }
 import ./promises
-import ./rankings { Ranking, drops_only_for_gain }
+import ./rankings { Ranking, drops_only_for_gain, keeping_all_loses_nothing }
 import ./refusals { Refusal }
 import ./slides
 import ./stacker
@@ -28,7 +28,10 @@ pub fn restack(edition: Edition) -> Layout {
 
   ranking = Ranking {}
   fresh = stacker.complete(strip_to_held(edition, edition.layout.plan), ranking)
-  if count_dropped(edition.layout, fresh) == 0 { return promises.honor(fresh, edition.pins) }
+  if count_dropped(edition.layout, fresh) == 0 {
+    proof keeping_all_loses_nothing(edition.layout.placed, fresh.placed)
+    return promises.honor(fresh, edition.pins)
+  }
 
   gentle = stacker.complete(edition.layout, ranking)
   promises.honor(if ranking.prefers(fresh, gentle) { fresh } else { gentle }, edition.pins)
@@ -64,6 +67,12 @@ pub fn with_page_count(edition: Edition, page_count: PageCount) -> Layout {
 }
 
 fn count_dropped(before: Layout, after: Layout) -> Int {
+  claim if result == 0 and after.bookings == before.bookings {
+    every one in before.placed {
+      any other in after.placed { other.ad == one.ad }
+    }
+  }
+
   before.placed.count(one => not after.is_placed(one.ad.name))
 }
 

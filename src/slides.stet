@@ -56,6 +56,9 @@ fn in_place_of(layout: Layout, ad: Ad, vacated: Placement) -> List<Placement> {
 // The layout with `moved` in place of `lifted`, on the same pages. It's none if that breaks a rule.
 fn replaced(layout: Layout, lifted: [Placement], moved: [Placement]) -> Layout? {
   claim if result is some(next) { is_layout_of(next, layout.bookings, layout.plan) }
+  claim if result is some(next) {
+    every one in moved { is_in_its_column(next, one) }
+  }
 
   pages = Set.of(lifted.map(one => one.spot.page))
   others = layout.placed.filter(one => pages.has(one.spot.page) and not lifted.has(one))
@@ -69,10 +72,20 @@ fn replaced(layout: Layout, lifted: [Placement], moved: [Placement]) -> Layout? 
   // The shapes fit, which leaves promises, color and rivals.
   var next = copy layout
   for page in pages { next.clear_page(page) }
-  for one in wanted {
+  for at, one in wanted {
+    invariant every earlier in wanted[..at] { is_in_its_column(next, earlier) }
+
     // allow(slow-guard): Placing an ad scans the layout anyway.
     next.place(one.ad, one.spot.page, one.spot.column) catch _ { return none }
   }
 
   next
+}
+
+spec fn is_in_its_column(layout: Layout, wanted: Placement) -> Bool {
+  any one in layout.placed {
+    one.ad == wanted.ad
+      and one.spot.page == wanted.spot.page
+      and one.spot.column == wanted.spot.column
+  }
 }
