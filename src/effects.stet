@@ -11,6 +11,7 @@ import ./plans {
   has_same_settings, is_declared,
 }
 import ./precedence { drops_only_by_rank }
+import ./promises { puts_promises_first }
 import ./protocol { Command, Revision, Setting }
 import ./rankings { drops_only_for_gain }
 
@@ -51,6 +52,7 @@ pub spec fn is_revision(
     and has_right_plan(revision, before.layout.plan, after.layout.plan)
     and has_right_pins(revision, session, before, after)
     and (revision is not :stack or drops_only_for_gain(before.layout, after.layout))
+    and (revision is not :stack or puts_promises_first(after.layout, after.pins))
     and (revision is not :release(_) | :recall(_) or after.layout.placed == before.layout.placed)
     and if revision is :correct(name, advertiser) {
       are_corrected_in_place(before.layout.placed, after.layout.placed, name, advertiser)

@@ -25,6 +25,7 @@ pub fn cancel(layout: Layout, name: Name) -> Layout {
 pub fn restack(edition: Edition) -> Layout {
   claim is_layout_of(result, edition.layout.bookings, edition.layout.plan)
   claim drops_only_for_gain(edition.layout, result)
+  claim promises.puts_promises_first(result, edition.pins)
 
   ranking = Ranking {}
   fresh = stacker.complete(strip_to_held(edition, edition.layout.plan), ranking)

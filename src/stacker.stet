@@ -115,6 +115,12 @@ fn place_somewhere(
 
 // The draft pages. In either style, the front page is the last resort.
 pub fn pages_by_preference(layout: Layout, style: Style) -> List<PageNumber> {
+  claim every page in 1..=layout.plan.page_count {
+    layout.plan.released.has(page) or result.has(page)
+  }
+
+  prove every page in 1..=layout.plan.page_count { layout.plan.pages()[page - 1] == page }
+
   var areas = List.filled(layout.plan.page_count, 0)
   for one in layout.placed { areas[one.spot.page - 1] += one.ad.size.area() }
 
