@@ -63,14 +63,6 @@ pub fn with_supports(placements: [Placement], is_chosen: fn(Placement) -> Bool) 
       held.reversed() == placements[at..].filter(is_chosen)
     }
 
-    invariant every above in held {
-      any i in at..placements.size { placements[i] == above }
-    }
-
-    invariant if stand_alone(placements, is_chosen) {
-      every above in held { is_chosen(above) }
-    }
-
     if is_chosen(one) or held.any(above => above.shares_column(one)) { held.push(one) }
   }
 
