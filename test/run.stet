@@ -56,6 +56,36 @@ fn try_correcting_every_ad(port: net.Port) {
   if placed_lines(after.replace("(new-", "(")) != placed_lines(before) { panic("an ad moved") }
 }
 
+// Two full pages are cut to one. The ordinary ads all give way, apart from the one that's pinned.
+fn try_a_crowded_trial(port: net.Port) {
+  _ = converse(port, ["new crowded 4 16x1000", "news 100 right"])
+  for batch in 0..10 {
+    promise = if batch < 5 { "any" } else { "back" }
+    bookings: List<Text> = List.filled_by(100, i => "book ad{batch * 100 + i} x 1x20 {promise}")
+    _ = converse(port, ["open crowded", bookings.join("\n")])
+  }
+
+  _ = converse(port, ["open crowded", "page 2", "pin ad0", "done", "stack", "pages 2", "accept"])
+  listed = converse(port, ["open crowded", "list"])
+  if listed.count("back): page 2") != 479 or listed.count("any): page 2") != 1 {
+    panic("the wrong ads gave way")
+  }
+}
+
+// 998 ads stand on one more, which slides along under them, and is then swapped out.
+fn try_moving_under_a_tower(port: net.Port) {
+  _ = converse(port, ["new tower 2 16x1000", "news 0", "book base x 15x1 2", "book ad0 x 9x1 2"])
+  _ = converse(port, ["open tower", "page 2", "pin base 1", "pin ad0 4", "unpin base"])
+  bookings: List<Text> = List.filled_by(997, i => "book ad{i + 1} x 9x1 2")
+  for batch in bookings.chunks(100) { _ = converse(port, ["open tower", batch.join("\n")]) }
+
+  stacked = converse(port, ["open tower", "stack", "book other x 10x1"])
+  moved = converse(port, ["open tower", "page 2", "pin base 2", "unpin base", "swap base other"])
+  if not stacked.contains("999 of 999") or moved.contains("\nerror ") or moved.count(" -> ") != 3 {
+    panic("the tower was disturbed")
+  }
+}
+
 fn correction(number: Int) -> Text { "advertiser ad{number} new-firm{number % 50}" }
 
 fn placed_lines(replies: Str) -> List<Str> {
@@ -86,6 +116,8 @@ fn main() {
   try_the_largest_edition(port)
   try_releasing_pages(port)
   try_correcting_every_ad(port)
+  try_a_crowded_trial(port)
+  try_moving_under_a_tower(port)
 
   // On Windows, :term is a kill.
   stopped = exec.stop(server, :term, 10s)
