@@ -76,14 +76,14 @@ one that begins with `ok` or `error`.
 | `color POSITION...`, `color none` | Says which pages have color. At first, none has. |
 | `news PERCENT [POSITION]` | Keeps that much of each page for news, 40% at first. `news 0 back` lets ads fill that page to any height, and `news 100 front` keeps the front clear. |
 | `rivals A B`, `truce A B` | Keep two advertisers off the same spread, or let them meet again. `rivals` and `plan` point out a rival with no bookings, in case it's misspelled. |
-| `stack` | Stacks everything afresh, apart from released pages, pinned ads and those under them, and lists what's blocked. If that would drop an ad and do no better, it adds to the layout that stands. |
+| `stack` | Stacks everything afresh, apart from released pages, pinned ads and those under them, and lists what's blocked. Ads with no promise come off a page for a promised one that would be left out. If stacking afresh would drop an ad and do no better, it adds to the layout that stands. |
 | `list`, `plan` | Show every booking, and the settings. |
 | `dummy` | Prints a line for each page, such as `page 2: released, no color, 1 ad, 80% news, depths 320 320 320 520 520 520`. The depths are the millimeters free above the ads in each column, from the left. During a trial, these are the trial's pages. |
 | `release POSITION`, `recall POSITION` | Hand pages to the news desk, or make them drafts again. No ad arrives on a released page, leaves it or moves on it: `stack` and trials work around it, and a command that can't is refused. An ad is listed as `released to the news desk` only for a page where it would otherwise have an opening. |
 | `page NUMBER`, `next`, `prev`, `done` | Enter page mode, turn its pages, and leave it. It redraws after each change. |
-| `pin AD [COLUMN]`, `unpin AD` | Bring an ad to the page that's open and hold it there, or let it go. |
-| `swap AD AD` | Exchanges two ads, on any pages. Pin them if the next `stack` mustn't undo it. |
-| `pages COUNT`, `trial`, `accept`, `discard` | Start a trial of another page count, show its list again, and end it. The list has each ad that it moves or leaves out. In a trial, an ad that was promised one page outranks one with a choice of pages, which outranks one with no promise. On a draft page with no pins, ads of lower rank give way to one that would be dropped, if it then has an opening and the others all stay on that page. An ad of equal or higher rank needn't move out of its way, so it may still be dropped. |
+| `pin AD [COLUMN]`, `unpin AD` | Bring an ad to the page that's open and hold it there, or let it go. With a column, an ad slides along its page under others, if they can all stay in their spots. |
+| `swap AD AD` | Exchanges two ads, on any pages. No other ad moves if the two can line up with each other's old columns without that. Pin them if the next `stack` mustn't undo it. |
+| `pages COUNT`, `trial`, `accept`, `discard` | Start a trial of another page count, show its list again, and end it. The list has each ad that it moves or leaves out. In a trial, an ad that was promised one page outranks one with a choice of pages, which outranks one with no promise. An ad that would be dropped gets a draft page if it has an opening there once others give way: the page's ads of lower rank, its rivals of lower rank on the facing page, and newly placed bookings of its rank or lower. Other ads of equal or higher rank all have to stay on their pages. Pinned ads, those under them and those on released pages never give way. An ad of equal or higher rank needn't move out of its way, so it may still be dropped. |
 | `help`, `quit` | List the commands, and hang up. |
 
 ## What's proved
@@ -104,9 +104,10 @@ These hold of every command that succeeds (src/console.stet and src/effects.stet
 - `book` adds that one booking, and `cancel` removes that one. `advertiser` gives that one booking its new advertiser, alters nothing else about it or any other, and leaves the order of the bookings, every spot and every pin as they were. No other command adds, loses or alters any booking.
 - `color`, `news`, `rivals` and `truce` make their one change. No other command alters those settings, and only `accept` changes the page count.
 - `pin` pins its ad on the open page, in the column if one is given, and `unpin` removes that pin alone. Only `accept` can take away any other, and a pinned ad stands where it was pinned.
-- `stack` takes an ad out of the paper only if it then keeps more promised positions, or keeps as many and sells more space.
-- A trial never drops a placed ad if one of its promised pages is a draft, would take it when empty, holds only unpinned ads of lower rank, and faces none of its rivals.
-  - That goes by the pages as the trial leaves them. So an ad can lose its own page to ads of lower rank, if another ad there is pinned, or if the trial moves a rival opposite (REVIEWS.md, bug 1).
+- `stack` takes an ad out of the paper only if it then keeps more promised positions, or keeps as many and sells more space. Where ordinary ads come off for a promised one, that gain is checked on every call.
+- `stack` never leaves out a promised ad that would have an opening on a draft page if the unpinned ads with no promise came off it. A page where one of those is under a pinned or promised ad is only tested.
+- A trial never drops a placed ad that would get an opening on a draft page if the unpinned ads of lower rank came off it, along with its unpinned rivals of lower rank on a facing draft. Nor does it drop one that an empty draft page would take.
+  - That goes by the pages as the trial leaves them. A spread where one of those ads is under one that stays is only tested.
   - A trial that an older build saved isn't held to this, until `pages` replaces it.
 - `pages` and `discard` leave the accepted layout and its pins as they were.
 - `accept` needs the trial's current list. It puts each ad that's listed just where the list has it, leaves every other as it was, and removes just the pins of those listed. That this is the list the designer was sent is only tested.
@@ -123,9 +124,11 @@ read from disk is checked against the rules for layouts, pins and trials.
 - That `pages` starts a trial of the count that was asked for and lists every booking that it leaves out, and that `discard` ends it.
 - That `swap` exchanges the two ads' pages without needless moves, and that neither it nor `pin` knocks a third ad off.
 - Which unpinned ads fall, shift or come off a draft page after a `cancel` or a change of setting.
-- That promised ads come first when there isn't room for all, and that a trial favors the ads that are already in the paper. Both fail in rare cases (REVIEWS.md, bugs 2 and 3).
-- That ads of lower rank also give way on a page that has some of equal or higher rank, and that those stay on it.
-- That only the ads in the way give way to one of higher rank, and that they get other openings where there are any.
+- That `swap`, and `pin` along an ad's own page, succeed and move no other ad where every other can stay in its spot.
+- That a trial drops no placed ad for newly placed bookings of its rank or lower, and otherwise favors the ads that are already in the paper.
+- That ads also give way where others then fall, and that those of equal or higher rank stay on their pages.
+- That a trial never makes a pinned ad give way, nor any under it.
+- That only the ads in the way give way, in a trial or in `stack`, and that they get other openings where there are any.
 - That `stack` leaves out no ad that has an opening, and that pages look neat. The stacker is a heuristic, so even on a small paper another arrangement may fit an ad that it left out.
 - The quotas, and that confirmed changes survive crashes and other designers.
 

@@ -1,4 +1,6 @@
 # Reviews
+Bugs 1 to 5 have since been fixed. Of the points for the owner, rank now counts on a page with a pin,
+and the rest stay as built.
 
 ## 2027-01-08, at 767d7e6
 There are three bugs, all in which ad gets left out. Each time the ad is listed as blocked, so
