@@ -41,7 +41,7 @@
 - In a trial, one page (`front`, `back`, a page number or a range like `4-4`) outranks a choice of pages (`left`, `right` or a longer range, however many of its pages exist), which outranks `any`. That comes before a trial's other preferences. `stack` doesn't use these ranks.
 - The ads that may give way to another are those of lower rank on the page, and its rivals of lower rank on the facing page, whether they stood there or the trial put them there. An ad that keeps its pin never does, nor one under it, nor one on a released page. One that loses its pin in the trial counts as unpinned.
 - An ad is owed a draft page if it has an opening once they give way, and those of equal or higher rank all stay on their pages. Those may fall or shift if they lose their support, and one that the trial has moved anyway may be put back around the ad. It's also owed the page if it only fits by resting on some of those that could give way, which then stay.
-- On the facing page, only the rivals and what rests on them move. An ad of lower rank that then has no place there gives way too. If one of equal or higher rank would have none, the rivals stay.
+- On the facing page, only the rivals and what rests on them move, apart from ads that the trial has moved anyway. An ad of lower rank that then has no place there gives way too. If one of equal or higher rank would have none, the rivals stay.
 - An ad of equal or higher rank needn't move out of a dropped ad's way. So a narrow ad at the bottom of page 4, which it was promised, can leave a full-width `back` ad with no opening there. The ordinary ads then stay.
 - Ads give way only to an ad that the accepted layout has placed, and that has no opening. It takes the emptiest page that it's owed, with the front last. There, promised ads are the last to go, and the others stay if they fit. Those that go get other openings where there are any, and are listed like any displaced ad.
 - Otherwise a trial leaves ads where they are if it can. If that would drop some, and stacking afresh drops fewer and does better overall, it stacks afresh.

@@ -107,7 +107,7 @@ These hold of every command that succeeds (src/console.stet and src/effects.stet
 - `stack` takes an ad out of the paper only if it then keeps more promised positions, or keeps as many and sells more space. Where ordinary ads come off for a promised one, that gain is checked on every call.
 - `stack` never leaves out a promised ad that would have an opening on a draft page if the unpinned ads with no promise came off it. A page where one of those is under a pinned or promised ad is only tested.
 - A trial never drops a placed ad that would get an opening on a draft page if the unpinned ads of lower rank came off it, along with its unpinned rivals of lower rank on a facing draft. Nor does it drop one that an empty draft page would take.
-  - That goes by the pages as the trial leaves them. A spread where one of those ads is under one that stays is only tested.
+  - That goes by the pages as the trial leaves them. A spread where one of those ads is under one that stays is only tested, and so is an opening beside or on other ads for which none would come off.
   - A trial that an older build saved isn't held to this, until `pages` replaces it.
 - `pages` and `discard` leave the accepted layout and its pins as they were.
 - `accept` needs the trial's current list. It puts each ad that's listed just where the list has it, leaves every other as it was, and removes just the pins of those listed. That this is the list the designer was sent is only tested.

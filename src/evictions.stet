@@ -36,7 +36,7 @@ pub fn complete_trial(edition: Edition, base: Layout, ranking: Ranking) -> Layou
 }
 
 // An ad that gives way may be owed another page, or may have kept a rival off the facing one. This
-// ends, since each ad that goes in puts out only ads of lower rank, or late bookings of its own.
+// ends, since each ad that goes in puts out only ads of lower rank, or late bookings of equal rank.
 fn give_owed_pages(take layout: Layout, ads: [Ad], rules: Precedence) -> Layout {
   claim is_layout_of(result, old layout.bookings, old layout.plan)
   claim every ad in ads { has_its_due(ad, rules.blank.plan, rules.pins, result.placed) }

@@ -131,7 +131,7 @@ pub fn Precedence.wronged(self, ads: [Ad], standing: [Placement]) -> List<Ad> {
 }
 
 // ## What a trial may leave out
-// These are for claims to use. They call none of the code, so a slip there would show.
+// These are for claims to use. They call no code but `shares_column`, so a slip would show.
 
 // No ad is dropped that would have an opening once those of lower rank gave way, if no other fell.
 pub spec fn drops_only_by_rank(edition: Edition, trial: Layout) -> Bool {

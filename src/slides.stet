@@ -5,7 +5,8 @@ import ./placements { Ad, Level, Placement, Spot }
 import ./plans { Columns }
 import ./positions { is_left }
 
-// Moves an ad along its page, under those that rest on it. It's none if there are none of those.
+// Moves an ad along its page, under those that rest on it. It's none if nothing does, or if
+// that would break a rule.
 pub fn slid_under(layout: Layout, one: Placement, column: Columns) -> Layout? {
   if not layout.placed.any(above => above.rests_on(one)) { return none }
   replaced(layout, [one], [Placement { ad: one.ad, spot: Spot { ..one.spot, column } }])
