@@ -9,6 +9,21 @@ test "ads are booked with a size, a promised position and color" {
   expect desk.send("list").lines().size == 4
 }
 
+test "a name has up to 40 characters" {
+  var desk = desk_after(["new f 4"])
+  longest = "a".repeat(40)
+  expect desk.send("book {longest} x 1x50") == "ok booked {longest} (x 1x50 any)"
+  expect desk.send("book {longest}a x 1x50")
+    == "error expected a name of up to 40 characters from a-z 0-9 - _ . & '"
+}
+
+test "a booking has one position, which may come after its color" {
+  var desk = desk_after(["new f 4"])
+  expect desk.send("book z x 1x50 color 2-2") == "ok booked z (x 1x50 2 color)"
+  expect desk.send("book y x 1x50 2 left")
+    == "error usage: book AD ADVERTISER SIZE [POSITION] [color]"
+}
+
 test "a bad value is refused where it comes in" {
   var desk = desk_after(["new friday 8"])
   line = each(

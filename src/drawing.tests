@@ -40,6 +40,16 @@ test "even the thinnest ads show their names" {
     """)
 }
 
+test "a small color ad whose name fills it is drawn with no hatching" {
+  var desk = desk_after(["new d 4", "color 2"])
+  expect desk.send("book bouquets interflora 1x50 color 2")
+    == "ok booked bouquets (interflora 1x50 2 color)"
+  desk.accepts("stack")
+  reply = desk.send("page 2")
+  expect reply.contains("| bouquets |") and not reply.contains("/")
+  expect reply.ends_with("ok page 2 of 4: left, color, 98% news")
+}
+
 test "page mode turns pages until it's left" {
   var desk = desk_after(["new friday 2"])
   expect desk.send("page 3") == "error there's no page 3"
@@ -49,6 +59,12 @@ test "page mode turns pages until it's left" {
   expect desk.send("next") == "error there's no page 3"
   expect desk.send("done") == "ok left page mode"
   expect desk.send("prev") == "error that needs page mode; try page 1"
+}
+
+test "opening an edition leaves page mode, and done is harmless outside it" {
+  var desk = desk_after(["new e 4", "page 2", "open e"])
+  expect desk.send("next") == "error that needs page mode; try page 1"
+  expect desk.send("done") == "ok left page mode"
 }
 
 test "in page mode, a change draws the page again" {

@@ -32,6 +32,17 @@ test "editions are shared, and survive a power failure" {
   })
 }
 
+test "a connection follows its edition's name, even to a new edition of that name" {
+  with_server(() => {
+    _ = send("ann", "new c 4\nbook x y 1x50")
+    expect send("bo", "delete c") == "ok deleted c"
+    expect send("ann", "list") == "error there's no edition c"
+
+    _ = send("bo", "new c 8\nbook z y 2x50")
+    expect send("ann", "list") == "  z (y 2x50 any): waiting to be stacked\nok 0 of 1 placed"
+  })
+}
+
 test "settings, pins and a waiting trial survive a power failure" {
   with_server(() => {
     _ = send(

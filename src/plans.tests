@@ -88,6 +88,25 @@ test "one page can be given over to ads, and another kept clear" {
   expect desk.send("news 101") == "error expected a percentage from 0 to 100"
 }
 
+test "a setting can take off a promised ad and keep an ordinary one, until the next stack" {
+  var desk = desk_after([
+    "new b 4",
+    "news 100 1-3",
+    "book fill x 6x150",
+    "book premium y 3x200 back",
+    "stack",
+  ])
+  expect desk.send("news 70 back") == """
+      premium: page 4, column 1, 150 mm up -> BLOCKED: would leave under 70% for news (page 4)
+    ok noted
+    """
+  expect desk.send("stack") == """
+      fill (x 6x150 any): BLOCKED: would leave under 100% for news (pages 1-3); would leave under 70% for news (page 4)
+    ok 1 of 2 placed
+    """
+  expect desk.layout().is_placed("premium")
+}
+
 test "a page that keeps nothing for the news is just full" {
   var desk = desk_after(["new friday 4", "news 0 back", "book whole x 6x520 back", "stack"])
   desk.accepts("book late x 1x50 back")

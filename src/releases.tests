@@ -191,6 +191,20 @@ test "a trial is refused if a setting that follows the back page would disturb a
   expect desk.send("pages {after}") == would_change(4)
 }
 
+test "a trial or a setting can take the color from a released page that has no color ad" {
+  var desk = desk_after(["new a 4", "color back", "release 4"])
+  gray = "  page 4: released, no color, 0 ads, 100% news, depths 520 520 520 520 520 520"
+  expect desk.send("pages 6")
+    == "ok trial of 6 pages: 0 displaced, 0 of 0 placed; accept or discard"
+  dummy = desk.send("dummy")
+  expect dummy.lines()[3] == gray
+  expect dummy.lines()[5].starts_with("  page 6: draft, color,")
+
+  desk.accepts("discard")
+  expect desk.send("color none") == "ok noted"
+  expect desk.send("dummy").lines()[3] == gray
+}
+
 test "a trial that stacks afresh keeps a released page as it is" {
   var desk = desk_after([
     "new a 4",
