@@ -2,6 +2,8 @@
 // keep to this. A command that isn't named here has to leave the bookings, settings and pins alone.
 import ./console { Session }
 import ./editions { Edition, adds_pin, is_as_listed }
+import ./giving_way/stack_rules { puts_promises_first }
+import ./giving_way/trial_rules { drops_only_by_rank }
 import ./layouts { Layout, keeps_released_pages }
 import ./moves { stands_in }
 import ./names { Name }
@@ -10,8 +12,6 @@ import ./plans {
   Plan, differs_only_by_news_rule, differs_only_in_releases, differs_only_in_rivalry,
   has_same_settings, is_declared,
 }
-import ./precedence { drops_only_by_rank }
-import ./promises { puts_promises_first }
 import ./protocol { Command, Revision, Setting }
 import ./rankings { drops_only_for_gain }
 

@@ -1,13 +1,14 @@
 // Changes that disturb ads which are already placed. Each builds a new layout from the bottom up,
 // so an ad that loses its support falls, and every rule is applied again.
 import ./editions { Edition }
-import ./evictions { complete_trial }
+import ./giving_way/stack_moves { honor_promises }
+import ./giving_way/stack_rules { puts_promises_first }
+import ./giving_way/trial_moves { complete_trial }
+import ./giving_way/trial_rules { drops_only_by_rank }
 import ./layouts { Layout, is_layout_of }
 import ./names { Name }
 import ./placements { Ad, Placement, with_supports }
 import ./plans { Columns, PageCount, PageNumber, Plan }
-import ./precedence { drops_only_by_rank }
-import ./promises
 import ./rankings { Ranking, drops_only_for_gain, keeping_all_loses_nothing }
 import ./refusals { Refusal }
 import ./slides
@@ -25,17 +26,17 @@ pub fn cancel(layout: Layout, name: Name) -> Layout {
 pub fn restack(edition: Edition) -> Layout {
   claim is_layout_of(result, edition.layout.bookings, edition.layout.plan)
   claim drops_only_for_gain(edition.layout, result)
-  claim promises.puts_promises_first(result, edition.pins)
+  claim puts_promises_first(result, edition.pins)
 
   ranking = Ranking {}
   fresh = stacker.complete(strip_to_held(edition, edition.layout.plan), ranking)
   if count_dropped(edition.layout, fresh) == 0 {
     proof keeping_all_loses_nothing(edition.layout.placed, fresh.placed)
-    return promises.honor(fresh, edition.pins)
+    return honor_promises(fresh, edition.pins)
   }
 
   gentle = stacker.complete(edition.layout, ranking)
-  promises.honor(if ranking.prefers(fresh, gentle) { fresh } else { gentle }, edition.pins)
+  honor_promises(if ranking.prefers(fresh, gentle) { fresh } else { gentle }, edition.pins)
 }
 
 // Only what releases and pins hold is left standing.

@@ -1,12 +1,13 @@
-// The ranks of promises in a trial, and when they entitle an ad to a page that others stand on.
-import ./arrangements { Arrival }
-import ./editions { Edition }
-import ./layouts { Layout }
-import ./names { Name }
-import ./placements { Ad, Placement, Spot, on_spread, stand_alone, with_supports }
-import ./plans { PageNumber, Plan, is_declared }
-import ./positions { Position }
-import ./vacancies { could_take, has_opening_among, has_room_among }
+// Decides who gives way in a trial: when an ad that would be dropped is owed a page that others
+// stand on.
+import ../editions { Edition }
+import ../layouts { Layout }
+import ../names { Name }
+import ../placements { Ad, Placement, Spot, on_spread, stand_alone, with_supports }
+import ../plans { PageNumber, Plan, is_declared }
+import ../positions { Position }
+import ./opening_rules { could_take, has_opening_among, has_room_among }
+import ./room_search { Arrival }
 
 pub fn rank(promise: Position) -> Int {
   match promise {
@@ -25,20 +26,20 @@ pub fn priority(ad: Ad) -> (Int, Int) { (-rank(ad.promise), -ad.size.area()) }
 pub type Grounds = late_booking | lower_rank | either
 
 // What decides whether an ad is owed a page, apart from the ads that stand in the trial.
-pub type Precedence {
+pub type TrialRules {
   pub readonly blank: Layout,
   pub readonly pins: List<Placement>,
   pub readonly accepted: Map<Name, Spot>,  // Where the ads stood before the trial.
 }
   claim @blank.placed.is_empty()
 
-pub fn Precedence.new(edition: Edition, plan: Plan) -> Precedence {
+pub fn TrialRules.new(edition: Edition, plan: Plan) -> TrialRules {
   accepted = Map.of(edition.layout.placed, one => (one.ad.name, one.spot))
-  Precedence { blank: Layout(plan), pins: edition.pins, accepted }
+  TrialRules { blank: Layout(plan), pins: edition.pins, accepted }
 }
 
 // Whether it's a draft page that would take this ad, if the ads that may give way to it did so.
-pub fn Precedence.owes(
+pub fn TrialRules.owes(
   self,
   ad: Ad,
   page: PageNumber,
@@ -78,13 +79,13 @@ pub fn Precedence.owes(
 }
 
 // Whether it would go to let the ad onto this page, unless it's under a pinned one.
-fn Precedence.clears_for(self, one: Placement, ad: Ad, page: PageNumber, grounds: Grounds) -> Bool {
+fn TrialRules.clears_for(self, one: Placement, ad: Ad, page: PageNumber, grounds: Grounds) -> Bool {
   @yields(one.ad, ad, grounds)
     and (one.spot.page == page or @blank.plan.are_rivals(ad.advertiser, one.ad.advertiser))
     and not @is_fixed(one)
 }
 
-fn Precedence.yields(self, ad: Ad, to: Ad, grounds: Grounds) -> Bool {
+fn TrialRules.yields(self, ad: Ad, to: Ad, grounds: Grounds) -> Bool {
   if rank(ad.promise) > rank(to.promise) { return false }
   is_lower = rank(ad.promise) < rank(to.promise)
   match grounds {
@@ -94,12 +95,12 @@ fn Precedence.yields(self, ad: Ad, to: Ad, grounds: Grounds) -> Bool {
   }
 }
 
-fn Precedence.is_fixed(self, one: Placement) -> Bool {
+fn TrialRules.is_fixed(self, one: Placement) -> Bool {
   @blank.plan.is_released(one.spot.page) or @pins.has(one)
 }
 
 // The page's spread with this ad on it, if it's owed that page.
-pub fn Precedence.make_room(
+pub fn TrialRules.make_room(
   self,
   ad: Ad,
   page: PageNumber,
@@ -116,7 +117,7 @@ pub fn Precedence.make_room(
 }
 
 // Those of these ads that aren't standing, though they're owed a page.
-pub fn Precedence.wronged(self, ads: [Ad], standing: [Placement]) -> List<Ad> {
+pub fn TrialRules.wronged(self, ads: [Ad], standing: [Placement]) -> List<Ad> {
   claim if result.is_empty() {
     every ad in ads { has_its_due(ad, @blank.plan, @pins, standing) }
   }

@@ -1,7 +1,7 @@
 import bytes
-import ./desk as desks { Desk, desk_after, desk_after_typing }
-import ./plans { Plan }
-import ./rearrange
+import ../desk as desks { Desk, desk_after, desk_after_typing }
+import ../plans { Plan }
+import ../rearrange
 
 // Only pages 4 and 6 take ads. `big` is on the back page, and `fill` is on page 4.
 fn two_open_pages(promise_of_fill: Str) -> Desk {

@@ -1,11 +1,11 @@
-// The ways to fit an ad onto a page where others give way to it.
-import ./layouts { Layout }
-import ./mockups { Mockup }
-import ./placements { Ad, Placement, Spot, ad_area, with_supports }
-import ./plans { Columns, PageNumber }
-import ./precedence { priority }
-import ./rankings { has_promise }
-import ./stacker { climb }
+// Searches for a way to fit an ad onto a page, given which of the ads there have to stay.
+import ../layouts { Layout }
+import ../mockups { Mockup }
+import ../placements { Ad, Placement, Spot, ad_area, with_supports }
+import ../plans { Columns, PageNumber }
+import ../rankings { has_promise }
+import ../stacker { climb }
+import ./trial_rules { priority }
 
 // An ad that needs room on a spread.
 pub data Arrival {

@@ -1,20 +1,20 @@
-// In a trial, late bookings and ads of lower rank give way to one that would otherwise be dropped.
-import ./editions { Edition }
-import ./layouts { Layout, is_layout_of }
-import ./placements { Ad, Placement }
-import ./plans { PageNumber }
-import ./positions { are_open_together }
-import ./precedence { Grounds, Precedence, drops_only_by_rank, has_its_due, priority }
-import ./rankings { Ranking, has_promise }
-import ./stacker
-import ./tidying { replay }
+// Moves the ads that give way in a trial, until no ad that's dropped is owed a page.
+import ../editions { Edition }
+import ../layouts { Layout, is_layout_of }
+import ../placements { Ad, Placement }
+import ../plans { PageNumber }
+import ../positions { are_open_together }
+import ../rankings { Ranking, has_promise }
+import ../stacker
+import ../tidying { replay }
+import ./trial_rules { Grounds, TrialRules, drops_only_by_rank, has_its_due, priority }
 
 // Adds as much as it can to `base`, and moves what's there only for an ad that's owed its page.
 pub fn complete_trial(edition: Edition, base: Layout, ranking: Ranking) -> Layout {
   claim is_layout_of(result, base.bookings, base.plan)
   claim drops_only_by_rank(edition, result)
 
-  rules = Precedence(edition, base.plan)
+  rules = TrialRules(edition, base.plan)
   incumbents = edition.layout.placed.map(one => one.ad).sorted_by(ad => priority(ad))
   promised = incumbents.filter(ad => has_promise(ad))
   var layout = stacker.complete(base, ranking)
@@ -37,7 +37,7 @@ pub fn complete_trial(edition: Edition, base: Layout, ranking: Ranking) -> Layou
 
 // An ad that gives way may be owed another page, or may have kept a rival off the facing one. This
 // ends, since each ad that goes in puts out only ads of lower rank, or late bookings of equal rank.
-fn give_owed_pages(take layout: Layout, ads: [Ad], rules: Precedence) -> Layout {
+fn give_owed_pages(take layout: Layout, ads: [Ad], rules: TrialRules) -> Layout {
   claim is_layout_of(result, old layout.bookings, old layout.plan)
   claim every ad in ads { has_its_due(ad, rules.blank.plan, rules.pins, result.placed) }
 
@@ -49,7 +49,7 @@ fn give_owed_pages(take layout: Layout, ads: [Ad], rules: Precedence) -> Layout 
 }
 
 // If the ad is still owed a page, it gets any opening, or else the emptiest page that it's owed.
-fn give_page(edit layout: Layout, ad: Ad, rules: Precedence) {
+fn give_page(edit layout: Layout, ad: Ad, rules: TrialRules) {
   pages = stacker.pages_by_preference(layout, :spread)
   (owed, grounds) = first_owed(layout, ad, pages, rules) else return
   for page in pages {
@@ -67,7 +67,7 @@ fn first_owed(
   layout: Layout,
   ad: Ad,
   pages: [PageNumber],
-  rules: Precedence,
+  rules: TrialRules,
 ) -> (PageNumber, Grounds)? {
   for grounds in Grounds.all {
     for page in pages {

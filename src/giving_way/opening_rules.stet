@@ -1,8 +1,9 @@
-// Whether an ad would have an opening if some others came off, and the rest stayed in their spots.
-import ./layouts { Layout, fits_some_column }
-import ./placements { Ad, Placement, ad_area, stack_height }
-import ./plans { PageNumber, Plan, is_color_page, is_declared, share_set_by }
-import ./positions { names_page }
+// Decides whether an ad would have an opening if some others came off, and the rest stayed in their
+// spots.
+import ../layouts { Layout, fits_some_column }
+import ../placements { Ad, Placement, ad_area, stack_height }
+import ../plans { PageNumber, Plan, is_color_page, is_declared, share_set_by }
+import ../positions { names_page }
 
 // `blank` has no ads, and `staying` is all that would be left on the page's spread.
 pub fn has_opening_among(blank: Layout, ad: Ad, page: PageNumber, staying: [Placement]) -> Bool {
