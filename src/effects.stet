@@ -12,8 +12,8 @@ import ./plans {
   Plan, differs_only_by_news_rule, differs_only_in_releases, differs_only_in_rivalry,
   has_same_settings, is_declared,
 }
+import ./preferences { drops_only_for_gain }
 import ./protocol { Command, Revision, Setting }
-import ./rankings { drops_only_for_gain }
 
 // The session is as it was when the command came, with this edition open.
 pub spec fn is_effect(command: Command, session: Session, before: Edition, after: Edition) -> Bool {

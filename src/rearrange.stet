@@ -9,7 +9,7 @@ import ./layouts { Layout, is_layout_of }
 import ./names { Name }
 import ./placements { Ad, Placement, with_supports }
 import ./plans { Columns, PageCount, PageNumber, Plan }
-import ./rankings { Ranking, drops_only_for_gain, keeping_all_loses_nothing }
+import ./preferences { Preference, drops_only_for_gain, keeping_all_loses_nothing }
 import ./refusals { Refusal }
 import ./slides
 import ./stacker
@@ -28,15 +28,15 @@ pub fn restack(edition: Edition) -> Layout {
   claim drops_only_for_gain(edition.layout, result)
   claim puts_promises_first(result, edition.pins)
 
-  ranking = Ranking {}
-  fresh = stacker.complete(strip_to_held(edition, edition.layout.plan), ranking)
+  preference = Preference {}
+  fresh = stacker.complete(strip_to_held(edition, edition.layout.plan), preference)
   if count_dropped(edition.layout, fresh) == 0 {
     proof keeping_all_loses_nothing(edition.layout.placed, fresh.placed)
     return honor_promises(fresh, edition.pins)
   }
 
-  gentle = stacker.complete(edition.layout, ranking)
-  honor_promises(if ranking.prefers(fresh, gentle) { fresh } else { gentle }, edition.pins)
+  gentle = stacker.complete(edition.layout, preference)
+  honor_promises(if preference.prefers(fresh, gentle) { fresh } else { gentle }, edition.pins)
 }
 
 // Only what releases and pins hold is left standing.
@@ -58,13 +58,13 @@ pub fn with_page_count(edition: Edition, page_count: PageCount) -> Layout {
 
   if page_count == edition.layout.plan.page_count { fail Refusal.same_page_count }
   plan = Plan { ..edition.layout.plan, page_count }
-  ranking = Ranking { incumbents: Set.of(edition.layout.placed.map(one => one.ad.name)) }
-  gentle = complete_trial(edition, replan(edition, plan), ranking)
+  preference = Preference { incumbents: Set.of(edition.layout.placed.map(one => one.ad.name)) }
+  gentle = complete_trial(edition, replan(edition, plan), preference)
   dropped = count_dropped(edition.layout, gentle)
   if dropped == 0 { return gentle }
 
-  fresh = complete_trial(edition, strip_to_held(edition, plan), ranking)
-  is_better = count_dropped(edition.layout, fresh) < dropped and ranking.prefers(fresh, gentle)
+  fresh = complete_trial(edition, strip_to_held(edition, plan), preference)
+  is_better = count_dropped(edition.layout, fresh) < dropped and preference.prefers(fresh, gentle)
   if is_better { fresh } else { gentle }
 }
 

@@ -3,7 +3,7 @@ import ./layouts { Layout, is_layout_of }
 import ./placements { Ad, Spot }
 import ./plans { Extent, PageNumber }
 import ./positions { is_left }
-import ./rankings { Ranking, is_gain }
+import ./preferences { Preference, is_gain }
 import ./tidying
 
 const attempts_per_style = 3
@@ -12,11 +12,11 @@ const attempts_per_style = 3
 pub type Style = spread | pack
 
 // Adds as much as it can to a layout, and moves nothing that's already there.
-pub fn complete(base: Layout, ranking: Ranking) -> Layout {
+pub fn complete(base: Layout, preference: Preference) -> Layout {
   claim only_adds_to(base, result)
   claim not is_gain(result, base)
 
-  add_by_rank(base, base.unplaced(), ranking)
+  add_by_tier(base, base.unplaced(), preference)
 }
 
 spec fn only_adds_to(base: Layout, layout: Layout) -> Bool {
@@ -25,20 +25,20 @@ spec fn only_adds_to(base: Layout, layout: Layout) -> Bool {
     and layout.placed[..base.placed.size] == base.placed
 }
 
-// Ads pack best if they're all stacked together. But where that leaves out one that outranks
-// others, this also tries holding the lowest back until the rest are in.
-pub fn add_by_rank(base: Layout, ads: [Ad], ranking: Ranking) -> Layout {
+// Ads pack best if they're all stacked together. But where that leaves out one from above the
+// lowest tier, this also tries holding the lowest back until the rest are in.
+pub fn add_by_tier(base: Layout, ads: [Ad], preference: Preference) -> Layout {
   claim only_adds_to(base, result)
 
-  together = finish(base, best_attempt(base, ads, ranking), ads)
-  lowest = ads.map(ad => ranking.rank(ad)).min() else return together
-  higher = ads.filter(ad => ranking.rank(ad) > lowest)
+  together = finish(base, best_attempt(base, ads, preference), ads)
+  lowest = ads.map(ad => preference.tier(ad)).min() else return together
+  higher = ads.filter(ad => preference.tier(ad) > lowest)
   if higher.all(ad => together.is_placed(ad.name)) { return together }
 
-  // allow(may-not-terminate): Each call has one rank fewer.
-  head_start = add_by_rank(base, higher, ranking)
-  in_turn = finish(base, best_attempt(head_start, ads, ranking), ads)
-  if ranking.prefers(in_turn, together) { in_turn } else { together }
+  // allow(may-not-terminate): Each call has one tier fewer.
+  head_start = add_by_tier(base, higher, preference)
+  in_turn = finish(base, best_attempt(head_start, ads, preference), ads)
+  if preference.prefers(in_turn, together) { in_turn } else { together }
 }
 
 // Tidies what was added to `base`, which can make room for more of these ads.
@@ -49,7 +49,7 @@ fn finish(base: Layout, stacked: Layout, ads: [Ad]) -> Layout {
 }
 
 // Each attempt starts with the ads that the last one left out.
-fn best_attempt(base: Layout, ads: [Ad], ranking: Ranking) -> Layout {
+fn best_attempt(base: Layout, ads: [Ad], preference: Preference) -> Layout {
   first_order = hardest_first(base, ads)
   var best = copy base
   for style in Style.all {
@@ -60,7 +60,7 @@ fn best_attempt(base: Layout, ads: [Ad], ranking: Ranking) -> Layout {
       if left_out.is_empty() { return attempt }
 
       order = left_out + order.filter(ad => attempt.is_placed(ad.name))
-      if ranking.prefers(attempt, best) { best = attempt }
+      if preference.prefers(attempt, best) { best = attempt }
     }
   }
 
@@ -148,7 +148,7 @@ pub fn place_at_best(edit layout: Layout, ad: Ad, spots: [Spot], style: Style = 
 }
 
 // Ads should step down from the page's outer bottom corner, which leaves the news in one piece. So
-// this ranks a spot by how much the skyline would climb on its way in from the outer edge, and then
+// this scores a spot by how much the skyline would climb on its way in from the outer edge, and then
 // by its distance from that corner, as a share of the page.
 pub fn awkwardness(page: Extent, skyline: [Size], size: Extent, spot: Spot) -> (Int, Int) {
   (start, end) = (spot.column - 1, spot.column - 1 + size.width)

@@ -3,9 +3,9 @@ import ../layouts { Layout }
 import ../mockups { Mockup }
 import ../placements { Ad, Placement, Spot, ad_area, with_supports }
 import ../plans { Columns, PageNumber }
-import ../rankings { has_promise }
+import ../preferences { has_promise }
 import ../stacker { climb }
-import ./trial_rules { priority }
+import ./ranks { priority }
 
 // An ad that needs room on a spread.
 pub data Arrival {

@@ -2,7 +2,7 @@
 import ../layouts { Layout, is_layout_of }
 import ../placements { Placement, on_spread }
 import ../plans { PageNumber }
-import ../rankings { Ranking, is_gain }
+import ../preferences { Preference, is_gain }
 import ../stacker
 import ./room_search { Arrival }
 import ./stack_rules { kept_off, puts_promises_first, staying }
@@ -13,7 +13,7 @@ pub fn honor_promises(take layout: Layout, pins: [Placement]) -> Layout {
   claim result.placed == old layout.placed or is_gain(old layout, result)
   claim puts_promises_first(result, pins)
 
-  (blank, ranking) = (Layout(layout.plan), Ranking {})
+  (blank, preference) = (Layout(layout.plan), Preference {})
   loop {
     pages = stacker.pages_by_preference(layout, :spread)
       .filter(page => not kept_off(layout, blank, page, pins).is_empty())
@@ -23,8 +23,8 @@ pub fn honor_promises(take layout: Layout, pins: [Placement]) -> Layout {
     for page in pages { admit(edit next, blank, page, pins) }
 
     // The ads that came off get any other openings, and may make a level base there.
-    filled = stacker.complete(next, ranking)
-    if not ranking.prefers(filled, layout) { panic("each round keeps another promise") }
+    filled = stacker.complete(next, preference)
+    if not preference.prefers(filled, layout) { panic("each round keeps another promise") }
     layout = filled
   }
 }

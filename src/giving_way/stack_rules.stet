@@ -3,7 +3,7 @@
 import ../layouts { Layout }
 import ../placements { Ad, Placement, on_spread, stand_alone, with_supports }
 import ../plans { PageNumber }
-import ../rankings { has_promise }
+import ../preferences { has_promise }
 import ./opening_rules { has_opening_among, has_room_among }
 
 // The unplaced, promised ads that would have an opening on this page but for those with no promise.

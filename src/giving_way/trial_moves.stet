@@ -4,32 +4,33 @@ import ../layouts { Layout, is_layout_of }
 import ../placements { Ad, Placement }
 import ../plans { PageNumber }
 import ../positions { are_open_together }
-import ../rankings { Ranking, has_promise }
+import ../preferences { Preference, has_promise }
 import ../stacker
 import ../tidying { replay }
-import ./trial_rules { Grounds, TrialRules, drops_only_by_rank, has_its_due, priority }
+import ./ranks { priority }
+import ./trial_rules { Grounds, TrialRules, drops_only_by_rank, has_its_due }
 
 // Adds as much as it can to `base`, and moves what's there only for an ad that's owed its page.
-pub fn complete_trial(edition: Edition, base: Layout, ranking: Ranking) -> Layout {
+pub fn complete_trial(edition: Edition, base: Layout, preference: Preference) -> Layout {
   claim is_layout_of(result, base.bookings, base.plan)
   claim drops_only_by_rank(edition, result)
 
   rules = TrialRules(edition, base.plan)
   incumbents = edition.layout.placed.map(one => one.ad).sorted_by(ad => priority(ad))
   promised = incumbents.filter(ad => has_promise(ad))
-  var layout = stacker.complete(base, ranking)
+  var layout = stacker.complete(base, preference)
 
   // An ad that's new to the paper can't hold a page against a promised one that was in it.
-  staying = layout.placed.filter(one => ranking.incumbents.has(one.ad.name))
+  staying = layout.placed.filter(one => preference.incumbents.has(one.ad.name))
   if not rules.wronged(promised, staying).is_empty() {
     // This starts again, so that the ads which give way get their turn before the unplaced ones.
-    head_start = stacker.add_by_rank(base, promised, ranking)
-    layout = stacker.complete(give_owed_pages(head_start, promised, rules), ranking)
+    head_start = stacker.add_by_tier(base, promised, preference)
+    layout = stacker.complete(give_owed_pages(head_start, promised, rules), preference)
   }
 
   // What the stacker adds can make a level base for a dropped ad, which is then owed that page.
   while not rules.wronged(incumbents, layout.placed).is_empty() {
-    layout = stacker.complete(give_owed_pages(layout, incumbents, rules), ranking)
+    layout = stacker.complete(give_owed_pages(layout, incumbents, rules), preference)
   }
 
   layout

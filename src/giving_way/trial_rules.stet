@@ -7,19 +7,8 @@ import ../placements { Ad, Placement, Spot, on_spread, stand_alone, with_support
 import ../plans { PageNumber, Plan, is_declared }
 import ../positions { Position }
 import ./opening_rules { could_take, has_opening_among, has_room_among }
+import ./ranks { rank }
 import ./room_search { Arrival }
-
-pub fn rank(promise: Position) -> Int {
-  match promise {
-    :front | :back => 2
-    :pages(first, last) => if first == last { 2 } else { 1 }
-    :left | :right => 1
-    :anywhere => 0
-  }
-}
-
-// Sorting by this puts the highest rank first, and then the largest ad.
-pub fn priority(ad: Ad) -> (Int, Int) { (-rank(ad.promise), -ad.size.area()) }
 
 // Why an ad gives way to one that would be dropped. Leaving out late bookings costs no placed ad
 // its page, so that's tried first.

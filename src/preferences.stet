@@ -1,14 +1,15 @@
-// Which ads matter most, when there isn't room for all.
+// Which ads the stacker favors, and which of two layouts it prefers, when there isn't room for all.
 import ./layouts { Layout }
 import ./names { Name }
 import ./placements { Ad, Placement }
 
 // In a trial, the incumbents are the ads that the accepted layout has placed.
-pub data Ranking { incumbents: Set<Name> = Set() }
+pub data Preference { incumbents: Set<Name> = Set() }
 
-pub fn Ranking.rank(self, ad: Ad) -> (Bool, Bool) { (has_promise(ad), @incumbents.has(ad.name)) }
+// Promised ads are in a higher tier than the rest, and within each, the incumbents are.
+pub fn Preference.tier(self, ad: Ad) -> (Bool, Bool) { (has_promise(ad), @incumbents.has(ad.name)) }
 
-pub fn Ranking.prefers(self, layout: Layout, other: Layout) -> Bool {
+pub fn Preference.prefers(self, layout: Layout, other: Layout) -> Bool {
   claim if @incumbents.is_empty() { result == is_gain(other, layout) }
 
   @worth(layout) > @worth(other)
@@ -16,7 +17,7 @@ pub fn Ranking.prefers(self, layout: Layout, other: Layout) -> Bool {
 
 // Keeping promises matters most, and then the amount of space that's sold. For each of those, the
 // incumbents come first.
-fn Ranking.worth(self, layout: Layout) -> (Int, Int, Int, Int) {
+fn Preference.worth(self, layout: Layout) -> (Int, Int, Int, Int) {
   staying = layout.placed.filter(one => @incumbents.has(one.ad.name))
   (
     staying.count(one => has_promise(one.ad)),
