@@ -209,6 +209,21 @@ pub fn Layout.place(edit self, ad: Ad, page: PageNumber, column: Columns) fails 
   @placed.push(added)
 }
 
+// Places these ads in order, each in its column. They have to be known to fit.
+pub fn Layout.place_all(edit self, placements: [Placement]) {
+  for one in placements {
+    // allow(slow-guard): Placing an ad scans the layout anyway.
+    @place(one.ad, one.spot.page, one.spot.column) catch _ { panic("it's known to fit") }
+  }
+}
+
+// The page and the one that faces it get just these ads, which have to fit there.
+pub fn Layout.replace_spread(edit self, page: PageNumber, arranged: [Placement]) {
+  for side in @plan.pages().filter(other => are_open_together(page, other)) { @clear_page(side) }
+
+  @place_all(arranged)
+}
+
 // Every spot on this page where the ad could be placed. If there's none, this fails with the
 // reason, taken from the column where the ad came nearest to fitting.
 pub fn Layout.openings(self, ad: Ad, page: PageNumber) -> List<Spot> fails Obstacle {

@@ -148,8 +148,8 @@ pub fn place_at_best(edit layout: Layout, ad: Ad, spots: [Spot], style: Style = 
 }
 
 // Ads should step down from the page's outer bottom corner, which leaves the news in one piece. So
-// this scores a spot by how much the skyline would climb on its way in from the outer edge, and then
-// by its distance from that corner, as a share of the page.
+// this scores a spot by how much the skyline would climb on its way in from the outer edge, and
+// then by its distance from that corner, as a share of the page.
 pub fn awkwardness(page: Extent, skyline: [Size], size: Extent, spot: Spot) -> (Int, Int) {
   (start, end) = (spot.column - 1, spot.column - 1 + size.width)
   var heights = copy skyline

@@ -14,9 +14,9 @@ pub fn tidy(base: Layout, stacked: Layout) -> Layout {
   for page, added in stacked.placed[base.placed.size..].group_by(one => one.spot.page) {
     fixed = base.on_page(page)
     var sketch = sketch_of(base.plan, (fixed + added).map(one => one.ad))
-    replay(edit sketch, fixed)
+    sketch.place_all(fixed)
     neater = neatest(sketch, page, climb(stacked.skyline(page), page))
-    replay(edit tidied, neater else added)
+    tidied.place_all(neater else added)
   }
 
   tidied
@@ -30,13 +30,6 @@ fn sketch_of(plan: Plan, ads: [Ad]) -> Layout {
   }
 
   sketch
-}
-
-pub fn replay(edit layout: Layout, placements: [Placement]) {
-  for one in placements {
-    // allow(slow-guard): Placing an ad scans the layout anyway.
-    layout.place(one.ad, one.spot.page, one.spot.column) catch _ { panic("it stood there before") }
-  }
 }
 
 // Looks for places for all the sketch's unplaced ads, with a skyline that climbs by `max_climb` at

@@ -56,30 +56,67 @@ fn Arrival.without_rivals(self, facing: [Placement]) -> List<Placement>? {
   none
 }
 
-// The residents are what stands on the page, from the bottom up, apart from any rivals.
+// The arrangements of the first search that finds any. The residents are what stands on the page,
+// from the bottom up, apart from any rivals.
 fn Arrival.fitting(self, page: PageNumber, residents: [Placement]) -> List<Mockup> {
   peers = residents.filter(one => @peers.has(one))
   if not @blank.plan.leaves_news_room(page, ad_area(peers, page) + @ad.size.area()) { return [] }
 
-  by_priority = residents.sorted_by(one => priority(one.ad))
-  empty = Mockup(@blank, page)
-  var found = List<Mockup>()
+  var found = @after_all_peers(page, residents, peers)
+  if found.is_empty() { found = @before_loose_peers(page, residents, peers) }
+  if found.is_empty() { found = @on_chosen_supports(page, residents, peers) }
+  found
+}
+
+// The peers go back first, then as many others as leave an opening, and then the ad.
+fn Arrival.after_all_peers(
+  self,
+  page: PageNumber,
+  residents: [Placement],
+  peers: [Placement],
+) -> List<Mockup> {
+  from self
 
   // The peers either keep all that they rest on, or fall when it goes.
   var foundations: List<List<Placement>> = [with_supports(residents, one => @peers.has(one))]
   foundations.push_unique(peers)
+
+  by_priority = residents.sorted_by(one => priority(one.ad))
+  var found = List<Mockup>()
   for foundation in foundations {
-    start = empty.settled(foundation)
+    start = Mockup(@blank, page).settled(foundation)
     found += @around(refilled(start, @ad, residents), residents)
     found += @around(refilled(start, @ad, by_priority), by_priority)
   }
 
-  if not found.is_empty() { return found }
-  found = @around(empty.settled(peers.filter(one => @anchored.has(one))), by_priority)
-  if not found.is_empty() { return found }
+  found
+}
 
-  // It may take just the right ones of the others to make the ad a level base.
+// Only the anchored peers go back ahead of the ad, and the other peers have to fit around it.
+fn Arrival.before_loose_peers(
+  self,
+  page: PageNumber,
+  residents: [Placement],
+  peers: [Placement],
+) -> List<Mockup> {
+  from self
+
+  start = Mockup(@blank, page).settled(peers.filter(one => @anchored.has(one)))
+  @around(start, residents.sorted_by(one => priority(one.ad)))
+}
+
+// It may take just the right ones of the other residents to make the ad a level base. So for each
+// column, this keeps the peers and those that the ad would rest on there.
+fn Arrival.on_chosen_supports(
+  self,
+  page: PageNumber,
+  residents: [Placement],
+  peers: [Placement],
+) -> List<Mockup> {
+  from self
+
   rows = residents.group_by(one => one.top()).values().sorted_by(row => row[0].top())
+  var found = List<Mockup>()
   for column in 1..=@blank.plan.page.width - @ad.size.width + 1 {
     wanted = @lowest_perch(page, column, rows, peers) else continue
     foundation = with_supports(residents, one => @peers.has(one) or wanted.rests_on(one))

@@ -6,7 +6,6 @@ import ../preferences { Preference, is_gain }
 import ../stacker
 import ./room_search { Arrival }
 import ./stack_rules { kept_off, puts_promises_first, staying }
-import ./trial_moves { replace_spread }
 
 pub fn honor_promises(take layout: Layout, pins: [Placement]) -> Layout {
   claim is_layout_of(result, old layout.bookings, old layout.plan)
@@ -39,6 +38,6 @@ fn admit(edit layout: Layout, blank: Layout, page: PageNumber, pins: [Placement]
       page,
       on_spread(layout.placed, page),
     ) else panic("it has an opening among them")
-    replace_spread(edit layout, page, arranged)
+    layout.replace_spread(page, arranged)
   }
 }

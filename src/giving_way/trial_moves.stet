@@ -1,12 +1,10 @@
 // Moves the ads that give way in a trial, until no ad that's dropped is owed a page.
 import ../editions { Edition }
 import ../layouts { Layout, is_layout_of }
-import ../placements { Ad, Placement }
+import ../placements { Ad }
 import ../plans { PageNumber }
-import ../positions { are_open_together }
 import ../preferences { Preference, has_promise }
 import ../stacker
-import ../tidying { replay }
 import ./ranks { priority }
 import ./trial_rules { Grounds, TrialRules, drops_only_by_rank, has_its_due }
 
@@ -61,7 +59,7 @@ fn give_page(edit layout: Layout, ad: Ad, rules: TrialRules) {
 
   arranged =
     rules.make_room(ad, owed, layout.placed, grounds) else panic("an ad fits a page that it's owed")
-  replace_spread(edit layout, owed, arranged)
+  layout.replace_spread(owed, arranged)
 }
 
 fn first_owed(
@@ -77,13 +75,4 @@ fn first_owed(
   }
 
   none
-}
-
-// The page and the one that faces it get just these ads, which have to fit there.
-pub fn replace_spread(edit layout: Layout, page: PageNumber, arranged: [Placement]) {
-  for side in layout.plan.pages().filter(other => are_open_together(page, other)) {
-    layout.clear_page(side)
-  }
-
-  replay(edit layout, arranged)
 }
