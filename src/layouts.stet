@@ -2,9 +2,10 @@
 // claims hold for every layout that's stacked, shown or saved.
 import bytes { Bytes }
 import json { Json }
+import ./fits { fits_some_column, is_level, is_sliver, landing, mismatch }
 import ./names { Name }
 import ./obstacles { Obstacle }
-import ./placements { Ad, Level, Placement, Spot, ad_area, stack_height }
+import ./placements { Ad, Placement, Spot, ad_area, stack_height }
 import ./plans { Columns, Extent, PageNumber, Plan, is_color_page, is_declared, share_set_by }
 import ./positions { Position, are_open_together, names_page }
 import ./refusals { Refusal }
@@ -192,7 +193,7 @@ pub fn Layout.place(edit self, ad: Ad, page: PageNumber, column: Columns) fails 
 
   if @page_obstacle(ad, page) is some(obstacle) { fail obstacle }
   skyline = @skyline(page)
-  bottom = @landing(page, skyline, ad.size, column)
+  bottom = landing(@plan, page, skyline, ad.size, column)
   added = Placement { ad, spot: Spot { page, column, bottom } }
 
   // The new ad clears each other one in the leftmost column that they share.
@@ -247,7 +248,7 @@ pub fn Layout.openings(self, ad: Ad, page: PageNumber) -> List<Spot> fails Obsta
   skyline = @skyline(page)
   var spots = List<Spot>(), nearest_miss = Obstacle.uneven
   for column in 1..=@plan.page.width - ad.size.width + 1 {
-    bottom = @landing(page, skyline, ad.size, column) catch obstacle {
+    bottom = landing(@plan, page, skyline, ad.size, column) catch obstacle {
       if obstacle is not :uneven and nearest_miss is not :sliver { nearest_miss = obstacle }
       continue
     }
@@ -295,10 +296,7 @@ pub fn Layout.page_obstacle(self, ad: Ad, page: PageNumber) -> Obstacle? {
     @plan.leaves_news_room(page, ad_area(@placed, page) + ad.size.area())
   }
 
-  if page > @plan.page_count { return :no_such_page }
-  if not ad.promise.includes(page, @plan.page_count) { return :not_promised }
-  if ad.size.width > @plan.page.width or ad.size.height > @plan.page.height { return :too_big }
-  if ad.is_color and not @plan.has_color(page) { return :no_color }
+  if mismatch(@plan, ad, page) is some(obstacle) { return obstacle }
   if not @plan.leaves_news_room(page, ad_area(@placed, page) + ad.size.area()) {
     share = @plan.news_share(page)
     return if share == 0 { :page_full } else { :crowds_news(share) }
@@ -312,61 +310,6 @@ pub fn Layout.page_obstacle(self, ad: Ad, page: PageNumber) -> Obstacle? {
   }
 
   none
-}
-
-// Whether an ad of this size could come to rest in some column, given the page's skyline.
-pub fn Layout.has_landing(self, page: PageNumber, skyline: [Size], size: Extent) -> Bool {
-  claim if skyline.size == @plan.page.width and fits_some_column(skyline, size, @plan, page) {
-    result
-  }
-
-  for column in 1..=@plan.page.width - size.width + 1 {
-    _ = @landing(page, skyline, size, column) catch _ { continue }
-    return true
-  }
-
-  false
-}
-
-// The level at which an ad of this size would come to rest.
-pub fn Layout.landing(
-  self,
-  page: PageNumber,
-  skyline: [Size],
-  size: Extent,
-  column: Columns,
-) -> Level fails Obstacle {
-  spec highest = @plan.page.height - size.height
-  claim if fails obstacle {
-    match obstacle {
-      :past_edge => column - 1 + size.width > skyline.size
-      :uneven => not is_level(skyline, column - 1, size.width)
-      :too_high => is_level(skyline, column - 1, size.width) and skyline[column - 1] > highest
-      :sliver => is_level(skyline, column - 1, size.width)
-        and is_sliver(@plan, page, highest - skyline[column - 1])
-      else => false
-    }
-  }
-
-  claim if succeeds {
-    column - 1 + size.width <= skyline.size and result + size.height <= @plan.page.height
-  }
-
-  claim if succeeds {
-    every index in column - 1..column - 1 + size.width { skyline[index] == result }
-  }
-
-  claim if succeeds { not is_sliver(@plan, page, highest - result) }
-
-  (start, end) = (column - 1, column - 1 + size.width)
-  if end > skyline.size { fail Obstacle.past_edge }
-  bottom = skyline[start]
-  if any index in start..end { skyline[index] != bottom } { fail Obstacle.uneven }
-
-  gap = @plan.page.height - bottom - size.height
-  if gap < 0 { fail Obstacle.too_high }
-  if @plan.is_too_shallow(page, gap) { fail Obstacle.sliver }
-  bottom
 }
 
 // ## Released pages
@@ -446,18 +389,6 @@ spec fn rules_out_columns(
     }
 }
 
-pub spec fn fits_some_column(skyline: [Size], size: Extent, plan: Plan, page: Int) -> Bool {
-  any start in 0..skyline.size {
-    gap = plan.page.height - skyline[start] - size.height
-    is_level(skyline, start, size.width) and gap >= 0 and not is_sliver(plan, page, gap)
-  }
-}
-
-// A gap is only too shallow for a story on a page that keeps some news.
-spec fn is_sliver(plan: Plan, page: Int, gap: Int) -> Bool {
-  0 < gap < 50 and share_set_by(plan.news, page, plan.page_count) > 0
-}
-
 spec fn is_top_of_column(layout: Layout, page: Int, column: Int, height: Int) -> Bool {
   (height == 0 or any one in layout.placed { prints_at(one, page, column, height - 1) })
     and every one in layout.placed {
@@ -465,11 +396,6 @@ spec fn is_top_of_column(layout: Layout, page: Int, column: Int, height: Int) ->
         one.spot.bottom + one.ad.size.height <= height
       }
     }
-}
-
-spec fn is_level(skyline: [Size], start: Int, width: Int) -> Bool {
-  0 <= start < start + width <= skyline.size
-    and every index in start..start + width { skyline[index] == skyline[start] }
 }
 
 // ## The harm that the rules prevent

@@ -1,12 +1,12 @@
 // One page, for trying out many arrangements. It's quicker than a Layout, since it keeps its
 // skyline and judges only shape and area. So give it only ads that may be on that page together.
-import ./layouts { Layout }
+import ./fits { landing }
 import ./placements { Ad, Placement, Spot }
-import ./plans { Columns, PageNumber }
+import ./plans { Columns, PageNumber, Plan }
 import ./stacker { awkwardness }
 
 pub type Mockup {
-  layout: read Layout,  // Only its plan matters.
+  plan: read Plan,
   page: PageNumber,
   pub readonly skyline: List<Size>,
   pub readonly area: Int = 0,
@@ -14,20 +14,20 @@ pub type Mockup {
 }
 
 // The page starts out empty.
-pub fn Mockup.new(layout: Layout, page: PageNumber) -> Mockup {
-  Mockup { layout, page, skyline: List.filled(layout.plan.page.width, 0) }
+pub fn Mockup.new(plan: Plan, page: PageNumber) -> Mockup {
+  Mockup { plan, page, skyline: List.filled(plan.page.width, 0) }
 }
 
 // Where the ad would come to rest, with its left edge in this column.
 pub fn Mockup.spot_in(self, ad: Ad, column: Columns) -> Spot? {
-  bottom = @layout.landing(@page, @skyline, ad.size, column) catch _ { return none }
-  if not @layout.plan.leaves_news_room(@page, @area + ad.size.area()) { return none }
+  bottom = landing(@plan, @page, @skyline, ad.size, column) catch _ { return none }
+  if not @plan.leaves_news_room(@page, @area + ad.size.area()) { return none }
   Spot { page: @page, column, bottom }
 }
 
 pub fn Mockup.openings(self, ad: Ad) -> List<Spot> {
   var spots = List<Spot>()
-  for column in 1..=@layout.plan.page.width - ad.size.width + 1 {
+  for column in 1..=@plan.page.width - ad.size.width + 1 {
     if @spot_in(ad, column) is some(spot) { spots.push(spot) }
   }
 
@@ -62,8 +62,8 @@ pub fn Mockup.settled(take self, placements: [Placement]) -> Mockup {
 
   for one in @lower(placements) {
     ad = one.ad
-    best = @openings(ad).min_by(spot => awkwardness(@layout.plan.page, @skyline, ad.size, spot))
-      else continue
+    best =
+      @openings(ad).min_by(spot => awkwardness(@plan.page, @skyline, ad.size, spot)) else continue
     @put(ad, best)
   }
 

@@ -65,7 +65,7 @@ fn replaced(layout: Layout, lifted: [Placement], moved: [Placement]) -> Layout? 
   others = layout.placed.filter(one => pages.has(one.spot.page) and not lifted.has(one))
   wanted = (others + moved).sorted_by(one => one.spot.bottom)
   for page, on_page in wanted.group_by(one => one.spot.page) {
-    var mockup = Mockup(layout, page)
+    var mockup = Mockup(layout.plan, page)
     _ = mockup.lower(on_page)
     if mockup.placed != on_page { return none }
   }

@@ -1,4 +1,5 @@
 // Chooses where ads go. It can only propose: a Layout refuses whatever would break a rule.
+import ./fits { has_landing }
 import ./layouts { Layout, is_layout_of }
 import ./placements { Ad, Spot }
 import ./plans { Extent, PageNumber }
@@ -103,7 +104,7 @@ fn place_somewhere(
   style: Style,
 ) -> Bool {
   for page in pages_by_preference(layout, style) {
-    if not layout.has_landing(page, skylines[page - 1], ad.size) { continue }
+    if not has_landing(layout.plan, page, skylines[page - 1], ad.size) { continue }
     spots = layout.openings(ad, page) catch _ { continue }
     place_at_best(edit layout, ad, spots, style)
     skylines[page - 1] = layout.skyline(page)

@@ -1,16 +1,15 @@
 // Decides whether an ad would have an opening if some others came off, and the rest stayed in their
 // spots.
-import ../layouts { Layout, fits_some_column }
+import ../fits { fits_some_column, has_landing, mismatch }
 import ../placements { Ad, Placement, ad_area, stack_height }
 import ../plans { PageNumber, Plan, is_color_page, is_declared, share_set_by }
 import ../positions { names_page }
 
-// `blank` has no ads, and `staying` is all that would be left on the page's spread.
-pub fn has_opening_among(blank: Layout, ad: Ad, page: PageNumber, staying: [Placement]) -> Bool {
-  claim if blank.placed.is_empty() and has_room_among(blank.plan, ad, page, staying) { result }
+// `staying` is all that would be left on the page's spread.
+pub fn has_opening_among(plan: Plan, ad: Ad, page: PageNumber, staying: [Placement]) -> Bool {
+  claim if has_room_among(plan, ad, page, staying) { result }
 
-  plan = blank.plan
-  if not could_take(blank, ad, page) { return false }
+  if not could_take(plan, ad, page) { return false }
   if not plan.leaves_news_room(page, ad_area(staying, page) + ad.size.area()) { return false }
 
   skyline = List.filled_by(plan.page.width, index => stack_height(staying, page, index + 1))
@@ -24,13 +23,15 @@ pub fn has_opening_among(blank: Layout, ad: Ad, page: PageNumber, staying: [Plac
     fits_some_column(skyline, ad.size, plan, page)
   }
 
-  blank.has_landing(page, skyline, ad.size)
+  has_landing(plan, page, skyline, ad.size)
     and not staying.any(one => plan.are_rivals(ad.advertiser, one.ad.advertiser))
 }
 
-// Whether it's a draft page that suits the ad's promise, size and color. `blank` has no ads.
-pub fn could_take(blank: Layout, ad: Ad, page: PageNumber) -> Bool {
-  not blank.plan.is_released(page) and blank.page_obstacle(ad, page) is none
+// Whether it's a draft page that suits the ad's promise, size and color, and can spare its area.
+pub fn could_take(plan: Plan, ad: Ad, page: PageNumber) -> Bool {
+  not plan.is_released(page)
+    and mismatch(plan, ad, page) is none
+    and plan.leaves_news_room(page, ad.size.area())
 }
 
 // ## What an opening is

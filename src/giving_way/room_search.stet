@@ -1,15 +1,14 @@
 // Searches for a way to fit an ad onto a page, given which of the ads there have to stay.
-import ../layouts { Layout }
 import ../mockups { Mockup }
 import ../placements { Ad, Placement, Spot, ad_area, with_supports }
-import ../plans { Columns, PageNumber }
+import ../plans { Columns, PageNumber, Plan }
 import ../preferences { has_promise }
 import ../stacker { climb }
 import ./ranks { priority }
 
 // An ad that needs room on a spread.
 pub data Arrival {
-  blank: read Layout,  // Only its plan matters.
+  plan: read Plan,
   ad: Ad,
   peers: Set<Placement>,     // These don't give way, so they all have to stay on their pages.
   anchored: Set<Placement>,  // Unless they give way, these move only if they lose their support.
@@ -36,7 +35,7 @@ pub fn Arrival.make_room(self, page: PageNumber, spread: [Placement]) -> List<Pl
 }
 
 fn Arrival.is_rival(self, one: Placement) -> Bool {
-  @blank.plan.are_rivals(@ad.advertiser, one.ad.advertiser)
+  @plan.are_rivals(@ad.advertiser, one.ad.advertiser)
 }
 
 // The facing page once the rivals have gone, and what rested on them has settled. It's none if a
@@ -47,7 +46,7 @@ fn Arrival.without_rivals(self, facing: [Placement]) -> List<Placement>? {
 
   // If the peers don't all fit where they fall, whatever isn't anchored makes way for them.
   for foundation in [copy rest, rest.filter(one => @peers.has(one) or @anchored.has(one))] {
-    var fallen = Mockup(@blank, facing[0].spot.page)
+    var fallen = Mockup(@plan, facing[0].spot.page)
     _ = fallen.lower(foundation)
     arranged = @settle(fallen, fallen.missing(rest)) else continue
     return copy arranged.placed
@@ -60,7 +59,7 @@ fn Arrival.without_rivals(self, facing: [Placement]) -> List<Placement>? {
 // from the bottom up, apart from any rivals.
 fn Arrival.fitting(self, page: PageNumber, residents: [Placement]) -> List<Mockup> {
   peers = residents.filter(one => @peers.has(one))
-  if not @blank.plan.leaves_news_room(page, ad_area(peers, page) + @ad.size.area()) { return [] }
+  if not @plan.leaves_news_room(page, ad_area(peers, page) + @ad.size.area()) { return [] }
 
   var found = @after_all_peers(page, residents, peers)
   if found.is_empty() { found = @before_loose_peers(page, residents, peers) }
@@ -84,7 +83,7 @@ fn Arrival.after_all_peers(
   by_priority = residents.sorted_by(one => priority(one.ad))
   var found = List<Mockup>()
   for foundation in foundations {
-    start = Mockup(@blank, page).settled(foundation)
+    start = Mockup(@plan, page).settled(foundation)
     found += @around(refilled(start, @ad, residents), residents)
     found += @around(refilled(start, @ad, by_priority), by_priority)
   }
@@ -101,7 +100,7 @@ fn Arrival.before_loose_peers(
 ) -> List<Mockup> {
   from self
 
-  start = Mockup(@blank, page).settled(peers.filter(one => @anchored.has(one)))
+  start = Mockup(@plan, page).settled(peers.filter(one => @anchored.has(one)))
   @around(start, residents.sorted_by(one => priority(one.ad)))
 }
 
@@ -117,10 +116,10 @@ fn Arrival.on_chosen_supports(
 
   rows = residents.group_by(one => one.top()).values().sorted_by(row => row[0].top())
   var found = List<Mockup>()
-  for column in 1..=@blank.plan.page.width - @ad.size.width + 1 {
+  for column in 1..=@plan.page.width - @ad.size.width + 1 {
     wanted = @lowest_perch(page, column, rows, peers) else continue
     foundation = with_supports(residents, one => @peers.has(one) or wanted.rests_on(one))
-    found += @around(Mockup(@blank, page).settled(foundation), residents)
+    found += @around(Mockup(@plan, page).settled(foundation), residents)
   }
 
   found
@@ -137,8 +136,8 @@ fn Arrival.lowest_perch(
 ) -> Placement? {
   for row in rows {
     wanted = Placement { ad: @ad, spot: Spot { page, column, bottom: row[0].top() } }
-    gap = @blank.plan.page.height - wanted.top()
-    if gap < 0 or @blank.plan.is_too_shallow(page, gap) or not wanted.is_resting(row) { continue }
+    gap = @plan.page.height - wanted.top()
+    if gap < 0 or @plan.is_too_shallow(page, gap) or not wanted.is_resting(row) { continue }
     if not peers.any(one => one.shares_column(wanted) and one.top() > wanted.spot.bottom) {
       return wanted
     }

@@ -12,14 +12,14 @@ pub fn honor_promises(take layout: Layout, pins: [Placement]) -> Layout {
   claim result.placed == old layout.placed or is_gain(old layout, result)
   claim puts_promises_first(result, pins)
 
-  (blank, preference) = (Layout(layout.plan), Preference {})
+  preference = Preference {}
   loop {
     pages = stacker.pages_by_preference(layout, :spread)
-      .filter(page => not kept_off(layout, blank, page, pins).is_empty())
+      .filter(page => not kept_off(layout, page, pins).is_empty())
     if pages.is_empty() { return layout }
 
     var next = copy layout
-    for page in pages { admit(edit next, blank, page, pins) }
+    for page in pages { admit(edit next, page, pins) }
 
     // The ads that came off get any other openings, and may make a level base there.
     filled = stacker.complete(next, preference)
@@ -29,15 +29,14 @@ pub fn honor_promises(take layout: Layout, pins: [Placement]) -> Layout {
 }
 
 // Puts on this page the promised ads that are kept off it, from the largest, while there are any.
-fn admit(edit layout: Layout, blank: Layout, page: PageNumber, pins: [Placement]) {
+fn admit(edit layout: Layout, page: PageNumber, pins: [Placement]) {
   loop {
-    waiting = kept_off(layout, blank, page, pins)
+    waiting = kept_off(layout, page, pins)
     ad = waiting.max_by(other => other.size.area()) else return
     peers = Set.of(staying(layout, page, pins))
-    arranged = Arrival { blank, ad, peers, anchored: peers }.make_room(
-      page,
-      on_spread(layout.placed, page),
-    ) else panic("it has an opening among them")
+    arrival = Arrival { plan: layout.plan, ad, peers, anchored: peers }
+    arranged = arrival.make_room(page, on_spread(layout.placed, page))
+      else panic("it has an opening among them")
     layout.replace_spread(page, arranged)
   }
 }

@@ -7,14 +7,14 @@ import ../preferences { has_promise }
 import ./opening_rules { has_opening_among, has_room_among }
 
 // The unplaced, promised ads that would have an opening on this page but for those with no promise.
-pub fn kept_off(layout: Layout, blank: Layout, page: PageNumber, pins: [Placement]) -> List<Ad> {
-  claim if result.is_empty() and blank.placed.is_empty() and identical(blank.plan, layout.plan) {
-    keeps_no_promise_off(layout, page, pins)
-  }
+pub fn kept_off(layout: Layout, page: PageNumber, pins: [Placement]) -> List<Ad> {
+  claim if result.is_empty() { keeps_no_promise_off(layout, page, pins) }
 
   others = staying(layout, page, pins)
   layout.bookings.filter(ad => {
-    has_promise(ad) and has_opening_among(blank, ad, page, others) and not layout.is_placed(ad.name)
+    has_promise(ad)
+      and has_opening_among(layout.plan, ad, page, others)
+      and not layout.is_placed(ad.name)
   })
 }
 

@@ -38,7 +38,7 @@ pub fn complete_trial(edition: Edition, base: Layout, preference: Preference) ->
 // ends, since each ad that goes in puts out only ads of lower rank, or late bookings of equal rank.
 fn give_owed_pages(take layout: Layout, ads: [Ad], rules: TrialRules) -> Layout {
   claim is_layout_of(result, old layout.bookings, old layout.plan)
-  claim every ad in ads { has_its_due(ad, rules.blank.plan, rules.pins, result.placed) }
+  claim every ad in ads { has_its_due(ad, rules.plan, rules.pins, result.placed) }
 
   loop {
     wronged = rules.wronged(ads, layout.placed)

@@ -16,15 +16,14 @@ pub type Grounds = late_booking | lower_rank | either
 
 // What decides whether an ad is owed a page, apart from the ads that stand in the trial.
 pub type TrialRules {
-  pub readonly blank: Layout,
+  pub readonly plan: Plan,
   pub readonly pins: List<Placement>,
   pub readonly accepted: Map<Name, Spot>,  // Where the ads stood before the trial.
 }
-  claim @blank.placed.is_empty()
 
 pub fn TrialRules.new(edition: Edition, plan: Plan) -> TrialRules {
   accepted = Map.of(edition.layout.placed, one => (one.ad.name, one.spot))
-  TrialRules { blank: Layout(plan), pins: edition.pins, accepted }
+  TrialRules { plan, pins: edition.pins, accepted }
 }
 
 // Whether it's a draft page that would take this ad, if the ads that may give way to it did so.
@@ -35,9 +34,9 @@ pub fn TrialRules.owes(
   standing: [Placement],
   grounds: Grounds,
 ) -> Bool {
-  claim if grounds is :lower_rank and is_owed(ad, page, @blank.plan, @pins, standing) { result }
+  claim if grounds is :lower_rank and is_owed(ad, page, @plan, @pins, standing) { result }
 
-  if not could_take(@blank, ad, page) { return false }
+  if not could_take(@plan, ad, page) { return false }
   spread = on_spread(standing, page)
   can_clear = spread.any(one => @clears_for(one, ad, page, grounds))
 
@@ -46,10 +45,10 @@ pub fn TrialRules.owes(
 
   // It's quicker to see if there's an opening for which no other ad has to fall.
   staying = with_supports(spread, one => not @clears_for(one, ad, page, grounds))
-  spec is_due = grounds is :lower_rank and is_owed(ad, page, @blank.plan, @pins, standing)
+  spec is_due = grounds is :lower_rank and is_owed(ad, page, @plan, @pins, standing)
   prove if is_due {
     every one in spread {
-      @clears_for(one, ad, page, grounds) == gives_way(one, ad, page, @blank.plan, @pins)
+      @clears_for(one, ad, page, grounds) == gives_way(one, ad, page, @plan, @pins)
     }
   }
 
@@ -58,19 +57,19 @@ pub fn TrialRules.owes(
   }
 
   prove if is_due {
-    staying == spread.filter(one => not gives_way(one, ad, page, @blank.plan, @pins))
+    staying == spread.filter(one => not gives_way(one, ad, page, @plan, @pins))
   }
 
-  prove if is_due { has_room_among(@blank.plan, ad, page, staying) }
+  prove if is_due { has_room_among(@plan, ad, page, staying) }
 
-  has_opening_among(@blank, ad, page, staying)
+  has_opening_among(@plan, ad, page, staying)
     or (can_clear and @make_room(ad, page, standing, grounds) is not none)
 }
 
 // Whether it would go to let the ad onto this page, unless it's under a pinned one.
 fn TrialRules.clears_for(self, one: Placement, ad: Ad, page: PageNumber, grounds: Grounds) -> Bool {
   @yields(one.ad, ad, grounds)
-    and (one.spot.page == page or @blank.plan.are_rivals(ad.advertiser, one.ad.advertiser))
+    and (one.spot.page == page or @plan.are_rivals(ad.advertiser, one.ad.advertiser))
     and not @is_fixed(one)
 }
 
@@ -85,7 +84,7 @@ fn TrialRules.yields(self, ad: Ad, to: Ad, grounds: Grounds) -> Bool {
 }
 
 fn TrialRules.is_fixed(self, one: Placement) -> Bool {
-  @blank.plan.is_released(one.spot.page) or @pins.has(one)
+  @plan.is_released(one.spot.page) or @pins.has(one)
 }
 
 // The page's spread with this ad on it, if it's owed that page.
@@ -102,17 +101,17 @@ pub fn TrialRules.make_room(
 
   // An ad that the trial has moved anyway needn't keep the spot that it happened to get.
   anchored = Set.of(held + spread.filter(one => @accepted.get(one.ad.name) == one.spot))
-  Arrival { blank: @blank, ad, peers, anchored }.make_room(page, spread)
+  Arrival { plan: @plan, ad, peers, anchored }.make_room(page, spread)
 }
 
 // Those of these ads that aren't standing, though they're owed a page.
 pub fn TrialRules.wronged(self, ads: [Ad], standing: [Placement]) -> List<Ad> {
   claim if result.is_empty() {
-    every ad in ads { has_its_due(ad, @blank.plan, @pins, standing) }
+    every ad in ads { has_its_due(ad, @plan, @pins, standing) }
   }
 
-  pages = @blank.plan.pages()
-  prove every page in 1..=@blank.plan.page_count { pages[page - 1] == page }
+  pages = @plan.pages()
+  prove every page in 1..=@plan.page_count { pages[page - 1] == page }
 
   ads.filter(ad => {
     not standing.any(one => one.ad.name == ad.name)
