@@ -3,11 +3,11 @@
 import ./fits { landing }
 import ./placements { Ad, Placement, Spot }
 import ./plans { Columns, PageNumber, Plan }
-import ./stacker { awkwardness }
+import ./stacker { Style, best_spot }
 
 pub type Mockup {
   plan: read Plan,
-  page: PageNumber,
+  pub readonly page: PageNumber,
   pub readonly skyline: List<Size>,
   pub readonly area: Int = 0,
   pub readonly placed: List<Placement> = [],
@@ -20,18 +20,27 @@ pub fn Mockup.new(plan: Plan, page: PageNumber) -> Mockup {
 
 // Where the ad would come to rest, with its left edge in this column.
 pub fn Mockup.spot_in(self, ad: Ad, column: Columns) -> Spot? {
-  bottom = landing(@plan, @page, @skyline, ad.size, column) catch _ { return none }
-  if not @plan.leaves_news_room(@page, @area + ad.size.area()) { return none }
-  Spot { page: @page, column, bottom }
+  spot = try @landing_in(ad, column)
+  if @can_spare_area(ad) { spot } else { none }
 }
 
 pub fn Mockup.openings(self, ad: Ad) -> List<Spot> {
+  if not @can_spare_area(ad) { return [] }
   var spots = List<Spot>()
   for column in 1..=@plan.page.width - ad.size.width + 1 {
-    if @spot_in(ad, column) is some(spot) { spots.push(spot) }
+    if @landing_in(ad, column) is some(spot) { spots.push(spot) }
   }
 
   spots
+}
+
+fn Mockup.landing_in(self, ad: Ad, column: Columns) -> Spot? {
+  bottom = landing(@plan, @page, @skyline, ad.size, column) catch _ { return none }
+  Spot { page: @page, column, bottom }
+}
+
+fn Mockup.can_spare_area(self, ad: Ad) -> Bool {
+  @plan.leaves_news_room(@page, @area + ad.size.area())
 }
 
 // The spot has to be one of the ad's openings.
@@ -40,6 +49,11 @@ pub fn Mockup.put(edit self, ad: Ad, spot: Spot) {
 
   @area += ad.size.area()
   @placed.push(Placement { ad, spot })
+}
+
+// Puts the ad in its best opening, or leaves it out if it has none.
+pub fn Mockup.put_at_best(edit self, ad: Ad, style: Style = :spread) {
+  if best_spot(@plan.page, @skyline, ad.size, @openings(ad), style) is some(spot) { @put(ad, spot) }
 }
 
 // Puts each ad back in its own column, and returns those that can't rest there.
@@ -60,12 +74,7 @@ pub fn Mockup.lower(edit self, placements: [Placement]) -> List<Placement> {
 pub fn Mockup.settled(take self, placements: [Placement]) -> Mockup {
   from self
 
-  for one in @lower(placements) {
-    ad = one.ad
-    best =
-      @openings(ad).min_by(spot => awkwardness(@plan.page, @skyline, ad.size, spot)) else continue
-    @put(ad, best)
-  }
+  for one in @lower(placements) { @put_at_best(one.ad) }
 
   self
 }

@@ -139,19 +139,30 @@ pub fn place_at_best(edit layout: Layout, ad: Ad, spots: [Spot], style: Style = 
   }
 
   skyline = layout.skyline(spots[0].page)
-  best = spots.min_by(spot => {
-    level = if style is :pack { spot.bottom } else { 0 }  // Packing finishes a row before the next.
-    (level, awkwardness(layout.plan.page, skyline, ad.size, spot))
-  }) else panic("there's a spot")
+  best = best_spot(layout.plan.page, skyline, ad.size, spots, style) else panic("there's a spot")
 
   // allow(slow-guard): Placing an ad scans the layout anyway.
   layout.place(ad, best.page, best.column) catch _ { panic("an ad fits its own opening") }
 }
 
+// Of these openings on one page, the one that suits the style best.
+pub fn best_spot(
+  page: Extent,
+  skyline: [Size],
+  size: Extent,
+  spots: [Spot],
+  style: Style,
+) -> Spot? {
+  spots.min_by(spot => {
+    level = if style is :pack { spot.bottom } else { 0 }  // Packing finishes a row before the next.
+    (level, awkwardness(page, skyline, size, spot))
+  })
+}
+
 // Ads should step down from the page's outer bottom corner, which leaves the news in one piece. So
 // this scores a spot by how much the skyline would climb on its way in from the outer edge, and
 // then by its distance from that corner, as a share of the page.
-pub fn awkwardness(page: Extent, skyline: [Size], size: Extent, spot: Spot) -> (Int, Int) {
+fn awkwardness(page: Extent, skyline: [Size], size: Extent, spot: Spot) -> (Int, Int) {
   (start, end) = (spot.column - 1, spot.column - 1 + size.width)
   var heights = copy skyline
   for index in start..end { heights[index] += size.height }

@@ -7,7 +7,8 @@ test "small ads that were placed first don't leave a tower and a pit" {
   }
 
   base = desk.layout()
-  rough = stack_in_order(base, 2, base.bookings, :spread)
+  var rough = copy base
+  rough.place_all(stack_in_order(Mockup(base.plan, 2), base.bookings, :spread).placed)
   expect rough.placed.size == 8 and not rough.skyline(2).reversed().is_sorted()
   neat = tidy(base, rough)
   expect neat.placed.size == 8 and neat.skyline(2).reversed().is_sorted()
