@@ -43,48 +43,9 @@ pub fn TrialRules.owes(
   // If all that's there is staying, any opening is for the stacker to find.
   if not can_clear and spread.any(one => one.spot.page == page) { return false }
 
-  // It's quicker to see if there's an opening for which no other ad has to fall.
-  staying = with_supports(spread, one => not @clears_for(one, ad, page, grounds))
-  spec is_due = grounds is :lower_rank and is_owed(ad, page, @plan, @pins, standing)
-  prove if is_due {
-    every one in spread {
-      @clears_for(one, ad, page, grounds) == gives_way(one, ad, page, @plan, @pins)
-    }
-  }
-
-  prove if is_due {
-    stand_alone(spread, one => not @clears_for(one, ad, page, grounds))
-  }
-
-  prove if is_due {
-    staying == spread.filter(one => not gives_way(one, ad, page, @plan, @pins))
-  }
-
-  prove if is_due { has_room_among(@plan, ad, page, staying) }
-
-  has_opening_among(@plan, ad, page, staying)
+  // The quick test lets no ad fall. The search also finds the openings for which some have to.
+  has_opening_among(@plan, ad, page, @left_standing(ad, page, spread, grounds))
     or (can_clear and @make_room(ad, page, standing, grounds) is not none)
-}
-
-// Whether it would go to let the ad onto this page, unless it's under a pinned one.
-fn TrialRules.clears_for(self, one: Placement, ad: Ad, page: PageNumber, grounds: Grounds) -> Bool {
-  @yields(one.ad, ad, grounds)
-    and (one.spot.page == page or @plan.are_rivals(ad.advertiser, one.ad.advertiser))
-    and not @is_fixed(one)
-}
-
-fn TrialRules.yields(self, ad: Ad, to: Ad, grounds: Grounds) -> Bool {
-  if rank(ad.promise) > rank(to.promise) { return false }
-  is_lower = rank(ad.promise) < rank(to.promise)
-  match grounds {
-    :late_booking => not @accepted.has(ad.name)
-    :lower_rank => is_lower
-    :either => is_lower or not @accepted.has(ad.name)
-  }
-}
-
-fn TrialRules.is_fixed(self, one: Placement) -> Bool {
-  @plan.is_released(one.spot.page) or @pins.has(one)
 }
 
 // The page's spread with this ad on it, if it's owed that page.
@@ -97,11 +58,56 @@ pub fn TrialRules.make_room(
 ) -> List<Placement>? {
   spread = on_spread(standing, page)
   held = with_supports(spread, one => @is_fixed(one))
+
+  // These have to stay on their pages, but they may fall. So unlike `left_standing`, this leaves
+  // out an ad that yields even if it holds a peer up, or is on the facing page and may lose its
+  // support.
   peers = Set.of(held + spread.filter(one => not @yields(one.ad, ad, grounds)))
 
   // An ad that the trial has moved anyway needn't keep the spot that it happened to get.
   anchored = Set.of(held + spread.filter(one => @accepted.get(one.ad.name) == one.spot))
   Arrival { plan: @plan, ad, peers, anchored }.make_room(page, spread)
+}
+
+// What's left of the spread if ads give way only where no other would fall. So an ad that would
+// give way stays if it's under one that doesn't.
+fn TrialRules.left_standing(
+  self,
+  ad: Ad,
+  page: PageNumber,
+  spread: [Placement],
+  grounds: Grounds,
+) -> List<Placement> {
+  claim if grounds is :lower_rank
+      and stand_alone(spread, one => not gives_way(one, ad, page, @plan, @pins)) {
+    result == spread.filter(one => not gives_way(one, ad, page, @plan, @pins))
+  }
+
+  with_supports(spread, one => not @clears_for(one, ad, page, grounds))
+}
+
+// Whether it would go to let the ad onto this page, unless it's under a pinned one.
+fn TrialRules.clears_for(self, one: Placement, ad: Ad, page: PageNumber, grounds: Grounds) -> Bool {
+  claim if grounds is :lower_rank { result == gives_way(one, ad, page, @plan, @pins) }
+
+  @yields(one.ad, ad, grounds)
+    and (one.spot.page == page or @plan.are_rivals(ad.advertiser, one.ad.advertiser))
+    and not @is_fixed(one)
+}
+
+// Whether these grounds put one ad behind another, wherever they stand.
+fn TrialRules.yields(self, ad: Ad, to: Ad, grounds: Grounds) -> Bool {
+  if rank(ad.promise) > rank(to.promise) { return false }
+  is_lower = rank(ad.promise) < rank(to.promise)
+  match grounds {
+    :late_booking => not @accepted.has(ad.name)
+    :lower_rank => is_lower
+    :either => is_lower or not @accepted.has(ad.name)
+  }
+}
+
+fn TrialRules.is_fixed(self, one: Placement) -> Bool {
+  @plan.is_released(one.spot.page) or @pins.has(one)
 }
 
 // Those of these ads that aren't standing, though they're owed a page.
