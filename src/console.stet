@@ -5,13 +5,17 @@ import ./effects { is_effect, is_revision, is_set, spares_released_pages }
 import ./layouts { Layout }
 import ./moves
 import ./names { Name }
+import ./pins
 import ./plans { PageNumber, Plan }
 import ./positions { Position }
 import ./protocol { Command, Query, Reply, Revision, Setting }
-import ./rearrange
 import ./refusals { Refusal }
 import ./reports
+import ./resettling
+import ./restacking
 import ./state { State }
+import ./swaps
+import ./trials
 
 // What a connection remembers between lines.
 pub data Session {
@@ -73,7 +77,7 @@ pub fn Session.run(edit self, edit state: State, command: Command) -> Reply {
       @with_drawing(edition, reply)
     })
     :pages(count) => state.change(@edition_name(), (edit edition) => {
-      edition.start_trial(rearrange.with_page_count(edition, count))
+      edition.start_trial(trials.with_page_count(edition, count))
       @show_trial(edition)
     })
     :accept => state.change(@edition_name(), (edit edition) => {
@@ -98,13 +102,13 @@ fn Session.revise(self, edit edition: Edition, revision: Revision) -> Reply {
       Reply { summary: "booked {reports.describe_ad(ad)}" }
     }
     :cancel(name) =>
-      change_to(edit edition, rearrange.cancel(edition.layout, name), "canceled {name}")
+      change_to(edit edition, resettling.cancel(edition.layout, name), "canceled {name}")
     :correct(name, advertiser) => {
       edition.correct(name, advertiser)
       Reply { summary: "corrected {reports.describe_ad(edition.layout.booking(name))}" }
     }
     :set(setting) => {
-      next = rearrange.replan(edition, with_setting(edition.layout.plan, setting))
+      next = resettling.replan(edition, with_setting(edition.layout.plan, setting))
       var reply = change_to(edit edition, next, "noted")
       if setting is :rivals(a, b) {
         reply.details += reports.notes_on_rivals(edition.layout, a, b)
@@ -113,16 +117,16 @@ fn Session.revise(self, edit edition: Edition, revision: Revision) -> Reply {
       reply
     }
     :stack => {
-      edition.revise(rearrange.restack(edition))
+      edition.revise(restacking.restack(edition))
       reports.unplaced(edition)
     }
     :pin(name, column) => {
-      next = rearrange.bring_to_page(edition.layout, name, @current_page(), column)
+      next = pins.bring_to_page(edition.layout, name, @current_page(), column)
       reply = change_to(edit edition, next, "pinned {name}")
       edition.pin(name)
       reply
     }
-    :swap(a, b) => change_to(edit edition, rearrange.swap_ads(edition, a, b), "swapped {a} and {b}")
+    :swap(a, b) => change_to(edit edition, swaps.swap_ads(edition, a, b), "swapped {a} and {b}")
     :unpin(name) => {
       edition.unpin(name)
       Reply { summary: "unpinned {name}" }

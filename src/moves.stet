@@ -19,6 +19,16 @@ pub fn between(before: Layout, after: Layout) -> List<Move> {
     .filter(move => move.from != move.to)
 }
 
+pub fn count_dropped(before: Layout, after: Layout) -> Int {
+  claim if result == 0 and after.bookings == before.bookings {
+    every one in before.placed {
+      any other in after.placed { other.ad == one.ad }
+    }
+  }
+
+  before.placed.count(one => not after.is_placed(one.ad.name))
+}
+
 pub spec fn stands_in(layout: Layout, one: Placement) -> Bool {
   any other in layout.placed { other.ad.name == one.ad.name and other.spot == one.spot }
 }

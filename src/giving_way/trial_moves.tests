@@ -1,7 +1,7 @@
 import bytes
 import ../desk as desks { Desk, desk_after, desk_after_typing }
 import ../plans { Plan }
-import ../rearrange
+import ../resettling
 
 // Only pages 4 and 6 take ads. `big` is on the back page, and `fill` is on page 4.
 fn two_open_pages(promise_of_fill: Str) -> Desk {
@@ -370,7 +370,7 @@ test "a late booking and an ad of lower rank both give way, if neither would be 
 
 test "a trial that was saved before there were ranks opens as it was, and can be accepted" {
   var saved = two_open_pages("any").state.edition("a")
-  saved.start_trial(rearrange.replan(saved, Plan { ..saved.layout.plan, page_count: 4 }))
+  saved.start_trial(resettling.replan(saved, Plan { ..saved.layout.plan, page_count: 4 }))
 
   var desk = Desk {}
   desk.state.add("a", bytes.try_decode<Edition>(bytes.encode(saved)) else panic("it's unreadable"))

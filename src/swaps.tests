@@ -1,28 +1,4 @@
-import ./desk as desks { Desk, desk_after, desk_after_typing }
-
-test "when an ad is canceled, those above it fall" {
-  var desk = desk_after(["new friday 4", "book base x 4x150 2", "book top x 2x100 2", "stack"])
-  expect desk.send("cancel base") == """
-      top: page 2, column 1, 150 mm up -> page 2, column 1, at the bottom
-    ok canceled base
-    """
-  expect desk.send("cancel base") == "error there's no ad base"
-}
-
-test "an ad that loses half of its support is taken off, and reported" {
-  var desk = desk_after([
-    "new friday 2", "book a x 3x270 2", "book plug x 1x10 1", "book banner x 6x40",
-    "book b x 3x270",
-  ])
-  for line in ["page 2", "pin a 1", "pin b 4", "pin banner", "done", "stack"] { desk.accepts(line) }
-
-  for name in ["a", "banner"] { desk.accepts("unpin {name}") }
-
-  expect desk.send("cancel a") == """
-      banner: page 2, column 1, 270 mm up -> BLOCKED: nothing level to rest on (pages 1-2)
-    ok canceled a
-    """
-}
+import ./desk as desks { desk_after, desk_after_typing }
 
 test "neighbors of different widths swap without leaving a gap" {
   var desk = desk_after(["new friday 4", "book a x 3x300 2", "book b x 2x250 2", "stack"])
@@ -90,24 +66,6 @@ test "a swap is refused for the same reason on a left page and a right one" {
   var desk =
     desk_after(["new friday 4", "book base x 2x80 {page}", "book top x 1x60 {page}", "stack"])
   expect desk.send("swap top base") == "error base can't go there: nothing level to rest on"
-}
-
-test "stack keeps an arrangement that fits more than a fresh one would" {
-  var desk = desk_after([
-    "new friday 2",
-    "book a x 5x100 2",
-    "book b x 5x150 2",
-    "book base x 5x150",
-    "book tall x 2x300 1",
-    "page 1",
-    "pin base",
-    "pin tall",
-    "done",
-  ])
-  expect desk.send("stack") == "ok 4 of 4 placed"
-  for name in ["base", "tall"] { desk.accepts("unpin {name}") }
-
-  expect desk.send("stack") == "ok 4 of 4 placed"
 }
 
 test "a wider ad swaps into the free columns, and not into its pinned neighbor's" {
@@ -178,57 +136,4 @@ test "an ad from higher up swaps down beside the one that slides over for it" {
       top: page 2, column 3, 150 mm up -> page 2, column 1, at the bottom
     ok swapped base and top
     """
-}
-
-// `top` is pinned in this column, on an ad that fills the first four.
-fn with_top_pinned(column: Int) -> Desk {
-  desk_after_typing("""
-    new i 4; book base x 4x100; book top x 2x60; page 2; pin base 1; pin top {column}; unpin base
-    """)
-}
-
-test "an ad swaps in under a pinned one, if it has the height to hold it up" {
-  var desk = with_top_pinned(3)
-  for line in ["done", "book other y 2x100", "book short y 2x90"] { desk.accepts(line) }
-
-  expect desk.send("swap base short") == "error that would move top, which is pinned"
-  expect desk.send("swap base other") == """
-      base: page 2, column 1, at the bottom -> waiting to be stacked
-      other: unplaced -> page 2, column 3, at the bottom
-    ok swapped base and other
-    """
-  expect desk.send("list").contains("top (x 2x60 any): page 2, column 3, 100 mm up, pinned")
-}
-
-test "an ad can't swap in under another if that would break a rule, or move a pin" {
-  (lines, refusal) = each(
-    ("book other y 2x100 color", "other can't go there: no color"),
-    ("book other y 2x100 right", "other can't go there: not its promised position"),
-    ("book other y 2x100; rivals x y", "that would leave top with no place on its page"),
-    ("book other y 2x100; pin base", "that would move base, which is pinned"),
-    ("book other y 2x100; release 2", "that would change page 2, which is released"),
-  )
-  var desk = with_top_pinned(3)
-  for line in lines.split(';') { desk.accepts(line) }
-
-  expect desk.send("swap base other") == "error {refusal}"
-}
-
-test "a pin slides an ad along under another" {
-  var desk = with_top_pinned(3)
-  if each(false, true) { desk.accepts("unpin top") }
-  reply = desk.send("pin base 2")
-  expect reply.ends_with("""
-      base: page 2, column 1, at the bottom -> page 2, column 2, at the bottom
-    ok pinned base
-    """)
-  expect reply.count(" -> ") == 1
-  expect desk.send("list").contains("top (x 2x60 any): page 2, column 3, 100 mm up")
-}
-
-test "a pin doesn't slide an ad so far that the one on it would overhang" {
-  var desk = with_top_pinned(1)
-  before = desk.send("list")
-  expect desk.send("pin base 2") == "error base can't go there: nothing level to rest on"
-  expect desk.send("list") == before
 }
