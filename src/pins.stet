@@ -2,7 +2,7 @@
 import ./hand_moves { check_may_move, check_none_dropped, replaced }
 import ./layouts { Layout, is_layout_of }
 import ./names { Name }
-import ./placements { Placement, Spot }
+import ./placements { Ad, Placement, Spot }
 import ./plans { Columns, PageNumber }
 import ./refusals { Refusal }
 import ./resettling { resettle }
@@ -22,22 +22,33 @@ pub fn bring_to_page(layout: Layout, name: Name, page: PageNumber, column: Colum
   // A trial may have ended since the designer opened this page.
   if page > layout.plan.page_count { fail Refusal.no_such_page(page) }
   ad = layout.booking(name)
-  if layout.spot_of(name) is some(spot)
-      and spot.page == page
-      and (column else spot.column) == spot.column {
-    return layout
-  }
+  if is_already_there(layout, name, page, column) { return layout }
 
   layout.plan.check_draft(page)
   check_may_move(layout, name)
-  if column is some(chosen)
-      and layout.placement_of(name) is some(own)
-      and own.spot.page == page
-      and slid_under(layout, own, chosen) is some(slid) {
-    return slid
-  }
 
-  others = layout.placed.filter(one => one.ad.name != name)
+  // A slide comes first, since it moves no other ad. If that can't be done, lowering the ad either
+  // works or supplies the refusal.
+  slid_under(layout, name, page, column) else lowered(layout, ad, page, column)
+}
+
+fn is_already_there(layout: Layout, name: Name, page: PageNumber, column: Columns?) -> Bool {
+  spot = layout.spot_of(name) else return false
+  spot.page == page and (column else spot.column) == spot.column
+}
+
+// Moves an ad along its own page to a given column, under those that rest on it. It's none if
+// that's not what was asked, if nothing rests on it, or if that would break a rule.
+fn slid_under(layout: Layout, name: Name, page: PageNumber, column: Columns?) -> Layout? {
+  one = try layout.placement_of(name)
+  slid = Placement { ad: one.ad, spot: Spot { ..one.spot, column: try column } }
+  if one.spot.page != page or not layout.placed.any(above => above.rests_on(one)) { return none }
+  replaced(layout, [one], [slid])
+}
+
+// Lifts the ad out, lets those above it fall, and lowers it onto the page.
+fn lowered(layout: Layout, ad: Ad, page: PageNumber, column: Columns?) -> Layout {
+  others = layout.placed.filter(one => one.ad.name != ad.name)
   var next = resettle(layout.cleared(layout.plan), others)
   check_none_dropped(next, others)
   {
@@ -47,15 +58,8 @@ pub fn bring_to_page(layout: Layout, name: Name, page: PageNumber, column: Colum
       none => stacker.place_at_best(edit next, ad, next.openings(ad, page))
     }
   } catch obstacle {
-    fail Refusal.blocked(name, obstacle)
+    fail Refusal.blocked(ad.name, obstacle)
   }
 
   next
-}
-
-// Moves an ad along its page, under those that rest on it. It's none if nothing does, or if
-// that would break a rule.
-fn slid_under(layout: Layout, one: Placement, column: Columns) -> Layout? {
-  if not layout.placed.any(above => above.rests_on(one)) { return none }
-  replaced(layout, [one], [Placement { ad: one.ad, spot: Spot { ..one.spot, column } }])
 }

@@ -17,24 +17,51 @@ pub fn swap_ads(edition: Edition, first: Name, second: Name) -> Layout {
   }
 
   layout = edition.layout
+  (a, b) = ads_to_swap(layout, first, second)
+
+  // The ways that disturb least come first. An exchange that moves no other ad is best, since it
+  // picks the neatest openings.
+  var disturbing = List<Layout>()
+  for (earlier, later) in [(a, b), (b, a)] {
+    next = exchange(layout, a, b, landing_order(layout.placed, earlier, later)) catch _ { continue }
+    if moves_no_other(layout, next, a, b) { return next }
+    disturbing.push(next)
+  }
+
+  // An exchange can't hold an ad up while the one under it changes, but this can.
+  if swapped_in_place(layout, a, b) is some(next) { return next }
+
+  // Some other ad has to move, and the edition would refuse if that were a pinned one.
+  if disturbing.first_where(next => keeps_pins(edition, next)) is some(next) { return next }
+
+  // The last resort puts the ads back in their old order. If it fails too, it supplies the refusal.
+  exchange(layout, a, b, layout.placed)
+}
+
+// Fails if no arrangement could make this swap.
+fn ads_to_swap(layout: Layout, first: Name, second: Name) -> (Ad, Ad) {
   if first == second { fail Refusal.named_twice(first) }
   (a, b) = (layout.booking(first), layout.booking(second))
   if not layout.is_placed(first) and not layout.is_placed(second) { fail Refusal.neither_placed }
   check_may_move(layout, first)
   check_may_move(layout, second)
+  (a, b)
+}
 
-  // Whichever of the two lands first may take room that the other needs, so both orders are tried.
-  var attempts = List<Layout>()
-  for (earlier, later) in [(a, b), (b, a)] {
-    order = move_to_end(move_to_end(layout.placed, earlier), later)
-    next = exchange(layout, a, b, order) catch _ { continue }
-    if layout.placed.all(one => one.ad == a or one.ad == b or next.placed.has(one)) { return next }
-    attempts.push(next)
-  }
+fn moves_no_other(before: Layout, after: Layout, a: Ad, b: Ad) -> Bool {
+  before.placed.all(one => one.ad == a or one.ad == b or after.placed.has(one))
+}
 
-  swapped(layout, a, b)
-    else attempts.first_where(next => edition.pins.all(pin => next.placed.has(pin)))
-    else exchange(layout, a, b, layout.placed)
+fn keeps_pins(edition: Edition, next: Layout) -> Bool {
+  edition.pins.all(pin => next.placed.has(pin))
+}
+
+// ## Exchanging, which lets other ads fall or shift
+
+// The two land after their neighbors. The earlier may take room that the later needs, so a swap
+// tries both orders.
+fn landing_order(placements: [Placement], earlier: Ad, later: Ad) -> List<Placement> {
+  move_to_end(move_to_end(placements, earlier), later)
 }
 
 // The same placements, with this ad and all that rests on it coming last.
@@ -90,8 +117,10 @@ fn take_place_of(edit layout: Layout, ad: Ad, vacated: Placement, is_new_to_page
   }
 }
 
+// ## Swapping in place, which leaves every other ad in its spot
+
 // Lines each ad up with the other's old columns, as low as they'll go, and then as far out.
-fn swapped(layout: Layout, a: Ad, b: Ad) -> Layout? {
+fn swapped_in_place(layout: Layout, a: Ad, b: Ad) -> Layout? {
   claim if result is some(next) { is_layout_of(next, layout.bookings, layout.plan) }
 
   lifted = layout.placed.filter(one => one.ad == a or one.ad == b)
