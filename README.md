@@ -87,7 +87,7 @@ one that begins with `ok` or `error`.
 | `help`, `quit` | List the commands, and hang up. |
 
 ## What's proved
-These hold of every layout, including a trial (src/layouts.stet):
+These hold of every layout, including a trial (src/layouts.stet, src/reasons.stet and src/harms.stet):
 - No two ads overlap, none runs off its page, and each rests along its whole width on the page bottom or on other ads.
 - Declared rivals are never on the same page or on facing pages.
 - An ad is only on a page that it was promised, a color ad is only on a color page, and each page keeps its share for news. That includes which pages a POSITION covers, and which `news` setting wins.

@@ -1,8 +1,9 @@
 // Whether an ad fits a page, going by the plan and at most a skyline. A skyline is how high the ads
 // reach in each of a page's columns, from the left.
 import ./obstacles { Obstacle }
-import ./placements { Ad, Level }
+import ./placements { Ad, Level, Spot }
 import ./plans { Columns, Extent, PageNumber, Plan, share_set_by }
+import ./reasons { rules_out_columns }
 
 // What keeps an ad off this page because of its promise, its size or its color.
 pub fn mismatch(plan: Plan, ad: Ad, page: PageNumber) -> Obstacle? {
@@ -11,6 +12,36 @@ pub fn mismatch(plan: Plan, ad: Ad, page: PageNumber) -> Obstacle? {
   if ad.size.width > plan.page.width or ad.size.height > plan.page.height { return :too_big }
   if ad.is_color and not plan.has_color(page) { return :no_color }
   none
+}
+
+// Every spot where an ad of this size would come to rest. If there's none, this fails with the
+// reason, taken from the column where the ad came nearest to fitting.
+pub fn landings(plan: Plan, page: PageNumber, skyline: [Size], size: Extent) -> List<Spot>
+    fails Obstacle {
+  require skyline.size == plan.page.width
+  claim if fails obstacle { rules_out_columns(obstacle, skyline, size, plan, page) }
+  claim if succeeds { fits_some_column(skyline, size, plan, page) }
+  claim if succeeds {
+    not result.is_empty() and every spot in result { spot.page == page }
+  }
+
+  var spots = List<Spot>(), nearest_miss = Obstacle.uneven
+  for start in 0..skyline.size - size.width + 1 {
+    invariant if spots.is_empty() {
+      is_nearest_miss(nearest_miss, skyline, size, plan, page, start)
+    }
+
+    column = start + 1
+    bottom = landing(plan, page, skyline, size, column) catch obstacle {
+      if obstacle is not :uneven and nearest_miss is not :sliver { nearest_miss = obstacle }
+      continue
+    }
+
+    spots.push(Spot { page, column, bottom })
+  }
+
+  if spots.is_empty() { fail nearest_miss }
+  spots
 }
 
 // Whether an ad of this size could come to rest in some column, given the page's skyline.
@@ -86,4 +117,27 @@ pub spec fn is_sliver(plan: Plan, page: Int, gap: Int) -> Bool {
 pub spec fn is_level(skyline: [Size], start: Int, width: Int) -> Bool {
   0 <= start < start + width <= skyline.size
     and every index in start..start + width { skyline[index] == skyline[start] }
+}
+
+// Of the first `tried` columns, none came nearer to fitting, and some column bears this reason out.
+spec fn is_nearest_miss(
+  miss: Obstacle,
+  skyline: [Size],
+  size: Extent,
+  plan: Plan,
+  page: Int,
+  tried: Int,
+) -> Bool {
+  highest = plan.page.height - size.height
+  every start in 0..tried {
+    if is_level(skyline, start, size.width) {
+      gap = highest - skyline[start]
+      miss is not :uneven and (gap < 0 or (miss is :sliver and is_sliver(plan, page, gap)))
+    }
+  }
+    and (miss is :uneven or any start in 0..skyline.size {
+      is_level(skyline, start, size.width)
+        and (miss is :too_high
+          or (miss is :sliver and is_sliver(plan, page, highest - skyline[start])))
+    })
 }

@@ -2,12 +2,14 @@
 // claims hold for every layout that's stacked, shown or saved.
 import bytes { Bytes }
 import json { Json }
-import ./fits { fits_some_column, is_level, is_sliver, landing, mismatch }
+import ./coverage { is_top_of_column }
+import ./fits { fits_some_column, landing, landings, mismatch }
 import ./names { Name }
 import ./obstacles { Obstacle }
 import ./placements { Ad, Placement, Spot, ad_area, stack_height }
-import ./plans { Columns, Extent, PageNumber, Plan, is_color_page, is_declared, share_set_by }
-import ./positions { Position, are_open_together, names_page }
+import ./plans { Columns, PageNumber, Plan, is_declared }
+import ./positions { Position, are_open_together }
+import ./reasons { rules_out_columns, rules_out_page }
 import ./refusals { Refusal }
 
 pub const max_bookings = 1_000
@@ -226,7 +228,7 @@ pub fn Layout.replace_spread(edit self, page: PageNumber, arranged: [Placement])
 }
 
 // Every spot on this page where the ad could be placed. If there's none, this fails with the
-// reason, taken from the column where the ad came nearest to fitting.
+// reason.
 pub fn Layout.openings(self, ad: Ad, page: PageNumber) -> List<Spot> fails Obstacle {
   claim if fails obstacle {
     rules_out_page(obstacle, self, ad, page)
@@ -245,18 +247,7 @@ pub fn Layout.openings(self, ad: Ad, page: PageNumber) -> List<Spot> fails Obsta
   }
 
   if @page_obstacle(ad, page) is some(obstacle) { fail obstacle }
-  skyline = @skyline(page)
-  var spots = List<Spot>(), nearest_miss = Obstacle.uneven
-  for column in 1..=@plan.page.width - ad.size.width + 1 {
-    bottom = landing(@plan, page, skyline, ad.size, column) catch obstacle {
-      if obstacle is not :uneven and nearest_miss is not :sliver { nearest_miss = obstacle }
-      continue
-    }
-
-    spots.push(Spot { page, column, bottom })
-  }
-
-  if spots.is_empty() { fail nearest_miss }
+  spots = landings(@plan, page, @skyline(page), ad.size)
 
   // This comes last, so that it's only said of a page that's worth recalling.
   if @plan.is_released(page) { fail Obstacle.released }
@@ -335,177 +326,5 @@ pub spec fn keeps_released_pages(before: Layout, after: Layout) -> Bool {
     page <= after.plan.page_count
       and every one in before.placed { one.spot.page != page or after.placed.has(one) }
       and every one in after.placed { one.spot.page != page or before.placed.has(one) }
-  }
-}
-
-// ## When a reason is true
-
-spec fn rules_out_page(obstacle: Obstacle, layout: Layout, ad: Ad, page: PageNumber) -> Bool {
-  plan = layout.plan
-  whole = plan.page.width * plan.page.height
-  left_over = whole - area_sold(layout, page) - ad.size.width * ad.size.height
-  match obstacle {
-    :no_such_page => page > plan.page_count
-    :not_promised => page <= plan.page_count and not names_page(ad.promise, page, plan.page_count)
-    :too_big => ad.size.width > plan.page.width or ad.size.height > plan.page.height
-    :no_color => ad.is_color and not is_color_page(plan, page)
-    :rival(advertiser) => is_declared(plan, ad.advertiser, advertiser)
-      and any one in layout.placed {
-        one.ad.advertiser == advertiser and one.spot.page / 2 == page / 2
-      }
-    :crowds_news(share) => share > 0
-      and share == share_set_by(plan.news, page, plan.page_count)
-      and 100 * left_over < share * whole
-    :page_full => left_over < 0
-    :released => plan.released.has(page)
-    :past_edge | :uneven | :too_high | :sliver => false
-  }
-}
-
-// Wherever the ad would be level, it fails for that reason or a plainer one.
-spec fn rules_out_columns(
-  obstacle: Obstacle,
-  skyline: [Size],
-  size: Extent,
-  plan: Plan,
-  page: Int,
-) -> Bool {
-  height = plan.page.height
-  every start in 0..skyline.size {
-    if is_level(skyline, start, size.width) {
-      gap = height - skyline[start] - size.height
-      obstacle is :too_high | :sliver
-        and (gap < 0 or (obstacle is :sliver and is_sliver(plan, page, gap)))
-    }
-  }
-    and match obstacle {
-      :uneven => true
-      :too_high => any start in 0..skyline.size { is_level(skyline, start, size.width) }
-      :sliver => any start in 0..skyline.size {
-        is_level(skyline, start, size.width)
-          and is_sliver(plan, page, height - skyline[start] - size.height)
-      }
-      else => false
-    }
-}
-
-spec fn is_top_of_column(layout: Layout, page: Int, column: Int, height: Int) -> Bool {
-  (height == 0 or any one in layout.placed { prints_at(one, page, column, height - 1) })
-    and every one in layout.placed {
-      if prints_at(one, page, column, one.spot.bottom) {
-        one.spot.bottom + one.ad.size.height <= height
-      }
-    }
-}
-
-// ## The harm that the rules prevent
-// These are worded without the helpers that the code uses, so a slip in one of those would show.
-
-spec fn prints_at(one: Placement, page: Int, column: Int, level: Int) -> Bool {
-  page == one.spot.page
-    and 0 <= column - one.spot.column < one.ad.size.width
-    and 0 <= level - one.spot.bottom < one.ad.size.height
-}
-
-pub proof fn no_space_is_sold_twice(layout: Layout, page: Int, column: Int, level: Int) {
-  claim every i, a in layout.placed {
-    every j, b in layout.placed {
-      if prints_at(a, page, column, level) and prints_at(b, page, column, level) { i == j }
-    }
-  }
-}
-
-pub proof fn no_ad_is_cut_off(layout: Layout, page: Int, column: Int, level: Int) {
-  claim every one in layout.placed {
-    if prints_at(one, page, column, level) {
-      1 <= page <= layout.plan.page_count
-        and 1 <= column <= layout.plan.page.width
-        and 0 <= level < layout.plan.page.height
-    }
-  }
-}
-
-pub proof fn no_news_is_trapped_under_an_ad(layout: Layout, page: Int, column: Int, level: Int) {
-  claim every one in layout.placed {
-    if prints_at(one, page, column, level) and level > 0 {
-      any under in layout.placed { prints_at(under, page, column, level - 1) }
-    }
-  }
-}
-
-// A story that's cut to a column's depth hits no ad, and there's no other room in that column.
-pub proof fn depth_is_exactly_the_room(layout: Layout, page: PageNumber, column: Int, level: Int) {
-  require 1 <= column <= layout.plan.page.width and 0 <= level < layout.plan.page.height
-  claim is_sold(layout, page, column, level)
-    == (level < layout.plan.page.height - layout.depths(page)[column - 1])
-
-  all_below_is_sold(
-    layout,
-    page,
-    column,
-    layout.plan.page.height - layout.depths(page)[column - 1] - 1,
-    level,
-  )
-}
-
-spec fn is_sold(layout: Layout, page: Int, column: Int, level: Int) -> Bool {
-  any one in layout.placed { prints_at(one, page, column, level) }
-}
-
-proof fn all_below_is_sold(layout: Layout, page: Int, column: Int, high: Int, low: Int) {
-  claim if 0 <= low <= high and is_sold(layout, page, column, high) {
-    is_sold(layout, page, column, low)
-  }
-
-  if 0 <= low < high {
-    no_news_is_trapped_under_an_ad(layout, page, column, high)
-    all_below_is_sold(layout, page, column, high - 1, low)
-  }
-}
-
-pub proof fn no_reader_sees_two_rivals(layout: Layout, left_page: Int) {
-  require left_page % 2 == 0
-  claim every a in layout.placed {
-    every b in layout.placed {
-      if 0 <= a.spot.page - left_page <= 1 and 0 <= b.spot.page - left_page <= 1 {
-        a.ad.advertiser == b.ad.advertiser
-          or not layout.plan.rivals.has((a.ad.advertiser, b.ad.advertiser))
-      }
-    }
-  }
-}
-
-pub proof fn no_promise_is_broken(layout: Layout) {
-  claim every one in layout.placed {
-    names_page(one.ad.promise, one.spot.page, layout.plan.page_count)
-  }
-}
-
-pub proof fn no_color_ad_prints_in_gray(layout: Layout) {
-  claim every one in layout.placed {
-    if one.ad.is_color { is_color_page(layout.plan, one.spot.page) }
-  }
-}
-
-spec fn area_sold(layout: Layout, page: Int) -> Int {
-  layout.placed.sum(one => if one.spot.page == page {
-    one.ad.size.width * one.ad.size.height
-  } else {
-    0
-  })
-}
-
-pub proof fn no_page_is_short_of_news(layout: Layout, page: PageNumber) {
-  spec plan = layout.plan
-  spec whole = plan.page.width * plan.page.height
-  claim 100 * (whole - area_sold(layout, page))
-    >= share_set_by(plan.news, page, plan.page_count) * whole
-}
-
-pub proof fn no_strip_is_too_shallow_for_a_story(layout: Layout) {
-  claim every one in layout.placed {
-    if share_set_by(layout.plan.news, one.spot.page, layout.plan.page_count) > 0 {
-      layout.plan.page.height - one.spot.bottom - one.ad.size.height is not 1..=49
-    }
   }
 }

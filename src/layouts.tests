@@ -1,4 +1,6 @@
-fn ad_of(name: Name, width: Columns, height: plans.Height) -> Ad {
+import ./plans { Extent, Height }
+
+fn ad_of(name: Name, width: Columns, height: Height) -> Ad {
   Ad { name, advertiser: name, size: Extent { width, height }, promise: :anywhere, is_color: false }
 }
 
