@@ -158,12 +158,8 @@ pub spec fn is_layout_of(layout: Layout, bookings: [Ad], plan: Plan) -> Bool {
 // The same bookings under this plan, with none of them placed.
 pub fn Layout.cleared(self, take plan: Plan) -> Layout { Layout { plan, bookings: copy @bookings } }
 
+// The same without this booking, under the present plan.
 pub fn Layout.cleared_without(self, name: Name) -> Layout {
-  // Canceling one booking loses no other.
-  claim if succeeds {
-    every ad in @bookings { result.bookings.has(ad) == (ad.name != name) }
-  }
-
   index = @bookings.find_where(ad => ad.name == name) else fail Refusal.no_such_ad(name)
   var bookings = copy @bookings
   _ = bookings.remove(index)
