@@ -132,7 +132,7 @@ read from disk is checked against the rules for layouts, pins and trials.
 - That `stack` leaves out no ad that has an opening, and that pages look neat. The stacker is a heuristic, so even on a small paper another arrangement may fit an ad that it left out.
 - The quotas, and that confirmed changes survive crashes and other designers.
 
-Random sessions on a small paper (src/reports.tests) type every command that changes an open
+Random sessions on a small paper (src/sessions.tests) type every command that changes an open
 edition. A model that shares no code with the server judges the lists, moves, reasons, settings, depths
 and drawings that are printed. It doesn't know how ads shift when they fall, so only examples test a
 refusal that depends on that.

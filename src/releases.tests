@@ -3,6 +3,7 @@ import bytes
 import codec
 import ./desk as desks { Desk, desk_after }
 import ./editions { Edition }
+import ./replies { would_change }
 
 fn sofas_and_roses() -> Desk {
   desk_after([
@@ -73,8 +74,6 @@ test "help lists the commands for releases" {
 }
 
 // ## A released page is frozen
-
-fn would_change(page: Int) -> Text { "error that would change page {page}, which is released" }
 
 fn with_late_bookings() -> Desk {
   var desk = sofas_and_roses()
