@@ -9,7 +9,9 @@ import ./model as models { Booking, Model, columns, depth }
 import ./proofreading { drawing_in }
 import ./replies { describe, is_ok, read_entries, would_change }
 
-const promises: List<Text> = [
+const each_position: List<Text> = ["any", "left", "right", "front", "back", "2", "3-5", "6"]
+
+const often_any: List<Text> = [
   "any", "any", "any", "left", "right", "front", "back", "2", "3-5", "6",
 ]
 
@@ -63,7 +65,7 @@ pub fn Designer.book(edit self) {
     advertiser: @pick_firm(),
     width: if @rng.below(20) == 0 { columns + 1 } else { 1 + @rng.below(columns) },
     height: [25, 25, 50, 50, 50, 75, 100, 100, 175, 200, 200, 201][@rng.below(12)],
-    promise: @pick(promises),
+    promise: @pick(often_any),
     is_color: @rng.below(4) == 0,
   }
 
@@ -80,6 +82,10 @@ pub fn Designer.submit(edit self, name: Text, ad: Booking) {
 pub fn Designer.book_plain(edit self, width: Int, height: Int, promise: Text) {
   ad = Booking { advertiser: @pick_firm(), width, height, promise, is_color: false }
   @submit("ad{@model.booked.size}", ad)
+}
+
+pub fn Designer.book_small(edit self) {
+  @book_plain(1 + @rng.below(2), 25 + 25 * @rng.below(3), "any")
 }
 
 fn Designer.cancel(edit self) {
@@ -123,14 +129,14 @@ pub fn Designer.correct(edit self) {
 
 pub fn Designer.set_color(edit self) {
   var positions = List<Text>()
-  for _ in 0..@rng.below(4) { positions.push(@pick(promises[2..])) }
+  for _ in 0..@rng.below(4) { positions.push(@pick(each_position)) }
 
   words: Text = if positions.is_empty() { "none" } else { positions.join(" ") }
   @change("color {words}", (edit model) => model.color = positions)
 }
 
 pub fn Designer.set_news(edit self) {
-  (share, position) = ([0, 0, 20, 40, 60, 100][@rng.below(6)], @pick(promises[2..]))
+  (share, position) = ([0, 0, 20, 40, 60, 100][@rng.below(6)], @pick(each_position))
   if share < 100 and @rng.below(3) == 0 {
     @change("news {share}", (edit model) => model.news.push(("any", share)))
   } else {
@@ -248,10 +254,10 @@ fn Designer.release_or_recall(edit self, verb: Str, position: Text) {
   expect reply.count(" depths ") == covered.size
 }
 
-pub fn Designer.release(edit self) { @release_or_recall("release", @pick(promises[2..])) }
+pub fn Designer.release(edit self) { @release_or_recall("release", @pick(each_position)) }
 
 // It's often of every page, so that there are drafts for the other commands to work on.
-pub fn Designer.recall(edit self) { @release_or_recall("recall", @pick(promises)) }
+pub fn Designer.recall(edit self) { @release_or_recall("recall", @pick(often_any)) }
 
 pub fn Designer.try_page_count(edit self) { @try_pages(2 + 2 * @rng.below(3)) }
 

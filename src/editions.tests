@@ -1,6 +1,6 @@
 import random
 import ./desk as desks { Desk, desk_after }
-import ./orders { crowded_paper, promises, random_bookings }
+import ./orders { crowded_paper, promised_positions, random_bookings }
 
 test "pinning brings an ad to the page that's open, and it stays there until it's unpinned" {
   var desk = desk_after(["new friday 4", "book sofas acme 2x100", "stack"])
@@ -189,10 +189,10 @@ fn keeps_every_ad(before: Desk, page_count: Int) -> Bool {
 }
 
 test "a trial drops no ad for an unplaced one with no better promise" (seed: u32) {
-  mixed = promises + ["any", "any", "any"]
+  mixed = promised_positions + ["any", "any", "any"]
   var rng = random.new(seed), desk = crowded_paper(6)
   is_all_promised = rng.below(2) == 0
-  old_positions = if is_all_promised { promises } else { mixed }
+  old_positions = if is_all_promised { promised_positions } else { mixed }
   for line in random_bookings(edit rng, "old", 1 + rng.below(8), old_positions) {
     desk.accepts(line)
   }

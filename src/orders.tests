@@ -2,7 +2,7 @@
 import random
 import ./desk as desks { Desk, desk_after }
 
-pub const promises: List<Text> = ["left", "right", "back", "2-3"]
+pub const promised_positions: List<Text> = ["left", "right", "back", "2-3"]
 
 // Color and spreads are scarce in this paper, as well as space.
 pub fn crowded_paper(page_count: Int) -> Desk {

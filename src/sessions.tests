@@ -21,22 +21,11 @@ test "whatever a designer types, a released page keeps its ads until it's recall
   }
 }
 
-// The sessions above seldom correct an ad that's held in place, or that's near a rival.
+// Many of the ads are held in place by a pin or a release, or stand near a rival.
 test "a correction changes one advertiser alone, and only a rival stops it" (seed: u32) {
   var designer = Designer(seed)
   for _ in 0..3 { designer.declare_rivals() }
-  for number in 0..10 {
-    (width, height) = (1 + designer.rng.below(2), 25 + 25 * designer.rng.below(3))
-    ad = Booking {
-      advertiser: designer.pick_firm(),
-      width,
-      height,
-      promise: "any",
-      is_color: false,
-    }
-
-    designer.submit("ad{number}", ad)
-  }
+  for _ in 0..10 { designer.book_small() }
 
   designer.stack()
   for _ in 0..4 { designer.pin() }
@@ -48,15 +37,10 @@ test "a correction changes one advertiser alone, and only a rival stops it" (see
   }
 }
 
-// They seldom have small ads side by side, with room to spare.
+// The ads are small and stand side by side, with room to spare.
 test "on pages that were laid by hand, a swap disturbs no ad that it needn't" (seed: u32) {
   var designer = Designer(seed)
-  for number in 0..7 {
-    (width, height) = (1 + designer.rng.below(2), 25 + 25 * designer.rng.below(3))
-    ad = Booking { advertiser: "firm0", width, height, promise: "any", is_color: false }
-    designer.submit("ad{number}", ad)
-  }
-
+  for _ in 0..7 { designer.book_small() }
   for _ in 0..15 { designer.pin() }
   for _ in 0..15 { designer.unpin() }
   for _ in 0..30 { designer.swap() }
@@ -81,7 +65,7 @@ test "an ad that can slide under others is pinned there, and nothing else moves"
   designer.check_edition()
 }
 
-// Nor do they often have a full paper, with few ads to a page.
+// The ads are large, so the paper is full with only a few to a page.
 test "a trial of a full paper drops no ad for those of lower rank" (seed: u32) {
   var designer = Designer(seed)
   designer.try_page_count()
@@ -107,19 +91,16 @@ test "a trial of a full paper drops no ad for those of lower rank" (seed: u32) {
   }
 }
 
-// There, a page seldom has ads of several ranks.
+// The ads are shallow, so that a page has ads of several ranks.
 test "a trial drops no ad for those of lower rank that share a page with its equals" (seed: u32) {
   var designer = Designer(seed)
   designer.try_page_count()
   designer.declare_rivals()
-  for number in 0..16 {
-    designer.submit("ad{number}", Booking {
-      advertiser: designer.pick_firm(),
-      width: [1, 2, 2, 4, 4][designer.rng.below(5)],
-      height: [25, 25, 50, 75][designer.rng.below(4)],
-      promise: designer.pick(["any", "any", "any", "any", "left", "right", "3-5", "back"]),
-      is_color: false,
-    })
+  for _ in 0..16 {
+    width = [1, 2, 2, 4, 4][designer.rng.below(5)]
+    height = [25, 25, 50, 75][designer.rng.below(4)]
+    promise = designer.pick(["any", "any", "any", "any", "left", "right", "3-5", "back"])
+    designer.book_plain(width, height, promise)
   }
 
   for _ in 0..6 {
@@ -128,19 +109,16 @@ test "a trial drops no ad for those of lower rank that share a page with its equ
   }
 }
 
-// Nor do those have many pins or rivals.
+// The paper has many pins and many pairs of rivals.
 test "neither a pin nearby nor a facing rival costs an ad its rank in a trial" (seed: u32) {
   var designer = Designer(seed)
   designer.try_page_count()
   for _ in 0..8 { designer.declare_rivals() }
-  for number in 0..12 {
-    designer.submit("ad{number}", Booking {
-      advertiser: designer.pick_firm(),
-      width: [1, 1, 2, 3, 4][designer.rng.below(5)],
-      height: [25, 50, 100][designer.rng.below(3)],
-      promise: designer.pick(["any", "any", "any", "left", "right", "3-5", "back", "2"]),
-      is_color: false,
-    })
+  for _ in 0..12 {
+    width = [1, 1, 2, 3, 4][designer.rng.below(5)]
+    height = [25, 50, 100][designer.rng.below(3)]
+    promise = designer.pick(["any", "any", "any", "left", "right", "3-5", "back", "2"])
+    designer.book_plain(width, height, promise)
   }
 
   for _ in 0..6 {
@@ -152,7 +130,7 @@ test "neither a pin nearby nor a facing rival costs an ad its rank in a trial" (
   }
 }
 
-// Nor does a displaced ad often have to wait for others to make it a level base.
+// A displaced ad of full width has to wait for others to make it a level base.
 test "a trial drops no ad for late bookings of its rank or lower" (seed: u32) {
   var designer = Designer(seed), rng = random.new(seed)
   designer.declare_rivals()
@@ -172,7 +150,7 @@ test "a trial drops no ad for late bookings of its rank or lower" (seed: u32) {
   designer.try_pages(2)
 }
 
-// Nor do large ads often have promises that overlap.
+// The ads are large, and their promises overlap.
 test "stack leaves out no promised ad for those with no promise" (seed: u32) {
   var designer = Designer(seed), rng = random.new(seed)
   for promise in ["2-3", "right", "right", "left", "back", "any", "any"] {

@@ -1,6 +1,6 @@
 import random
 import ./desk as desks { desk_after, desk_after_typing }
-import ./orders { crowded_paper, promises, random_bookings }
+import ./orders { crowded_paper, promised_positions, random_bookings }
 
 test "ads step down from the outer bottom corner of each page" {
   var desk = desk_after(["new friday 4"])
@@ -98,7 +98,7 @@ test "the back-page ad isn't blocked by an ad with no promise" {
 
 test "booking ads with no promise never makes stack keep fewer promises" (seed: u32) {
   var rng = random.new(seed), desk = crowded_paper(2 + 2 * rng.below(4))
-  for line in random_bookings(edit rng, "promised", 1 + rng.below(10), promises) {
+  for line in random_bookings(edit rng, "promised", 1 + rng.below(10), promised_positions) {
     desk.accepts(line)
   }
 
