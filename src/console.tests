@@ -1,7 +1,7 @@
-import ./desk as desks { desk_after }
+import ./desk as desks { Desk, desk_after }
 
 test "ads are booked with a size, a promised position and color" {
-  var desk = desk_after(["new friday 8"])
+  var desk = desk_after("new friday 8")
   expect desk.send("book Sofas ACME 3x250") == "ok booked sofas (acme 3x250 any)"
   expect desk.send("book beds acme 2x90 color") == "ok booked beds (acme 2x90 any color)"
   expect desk.send("book pies mo's 1x40 2-5 color") == "ok booked pies (mo's 1x40 2-5 color)"
@@ -10,7 +10,7 @@ test "ads are booked with a size, a promised position and color" {
 }
 
 test "a name has up to 40 characters" {
-  var desk = desk_after(["new f 4"])
+  var desk = desk_after("new f 4")
   longest = "a".repeat(40)
   expect desk.send("book {longest} x 1x50") == "ok booked {longest} (x 1x50 any)"
   expect desk.send("book {longest}a x 1x50")
@@ -18,14 +18,14 @@ test "a name has up to 40 characters" {
 }
 
 test "a booking has one position, which may come after its color" {
-  var desk = desk_after(["new f 4"])
+  var desk = desk_after("new f 4")
   expect desk.send("book z x 1x50 color 2-2") == "ok booked z (x 1x50 2 color)"
   expect desk.send("book y x 1x50 2 left")
     == "error usage: book AD ADVERTISER SIZE [POSITION] [color]"
 }
 
 test "a bad value is refused where it comes in" {
-  var desk = desk_after(["new friday 8"])
+  var desk = desk_after("new friday 8")
   line = each(
     "new odd 7",
     "new thick 130",
@@ -44,14 +44,14 @@ test "a bad value is refused where it comes in" {
 }
 
 test "a booking needs an open edition that still exists" {
-  var desk = desk_after([])
+  var desk = Desk {}
   expect desk.send("book a b 1x1") == "error open an edition first"
-  desk = desk_after(["new friday 8", "delete friday"])
+  desk = desk_after("new friday 8; delete friday")
   expect desk.send("book a b 1x1") == "error there's no edition friday"
 }
 
 test "there's room for 1,000 editions, and deleting one makes more" {
-  var desk = desk_after([])
+  var desk = Desk {}
   for number in 0..1_000 { desk.accepts("new paper{number} 2") }
 
   expect desk.send("new extra 2") == "error there can't be more than 1000 editions"
@@ -74,7 +74,7 @@ test "any line gets a reply or a refusal" (bytes: List<u8>) {
     "pages ",
     "release ",
   )
-  var desk = desk_after(["new friday 4"])
+  var desk = desk_after("new friday 4")
   line = "{verb}{bytes.utf8_lossy()}"
   if line.trim().lower_ascii() == "quit" { return }
   last = desk.send(line).lines().last() else panic("no reply")

@@ -2,13 +2,10 @@
 import ./desk as desks { Desk, desk_after }
 
 fn booked_in_a_hurry() -> Desk {
-  desk_after([
-    "new a 4",
-    "book sofas acmee 3x200 2",
-    "book lamps acmee 3x100 2",
-    "book roses agency 2x130 3 color",
-    "stack",
-  ])
+  desk_after("""
+    new a 4; book sofas acmee 3x200 2; book lamps acmee 3x100 2; book roses agency 2x130 3 color
+    stack
+    """)
 }
 
 test "a corrected ad keeps its spot, and the old advertiser keeps its other ads" {
@@ -33,8 +30,7 @@ test "a correction ignores case, and can be repeated" {
 
 test "a corrected ad keeps its pin, and its page is redrawn" {
   var desk = booked_in_a_hurry()
-  for line in ["advertiser sofas acme", "page 2", "pin lamps"] { desk.accepts(line) }
-
+  desk.accepts("advertiser sofas acme; page 2; pin lamps")
   reply = desk.send("advertiser lamps lux")
   expect reply.contains("*lamps") and reply.contains(" lux ") and not reply.contains("acmee")
   expect reply.ends_with("\nok corrected lamps (lux 3x100 2)")
@@ -70,13 +66,9 @@ test "help lists advertiser after cancel" {
 // ## Rivals
 
 fn with_beds_on(page: Int) -> Desk {
-  desk_after([
-    "new a 4",
-    "rivals acme zenith",
-    "book sofas acmee 3x200 2",
-    "book beds zenith 2x100 {page}",
-    "stack",
-  ])
+  desk_after("""
+    new a 4; rivals acme zenith; book sofas acmee 3x200 2; book beds zenith 2x100 {page}; stack
+    """)
 }
 
 test "a correction that would bring rivals together is refused, until there's a truce" {
@@ -102,8 +94,7 @@ test "an ad can be given to its old advertiser's rival, unless that leaves the t
 
 test "an unplaced ad can always be corrected, and has its new advertiser's rivals" {
   var desk = with_beds_on(3)
-  for line in ["book late mo 1x50 2", "advertiser late acme"] { desk.accepts(line) }
-
+  desk.accepts("book late mo 1x50 2; advertiser late acme")
   expect desk.send("list").contains("late (acme 1x50 2): BLOCKED: rival zenith is on the spread")
   expect desk.send("plan").contains("rivals: acme and zenith\n")
   desk.accepts("advertiser beds otto")
@@ -128,8 +119,7 @@ test "a trial that was shown before a colleague's correction has to be shown aga
   var desk = booked_in_a_hurry()
   desk.accepts("pages 6")
   own_session = copy desk.session
-  for line in ["discard", "advertiser roses flora", "pages 6"] { desk.accepts(line) }
-
+  desk.accepts("discard; advertiser roses flora; pages 6")
   desk.session = own_session
   expect desk.send("accept").starts_with("error you haven't seen")
 }

@@ -19,7 +19,7 @@ const often_any: List<Text> = [
 pub type Designer { desk: Desk, pub rng: random.Rng, model: Model = Model {}, page: Int = 1 }
 
 pub fn Designer.new(seed: u32) -> Designer {
-  Designer { desk: desk_after(["new friday 4 {columns}x{depth}", "page 1"]), rng: random.new(seed) }
+  Designer { desk: desk_after("new friday 4 {columns}x{depth}; page 1"), rng: random.new(seed) }
 }
 
 pub fn Designer.pick(edit self, words: [Text]) -> Text { words[@rng.below(words.size)] }

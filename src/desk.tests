@@ -6,22 +6,18 @@ import ./state { State }
 
 pub data Desk { state: State = State.new(), session: Session = Session {} }
 
-// Each of these lines has to be accepted.
-pub fn desk_after(lines: [Str]) -> Desk {
+pub fn desk_after(script: Str) -> Desk {
   var desk = Desk {}
-  for line in lines { desk.accepts(line) }
-
+  desk.accepts(script)
   desk
 }
 
-// The same, for lines that are separated by `;` or a line break.
-pub fn desk_after_typing(script: Str) -> Desk {
-  desk_after(script.lines().flat_map(line => line.split(';').list()))
-}
-
-pub fn Desk.accepts(edit self, line: Str) {
-  reply = @send(line)
-  expect not reply.starts_with("error")
+// Types each command of the script, which has to be accepted. A `;` or a line break separates them.
+pub fn Desk.accepts(edit self, script: Str) {
+  for line in script.lines().flat_map(row => row.split(';').list()) {
+    reply = @send(line)
+    expect not reply.starts_with("error")
+  }
 }
 
 // As in the server, a refused request's edits are discarded.

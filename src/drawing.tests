@@ -1,13 +1,9 @@
 import ./desk as desks { desk_after }
 
 test "a page is drawn to scale, with color ads hatched" {
-  var desk = desk_after([
-    "new friday 4 3x200",
-    "color 3",
-    "book sofas acme 2x80 3",
-    "book roses flo 1x60 3 color",
-    "stack",
-  ])
+  var desk = desk_after("""
+    new friday 4 3x200; color 3; book sofas acme 2x80 3; book roses flo 1x60 3 color; stack
+    """)
   expect desk.send("page 3") == """
        200 +--------------------------------+
            |. . . . . . . . . . . . . . . . |
@@ -28,8 +24,7 @@ test "a page is drawn to scale, with color ads hatched" {
 }
 
 test "even the thinnest ads show their names" {
-  var desk =
-    desk_after(["new friday 2 1x60", "book a x 1x1 2", "book a-very-long-name x 1x1 2", "stack"])
+  var desk = desk_after("new friday 2 1x60; book a x 1x1 2; book a-very-long-name x 1x1 2; stack")
   expect desk.send("page 2").starts_with("""
         60 +----------+
          2 +----------+
@@ -41,7 +36,7 @@ test "even the thinnest ads show their names" {
 }
 
 test "a small color ad whose name fills it is drawn with no hatching" {
-  var desk = desk_after(["new d 4", "color 2"])
+  var desk = desk_after("new d 4; color 2")
   expect desk.send("book bouquets interflora 1x50 color 2")
     == "ok booked bouquets (interflora 1x50 2 color)"
   desk.accepts("stack")
@@ -51,7 +46,7 @@ test "a small color ad whose name fills it is drawn with no hatching" {
 }
 
 test "page mode turns pages until it's left" {
-  var desk = desk_after(["new friday 2"])
+  var desk = desk_after("new friday 2")
   expect desk.send("page 3") == "error there's no page 3"
   expect desk.send("page 1").ends_with("ok page 1 of 2: right, no color, 100% news")
   expect desk.send("prev") == "error there's no page 0"
@@ -62,18 +57,18 @@ test "page mode turns pages until it's left" {
 }
 
 test "opening an edition leaves page mode, and done is harmless outside it" {
-  var desk = desk_after(["new e 4", "page 2", "open e"])
+  var desk = desk_after("new e 4; page 2; open e")
   expect desk.send("next") == "error that needs page mode; try page 1"
   expect desk.send("done") == "ok left page mode"
 }
 
 test "in page mode, a change draws the page again" {
-  var desk = desk_after(["new friday 2", "book sofas acme 1x100", "page 2"])
+  var desk = desk_after("new friday 2; book sofas acme 1x100; page 2")
   expect desk.send("stack").contains("|  sofas   |")
 }
 
 test "prev turns back from a page that's gone, to the last one" {
-  var desk = desk_after(["new e 8", "page 8", "pages 4", "accept"])
+  var desk = desk_after("new e 8; page 8; pages 4; accept")
   reply = desk.send("prev")
   expect reply.ends_with("ok page 4 of 4: left, no color, 100% news")
   expect reply == desk.send("page 4")
@@ -84,7 +79,7 @@ test "from any page, however the page count changes, next and prev open the near
   ending = each("", "accept", "discard")
   is_opened_in_trial = each(false, true)
   open = each(1..1 + if is_opened_in_trial { other } else { before })
-  var desk = desk_after(["new friday {before}"])
+  var desk = desk_after("new friday {before}")
   lines: List<Text> = ["page {open}", "pages {other}"]
   for line in if is_opened_in_trial { lines.reversed() } else { lines } { desk.accepts(line) }
 

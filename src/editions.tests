@@ -3,7 +3,7 @@ import ./desk as desks { Desk, desk_after }
 import ./orders { crowded_paper, promised_positions, random_bookings }
 
 test "pinning brings an ad to the page that's open, and it stays there until it's unpinned" {
-  var desk = desk_after(["new friday 4", "book sofas acme 2x100", "stack"])
+  var desk = desk_after("new friday 4; book sofas acme 2x100; stack")
   expect desk.send("pin sofas") == "error that needs page mode; try page 1"
   desk.accepts("page 3")
   expect desk.send("pin sofas 2").contains(" *sofas ")
@@ -18,10 +18,9 @@ test "pinning brings an ad to the page that's open, and it stays there until it'
 }
 
 test "a pin also holds the ads that are under it" {
-  var desk = desk_after([
-    "new friday 4", "book base x 3x100", "book top x 2x50", "page 3", "pin base 2", "pin top 3",
-    "unpin base",
-  ])
+  var desk = desk_after("""
+    new friday 4; book base x 3x100; book top x 2x50; page 3; pin base 2; pin top 3; unpin base
+    """)
   before = desk.send("list")
   desk.accepts("stack")
   expect desk.send("cancel base") == "error that would move top, which is pinned"
@@ -29,21 +28,16 @@ test "a pin also holds the ads that are under it" {
 }
 
 test "pinning an ad where it stands moves nothing" {
-  var desk =
-    desk_after(["new friday 4", "book base x 4x150 2", "book top x 2x100 2", "stack", "page 2"])
+  var desk = desk_after("new friday 4; book base x 4x150 2; book top x 2x100 2; stack; page 2")
   before = desk.layout().placed
   desk.accepts(each("pin base", "pin base 1"))
   expect desk.layout().placed == before
 }
 
 test "a pin can't break a rule" {
-  var desk = desk_after([
-    "new friday 4",
-    "book red x 2x50 color",
-    "book recto x 2x50 right",
-    "book wide x 4x50",
-    "page 2",
-  ])
+  var desk = desk_after("""
+    new friday 4; book red x 2x50 color; book recto x 2x50 right; book wide x 4x50; page 2
+    """)
   expect desk.send("pin red") == "error red can't go there: no color"
   expect desk.send("pin recto") == "error recto can't go there: not its promised position"
   expect desk.send("pin wide 4") == "error wide can't go there: would run off the side"
@@ -51,31 +45,25 @@ test "a pin can't break a rule" {
 }
 
 test "a pin on a page that's gone is refused for that reason" {
-  var desk = desk_after(
-    each(
-      ["new friday 8", "book sofas acme 2x100", "page 8", "pages 4", "accept"],
-      ["new friday 4", "book sofas acme 2x100", "pages 8", "page 8", "discard"],
-    )
+  script = each(
+    "new friday 8; book sofas acme 2x100; page 8; pages 4; accept",
+    "new friday 4; book sofas acme 2x100; pages 8; page 8; discard",
   )
+  var desk = desk_after(script)
   expect desk.send(each("pin sofas", "pin sofas 2")) == "error there's no page 8"
   desk.accepts("page 4")
   desk.accepts("pin sofas")
 }
 
 test "a pin can't knock another ad out of the paper" {
-  var desk =
-    desk_after(["new friday 4", "book a x 3x50", "book b x 3x50", "book banner x 6x50", "page 2"])
-  for line in ["pin a 1", "pin b 4", "pin banner", "unpin a", "unpin banner", "next"] {
-    desk.accepts(line)
-  }
-
+  var desk = desk_after("new friday 4; book a x 3x50; book b x 3x50; book banner x 6x50; page 2")
+  desk.accepts("pin a 1; pin b 4; pin banner; unpin a; unpin banner; next")
   expect desk.send("pin a") == "error that would leave banner with no place on its page"
 }
 
 test "of two new rivals the unpinned one gives way, and two pinned ones can't become rivals" {
-  var desk = desk_after(["new friday 4", "book a acme 2x50 2", "book z zed 1x50 3", "stack"])
-  for line in ["page 2", "pin a", "next", "pin z"] { desk.accepts(line) }
-
+  var desk = desk_after("new friday 4; book a acme 2x50 2; book z zed 1x50 3; stack")
+  desk.accepts("page 2; pin a; next; pin z")
   expect desk.send("rivals acme zed") == "error that would move z, which is pinned"
   desk.accepts("unpin a")
   desk.accepts("rivals acme zed")
@@ -83,18 +71,10 @@ test "of two new rivals the unpinned one gives way, and two pinned ones can't be
 }
 
 fn six_pages() -> Desk {
-  desk_after([
-    "new friday 6",
-    "color back",
-    "book stays x 2x100 2",
-    "book cover x 6x100 back color",
-    "book late x 2x100 5",
-    "book roams x 1x50",
-    "page 5",
-    "pin roams 1",
-    "done",
-    "stack",
-  ])
+  desk_after("""
+    new friday 6; color back; book stays x 2x100 2; book cover x 6x100 back color
+    book late x 2x100 5; book roams x 1x50; page 5; pin roams 1; done; stack
+    """)
 }
 
 test "a trial lists every displaced ad, and changes nothing until it's accepted" {
@@ -147,18 +127,14 @@ test "a trial holds off other changes, and discarding it leaves no trace" {
 }
 
 test "a trial stacks afresh if that keeps an ad in the paper" {
-  var desk = desk_after(["new friday 4", "book cover x 6x300 back", "book big x 6x300", "stack"])
+  var desk = desk_after("new friday 4; book cover x 6x300 back; book big x 6x300; stack")
   expect desk.send("pages 2").contains("2 displaced, 2 of 2 placed")
 }
 
 test "a trial doesn't undo a swap just to sell more space" {
-  var desk = desk_after([
-    "new friday 4",
-    "book big x 6x300 2",
-    "book chosen x 6x200 2",
-    "stack",
-    "swap big chosen",
-  ])
+  var desk = desk_after("""
+    new friday 4; book big x 6x300 2; book chosen x 6x200 2; stack; swap big chosen
+    """)
   expect desk.send("pages 6") == """
       big (x 6x300 2): BLOCKED: would leave under 40% for news (page 2)
     ok trial of 6 pages: 0 displaced, 1 of 2 placed; accept or discard
@@ -166,17 +142,10 @@ test "a trial doesn't undo a swap just to sell more space" {
 }
 
 test "the ad that was chosen for the back page keeps it when pages are added" {
-  var desk = desk_after([
-    "new friday 4",
-    "book big x 6x300 back",
-    "book chosen x 6x200 back",
-    "stack",
-    "swap big chosen",
-    "page 4",
-    "pin chosen",
-    "pages 6",
-    "accept",
-  ])
+  var desk = desk_after("""
+    new friday 4; book big x 6x300 back; book chosen x 6x200 back; stack; swap big chosen; page 4
+    pin chosen; pages 6; accept
+    """)
   expect desk.send("list").contains("chosen (x 6x200 back): page 6")
 }
 
@@ -212,7 +181,7 @@ test "a trial drops no ad for an unplaced one with no better promise" (seed: u32
 }
 
 test "a trial lists a booking that it shuts out, though that wasn't stacked yet" {
-  var desk = desk_after(["new friday 8", "book late x 6x300 7"])
+  var desk = desk_after("new friday 8; book late x 6x300 7")
   expect desk.send("pages 4") == """
       late (x 6x300 7): BLOCKED: the edition has no such page
     ok trial of 4 pages: 0 displaced, 0 of 1 placed; accept or discard
@@ -241,8 +210,7 @@ test "whatever a colleague does meanwhile, accept needs the very list that a tri
     "delete friday; new friday 8",
   )
   desk.accepts("discard")
-  for line in meanwhile.split(';') { desk.accepts(line) }
-
+  desk.accepts(meanwhile)
   current = desk.send("pages 4")
   desk.session = own_session
   if current != shown {

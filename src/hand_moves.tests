@@ -1,17 +1,16 @@
 // Pins and swaps of an ad that another rests on.
-import ./desk as desks { Desk, desk_after_typing }
+import ./desk as desks { Desk, desk_after }
 
 // `top` is pinned in this column, on an ad that fills the first four.
 fn with_top_pinned(column: Int) -> Desk {
-  desk_after_typing("""
+  desk_after("""
     new i 4; book base x 4x100; book top x 2x60; page 2; pin base 1; pin top {column}; unpin base
     """)
 }
 
 test "an ad swaps in under a pinned one, if it has the height to hold it up" {
   var desk = with_top_pinned(3)
-  for line in ["done", "book other y 2x100", "book short y 2x90"] { desk.accepts(line) }
-
+  desk.accepts("done; book other y 2x100; book short y 2x90")
   expect desk.send("swap base short") == "error that would move top, which is pinned"
   expect desk.send("swap base other") == """
       base: page 2, column 1, at the bottom -> waiting to be stacked
@@ -30,8 +29,7 @@ test "an ad can't swap in under another if that would break a rule, or move a pi
     ("book other y 2x100; release 2", "that would change page 2, which is released"),
   )
   var desk = with_top_pinned(3)
-  for line in lines.split(';') { desk.accepts(line) }
-
+  desk.accepts(lines)
   expect desk.send("swap base other") == "error {refusal}"
 }
 

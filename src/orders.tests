@@ -6,7 +6,7 @@ pub const promised_positions: List<Text> = ["left", "right", "back", "2-3"]
 
 // Color and spreads are scarce in this paper, as well as space.
 pub fn crowded_paper(page_count: Int) -> Desk {
-  desk_after(["new friday {page_count}", "color 3 back", "rivals firm0 firm1"])
+  desk_after("new friday {page_count}; color 3 back; rivals firm0 firm1")
 }
 
 // Returns a `book` command for each ad, with one of these positions.

@@ -6,13 +6,7 @@ import ./editions { Edition }
 import ./replies { would_change }
 
 fn sofas_and_roses() -> Desk {
-  desk_after([
-    "new a 4",
-    "color 3",
-    "book sofas acme 3x200 2",
-    "book roses flora 2x130 3 color",
-    "stack",
-  ])
+  desk_after("new a 4; color 3; book sofas acme 3x200 2; book roses flora 2x130 3 color; stack")
 }
 
 test "dummy gives each page's room for news" {
@@ -52,7 +46,7 @@ test "release and recall print the lines of their pages, and can be repeated" {
 }
 
 test "plan and page mode say which pages are released" {
-  var desk = desk_after(["new a 6", "book ad x 1x1", "rivals x y", "release back", "release 2-3"])
+  var desk = desk_after("new a 6; book ad x 1x1; rivals x y; release back; release 2-3")
   expect desk.send("plan").ends_with("y)\n  released: pages 2-3, 6\nok 6 pages of 6x520")
   expect desk.send("page 3").ends_with("ok page 3 of 6: right, no color, 100% news, released")
   expect desk.send("next").ends_with("ok page 4 of 6: left, no color, 100% news")
@@ -61,7 +55,7 @@ test "plan and page mode say which pages are released" {
 }
 
 test "a release belongs to the page numbers that existed, so new pages are drafts" {
-  var desk = desk_after(["new a 4", each("release back", "release 4-9"), "pages 6"])
+  var desk = desk_after("new a 4; release {each("back", "4-9")}; pages 6")
   expect desk.send("page 4").ends_with("100% news, released (trial)")
   desk.accepts("accept")
   expect desk.send("plan").contains("released: page 4\n")
@@ -77,8 +71,7 @@ test "help lists the commands for releases" {
 
 fn with_late_bookings() -> Desk {
   var desk = sofas_and_roses()
-  for line in ["release 2", "book late mo 2x100 2", "book huge otto 6x300 2"] { desk.accepts(line) }
-
+  desk.accepts("release 2; book late mo 2x100 2; book huge otto 6x300 2")
   desk
 }
 
@@ -101,20 +94,14 @@ test "a change to a released page's ads is refused, and one that disturbs none i
     expect desk.send(line) == would_change(2)
   }
 
-  for line in [
-    "pin sofas", "pin sofas 1", "unpin sofas", "news 50 2", "color 2-3", "cancel huge", "done",
-  ] {
-    desk.accepts(line)
-  }
-
+  desk.accepts("pin sofas; pin sofas 1; unpin sofas; news 50 2; color 2-3; cancel huge; done")
   desk.accepts("release 3")
   expect desk.send("color none") == would_change(3)
 }
 
 test "rivals can't be declared across two released pages, until one is recalled" {
   var desk = with_late_bookings()
-  for line in ["stack", "news 50 2", "cancel huge", "release 3"] { desk.accepts(line) }
-
+  desk.accepts("stack; news 50 2; cancel huge; release 3")
   expect [would_change(2), would_change(3)].has(desk.send("rivals acme flora"))
   desk.accepts("recall 2")
   expect desk.send("list").contains("late (mo 2x100 2): waiting to be stacked")
@@ -127,16 +114,13 @@ test "rivals can't be declared across two released pages, until one is recalled"
 
 test "a pinned ad can't become the rival of one on the released page that faces it" {
   var desk = sofas_and_roses()
-  for line in ["release 3", "page 2", "pin sofas"] { desk.accepts(line) }
-
+  desk.accepts("release 3; page 2; pin sofas")
   expect desk.send("rivals acme flora") == "error that would move sofas, which is pinned"
 }
 
 // The stacker would put `x` elsewhere.
 fn with_page_five_released() -> Desk {
-  desk_after([
-    "new b 8", "book x acme 3x200", "page 5", "pin x 1", "unpin x", "done", "release 5", "stack",
-  ])
+  desk_after("new b 8; book x acme 3x200; page 5; pin x 1; unpin x; done; release 5; stack")
 }
 
 test "neither stack nor a pin takes an ad from a released page" {
@@ -147,7 +131,7 @@ test "neither stack nor a pin takes an ad from a released page" {
 }
 
 test "stack leaves an empty released page empty, even if that means using the front" {
-  var desk = desk_after(["new a 4", "release 2-4", "book x acme 3x200", "stack"])
+  var desk = desk_after("new a 4; release 2-4; book x acme 3x200; stack")
   expect desk.send("list").contains("x (acme 3x200 any): page 1,")
 }
 
@@ -164,15 +148,14 @@ test "a trial keeps a released page, and one that would remove it leaves the ear
 }
 
 test "a trial can't remove a released page that's empty" {
-  var desk = desk_after(["new a 6", "release 5"])
+  var desk = desk_after("new a 6; release 5")
   expect desk.send("pages 4") == would_change(5)
 }
 
 test "a back-page ad can neither leave a released page nor take one" {
-  var desk = desk_after(["new c 6", "book big x 6x200 back", "stack", "release back"])
+  var desk = desk_after("new c 6; book big x 6x200 back; stack; release back")
   expect desk.send("pages 8") == would_change(6)
-  for line in ["recall any", "release 4"] { desk.accepts(line) }
-
+  desk.accepts("recall any; release 4")
   expect desk.send("pages 4") == """
       big: page 6, column 1, at the bottom -> BLOCKED: released to the news desk (page 4)
     ok trial of 4 pages: 1 displaced, 0 of 1 placed; accept or discard
@@ -186,12 +169,12 @@ test "a trial is refused if a setting that follows the back page would disturb a
     (4, "news 0 back", "1x500 4", 6),
     (6, "news 100 back", "2x100 4", 4),
   )
-  var desk = desk_after(["new a {before}", setting, "book ad x {booking}", "stack", "release 4"])
+  var desk = desk_after("new a {before}; {setting}; book ad x {booking}; stack; release 4")
   expect desk.send("pages {after}") == would_change(4)
 }
 
 test "a trial or a setting can take the color from a released page that has no color ad" {
-  var desk = desk_after(["new a 4", "color back", "release 4"])
+  var desk = desk_after("new a 4; color back; release 4")
   gray = "  page 4: released, no color, 0 ads, 100% news, depths 520 520 520 520 520 520"
   expect desk.send("pages 6")
     == "ok trial of 6 pages: 0 displaced, 0 of 0 placed; accept or discard"
@@ -205,23 +188,10 @@ test "a trial or a setting can take the color from a released page that has no c
 }
 
 test "a trial that stacks afresh keeps a released page as it is" {
-  var desk = desk_after([
-    "new a 4",
-    "book kept x 1x50",
-    "book middle x 2x300",
-    "book wide x 4x300",
-    "page 1",
-    "pin kept 3",
-    "next",
-    "pin middle 3",
-    "next",
-    "pin wide",
-    "done",
-    "unpin kept",
-    "unpin middle",
-    "unpin wide",
-    "release 1",
-  ])
+  var desk = desk_after("""
+    new a 4; book kept x 1x50; book middle x 2x300; book wide x 4x300; page 1; pin kept 3; next
+    pin middle 3; next; pin wide; done; unpin kept; unpin middle; unpin wide; release 1
+    """)
   expect desk.send("pages 2") == """
       middle: page 2, column 3, at the bottom -> page 2, column 5, at the bottom
       wide: page 3, column 3, at the bottom -> page 2, column 1, at the bottom
@@ -259,5 +229,5 @@ test "an edition and a trial that were saved before releases open unchanged, as 
       page 4: draft, color, 1 ad, 61% news, depths 320 320 320 320 320 320
     ok 0 of 4 pages released (trial)
     """
-  for line in ["trial", "accept"] { desk.accepts(line) }
+  desk.accepts("trial; accept")
 }

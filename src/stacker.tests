@@ -1,9 +1,9 @@
 import random
-import ./desk as desks { desk_after, desk_after_typing }
+import ./desk as desks { desk_after }
 import ./orders { crowded_paper, promised_positions, random_bookings }
 
 test "ads step down from the outer bottom corner of each page" {
-  var desk = desk_after(["new friday 4"])
+  var desk = desk_after("new friday 4")
   for page in [2, 3] {
     for ad in ["small{page} x 1x60", "wide{page} x 4x150", "medium{page} x 2x100"] {
       desk.accepts("book {ad} {page}")
@@ -23,7 +23,7 @@ test "ads step down from the outer bottom corner of each page" {
 }
 
 test "ads are spread over the inside pages, and keep off the front" {
-  var desk = desk_after(["new friday 4"])
+  var desk = desk_after("new friday 4")
   for i in 0..6 { desk.accepts("book ad{i} x 2x100") }
 
   desk.accepts("stack")
@@ -31,23 +31,18 @@ test "ads are spread over the inside pages, and keep off the front" {
 }
 
 test "an ad that was passed over is placed once it has a level base" {
-  var desk = desk_after([
-    "new friday 2", "book a x 3x270 2", "book plug x 1x10 1", "book banner x 6x40",
-    "book b x 3x270",
-  ])
+  var desk = desk_after("""
+    new friday 2; book a x 3x270 2; book plug x 1x10 1; book banner x 6x40; book b x 3x270
+    """)
   var layout = desk.layout()
   expect fill(edit layout, hardest_first(layout, layout.bookings), :spread).is_empty()
   expect layout.spot_of("banner") == Spot { page: 2, column: 1, bottom: 270 }
 }
 
 test "an ad that isn't placed is listed with what blocked it" {
-  var desk = desk_after([
-    "new friday 4",
-    "book huge x 7x100",
-    "book late x 1x100 9",
-    "book base x 4x300 2",
-    "book tall x 3x221 2",
-  ])
+  var desk = desk_after("""
+    new friday 4; book huge x 7x100; book late x 1x100 9; book base x 4x300 2; book tall x 3x221 2
+    """)
   expect desk.send("list").contains("tall (x 3x221 2): waiting to be stacked")
   expect desk.send("stack") == """
       huge (x 7x100 any): BLOCKED: larger than the page (pages 1-4)
@@ -58,26 +53,22 @@ test "an ad that isn't placed is listed with what blocked it" {
 }
 
 test "an ad that the first attempt left out goes first in the next" {
-  var desk = desk_after([
-    "new friday 2", "book a x 3x100 2", "book plug x 1x10 1", "book banner x 6x50",
-    "book b x 3x100 1-2",
-  ])
+  var desk = desk_after("""
+    new friday 2; book a x 3x100 2; book plug x 1x10 1; book banner x 6x50; book b x 3x100 1-2
+    """)
   expect desk.send("stack") == "ok 4 of 4 placed"
 }
 
 test "a promised position wins over a larger ad that could go anywhere" {
-  var desk = desk_after([
-    "new friday 2",
-    "book big1 x 6x300",
-    "book big2 x 6x300",
-    "book promised x 1x300 back",
-  ])
+  var desk = desk_after("""
+    new friday 2; book big1 x 6x300; book big2 x 6x300; book promised x 1x300 back
+    """)
   expect desk.send("stack").ends_with("ok 2 of 3 placed")
   expect desk.layout().is_placed("promised")
 }
 
 test "a promised position wins, however many other ads want its page" {
-  var desk = desk_after(["new friday 4", "color back", "book cover x 4x300 back"])
+  var desk = desk_after("new friday 4; color back; book cover x 4x300 back")
   for number in 0..3 { desk.accepts("book red{number} x 6x300 color") }
 
   desk.accepts("stack")
@@ -85,7 +76,7 @@ test "a promised position wins, however many other ads want its page" {
 }
 
 test "the back-page ad isn't blocked by an ad with no promise" {
-  var desk = desk_after_typing("""
+  var desk = desk_after("""
     new f 4; book p x 3x150 2-3; book q x 6x300 right; book r x 4x200 right
     book s x 6x250 left; book premium x 1x300 back; book fill x 6x200
     """)

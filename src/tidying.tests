@@ -1,7 +1,7 @@
 import ./desk as desks { desk_after }
 
 test "small ads that were placed first don't leave a tower and a pit" {
-  var desk = desk_after(["new friday 2"])
+  var desk = desk_after("new friday 2")
   for index, ad in ["2x50 2", "3x50 2", "2x100 2", "1x200 2", "2x200", "2x150", "2x50", "1x50"] {
     desk.accepts("book ad{index} x {ad}")
   }
@@ -15,7 +15,7 @@ test "small ads that were placed first don't leave a tower and a pit" {
 }
 
 test "a full paper has every ad placed, and nearly every page steps down from its corner" {
-  var desk = desk_after(["new friday 24", "color front back 2-3 12-13", "rivals firm1 firm2"])
+  var desk = desk_after("new friday 24; color front back 2-3 12-13; rivals firm1 firm2")
   var rng = random.new(each(1, 2, 3))
   for index in 0..90 {
     width = [1, 1, 2, 2, 2, 3, 3, 4, 6][rng.below(9)]

@@ -1,10 +1,10 @@
-import ../desk as desks { desk_after_typing }
+import ../desk as desks { desk_after }
 import ../moves
 
 // The script lays out the back page, which `cover` was promised. This gives the page that each ad
 // then moves to.
 fn moves_after(script: Str) -> List<(Text, Int?)> {
-  desk = desk_after_typing("new a 4; rivals x zed; book cover x 4x200 back; page 4; {script}")
+  desk = desk_after("new a 4; rivals x zed; book cover x 4x200 back; page 4; {script}")
   edition = desk.state.edition("a")
   moved = moves.between(edition.layout, honor_promises(edition.layout, edition.pins))
   moved.map(move => ("{move.ad.name}", move.to.map(spot => Int(spot.page))))

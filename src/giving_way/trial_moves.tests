@@ -1,18 +1,14 @@
 import bytes
-import ../desk as desks { Desk, desk_after, desk_after_typing }
+import ../desk as desks { Desk, desk_after }
 import ../plans { Plan }
 import ../resettling
 
 // Only pages 4 and 6 take ads. `big` is on the back page, and `fill` is on page 4.
 fn two_open_pages(promise_of_fill: Str) -> Desk {
-  desk_after([
-    "new a 6",
-    "news 100 1-3",
-    "news 100 5",
-    "book big x 6x300 back",
-    "book fill y 6x300 {promise_of_fill}",
-    "stack",
-  ])
+  desk_after("""
+    new a 6; news 100 1-3; news 100 5; book big x 6x300 back; book fill y 6x300 {promise_of_fill}
+    stack
+    """)
 }
 
 test "the back-page ad takes the new back page from an ad of lower rank" {
@@ -32,9 +28,7 @@ test "the back-page ad takes the new back page from an ad of lower rank" {
 test "an ad with a pin, or of equal rank, doesn't give way" {
   promise = each("any", "4", "4-4")
   var desk = two_open_pages(promise)
-  if promise == "any" {
-    for line in ["page 4", "pin fill", "done"] { desk.accepts(line) }
-  }
+  if promise == "any" { desk.accepts("page 4; pin fill; done") }
 
   expect desk.send("pages 4") == """
       big: page 6, column 1, at the bottom -> BLOCKED: would leave under 40% for news (page 4)
@@ -44,7 +38,7 @@ test "an ad with a pin, or of equal rank, doesn't give way" {
 
 // The ads are booked in this order, and each is then put in its column of page 4, with no pin.
 fn with_page_four(ads: [(Str, Str, Int)]) -> Desk {
-  var desk = desk_after(["new a 6", "news 100 1-3", "news 100 5", "page 4"])
+  var desk = desk_after("new a 6; news 100 1-3; news 100 5; page 4")
   for (name, booking, column) in ads {
     desk.accepts("book {name} {booking}")
     desk.accepts("pin {name} {column}")
@@ -57,7 +51,7 @@ fn with_page_four(ads: [(Str, Str, Int)]) -> Desk {
 }
 
 fn Desk.add_back_page_ad(edit self, size: Str) {
-  for line in ["book big x {size} back", "page 6", "pin big", "done"] { @accepts(line) }
+  @accepts("book big x {size} back; page 6; pin big; done")
 }
 
 // The page that each displaced ad goes to, if any.
@@ -91,18 +85,14 @@ test "an ad with no promise gives way before one with a choice of pages, even fr
 test "an ad that gives way gets another opening, ahead of one that was unplaced" {
   var desk = with_page_four([("fill", "y 6x250", 1)])
   desk.add_back_page_ad("6x300")
-  for line in ["news 40 3", "book late y 6x300"] { desk.accepts(line) }
-
+  desk.accepts("news 40 3; book late y 6x300")
   expect desk.displaced_by("pages 4") == [("fill", 3), ("big", 4)]
 }
 
 test "an ad that gives way takes a page from those below it in turn" {
   var desk = with_page_four([("verso", "y 6x300 left", 1)])
   desk.add_back_page_ad("6x300")
-  for line in ["news 40 2", "book plain y 6x300", "page 2", "pin plain", "unpin plain"] {
-    desk.accepts(line)
-  }
-
+  desk.accepts("news 40 2; book plain y 6x300; page 2; pin plain; unpin plain")
   expect desk.displaced_by("pages 4") == [("verso", 2), ("big", 4), ("plain", none)]
 }
 
@@ -122,36 +112,28 @@ test "nothing gives way to an ad that the page wouldn't take anyway" {
     "news 10 6; book big x 6x400 left",
     "news 0 6; book big x 1x500 left",
   )
-  for line in "{lines}; page 6; pin big".split(';') { desk.accepts(line) }
-
+  desk.accepts("{lines}; page 6; pin big")
   expect desk.displaced_by("pages 4") == [("big", none)]
 }
 
 test "nothing gives way to an ad whose rival on the facing page has equal or higher rank" {
-  var desk = desk_after(["new a 6", "news 100 1", "news 100 4", "rivals x zed"])
+  var desk = desk_after("new a 6; news 100 1; news 100 4; rivals x zed")
   for (page, name, booking) in [
     (2, "fill", "y 6x100"),
     (3, "facing", each("zed 1x50 right", "zed 1x50 3")),
     (6, "big", "x 6x300 left"),
   ] {
-    for line in "book {name} {booking}; page {page}; pin {name}; unpin {name}".split(';') {
-      desk.accepts(line)
-    }
+    desk.accepts("book {name} {booking}; page {page}; pin {name}; unpin {name}")
   }
 
   expect desk.displaced_by("pages 4") == [("big", none)]
 }
 
 test "an ordinary ad gives way to a second back-page ad" {
-  var desk = desk_after([
-    "new d 6",
-    "news 100 1-3",
-    "news 100 5",
-    "book big x 6x200 back",
-    "book small x 6x50 back",
-    "book fill y 6x250",
-    "stack",
-  ])
+  var desk = desk_after("""
+    new d 6; news 100 1-3; news 100 5; book big x 6x200 back; book small x 6x50 back
+    book fill y 6x250; stack
+    """)
   expect desk.layout().spot_of("fill")?.page == 4
   expect desk.displaced_by("pages 4") == [("big", 4), ("small", 4), ("fill", none)]
   expect desk.send("trial")
@@ -160,7 +142,7 @@ test "an ordinary ad gives way to a second back-page ad" {
 
 fn Desk.add_back_page_ads(edit self, big: Str, small: Str) {
   @add_back_page_ad(big)
-  for line in ["book small x {small} back", "page 6", "pin small", "done"] { @accepts(line) }
+  @accepts("book small x {small} back; page 6; pin small; done")
 }
 
 test "the first back-page ad doesn't block the second by where the trial happened to put it" {
@@ -172,8 +154,7 @@ test "the first back-page ad doesn't block the second by where the trial happene
 test "a pin doesn't keep the rest of its page from giving way" {
   var desk = with_page_four([("held", "y 6x10", 1), ("fill", "y 6x240", 1)])
   desk.add_back_page_ads("6x200", "6x50")
-  for line in ["page 4", "pin held"] { desk.accepts(line) }
-
+  desk.accepts("page 4; pin held")
   expect desk.displaced_by("pages 4") == [("fill", none), ("big", 4), ("small", 4)]
 }
 
@@ -223,7 +204,7 @@ test "nothing gives way if an ad of equal rank would then have to leave the page
 }
 
 test "an ad keeps its page, though rivals of lower rank could move opposite" {
-  var desk = desk_after_typing("""
+  var desk = desk_after("""
     new a 6; news 100 front; rivals acme zenith; book sofas acme 6x300 2
     book beds zenith 1x50 right; book cots zenith 1x50 right; stack
     """)
@@ -236,7 +217,7 @@ test "an ad keeps its page, though rivals of lower rank could move opposite" {
 }
 
 test "pinning its neighbor doesn't cost the front-page ad its place" {
-  var desk = desk_after_typing("""
+  var desk = desk_after("""
     new b 4; book ear x 1x60 front; book premium x 5x300 front; book p x 2x200 right
     book q x 2x200 right; page 1; pin ear; done; stack
     """)
@@ -248,7 +229,7 @@ test "pinning its neighbor doesn't cost the front-page ad its place" {
 }
 
 test "rank decides which of two displaced ads gets the room beside a pin" {
-  var desk = desk_after_typing("""
+  var desk = desk_after("""
     new c 4 3x300; book a r 2x50 1-6; page 2; pin a 2; done; book b q 1x250 2-7
     book c q 1x100 back; book d s 2x200 left; stack; news 10 back
     """)
@@ -261,7 +242,7 @@ test "rank decides which of two displaced ads gets the room beside a pin" {
 
 // In 4 pages, `big` can only go on page 2. The script lays out page 3, where zed is its rival.
 fn with_page_three(script: Str) -> Desk {
-  desk_after_typing("""
+  desk_after("""
     new d 6; news 100 1; news 100 4; rivals x zed; page 3; {script}
     book big x 6x300 left; page 6; pin big; unpin big; done
     """)
@@ -274,11 +255,9 @@ test "a rival of lower rank on the facing page gives way, unless it's pinned or 
     ok trial of 4 pages: 1 displaced, 1 of 2 placed; accept or discard
     """
   expect desk.send("pages 4") == blocked
-  for line in ["discard", "unpin facing", "release 3"] { desk.accepts(line) }
-
+  desk.accepts("discard; unpin facing; release 3")
   expect desk.send("pages 4") == blocked
-  for line in ["discard", "recall 3"] { desk.accepts(line) }
-
+  desk.accepts("discard; recall 3")
   expect desk.send("pages 4") == """
       facing: page 3, column 6, at the bottom -> BLOCKED: would leave under 100% for news (pages 1, 4); rival x is on the spread (pages 2-3)
       big: page 6, column 1, at the bottom -> page 2, column 1, at the bottom
@@ -333,13 +312,12 @@ test "the ads of lower rank that make a level base stay, in whatever order they 
     ("base", "y 3x100", 4),
   ])
   desk.add_back_page_ad("6x200")
-  for line in ["page 4", "pin held"] { desk.accepts(line) }
-
+  desk.accepts("page 4; pin held")
   expect desk.displaced_by("pages 4") == [("loser", none), ("big", 4)]
 }
 
 test "a late booking doesn't take the level base that a placed ad needs" {
-  var desk = desk_after_typing("""
+  var desk = desk_after("""
     new e 4; news 100 2; book ear x 2x100 front; book wide x 6x100 right; book fill x 4x100
     stack; page 1; pin ear; done; book late x 2x60 right
     """)
@@ -352,7 +330,7 @@ test "a late booking doesn't take the level base that a placed ad needs" {
 }
 
 test "a late booking doesn't keep a placed rival off the facing page" {
-  var desk = desk_after_typing("""
+  var desk = desk_after("""
     new a 6; news 100 1; news 100 4; news 95 3; rivals x zed; book ear y 2x100; page 2; pin ear
     book wide x 6x100 left; book fill y 4x100; page 6; pin wide; pin fill; done
     book late zed 1x50 right
@@ -361,7 +339,7 @@ test "a late booking doesn't keep a placed rival off the facing page" {
 }
 
 test "a late booking and an ad of lower rank both give way, if neither would be enough" {
-  var desk = desk_after_typing("""
+  var desk = desk_after("""
     new e 4; news 100 2; book ear x 2x100 front; book wide x 6x200 right; book fill x 4x100
     book extra x 3x100; stack; page 1; pin ear; done; book late x 2x60 right
     """)
