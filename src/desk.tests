@@ -1,6 +1,8 @@
 // A console with no network or disk, for the other tests to type at.
 import ./console { Session }
+import ./editions { Edition }
 import ./layouts { Layout }
+import ./moves { Move }
 import ./protocol
 import ./state { State }
 
@@ -36,6 +38,23 @@ fn Desk.respond(edit self, line: Str) -> protocol.Reply {
   }
 }
 
-pub fn Desk.layout(self) -> Layout {
-  @state.edition(@session.edition else panic("no edition is open")).layout
+pub fn Desk.edition(self) -> Edition {
+  @state.edition(@session.edition else panic("no edition is open"))
+}
+
+pub fn Desk.layout(self) -> Layout { @edition().layout }
+
+// Each ad is a name, the rest of its booking, and a column. They're booked and put on the page in
+// this order, and none is left pinned.
+pub fn Desk.lay_out(edit self, page: Int, ads: [(Str, Str, Int)]) {
+  @accepts("page {page}")
+  for (name, booking, column) in ads { @accepts("book {name} {booking}; pin {name} {column}") }
+  for (name, _, _) in ads { @accepts("unpin {name}") }
+
+  @accepts("done")
+}
+
+// The page that each ad goes to, if any.
+pub fn destinations(moved: [Move]) -> List<(Text, Int?)> {
+  moved.map(move => ("{move.ad.name}", move.to.map(spot => Int(spot.page))))
 }

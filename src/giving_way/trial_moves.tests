@@ -1,5 +1,5 @@
 import bytes
-import ../desk as desks { Desk, desk_after }
+import ../desk as desks { Desk, desk_after, destinations }
 import ../plans { Plan }
 import ../resettling
 
@@ -36,17 +36,10 @@ test "an ad with a pin, or of equal rank, doesn't give way" {
     """
 }
 
-// The ads are booked in this order, and each is then put in its column of page 4, with no pin.
+// Only pages 4 and 6 take ads.
 fn with_page_four(ads: [(Str, Str, Int)]) -> Desk {
-  var desk = desk_after("new a 6; news 100 1-3; news 100 5; page 4")
-  for (name, booking, column) in ads {
-    desk.accepts("book {name} {booking}")
-    desk.accepts("pin {name} {column}")
-  }
-
-  for (name, _, _) in ads { desk.accepts("unpin {name}") }
-
-  desk.accepts("done")
+  var desk = desk_after("new a 6; news 100 1-3; news 100 5")
+  desk.lay_out(4, ads)
   desk
 }
 
@@ -57,9 +50,7 @@ fn Desk.add_back_page_ad(edit self, size: Str) {
 // The page that each displaced ad goes to, if any.
 fn Desk.displaced_by(edit self, line: Str) -> List<(Text, Int?)> {
   @accepts(line)
-  edition = @state.edition(@session.edition else panic("no edition is open"))
-  moved = edition.trial_listing().moves.filter(move => move.from is not none)
-  moved.map(move => ("{move.ad.name}", move.to.map(spot => Int(spot.page))))
+  destinations(@edition().trial_listing().moves.filter(move => move.from is not none))
 }
 
 test "only the ads that are in the way give way" {
@@ -92,7 +83,8 @@ test "an ad that gives way gets another opening, ahead of one that was unplaced"
 test "an ad that gives way takes a page from those below it in turn" {
   var desk = with_page_four([("verso", "y 6x300 left", 1)])
   desk.add_back_page_ad("6x300")
-  desk.accepts("news 40 2; book plain y 6x300; page 2; pin plain; unpin plain")
+  desk.accepts("news 40 2")
+  desk.lay_out(2, [("plain", "y 6x300", 1)])
   expect desk.displaced_by("pages 4") == [("verso", 2), ("big", 4), ("plain", none)]
 }
 
@@ -113,19 +105,6 @@ test "nothing gives way to an ad that the page wouldn't take anyway" {
     "news 0 6; book big x 1x500 left",
   )
   desk.accepts("{lines}; page 6; pin big")
-  expect desk.displaced_by("pages 4") == [("big", none)]
-}
-
-test "nothing gives way to an ad whose rival on the facing page has equal or higher rank" {
-  var desk = desk_after("new a 6; news 100 1; news 100 4; rivals x zed")
-  for (page, name, booking) in [
-    (2, "fill", "y 6x100"),
-    (3, "facing", each("zed 1x50 right", "zed 1x50 3")),
-    (6, "big", "x 6x300 left"),
-  ] {
-    desk.accepts("book {name} {booking}; page {page}; pin {name}; unpin {name}")
-  }
-
   expect desk.displaced_by("pages 4") == [("big", none)]
 }
 
@@ -240,16 +219,27 @@ test "rank decides which of two displaced ads gets the room beside a pin" {
     """
 }
 
-// In 4 pages, `big` can only go on page 2. The script lays out page 3, where zed is its rival.
-fn with_page_three(script: Str) -> Desk {
-  desk_after("""
-    new d 6; news 100 1; news 100 4; rivals x zed; page 3; {script}
-    book big x 6x300 left; page 6; pin big; unpin big; done
-    """)
+// Pages 1 and 4 take no ads, and zed is the rival of x.
+fn with_page_three(ads: [(Str, Str, Int)]) -> Desk {
+  var desk = desk_after("new d 6; news 100 1; news 100 4; rivals x zed")
+  desk.lay_out(3, ads)
+  desk
+}
+
+// Once the paper is cut to 4 pages, this ad can only go on page 2, which faces page 3.
+fn Desk.add_left_page_ad(edit self) { @lay_out(6, [("big", "x 6x300 left", 1)]) }
+
+test "nothing gives way to an ad whose rival on the facing page has equal or higher rank" {
+  var desk = with_page_three([("facing", each("zed 1x50 right", "zed 1x50 3"), 6)])
+  desk.lay_out(2, [("fill", "y 6x100", 1)])
+  desk.add_left_page_ad()
+  expect desk.displaced_by("pages 4") == [("big", none)]
 }
 
 test "a rival of lower rank on the facing page gives way, unless it's pinned or released" {
-  var desk = with_page_three("book facing zed 1x50; pin facing")
+  var desk = with_page_three([("facing", "zed 1x50", 6)])
+  desk.add_left_page_ad()
+  desk.accepts("page 3; pin facing; done")
   blocked = """
       big: page 6, column 1, at the bottom -> BLOCKED: rival zed is on the spread (page 2); would leave under 100% for news (page 4)
     ok trial of 4 pages: 1 displaced, 1 of 2 placed; accept or discard
@@ -266,27 +256,31 @@ test "a rival of lower rank on the facing page gives way, unless it's pinned or 
 }
 
 test "a facing rival and an ad on the page both give way, and get any other openings" {
-  var desk = with_page_three("""
-    book facing zed 1x50; pin facing; unpin facing
-    book fill y 6x100; page 2; pin fill; unpin fill
-    """)
+  var desk = with_page_three([("facing", "zed 1x50", 6)])
+  desk.lay_out(2, [("fill", "y 6x100", 1)])
+  desk.add_left_page_ad()
   expect desk.displaced_by("pages 4") == [("facing", none), ("fill", 3), ("big", 2)]
 }
 
 test "what rests on a facing rival falls when it goes, and the rest of that page stays put" {
-  var desk = with_page_three("""
-    book facing zed 2x50; book top y 1x50 {each("any", "right", "3")}; book aside y 1x50
-    pin facing 1; pin top 2; pin aside 4; unpin facing; unpin top; unpin aside
-    """)
+  var desk = with_page_three([
+    ("facing", "zed 2x50", 1),
+    ("top", each("y 1x50", "y 1x50 right", "y 1x50 3"), 2),
+    ("aside", "y 1x50", 4),
+  ])
+  desk.add_left_page_ad()
   expect desk.displaced_by("pages 4") == [("facing", none), ("top", 3), ("big", 2)]
 }
 
 test "a facing rival stays if an ad of equal rank would have no place on that page without it" {
   promise = each("right", "any")
-  var desk = with_page_three("""
-    book facing zed 3x50; book post y 3x50; book bridge y 6x50 {promise}
-    pin facing 1; pin post 4; pin bridge; unpin facing; unpin bridge
-    """)
+  var desk = with_page_three([
+    ("facing", "zed 3x50", 1),
+    ("post", "y 3x50", 4),
+    ("bridge", "y 6x50 {promise}", 1),
+  ])
+  desk.add_left_page_ad()
+  desk.accepts("page 3; pin post")
   displaced = desk.displaced_by("pages 4")
   if promise == "right" {
     expect displaced == [("big", none)]
@@ -297,10 +291,14 @@ test "a facing rival stays if an ad of equal rank would have no place on that pa
 
 test "an ad that's under a pinned one never gives way, on either page" {
   (page, advertiser) = each((2, "y"), (3, "zed"))
-  var desk = with_page_three("""
-    book base {advertiser} 6x50; book middle y 6x5; book top y 6x5
-    page {page}; pin base; pin middle; pin top; unpin base; unpin middle
-    """)
+  var desk = with_page_three([])
+  desk.lay_out(page, [
+    ("base", "{advertiser} 6x50", 1),
+    ("middle", "y 6x5", 1),
+    ("top", "y 6x5", 1),
+  ])
+  desk.add_left_page_ad()
+  desk.accepts("page {page}; pin top")
   expect desk.displaced_by("pages 4") == [("big", none)]
 }
 
@@ -347,7 +345,7 @@ test "a late booking and an ad of lower rank both give way, if neither would be 
 }
 
 test "a trial that was saved before there were ranks opens as it was, and can be accepted" {
-  var saved = two_open_pages("any").state.edition("a")
+  var saved = two_open_pages("any").edition()
   saved.start_trial(resettling.replan(saved, Plan { ..saved.layout.plan, page_count: 4 }))
 
   var desk = Desk {}
