@@ -25,13 +25,13 @@ pub fn Mockup.spot_in(self, ad: Ad, column: Columns) -> Spot? {
 }
 
 pub fn Mockup.openings(self, ad: Ad) -> List<Spot> {
-  if not @can_spare_area(ad) { return [] }
   var spots = List<Spot>()
   for column in 1..=@plan.page.width - ad.size.width + 1 {
     if @landing_in(ad, column) is some(spot) { spots.push(spot) }
   }
 
-  spots
+  // The area is judged last, since it's slow to find a page's share among many news settings.
+  if spots.is_empty() or @can_spare_area(ad) { spots } else { [] }
 }
 
 fn Mockup.landing_in(self, ad: Ad, column: Columns) -> Spot? {
